@@ -1,0 +1,132 @@
+// The plan of a nervous system, which is what a person draws and what gets saved. Each node is the
+// plan of a junction, and each link is the plan of a nerve.
+import json { Json }
+import ./anatomy { Part, part_count }
+import ./junction { Trigger }
+import ./nerve { Crossing, Rest }
+import ./point { Spot }
+import ./voice { Sound }
+
+// A wiring has at most this many nodes and this many links, which keeps the page quick.
+pub const capacity = 160
+
+pub const slowest_twitch = 32
+pub const widest_bend = 300
+
+pub type Id = Int where 0 <= it < capacity
+pub type Name = Text where 1 <= it.size <= 40
+
+// A junction that twitches taps itself once in this many ticks. With 0 it never does.
+pub type Twitch = Int where 0 <= it <= slowest_twitch
+
+// How far the middle of a nerve is from the straight line, toward the right of its way.
+pub type Bend = Int where -widest_bend <= it <= widest_bend
+
+pub data Node is Json {
+  name: Name,
+  at: Spot,
+  sound: Sound,
+  trigger: Trigger = Trigger {},
+  twitch: Twitch = 0,
+}
+
+// A pulse can always go from `from` to `to`, and can go back only if the link is two-way.
+pub data Link {
+  from: Id,
+  to: Id,
+  crossing: Crossing = 1,
+  rest: Rest = 1,
+  is_two_way: Bool = false,
+  bend: Bend = 0,
+} where from != to
+
+pub Link is Json
+
+pub fn Link.touches(self, node: Id) -> Bool { @from == node or @to == node }
+
+pub fn Link.reversed(self) -> Link { Link { ..self, from: @to, to: @from, bend: -@bend } }
+
+pub type Wiring { pub readonly nodes: Map<Id, Node>, pub readonly links: Map<Id, Link> }
+  // No nerve dangles, and the body never loses a finger, a toe or its brain.
+  claim every _, link in @links { @nodes.has(link.from) and @nodes.has(link.to) }
+  claim every id in 0..part_count { @nodes.has(id) }
+
+pub Wiring is Json
+
+// A body with no nerves at all.
+pub fn Wiring.new() -> Wiring {
+  var nodes = Map<Id, Node>()
+  for id in 0..part_count {
+    invariant every earlier in 0..id { nodes.has(earlier) }
+
+    part = Part.all[id]
+    nodes[id] = Node { name: part.label, at: part.spot(), sound: first_sound(part) }
+  }
+
+  Wiring { nodes, links: Map() }
+}
+
+// The fingers play a rising scale from left to right, and so do the toes.
+fn first_sound(part: Part) -> Sound {
+  match part.id() {
+    0..=7 => Sound { voice: :plink, note: part.id() + 2 }
+    8..=15 => Sound { voice: :knock, note: part.id() - 7 }
+    else => Sound { voice: :slap }
+  }
+}
+
+fn free_id<T>(taken: Map<Id, T>) -> Id? {
+  for id in 0..capacity {
+    if not taken.has(id) { return id }
+  }
+
+  none
+}
+
+// Returns none if there's no room for it.
+pub fn Wiring.add_node(edit self, at: Spot, sound: Sound) -> Id? {
+  claim @links == old @links
+  claim every id, node in old @nodes { @nodes.get(id) == node }
+
+  id = try free_id(@nodes)
+  @nodes[id] = Node { name: "Junction {id + 1}", at, sound }
+  id
+}
+
+// Returns none if there's no room for it, or if one of its ends isn't there.
+pub fn Wiring.add_link(edit self, link: Link) -> Id? {
+  claim @nodes == old @nodes
+  claim every id, other in old @links { @links.get(id) == other }
+  claim if result is some(id) { @links.get(id) == link }
+
+  if not @nodes.has(link.from) or not @nodes.has(link.to) { return none }
+  id = try free_id(@links)
+  @links[id] = link
+  id
+}
+
+pub fn Wiring.replace_node(edit self, id: Id, take node: Node) {
+  if @nodes.has(id) { @nodes[id] = node }
+}
+
+pub fn Wiring.replace_link(edit self, id: Id, link: Link) {
+  if @links.has(id) and @nodes.has(link.from) and @nodes.has(link.to) { @links[id] = link }
+}
+
+// Its links go with it, and no others do. A finger, a toe or the brain stays.
+pub fn Wiring.remove_node(edit self, id: Id) {
+  claim id < part_count or not @nodes.has(id)
+  claim every other, link in old @links { link.touches(id) or @links.get(other) == link }
+
+  if id < part_count { return }
+  @links.retain((_, link) => not link.touches(id))
+  @nodes.retain((other, _) => other != id)
+}
+
+pub fn Wiring.remove_link(edit self, id: Id) { @links.retain((other, _) => other != id) }
+
+pub fn Wiring.has_twitches(self) -> Bool { @nodes.any((_, node) => node.twitch > 0) }
+
+pub fn Wiring.name_of(self, link: Link) -> Text {
+  "{@nodes[link.from].name} {if link.is_two_way { "↔" } else { "→" }} {@nodes[link.to].name}"
+}
