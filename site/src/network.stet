@@ -1,0 +1,188 @@
+// A wiring brought to life. In each tick, its junctions hear the pulses that leave the nerves, and
+// those that fire send new ones into every nerve that leads away from them.
+import ./junction { Junction }
+import ./nerve { Fate, Incoming, Nerve }
+import ./wiring { Id, Link, Wiring }
+
+pub type Network {
+  pub readonly wiring: Wiring,
+  pub readonly junctions: Map<Id, Junction>,
+  pub readonly nerves: Map<Id, Nerve>,
+}
+  // What plays is just what the wiring says.
+  claim every id, _ in @junctions { @wiring.nodes.has(id) }
+  claim every id, _ in @nerves { @wiring.links.has(id) }
+  claim every id, node in @wiring.nodes { @junctions.get(id)?.trigger == node.trigger }
+  claim every id, link in @wiring.links {
+    @nerves.has(id)
+      and @nerves[id].stretches.size == link.crossing
+      and @nerves[id].rest == link.rest
+  }
+
+pub fn Network.new(take wiring: Wiring) -> Network {
+  var junctions = Map<Id, Junction>(), nerves = Map<Id, Nerve>()
+  for id, node in wiring.nodes { junctions[id] = Junction(node.trigger) }
+  for id, link in wiring.links { nerves[id] = Nerve(link.crossing, link.rest) }
+  Network { wiring, junctions, nerves }
+}
+
+// Changes the wiring without stopping the pulses in the parts that remain.
+pub fn Network.rewire(edit self, take wiring: Wiring) {
+  var junctions = Map<Id, Junction>(), nerves = Map<Id, Nerve>()
+  for id, node in wiring.nodes {
+    var junction = @junctions.get(id) else Junction(node.trigger)
+    junction.retune(node.trigger)
+    junctions[id] = junction
+  }
+
+  for id, link in wiring.links { nerves[id] = @nerve_for(id, link) }
+  self = Network { wiring, junctions, nerves }
+}
+
+// A nerve that's been turned round starts empty, or its pulses would jump to its other end.
+fn Network.nerve_for(self, id: Id, link: Link) -> Nerve {
+  was = @wiring.links.get(id) else return Nerve(link.crossing, link.rest)
+  if (was.from, was.to) != (link.from, link.to) { return Nerve(link.crossing, link.rest) }
+
+  var kept = @nerves[id]
+  kept.retune(link.crossing, link.rest)
+  kept
+}
+
+// `along` counts half stretches from the nerve's start.
+pub type Place = at_junction(Id) | on_nerve(id: Id, along: Int)
+
+pub data Loss { fate: Fate, place: Place }
+
+// What happened in one tick.
+pub data Report { sounded: List<Id> = [], losses: List<Loss> = [] }
+
+// Moves everything on by one tick. A tap is one more pulse for its junction.
+pub fn Network.tick(edit self, taps: [Id]) -> Report {
+  claim identical(@wiring, old @wiring)
+  claim every id, before in old @junctions {
+    junction.follows(before, @junctions[id], arrivals_at(old self, taps, id))
+  }
+
+  claim every id, link in @wiring.links {
+    launched = Incoming {
+      from_start: result.sounded.has(link.from),
+      from_end: link.is_two_way and result.sounded.has(link.to),
+    }
+
+    nerve.follows((old @nerves)[id], @nerves[id], launched)
+  }
+
+  // A junction sounds exactly once when it fires, and nothing else sounds.
+  claim lists_each_firing_once(result.sounded, @junctions)
+
+  var losses = List<Loss>()
+  deliveries = @deliveries(taps)
+  sounded = advance_junctions(edit @junctions, deliveries, edit losses)
+  advance_nerves(edit @nerves, @wiring, sounded, edit losses)
+  Report { sounded, losses }
+}
+
+spec fn lists_each_firing_once(ids: [Id], junctions: Map<Id, Junction>) -> Bool {
+  every id: Id {
+    ids.count(other => other == id) == if junctions.get(id)?.has_fired == true { 1 } else { 0 }
+  }
+}
+
+spec fn arrivals_at(network: Network, taps: [Id], id: Id) -> Int {
+  taps.count(tap => tap == id)
+    + network.wiring.links.keys().sum(link_id => pulses_from(network, link_id, id))
+}
+
+// How many pulses are about to leave one nerve for one junction.
+spec fn pulses_from(network: Network, link_id: Id, id: Id) -> Int {
+  link = network.wiring.links.get(link_id) else return 0
+  stretches = network.nerves[link_id].stretches
+  (if link.to == id and stretches[link.crossing - 1].pulse == :forward { 1 } else { 0 })
+    + (if link.from == id and stretches[0].pulse == :backward { 1 } else { 0 })
+}
+
+// The junction that each pulse reaches in the next tick.
+fn Network.deliveries(self, taps: [Id]) -> List<Id> {
+  claim every id: Id {
+    result.count(other => other == id) == arrivals_at(self, taps, id)
+  }
+
+  var reached: List<Id> = taps
+  link_ids = @wiring.links.keys()
+  for at, link_id in link_ids {
+    invariant every id: Id {
+      reached.count(other => other == id)
+        == taps.count(tap => tap == id) + link_ids[..at].sum(done => pulses_from(self, done, id))
+    }
+
+    if @nerves[link_id].reaches_end() { reached.push(@wiring.links[link_id].to) }
+    if @nerves[link_id].reaches_start() { reached.push(@wiring.links[link_id].from) }
+  }
+
+  reached
+}
+
+// Returns the junctions that fired.
+fn advance_junctions(
+  edit junctions: Map<Id, Junction>,
+  deliveries: [Id],
+  edit losses: List<Loss>,
+) -> List<Id> {
+  claim every id: Id { junctions.has(id) == (old junctions).has(id) }
+  claim every id, before in old junctions {
+    junction.follows(before, junctions[id], deliveries.count(other => other == id))
+  }
+
+  claim lists_each_firing_once(result, junctions)
+
+  var fired = List<Id>()
+  for id, edit junction in junctions {
+    invariant every any_id: Id {
+      fired.count(other => other == any_id)
+        == if not _rest.has(any_id) and junctions.get(any_id)?.has_fired == true { 1 } else { 0 }
+    }
+
+    arrivals = deliveries.count(other => other == id)
+    if junction.is_resting() {
+      for _ in 0..arrivals {
+        losses.push(Loss { fate: :dropped, place: :at_junction(id) })
+      }
+    }
+
+    junction.advance(arrivals)
+    if junction.has_fired { fired.push(id) }
+  }
+
+  fired
+}
+
+fn launched_into(link: Link, fired: [Id]) -> Incoming {
+  Incoming { from_start: fired.has(link.from), from_end: link.is_two_way and fired.has(link.to) }
+}
+
+fn advance_nerves(
+  edit nerves: Map<Id, Nerve>,
+  wiring: Wiring,
+  fired: [Id],
+  edit losses: List<Loss>,
+) {
+  proved require every id, _ in nerves { wiring.links.has(id) }
+  claim every id: Id { nerves.has(id) == (old nerves).has(id) }
+  claim every id, before in old nerves {
+    nerve.follows(before, nerves[id], launched_into(wiring.links[id], fired))
+  }
+
+  for id, edit nerve in nerves {
+    launched = launched_into(wiring.links[id], fired)
+    losses.extend(nerve.losses(launched)
+      .map(loss => Loss { fate: loss.fate, place: :on_nerve(id, loss.along) }))
+    nerve.advance(launched)
+  }
+}
+
+pub fn Network.pinch(edit self, id: Id, stretch: Size) {
+  if edit @nerves.get(id) is some(nerve) and stretch < nerve.stretches.size { nerve.pinch(stretch) }
+}
+
+pub fn Network.has_pulse(self) -> Bool { @nerves.any((_, nerve) => nerve.has_pulse()) }
