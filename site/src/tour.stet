@@ -38,7 +38,7 @@ fn add_stubbed_foot(edit sketch: Sketch) {
   sketch.nerve("Left heel", "Left knee", 2, bend: 6)
   sketch.nerve("Left knee", "Left hip", 3, bend: 30)
   sketch.nerve("Left hip", "Left ribs", 3, bend: -8)
-  sketch.nerve("Left ribs", "Left ear", 4, bend: 62)
+  sketch.nerve("Left ribs", "Left ear", 4, bend: 72)
   sketch.nerve("Left ear", "Brain", 2, bend: -22)
 }
 
@@ -102,17 +102,19 @@ fn add_belly_loop(edit sketch: Sketch) {
 fn add_loop_foot(edit sketch: Sketch) {
   sketch.junction("Right sole", 840, 615, :plink, 6)
   sketch.junction("Right heel", 825, 735, :click, 9)
-  sketch.junction("Right knee", 690, 690, :plink, 7)
+  sketch.junction("Right ankle", 732, 668, :click, 2)
+  sketch.junction("Right knee", 672, 695, :plink, 7)
   sketch.junction("Right ribs", 630, 450, :plink, 8)
   sketch.junction("Right ear", 648, 160, :ding, 6)
-  sketch.nerve("Right big toe", "Appendix", 2, bend: -125)
+  sketch.nerve("Right big toe", "Right ankle", 1, bend: -26)
+  sketch.nerve("Right ankle", "Appendix", 1, bend: -26)
   sketch.nerve("Right little toe", "Right heel", 1, bend: -22)
-  sketch.nerve("Right heel", "Tailbone", 1, bend: -26)
+  sketch.nerve("Right heel", "Tailbone", 1, bend: -36)
   sketch.nerve("Right second toe", "Right sole", 2)
   sketch.nerve("Right third toe", "Right sole", 1, bend: 12)
   sketch.nerve("Right third toe", "Right sole", 4, bend: -14)
-  sketch.nerve("Right sole", "Right knee", 2, bend: -20)
-  sketch.nerve("Right knee", "Right ribs", 2, bend: -36)
-  sketch.nerve("Right ribs", "Right ear", 4, bend: -62)
+  sketch.nerve("Right sole", "Right knee", 2, bend: -34)
+  sketch.nerve("Right knee", "Right ribs", 2, bend: -22)
+  sketch.nerve("Right ribs", "Right ear", 4, bend: -72)
   sketch.nerve("Right ear", "Brain", 2, bend: 22)
 }
