@@ -186,3 +186,9 @@ pub fn Network.pinch(edit self, id: Id, stretch: Size) {
 }
 
 pub fn Network.has_pulse(self) -> Bool { @nerves.any((_, nerve) => nerve.has_pulse()) }
+
+// Whether a tick with no taps would change nothing that matters.
+pub fn Network.is_still(self) -> Bool {
+  @nerves.all((_, nerve) => not nerve.stretches.any(stretch => stretch.is_resting()))
+    and @junctions.all((_, junction) => not junction.is_resting() and junction.charge() == 0)
+}

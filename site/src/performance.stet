@@ -1,0 +1,169 @@
+// A network being played: the taps that are waiting for a tick, the fingers that are held down, and
+// a record of the latest ticks.
+import ./curve
+import ./nerve { Fate }
+import ./network { Loss, Network }
+import ./point { Point }
+import ./voice { Sound }
+import ./wiring { Id, Wiring }
+
+pub const ticks_per_beat = 4
+pub const remembered_ticks = 64
+
+// A held junction waits this long after its first tap, and then rolls.
+const roll_delay = 4
+pub const roll_gap = 2
+
+// After this many ticks with nothing going on, the clock stops, so the last phrase stays in view.
+const ticks_until_idle = 8
+
+// A pulse counts as circling if, left alone, there would still be one this many ticks from now.
+const forecast_ticks = 128
+
+pub type Holder = key(Text) | pointer(Int)
+
+data Hold { holder: Holder, junction: Id, since: Int }
+
+// A tap that's due after `delay` more ticks.
+pub data Cue { junction: Id, delay: Size = 0 }
+
+pub data Strike { junction: Id, sound: Sound, at: Point }
+pub data Spark { fate: Fate, at: Point }
+
+// What was heard and seen in one tick. It stays true when the wiring changes.
+pub data Entry { tick: Int, strikes: List<Strike>, sparks: List<Spark> }
+
+pub data Tally { hits: Int = 0, collided: Int = 0, dropped: Int = 0 }
+
+pub type Performance {
+  pub readonly network: Network,
+  pub readonly now: Int = 0,
+  pub readonly cues: List<Cue> = [],
+  pub readonly record: List<Entry> = [],
+  pub readonly tally: Tally = Tally {},
+  pub readonly is_twitching: Bool = false,
+  pub readonly is_circling: Bool = false,
+  holds: List<Hold> = [],
+  quiet_ticks: Int = ticks_until_idle,
+}
+
+pub fn Performance.new(take wiring: Wiring) -> Performance {
+  Performance { network: Network(wiring) }
+}
+
+pub fn Performance.cue(edit self, cue: Cue) { @cues.push(cue) }
+
+// Taps a junction, and then rolls on it until `holder` lets go.
+pub fn Performance.press(edit self, take holder: Holder, junction: Id) {
+  @release(holder)
+  @cue(Cue { junction })
+  @holds.push(Hold { holder, junction, since: @now })
+}
+
+pub fn Performance.release(edit self, holder: Holder) {
+  @holds.retain(hold => hold.holder != holder)
+}
+
+pub fn Performance.release_all(edit self) { @holds.clear() }
+
+pub fn Performance.is_pressed(self, junction: Id) -> Bool {
+  @holds.any(hold => hold.junction == junction) or @cues.has(Cue { junction })
+}
+
+pub fn Performance.set_twitching(edit self, is_on: Bool) { @is_twitching = is_on }
+
+pub fn Performance.pinch(edit self, nerve: Id, stretch: Size) {
+  @network.pinch(nerve, stretch)
+  @quiet_ticks = 0
+  @is_circling = will_circle(@network)
+}
+
+pub fn Performance.rewire(edit self, take wiring: Wiring) {
+  @cues.retain(cue => wiring.nodes.has(cue.junction))
+  @holds.retain(hold => wiring.nodes.has(hold.junction))
+  @network.rewire(wiring)
+  @is_circling = will_circle(@network)
+}
+
+// Stops everything, and leaves the body fully rested. Only the record is kept.
+pub fn Performance.hush(edit self) {
+  self = Performance {
+    network: Network(@network.wiring),
+    now: @now,
+    record: @record,
+    tally: @tally,
+  }
+}
+
+pub fn Performance.is_busy(self) -> Bool {
+  @quiet_ticks < ticks_until_idle
+    or not @cues.is_empty()
+    or not @holds.is_empty()
+    or (@is_twitching and @network.wiring.has_twitches())
+}
+
+// Plays one tick.
+pub fn Performance.advance(edit self) -> Entry {
+  taps = @taps_due()
+  @cues = @cues.filter(cue => cue.delay > 0).map(cue => Cue { ..cue, delay: cue.delay - 1 })
+  report = @network.tick(taps)
+  entry = Entry {
+    tick: @now,
+    strikes: report.sounded.map(id => strike_of(@network.wiring, id)),
+    sparks: report.losses.map(loss => spark_of(@network.wiring, loss)),
+  }
+
+  @remember(entry)
+  @now += 1
+  @quiet_ticks = if taps.is_empty() and @network.is_still() { @quiet_ticks + 1 } else { 0 }
+  if not taps.is_empty() or not @network.has_pulse() { @is_circling = will_circle(@network) }
+  entry
+}
+
+fn Performance.taps_due(self) -> List<Id> {
+  var taps = @cues.filter(cue => cue.delay == 0).map(cue => cue.junction)
+  for hold in @holds {
+    held_for = @now - hold.since
+    if held_for >= roll_delay and held_for % roll_gap == 0 { taps.push(hold.junction) }
+  }
+
+  for id, node in @network.wiring.nodes {
+    if @is_twitching and node.twitch > 0 and @now % node.twitch == 0 { taps.push(id) }
+  }
+
+  taps
+}
+
+fn Performance.remember(edit self, take entry: Entry) {
+  @tally.hits += entry.strikes.size
+  @tally.collided += entry.sparks.count(spark => spark.fate == :collided)
+  @tally.dropped += entry.sparks.count(spark => spark.fate == :dropped)
+  @record.push(entry)
+  if @record.size > remembered_ticks { _ = @record.remove(0) }
+}
+
+fn strike_of(wiring: Wiring, junction: Id) -> Strike {
+  node = wiring.nodes[junction]
+  Strike { junction, sound: node.sound, at: node.at.point() }
+}
+
+fn spark_of(wiring: Wiring, loss: Loss) -> Spark {
+  at = match loss.place {
+    :at_junction(id) => wiring.nodes[id].at.point()
+    :on_nerve(id, along) => {
+      link = wiring.links[id]
+      curve.of_link(wiring, link).at(F64(along) / F64(2 * link.crossing))
+    }
+  }
+
+  Spark { fate: loss.fate, at }
+}
+
+fn will_circle(take future: Network) -> Bool {
+  for _ in 0..forecast_ticks {
+    if not future.has_pulse() { return false }
+    _ = future.tick([])
+  }
+
+  true
+}

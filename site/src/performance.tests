@@ -1,0 +1,79 @@
+import ./anatomy { Part }
+import ./sketch { Sketch }
+import ./tour
+
+const thumb = Part.left_thumb.id()
+
+// The ticks, out of the next `count`, in which a junction sounds.
+fn ticks_of(edit show: Performance, junction: Id, count: Int) -> List<Int> {
+  var ticks = List<Int>()
+  for _ in 0..count {
+    entry = show.advance()
+    if entry.strikes.any(strike => strike.junction == junction) { ticks.push(entry.tick) }
+  }
+
+  ticks
+}
+
+test "a held junction rolls until it's let go" {
+  var show = Performance(Wiring())
+  show.press(:key("r"), thumb)
+  expect ticks_of(edit show, thumb, 9) == [0, 4, 6, 8]
+  show.release(:pointer(1))
+  expect ticks_of(edit show, thumb, 2) == [10]
+  show.release(:key("r"))
+  expect ticks_of(edit show, thumb, 20).is_empty() and not show.is_busy()
+}
+
+test "a tap that's over before the next tick still counts" {
+  var show = Performance(Wiring())
+  show.press(:pointer(1), thumb)
+  show.release(:pointer(1))
+  expect ticks_of(edit show, thumb, 9) == [0]
+}
+
+test "a twitch taps only while twitching is on" {
+  var plan = Sketch()
+  plan.twitch("Left thumb", 3)
+  var show = Performance(plan.wiring)
+  expect not show.is_busy() and ticks_of(edit show, thumb, 4).is_empty()
+  show.set_twitching(true)
+  expect show.is_busy() and ticks_of(edit show, thumb, 9) == [6, 9, 12]
+  show.hush()
+  expect not show.is_busy()
+}
+
+test "the clock runs until even the longest rest is over" {
+  var plan = Sketch()
+  plan.nerve("Left thumb", "Brain", 1, rest: 16)
+  var show = Performance(plan.wiring)
+  show.cue(Cue { junction: thumb })
+  while show.is_busy() { _ = show.advance() }
+  expect show.now == 24
+}
+
+test "only a pulse that's bound for a loop counts as circling" {
+  var show = Performance(tour.body)
+  show.cue(Cue { junction: Part.left_big_toe.id() })
+  _ = show.advance()
+  expect not show.is_circling
+  show.cue(Cue { junction: Part.right_big_toe.id() })
+  show.cue(Cue { junction: Part.right_little_toe.id(), delay: 16 })
+  for _ in 0..16 { _ = show.advance() }
+  expect show.is_circling
+  _ = show.advance()
+  expect not show.is_circling
+}
+
+test "a collision is recorded where it happens, and is counted once" {
+  var show = Performance(tour.body)
+  show.cue(Cue { junction: thumb })
+  show.cue(Cue { junction: Part.right_thumb.id(), delay: 2 })
+  for _ in 0..70 { _ = show.advance() }
+  expect show.record.size == 64 and show.record[0].tick == 6
+
+  // The shoulders are 8 stretches of 28 units apart, and the left pulse crosses 5 of them.
+  expect show.record.flat_map(entry => entry.sparks)
+    == [Spark { fate: :collided, at: Point { x: 528.0, y: 335.0 } }]
+  expect show.tally == Tally { hits: 13, collided: 1, dropped: 0 }
+}
