@@ -16,4 +16,5 @@
 
 main { background: radial-gradient(circle at 40% 35%, #2a1a52, var(--ink) 70%) }
 
-.stage { display: block; width: 100%; height: 90dvh }
+main { display: grid; grid-template-rows: auto minmax(0, 1fr); height: 100dvh; padding: 12px 16px }
+header { display: flex; flex-wrap: wrap; align-items: center; justify-content: space-between; gap: 8px 24px }

@@ -31,6 +31,9 @@ pub fn Part.spot(self) -> Spot { Spot { x: @x, y: @y } }
 
 pub fn part_at(id: Int) -> Part? { Part.all.get(id) }
 
+// Whether a junction is a finger or a toe.
+pub fn is_tip(id: Int) -> Bool { id < Part.brain.id() }
+
 pub fn part_for_key(key: Str) -> Part? {
   Part.all.first_where(part => part != :brain and part.key.equals_no_case_ascii(key))
 }

@@ -1,10 +1,13 @@
-import ./network { Network }
+import ./keys
 import ./stage { Stage }
-import ./tour
+import ./transport { Transport }
 
 view Page() {
-  <main class="dark">
-    <h1>"The Tingling Nerve Drum"</h1>
-    <Stage network={Network(tour.body)}/>
+  <main class="dark" on.keydown={keys.down(event)} on.keyup={keys.up(event)}>
+    <header>
+      <h1>"The Tingling Nerve Drum"</h1>
+      <Transport/>
+    </header>
+    <div class="theater"><Stage/></div>
   </main>
 }

@@ -1,4 +1,5 @@
-import test_tabs { css, open_tab }
+import test_tabs { css, open_tab, wait }
+import ./helpers { has_fired, point_to, poke, pulse_count, steps }
 
 with test_tabs
 
@@ -12,4 +13,94 @@ test "a nerve is drawn with a dash for each tick, and an arrow if it's one-way" 
 
 test "each finger and toe shows its key" {
   expect open_tab("/").texts(css(".junction .key")).join("") == "QWERUIOPASDFHJKL"
+}
+
+test "stepping shows a pulse on its stretch, with a resting one behind it" {
+  tab = open_tab("/")
+  tab.click("Pause")
+  tab.press("r")
+  wait(1s)
+  expect pulse_count(tab) == 0 and tab.count(css(".pressed")) == 1
+  steps(tab, 1)
+  expect has_fired(tab, "Left thumb")
+
+  // The pulse gets to the left shoulder at 388 in four ticks, and each stretch from there is 28
+  // long.
+  steps(tab, 6)
+  expect tab.count(css(".pulse[transform='translate(458.0 335.0)']")) == 1
+  expect tab.count(css("[data-name='Left shoulder ↔ Right shoulder'] .resting:nth-child(3)")) == 1
+}
+
+test "the heart shows the pulse that it's holding, until its window is over" {
+  tab = open_tab("/")
+  tab.click("Pause")
+  tab.press("r")
+  steps(tab, 11)
+  expect tab.texts(css(".charge")) == ["1/2"]
+  steps(tab, 2)
+  expect tab.texts(css(".charge")) == ["0/2"]
+}
+
+test "the tempo sets how soon a pulse gets to the brain" {
+  tab = open_tab("/")
+  tab.type("Tempo", "60")
+  expect tab.is_visible("60 bpm")
+  tab.press_in("Left big toe", "enter")
+  wait(950ms)
+  expect not has_fired(tab, "Brain")
+  wait(150ms)
+  expect has_fired(tab, "Brain")
+}
+
+test "a loop goes on until it's hushed" {
+  tab = open_tab("/")
+  tab.press("h")
+  wait(6s)
+  expect pulse_count(tab) == 1
+  tab.click("Hush")
+  expect pulse_count(tab) == 0
+}
+
+test "a held key rolls, and stops even if Shift is down when it's let go" {
+  tab = open_tab("/")
+  tab.key_down("r")
+  wait(4s)
+  expect pulse_count(tab) > 0
+  tab.key_down("shift")
+  tab.key_up("r")
+  wait(4s)
+  expect pulse_count(tab) == 0
+}
+
+test "a near miss taps a finger, and sliding along strums the next" {
+  tab = open_tab("/")
+  tab.click("Pause")
+  point_to(tab, 60.0, 225.0)
+  tab.pointer_down()
+  point_to(tab, 92.0, 122.0)
+  tab.pointer_up()
+  steps(tab, 1)
+  expect has_fired(tab, "Left pinky") and has_fired(tab, "Left long finger")
+  expect tab.count(css(".fired")) == 2 and tab.count(css(".pressed")) == 0
+}
+
+test "pinching a nerve just ahead of a circling pulse stops it" {
+  tab = open_tab("/")
+  tab.click("Pause")
+  tab.press("h")
+  steps(tab, 7)
+  expect has_fired(tab, "Liver")
+  poke(tab, 504.0, 466.0)
+  steps(tab, 1)
+  expect pulse_count(tab) == 0
+}
+
+test "two fingers roll at once, and an interrupted touch lets go of both" {
+  tab = open_tab("/")
+  tab.finger_down(css(".stage"), 268.0, 190.0, finger: 1)
+  tab.finger_down(css(".stage"), 732.0, 190.0, finger: 2)
+  wait(300ms)
+  expect tab.count(css(".pressed")) == 2
+  tab.cancel_touch()
+  expect tab.count(css(".pressed")) == 0
 }

@@ -1,35 +1,64 @@
 // The picture of the body and its nerves.
 import ./curve
 import ./figure { Figure }
+import ./gestures
 import ./junction_view { JunctionView }
 import ./nerve_view { NerveView }
-import ./network { Network }
-import ./point { picture_height, picture_width }
+import ./player
+import ./point { Point, picture_height, picture_width }
+import ./pulses { Pulses }
 
-pub view Stage(network: Network) {
+// The picture is as large as fits in its element, and is in the middle of that.
+fn point_of(event: PointerEvent) -> Point {
+  (width, height) = (F64(picture_width), F64(picture_height))
+  scale = max(width / max(event.width, 1.0), height / max(event.height, 1.0))
+  Point {
+    x: width / 2.0 + (event.x - event.width / 2.0) * scale,
+    y: height / 2.0 + (event.y - event.height / 2.0) * scale,
+  }
+}
+
+pub view Stage() {
   <svg
     class="stage"
     viewBox="0 0 {picture_width} {picture_height}"
     role="group"
     aria-label="The body"
+    on.pointerdown={if event.button == 0 { gestures.begin(event.id, point_of(event)) }}
+    on.pointermove={gestures.move(event.id, point_of(event))}
+    on.pointerup={gestures.end(event.id)}
+    on.pointercancel={gestures.end(event.id)}
+    on.contextmenu.prevent={}
   >
     <Figure/>
-    for id, link in network.wiring.links key id {
-      <NerveView
-        line={curve.of_link(network.wiring, link)}
-        link={link}
-        nerve={network.nerves[id]}
-        name={network.wiring.name_of(link)}
-      />
-    }
-    for id, node in network.wiring.nodes key id {
-      <JunctionView
-        id={id}
-        node={node}
-        junction={network.junctions[id]}
-        role="button"
-        aria-label={node.name}
-      />
-    }
+    <Nerves/>
+    <Pulses/>
+    <Junctions/>
   </svg>
+}
+
+view Nerves() {
+  for id, link in player.show.network.wiring.links key id {
+    <NerveView
+      line={curve.of_link(player.show.network.wiring, link)}
+      link={link}
+      nerve={player.show.network.nerves[id]}
+      name={player.show.network.wiring.name_of(link)}
+    />
+  }
+}
+
+view Junctions() {
+  for id, node in player.show.network.wiring.nodes key id {
+    <JunctionView
+      id={id}
+      node={node}
+      junction={player.show.network.junctions[id]}
+      is_pressed={player.show.is_pressed(id)}
+      role="button"
+      tabindex="0"
+      aria-label={node.name}
+      on.keydown.enter={if not event.repeat { player.tap(id) }}
+    />
+  }
 }

@@ -1,0 +1,25 @@
+// The controls for time: pausing, stepping, hushing and the tempo.
+import icons { Icon }
+import ./player
+
+pub view Transport() {
+  <div class="transport">
+    <button class="pause" class.primary={player.is_paused} on.click={player.toggle_pause()}>
+      <Icon name={if player.is_paused { icons.play } else { icons.pause }}/>
+      if player.is_paused { "Resume" } else { "Pause" }
+    </button>
+    <button on.click={player.step()}><Icon name={icons.step_forward}/>"Step"</button>
+    <button on.click={player.hush()}><Icon name={icons.square}/>"Hush"</button>
+    <label class="tempo">
+      <input
+        type="range"
+        aria-label="Tempo"
+        min={player.slowest_tempo}
+        max={player.fastest_tempo}
+        value={player.tempo}
+        on.input={player.set_tempo(value)}
+      />
+      <span>"{player.tempo} bpm"</span>
+    </label>
+  </div>
+}
