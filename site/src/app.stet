@@ -1,9 +1,21 @@
 import ./keys
+import ./speaker { Speaker, WebAudio }
 import ./stage { Stage }
 import ./transport { Transport }
 
+with Speaker = WebAudio {}
+
 view Page() {
-  <main class="dark" on.keydown={keys.down(event)} on.keyup={keys.up(event)}>
+  <main
+    class="dark"
+    on.pointerdown={Speaker.wake()}
+    on.pointerup={Speaker.wake()}
+    on.keydown={
+      Speaker.wake()
+      keys.down(event)
+    }
+    on.keyup={keys.up(event)}
+  >
     <header>
       <h1>"The Tingling Nerve Drum"</h1>
       <Transport/>

@@ -1,7 +1,7 @@
 import test_tabs { css, open_tab, wait }
-import ./helpers { has_fired, point_to, poke, pulse_count, steps }
+import ./helpers { Ear, has_fired, point_to, poke, pulse_count, steps }
 
-with test_tabs
+with test_tabs, Speaker = Ear {}
 
 test "a nerve is drawn with a dash for each tick, and an arrow if it's one-way" {
   tab = open_tab("/")
@@ -103,4 +103,51 @@ test "two fingers roll at once, and an interrupted touch lets go of both" {
   expect tab.count(css(".pressed")) == 2
   tab.cancel_touch()
   expect tab.count(css(".pressed")) == 0
+}
+
+test "a stubbed toe sounds each junction once, exactly on the ticks" {
+  tab = open_tab("/")
+  tab.type("Tempo", "150")
+  tab.press("f")
+  wait(4s)
+  played = Speaker.play.calls.map(call => call.args)
+  expect played.map(hit => "{(hit.at_ms - played[0].at_ms).to_fixed(0)} {hit.sound.voice.name}")
+    == [
+      "0 knock", "100 click", "200 click", "300 click", "400 slap",
+      "600 throb", "800 throb", "1100 throb", "1400 throb", "1800 thump", "2000 slap",
+    ]
+  expect played[0].pan < -0.3 and played[4].pan == 0.0
+}
+
+test "a muted body plays on in silence" {
+  tab = open_tab("/")
+  tab.click("Mute")
+  tab.press("h")
+  wait(2s)
+  expect Speaker.play.calls.is_empty()
+  tab.click("Mute")
+  wait(1s)
+  expect not Speaker.play.calls.is_empty()
+}
+
+test "coming back to a hidden tab doesn't bring a burst of sounds" {
+  tab = open_tab("/")
+  tab.press("h")
+  wait(1s)
+  tab.hide()
+  wait(1m)
+  before = Speaker.play.calls.size
+  tab.show()
+  wait(600ms)
+  expect 1 <= Speaker.play.calls.size - before <= 2
+}
+
+test "the first tap waits for the speaker to wake, but not for long"
+    with Speaker = Ear { is_asleep: true } {
+  tab = open_tab("/")
+  tab.press("f")
+  wait(350ms)
+  expect Speaker.play.calls.is_empty()
+  wait(100ms)
+  expect has_fired(tab, "Left big toe")
 }

@@ -1,4 +1,17 @@
 import test_tabs { BrowserTab, css }
+import ./speaker { Speaker }
+import ./voice { Sound }
+
+// A speaker that plays nothing. A test reads what it was asked to play from `Speaker.play.calls`.
+pub data Ear { is_asleep: Bool = false }
+
+pub Ear is Speaker {
+  fn wake(self) {}
+
+  fn is_waking(self) -> Bool { @is_asleep }
+
+  fn play(self, _sound: Sound, _pan: F64, _at_ms: F64) {}
+}
 
 pub fn steps(tab: BrowserTab, count: Int) {
   for _ in 0..count { tab.click("Step") }

@@ -1,5 +1,7 @@
 // The performance that the page is playing, and the clock that drives it.
 import ./performance { Cue, Holder, Performance, ticks_per_beat }
+import ./point { picture_width }
+import ./speaker { Speaker }
 import ./tour
 import ./wiring { Id }
 
@@ -12,6 +14,7 @@ pub type Tempo = Int where slowest_tempo <= it <= fastest_tempo
 pub var show = Performance(tour.body)
 pub var tempo: Tempo = 124
 pub var is_paused = false
+pub var is_muted = false
 
 // How much of the latest tick has gone by, from 0 to 1. It only moves the drawing.
 pub var phase = 0.0
@@ -20,21 +23,39 @@ live tick_ms = 60_000.0 / F64(@tempo * ticks_per_beat)
 
 // The clock stops while nothing is going on, so the tap that wakes it needn't wait for a tick.
 task keep_time {
-  run while not @is_paused and @show.is_busy()
+  run while not @is_paused
 
-  var now = await Window.next_frame()
-  var due = now
   loop {
+    await until @show.is_busy()
+    await play_while_busy()
+  }
+}
+
+fn play_while_busy() {
+  var now = await frame_with_sound()
+  var due = now
+  while @show.is_busy() {
     if now >= due {
       // After a stall, or in a tab that was hidden, the beat carries on and doesn't catch up.
       if now - due > @tick_ms { due = now }
-      play_tick()
+      play_tick(due)
       due += @tick_ms
     }
 
     @phase = (1.0 - (due - now) / @tick_ms).clamp(0.0, 1.0)
     now = await Window.next_frame()
   }
+}
+
+const longest_wake_ms = 400.0
+
+// The speaker takes a moment to wake at the first tap, whose sounds would be lost without this
+// wait.
+fn frame_with_sound() -> F64 {
+  first = await Window.next_frame()
+  var now = first
+  while Speaker.is_waking() and now - first < longest_wake_ms { now = await Window.next_frame() }
+  now
 }
 
 // A key that's let go in another window is never reported.
@@ -45,15 +66,27 @@ task release_on_blur {
   }
 }
 
-fn play_tick() { _ = @show.advance() }
+// How far to one side the outermost finger is heard, out of 1.
+const widest_pan = 0.6
 
-pub fn step() {
+fn play_tick(at_ms: F64) {
+  entry = @show.advance()
+  if @is_muted { return }
+
+  for strike in entry.strikes {
+    Speaker.play(strike.sound, widest_pan * (2.0 * strike.at.x / F64(picture_width) - 1.0), at_ms)
+  }
+}
+
+pub fn step(at_ms: F64) {
   @is_paused = true
-  play_tick()
+  play_tick(at_ms)
   @phase = 0.5
 }
 
 pub fn toggle_pause() { @is_paused = not @is_paused }
+
+pub fn toggle_mute() { @is_muted = not @is_muted }
 
 pub fn set_tempo(chosen: Tempo) { @tempo = chosen }
 

@@ -1,4 +1,4 @@
-// The controls for time: pausing, stepping, hushing and the tempo.
+// The controls for time: pausing, stepping, hushing, the tempo and muting.
 import icons { Icon }
 import ./player
 
@@ -8,7 +8,9 @@ pub view Transport() {
       <Icon name={if player.is_paused { icons.play } else { icons.pause }}/>
       if player.is_paused { "Resume" } else { "Pause" }
     </button>
-    <button on.click={player.step()}><Icon name={icons.step_forward}/>"Step"</button>
+    <button on.click={player.step(event.time_stamp)}>
+      <Icon name={icons.step_forward}/>"Step"
+    </button>
     <button on.click={player.hush()}><Icon name={icons.square}/>"Hush"</button>
     <label class="tempo">
       <input
@@ -21,5 +23,13 @@ pub view Transport() {
       />
       <span>"{player.tempo} bpm"</span>
     </label>
+    <button
+      class="icon"
+      aria-label="Mute"
+      aria-pressed={player.is_muted}
+      on.click={player.toggle_mute()}
+    >
+      <Icon name={if player.is_muted { icons.volume_x } else { icons.volume_2 }}/>
+    </button>
   </div>
 }

@@ -1,0 +1,96 @@
+// Plays sounds through the browser. It's behind a port, so that a test can listen.
+import browser
+import ./synth
+import ./voice { Sound }
+
+pub port Speaker {
+  // A browser allows sound only after a click or a key press, so call this from their handlers.
+  wake()
+
+  is_waking() -> Bool
+
+  // `pan` is from -1 on the left to 1 on the right, and `at_ms` is on the clock of the frames.
+  play(sound: Sound, pan: F64, at_ms: F64)
+}
+
+pub data WebAudio {}
+
+pub WebAudio is Speaker {
+  fn wake(self) { wake_browser() }
+
+  fn is_waking(self) -> Bool { is_asleep() }
+
+  fn play(self, sound: Sound, pan: F64, at_ms: F64) { schedule(sound, pan, at_ms) }
+}
+
+// A tick is played in the first frame after it's due. Its sounds are put off by a little more than
+// a frame, so that they can all be exactly on time.
+const lead_seconds = 0.035
+
+// The audio clock is read in coarse steps, so only a larger drift than this is believed.
+const drift_seconds = 0.02
+
+data Output { context: AudioContext, input: AudioNode }
+
+var output: Output? = none
+var rendered = Map<Sound, AudioBuffer>()
+
+// How far the audio clock is ahead of the clock of the frames, in seconds.
+var clock_offset = 0.0
+
+fn is_asleep() -> Bool { @output is some(output) and output.context.state != :running }
+
+fn wake_browser() {
+  if @output is none and window.supports("AudioContext") { @output = open_output() }
+  if @output is some(output) and output.context.state != :running { resume(output.context) }
+}
+
+// On a touch screen, the first tries can wait forever, and only a later one is allowed.
+action resume(context: AudioContext) {
+  restart if running
+
+  await context.resume() catch _ {}
+}
+
+// The compressor keeps a crowd of hits from clipping.
+fn open_output() -> Output {
+  context = AudioContext(latency_hint: :interactive)
+  volume = GainNode(context, gain: 0.6)
+  compressor = DynamicsCompressorNode(
+    context,
+    threshold: -10,
+    knee: 8,
+    ratio: 12,
+    attack: 0.002,
+    release: 0.12,
+  )
+  volume.connect(compressor)
+  compressor.connect(context.destination)
+  Output { context, input: volume }
+}
+
+fn buffer_of(context: AudioContext, sound: Sound) -> AudioBuffer {
+  if @rendered.get(sound) is some(buffer) { return buffer }
+
+  samples = synth.render(sound, context.sample_rate)
+  buffer = AudioBuffer(length: samples.size, sample_rate: context.sample_rate)
+  buffer.copy_to_channel(Float32Array(samples), 0)
+  @rendered[sound] = buffer
+  buffer
+}
+
+fn schedule(sound: Sound, pan: F64, at_ms: F64) {
+  Output { context, input } = @output else return
+
+  // The clock of a sleeping context stands still, so its sounds would pile up and come all at once.
+  if is_asleep() { return }
+
+  source = AudioBufferSourceNode(context, buffer: buffer_of(context, sound))
+  panner = StereoPannerNode(context, pan: pan)
+  source.connect(panner)
+  panner.connect(input)
+
+  offset = context.current_time - window.performance.now() / 1000.0
+  if (offset - @clock_offset).abs() > drift_seconds { @clock_offset = offset }
+  source.start(max(at_ms / 1000.0 + @clock_offset + lead_seconds, 0.0))
+}
