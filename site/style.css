@@ -11,6 +11,7 @@
   --quick: #5fe3ff;
   --steady: #a8f09a;
   --slow: #e49bff;
+  --dropped: #ff7b7b;
   --resting: #a1475f;
 }
 

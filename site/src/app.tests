@@ -151,3 +151,26 @@ test "the first tap waits for the speaker to wake, but not for long"
   wait(100ms)
   expect has_fired(tab, "Left big toe")
 }
+
+test "the face winces when a pulse gets to the brain, and is dizzy while one circles" {
+  tab = open_tab("/")
+  tab.click("Pause")
+  tab.press("f")
+  steps(tab, 4)
+  expect tab.count(css(".face.happy")) == 1
+  expect tab.count(css(".cymbal.hit")) == 1 and tab.count(css(".snare.hit")) == 0
+  steps(tab, 1)
+  expect tab.count(css(".face.ouch")) == 1 and tab.count(css(".snare.hit")) == 1
+  tab.press("h")
+  steps(tab, 3)
+  expect tab.count(css(".face.dizzy")) == 1
+}
+
+test "pulses from both thumbs burst in the middle of the chest" {
+  tab = open_tab("/")
+  tab.click("Pause")
+  tab.press("r")
+  tab.press("u")
+  steps(tab, 9)
+  expect tab.count(css("[transform='translate(500.0 335.0)'] > .collision")) == 1
+}

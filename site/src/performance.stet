@@ -102,6 +102,11 @@ pub fn Performance.is_busy(self) -> Bool {
     or (@is_twitching and @network.wiring.has_twitches())
 }
 
+// The record of the last few ticks.
+pub fn Performance.latest(self, count: Size) -> List<Entry> {
+  @record[max(@record.size - count, 0)..]
+}
+
 // Plays one tick.
 pub fn Performance.advance(edit self) -> Entry {
   taps = @taps_due()

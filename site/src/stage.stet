@@ -1,12 +1,18 @@
 // The picture of the body and its nerves.
 import ./curve
+import ./face { Brain, Face }
 import ./figure { Figure }
+import ./flashes { Flashes }
 import ./gestures
 import ./junction_view { JunctionView }
 import ./nerve_view { NerveView }
 import ./player
 import ./point { Point, picture_height, picture_width }
 import ./pulses { Pulses }
+import ./reaction
+
+// Even at the fastest tempo, a flash has faded within this many ticks.
+const flash_ticks = 8
 
 // The picture is as large as fits in its element, and is in the middle of that.
 fn point_of(event: PointerEvent) -> Point {
@@ -31,10 +37,21 @@ pub view Stage() {
     on.contextmenu.prevent={}
   >
     <Figure/>
+    <Head/>
     <Nerves/>
     <Pulses/>
     <Junctions/>
+    <Flashes entries={player.show.latest(flash_ticks)}/>
   </svg>
+}
+
+view Head() {
+  live shown = reaction.to(player.show)
+
+  <g aria-hidden="true">
+    <Face mood={@shown.mood} looks_at={@shown.looks_at}/>
+    <Brain snare={@shown.snare} cymbal={@shown.cymbal}/>
+  </g>
 }
 
 view Nerves() {
