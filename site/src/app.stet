@@ -1,4 +1,6 @@
 import ./keys
+import ./player
+import ./score { Score }
 import ./speaker { Speaker, WebAudio }
 import ./stage { Stage }
 import ./transport { Transport }
@@ -21,5 +23,6 @@ view Page() {
       <Transport/>
     </header>
     <div class="theater"><Stage/></div>
+    <aside><Score show={player.show}/></aside>
   </main>
 }

@@ -8,7 +8,7 @@ import ./voice { Sound }
 import ./wiring { Id, Wiring }
 
 pub const ticks_per_beat = 4
-pub const remembered_ticks = 64
+pub const remembered_ticks = 48
 
 // A held junction waits this long after its first tap, and then rolls.
 const roll_delay = 4

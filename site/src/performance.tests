@@ -69,8 +69,8 @@ test "a collision is recorded where it happens, and is counted once" {
   var show = Performance(tour.body)
   show.cue(Cue { junction: thumb })
   show.cue(Cue { junction: Part.right_thumb.id(), delay: 2 })
-  for _ in 0..70 { _ = show.advance() }
-  expect show.record.size == 64 and show.record[0].tick == 6
+  for _ in 0..54 { _ = show.advance() }
+  expect show.record.size == 48 and show.record[0].tick == 6
 
   // The shoulders are 8 stretches of 28 units apart, and the left pulse crosses 5 of them.
   expect show.record.flat_map(entry => entry.sparks)
