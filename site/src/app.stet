@@ -1,8 +1,11 @@
+import widgets/toasts
+import widgets/tooltips
 import ./keys
 import ./player
 import ./score { Score }
 import ./speaker { Speaker, WebAudio }
 import ./stage { Stage }
+import ./toolbar { Toolbar }
 import ./transport { Transport }
 
 with Speaker = WebAudio {}
@@ -22,7 +25,9 @@ view Page() {
       <h1>"The Tingling Nerve Drum"</h1>
       <Transport/>
     </header>
-    <div class="theater"><Stage/></div>
+    <div class="theater"><Stage/><Toolbar/></div>
     <aside><Score show={player.show}/></aside>
+    <toasts.ToastList/>
+    <tooltips.Tooltips/>
   </main>
 }

@@ -31,3 +31,14 @@ pub fn has_fired(tab: BrowserTab, name: Str) -> Bool {
 }
 
 pub fn pulse_count(tab: BrowserTab) -> Int { tab.count(css(".pulse")) }
+
+pub fn drag_through(tab: BrowserTab, points: [(F64, F64)]) {
+  for at, (x, y) in points {
+    point_to(tab, x, y)
+    if at == 0 { tab.pointer_down() }
+  }
+
+  tab.pointer_up()
+}
+
+pub fn nerves_named(tab: BrowserTab, name: Str) -> Int { tab.count(css("[data-name='{name}']")) }

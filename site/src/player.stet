@@ -3,7 +3,7 @@ import ./performance { Cue, Holder, Performance, ticks_per_beat }
 import ./point { picture_width }
 import ./speaker { Speaker }
 import ./tour
-import ./wiring { Id }
+import ./wiring { Id, Wiring }
 
 pub const slowest_tempo = 30
 pub const fastest_tempo = 200
@@ -99,3 +99,5 @@ pub fn press(holder: Holder, junction: Id) { @show.press(holder, junction) }
 pub fn release(holder: Holder) { @show.release(holder) }
 
 pub fn pinch(nerve: Id, stretch: Size) { @show.pinch(nerve, stretch) }
+
+pub fn rewire(take wiring: Wiring) { @show.rewire(wiring) }

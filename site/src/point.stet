@@ -16,6 +16,10 @@ pub fn Point.toward(self, other: Point, fraction: F64) -> Point {
   Point { x: @x + (other.x - @x) * fraction, y: @y + (other.y - @y) * fraction }
 }
 
+pub fn Point.is_in_picture(self) -> Bool {
+  0.0 <= @x <= F64(picture_width) and 0.0 <= @y <= F64(picture_height)
+}
+
 // The point as an SVG path writes it.
 pub fn Point.svg(self) -> Text { "{@x.to_fixed(1)} {@y.to_fixed(1)}" }
 

@@ -1,5 +1,6 @@
 // The picture of the body and its nerves.
-import ./curve
+import ./curve { Curve }
+import ./drawing
 import ./face { Brain, Face }
 import ./figure { Figure }
 import ./flashes { Flashes }
@@ -10,6 +11,7 @@ import ./player
 import ./point { Point, picture_height, picture_width }
 import ./pulses { Pulses }
 import ./reaction
+import ./workshop
 
 // Even at the fastest tempo, a flash has faded within this many ticks.
 const flash_ticks = 8
@@ -26,19 +28,21 @@ fn point_of(event: PointerEvent) -> Point {
 
 pub view Stage() {
   <svg
-    class="stage"
+    class="stage {workshop.tool.name}"
     viewBox="0 0 {picture_width} {picture_height}"
     role="group"
     aria-label="The body"
     on.pointerdown={if event.button == 0 { gestures.begin(event.id, point_of(event)) }}
     on.pointermove={gestures.move(event.id, point_of(event))}
-    on.pointerup={gestures.end(event.id)}
-    on.pointercancel={gestures.end(event.id)}
+    on.pointerup={gestures.end(event.id, point_of(event))}
+    on.pointercancel={gestures.cancel(event.id)}
+    on.pointerleave={gestures.leave()}
     on.contextmenu.prevent={}
   >
     <Figure/>
     <Head/>
     <Nerves/>
+    <Draft/>
     <Pulses/>
     <Junctions/>
     <Flashes entries={player.show.latest(flash_ticks)}/>
@@ -65,17 +69,26 @@ view Nerves() {
   }
 }
 
+// The nerve that's being drawn.
+view Draft() {
+  if workshop.anchor is some(id) and gestures.hover is some(end) {
+    start = workshop.plan.nodes[id].at.point()
+    <path class="draft" d={Curve(start, end, drawing.bend_of(start, end, gestures.stroke)).path()}/>
+  }
+}
+
 view Junctions() {
   for id, node in player.show.network.wiring.nodes key id {
     <JunctionView
       id={id}
       node={node}
       junction={player.show.network.junctions[id]}
-      is_pressed={player.show.is_pressed(id)}
+      is_pressed={player.show.is_pressed(id) or workshop.anchor == id}
       role="button"
       tabindex="0"
       aria-label={node.name}
-      on.keydown.enter={if not event.repeat { player.tap(id) }}
+      on.keydown.enter={if not event.repeat { gestures.activate(id) }}
+      on.keydown.space.prevent={if not event.repeat { gestures.activate(id) }}
     />
   }
 }

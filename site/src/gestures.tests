@@ -1,0 +1,86 @@
+import test_tabs { BrowserTab, css, open_tab, wait }
+import ./helpers { Ear, drag_through, nerves_named, point_to, poke, pulse_count, steps }
+import ./speaker { Speaker }
+
+with test_tabs, Speaker = Ear {}
+
+fn open_to_draw() -> BrowserTab {
+  tab = open_tab("/")
+  tab.click("Draw")
+  tab
+}
+
+test "a drag between two junctions grows a nerve, which Undo and Redo take and give back" {
+  tab = open_to_draw()
+  drag_through(tab, [(268.0, 190.0), (732.0, 190.0)])
+  expect tab.count(css("[data-name='Left thumb → Right thumb'] .stretch")) == 8
+  expect pulse_count(tab) == 0
+  tab.click("Undo")
+  expect nerves_named(tab, "Left thumb → Right thumb") == 0 and tab.is_disabled("Undo")
+  tab.click("Redo")
+  expect nerves_named(tab, "Left thumb → Right thumb") == 1 and tab.is_disabled("Redo")
+}
+
+test "a loop drawn in empty space keeps a pulse circling, until a well-timed tap" {
+  tab = open_to_draw()
+  drag_through(tab, [(40.0, 400.0), (280.0, 440.0)])
+  drag_through(tab, [(280.0, 440.0), (160.0, 340.0), (40.0, 400.0)])
+  tab.click("Tap")
+  tab.click("Pause")
+  poke(tab, 40.0, 400.0)
+
+  // The loop takes 4 ticks out and 5 back. This pinches the way back long before the pulse comes.
+  poke(tab, 160.0, 340.0)
+  steps(tab, 10)
+  expect pulse_count(tab) == 1 and tab.count(css(".face.dizzy")) == 1
+  steps(tab, 4)
+  poke(tab, 160.0, 340.0)
+  steps(tab, 2)
+  expect pulse_count(tab) == 0
+}
+
+test "two clicks make a nerve too, and a second click on the same junction gives up" {
+  tab = open_to_draw()
+  poke(tab, 268.0, 190.0)
+  expect tab.has_text(css(".advice"), "From Left thumb:")
+  poke(tab, 268.0, 190.0)
+  expect tab.has_text(css(".advice"), "Drag from") and tab.is_disabled("Undo")
+  poke(tab, 232.0, 502.0)
+  poke(tab, 268.0, 190.0)
+  expect nerves_named(tab, "Left big toe → Left thumb") == 1
+}
+
+test "a nerve can be drawn with the keyboard alone" {
+  tab = open_to_draw()
+  tab.press_in("Heart", "enter")
+  tab.press_in("Brain", "space")
+  expect nerves_named(tab, "Heart → Brain") == 1
+}
+
+test "a drag that's interrupted, or that ends off the picture, leaves nothing" {
+  tab = open_to_draw()
+  tab.finger_down(css(".stage"), 268.0, 190.0)
+  tab.finger_move(css(".stage"), 732.0, 190.0)
+  expect tab.count(css(".draft")) == 1
+  tab.cancel_touch()
+  drag_through(tab, [(268.0, 190.0), (500.0, 830.0)])
+  expect tab.count(css(".draft")) == 0 and tab.is_disabled("Undo")
+}
+
+test "undoing the junction that a nerve was to start from lets go of it" {
+  tab = open_to_draw()
+  poke(tab, 40.0, 400.0)
+  expect tab.has_text(css(".advice"), "From Junction")
+  tab.click("Undo")
+  point_to(tab, 100.0, 400.0)
+  expect tab.has_text(css(".advice"), "Drag from") and tab.count(css(".draft")) == 0
+}
+
+test "drawing doesn't stop a loop that's playing" {
+  tab = open_to_draw()
+  tab.press("h")
+  wait(1s)
+  drag_through(tab, [(268.0, 190.0), (732.0, 190.0)])
+  wait(3s)
+  expect pulse_count(tab) == 1
+}

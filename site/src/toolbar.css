@@ -1,0 +1,6 @@
+.toolbar { display: grid; grid-template-columns: auto 1fr auto; align-items: center; gap: 6px 14px }
+.segmented [aria-pressed="true"] { background: var(--outline); color: var(--ink) }
+.history { display: flex; gap: 6px }
+
+/* There's always room for two lines, so that the picture doesn't jump when the words change. */
+.advice { display: flex; align-items: center; height: 2.6rem; margin: 0; font-size: 0.9rem; line-height: 1.25 }

@@ -1,0 +1,57 @@
+// The tools, with a line that says what the chosen one does.
+import icons { Icon }
+import ./player
+import ./workshop { Tool }
+
+fn advice() -> Text {
+  match workshop.tool {
+    :tap if player.is_paused => "Paused. Your taps wait for Step or Resume."
+    :tap if player.show.is_circling =>
+      "A pulse is circling! Tap a nerve just ahead of it to pinch it out."
+    :tap => "Tap a finger, a toe or any junction, or press its letter. Hold for a roll."
+    :draw => if workshop.anchor is some(id) {
+      "From {workshop.plan.nodes[id].name}: end on another junction, or anywhere for a new one."
+    } else {
+      "Drag from one junction to another to grow a nerve. Start or end anywhere for a new junction."
+    }
+    :tune => "Pick a junction or a nerve to tune it. Drag to move or bend it."
+  }
+}
+
+pub view Toolbar() {
+  <div class="toolbar">
+    <div class="segmented" role="group" aria-label="Tools">
+      for tool in Tool.all {
+        <button aria-pressed={workshop.tool == tool} on.click={workshop.pick_tool(tool)}>
+          match tool {
+            :tap => <Icon name={icons.pointer}/>
+            :draw => <Icon name={icons.pencil}/>
+            :tune => <Icon name={icons.sliders_horizontal}/>
+          }
+          {tool.label}
+        </button>
+      }
+    </div>
+    <p class="advice" role="status">{advice()}</p>
+    <div class="history">
+      <button
+        class="icon"
+        aria-label="Undo"
+        data-tip="Undo"
+        disabled={not workshop.can_undo}
+        on.click={workshop.undo_step()}
+      >
+        <Icon name={icons.undo_2}/>
+      </button>
+      <button
+        class="icon"
+        aria-label="Redo"
+        data-tip="Redo"
+        disabled={not workshop.can_redo}
+        on.click={workshop.redo_step()}
+      >
+        <Icon name={icons.redo_2}/>
+      </button>
+    </div>
+  </div>
+}
