@@ -12,3 +12,4 @@ h1 { margin: 0; color: var(--outline); font-size: 1.6rem; font-weight: 800 }
 
 .theater { display: grid; grid-template: minmax(0, 1fr) auto / minmax(0, 1fr); gap: 8px }
 aside { display: flex; flex-direction: column; gap: 12px; min-height: 0 }
+.panel { flex: 1; min-height: 0; padding: 14px; overflow-y: auto; border-radius: 16px; background: var(--panel) }

@@ -1,5 +1,6 @@
 import widgets/toasts
 import widgets/tooltips
+import ./inspector { Inspector }
 import ./keys
 import ./player
 import ./score { Score }
@@ -7,6 +8,7 @@ import ./speaker { Speaker, WebAudio }
 import ./stage { Stage }
 import ./toolbar { Toolbar }
 import ./transport { Transport }
+import ./workshop
 
 with Speaker = WebAudio {}
 
@@ -26,7 +28,12 @@ view Page() {
       <Transport/>
     </header>
     <div class="theater"><Stage/><Toolbar/></div>
-    <aside><Score show={player.show}/></aside>
+    <aside>
+      <Score show={player.show}/>
+      <div class="panel">
+        if workshop.tool == :tune { <Inspector/> }
+      </div>
+    </aside>
     <toasts.ToastList/>
     <tooltips.Tooltips/>
   </main>

@@ -1,15 +1,17 @@
 // What pointers do on the picture, with each of the tools.
+import ./anatomy { part_count }
+import ./curve
 import ./player
 import ./point { Point }
 import ./target
-import ./wiring { Id }
+import ./wiring { Bend, Id, Link, Node, widest_bend }
 import ./workshop { Ending }
 
 // A press that moves less than this is a click.
 const click_slack = 8.0
 
 // `was_anchored` tells a second click on a junction, which lets go of it, from the first.
-pub type Drag = drawing(was_anchored: Bool)
+type Drag = drawing(was_anchored: Bool) | moving(junction: Id) | bending(nerve: Id, from: Bend)
 
 // Any number of pointers can drum, but only one at a time can change the wiring.
 data Grip { pointer: Int, drag: Drag, stroke: List<Point> }
@@ -26,16 +28,22 @@ pub fn begin(pointer: Int, point: Point) {
   match workshop.tool {
     :tap => touch(pointer, point)
     :draw => if @grip is none { begin_drawing(pointer, point) }
-    :tune => {}
+    :tune => if @grip is none { begin_tuning(pointer, point) }
   }
 }
 
 pub fn move(pointer: Int, point: Point) {
   if @pressed.has(pointer) { return strum(pointer, point) }
-  if @grip is none { @hover = point }
-  if edit @grip is some(held) and held.pointer == pointer {
-    held.stroke.push(point)
-    @hover = point
+  if @grip is some(other) and other.pointer != pointer { return }
+
+  @hover = point
+  if edit @grip is some(held) { held.stroke.push(point) }
+  if @grip is some(held) and held.has_moved() {
+    match held.drag {
+      :moving(junction) => move_junction(junction, point)
+      :bending(nerve, from) => bend_nerve(nerve, from, held.stroke[0], point)
+      :drawing(_) => {}
+    }
   }
 }
 
@@ -44,6 +52,7 @@ pub fn end(pointer: Int, point: Point) {
   held = take_grip(pointer) else return
   match held.drag {
     :drawing(was_anchored) => end_drawing(held, point, was_anchored)
+    :moving(_) | :bending(_, _) => workshop.commit()
   }
 }
 
@@ -55,9 +64,9 @@ pub fn cancel(pointer: Int) {
 
 pub fn leave() { @hover = none }
 
-// Gives up the nerve that's being drawn.
+// Gives up the nerve that's being drawn, or puts back what's being dragged.
 pub fn put_down() {
-  @grip = none
+  if @grip.take() is not none { workshop.abandon_preview() }
   workshop.set_anchor(none)
 }
 
@@ -67,7 +76,7 @@ pub fn activate(junction: Id) {
     :tap => player.tap(junction)
     :draw if workshop.anchor is none => workshop.set_anchor(junction)
     :draw => workshop.draw_nerve(:existing(junction), [])
-    :tune => {}
+    :tune => workshop.select(:junction(junction))
   }
 }
 
@@ -123,4 +132,32 @@ fn end_drawing(held: Grip, point: Point, was_anchored: Bool) {
 
   under = target.junction_at(workshop.plan, point)
   workshop.draw_nerve(under.map(id => Ending.existing(id)) else :fresh(point), held.stroke)
+}
+
+fn begin_tuning(pointer: Int, point: Point) {
+  match target.at(workshop.plan, point) {
+    :junction(id) => {
+      workshop.select(:junction(id))
+      if id >= part_count { @grip = Grip { pointer, drag: :moving(id), stroke: [point] } }
+    }
+    :nerve(id, _) => {
+      workshop.select(:nerve(id))
+      @grip = Grip { pointer, drag: :bending(id, workshop.plan.links[id].bend), stroke: [point] }
+    }
+    :nothing => workshop.select(:nothing)
+  }
+}
+
+fn move_junction(id: Id, point: Point) {
+  node = workshop.plan.nodes.get(id) else return
+  workshop.preview_node(id, Node { ..node, at: point.nearest_spot() })
+}
+
+// The nerve's middle moves as far to the side as the pointer has, wherever it was grabbed.
+fn bend_nerve(id: Id, from: Bend, grabbed: Point, point: Point) {
+  link = workshop.plan.links.get(id) else return
+  line = curve.of_link(workshop.plan, link)
+  moved = curve.bend_toward(line.start, line.end, point)
+    - curve.bend_toward(line.start, line.end, grabbed)
+  workshop.preview_link(id, Link { ..link, bend: (from + moved).clamp(-widest_bend, widest_bend) })
 }

@@ -5,6 +5,7 @@
 .halo { fill: transparent; stroke: transparent; stroke-width: 3 }
 .junction:hover .halo { fill: #fff2 }
 .pressed .halo, .junction:focus-visible .halo { stroke: #fff }
+.twitch { fill: none; stroke: currentColor; stroke-width: 3; stroke-linecap: round; stroke-dasharray: 1 9 }
 
 text { fill: var(--ink); font-weight: 800; text-anchor: middle; dominant-baseline: central }
 .key { font-size: 21px }

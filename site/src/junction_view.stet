@@ -24,6 +24,7 @@ pub view JunctionView(id: Id, node: Node, junction: Junction, is_pressed: Bool, 
   >
     <circle class="halo" r={@radius + 7}/>
     <circle class="knob" r={@radius}/>
+    if node.twitch > 0 { <circle class="twitch" r={@radius + 12}/> }
     if node.trigger.needs > 1 {
       <text class="charge">"{junction.charge()}/{node.trigger.needs}"</text>
     } else {

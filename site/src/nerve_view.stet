@@ -29,10 +29,11 @@ fn stretch_path(line: Curve, at: Size, count: Size) -> Text {
   line.path(F64(at) / F64(count) + inset, F64(at + 1) / F64(count) - inset)
 }
 
-pub view NerveView(line: Curve, link: Link, nerve: Nerve, name: Str) {
+pub view NerveView(line: Curve, link: Link, nerve: Nerve, name: Str, is_selected: Bool) {
   live paths = List.filled_by(link.crossing, at => stretch_path(line, at, link.crossing))
 
-  <g class="nerve {pace_of(line, link).name}" data-name={name}>
+  <g class="nerve {pace_of(line, link).name}" class.selected={is_selected} data-name={name}>
+    if is_selected { <path class="highlight" d={line.path()}/> }
     for at, path in @paths key at {
       <path class="stretch" class.resting={nerve.stretches.get(at)?.is_resting() == true} d={path}/>
     }

@@ -3,6 +3,7 @@ import ./performance { Cue, Holder, Performance, ticks_per_beat }
 import ./point { picture_width }
 import ./speaker { Speaker }
 import ./tour
+import ./voice { Sound }
 import ./wiring { Id, Wiring }
 
 pub const slowest_tempo = 30
@@ -89,6 +90,13 @@ pub fn toggle_pause() { @is_paused = not @is_paused }
 pub fn toggle_mute() { @is_muted = not @is_muted }
 
 pub fn set_tempo(chosen: Tempo) { @tempo = chosen }
+
+pub fn set_twitching(is_on: Bool) { @show.set_twitching(is_on) }
+
+// Plays a sound apart from the body. Its time has long gone by, so it comes at once.
+pub fn audition(sound: Sound) {
+  if not @is_muted { Speaker.play(sound, 0.0, 0.0) }
+}
 
 pub fn hush() { @show.hush() }
 

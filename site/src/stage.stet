@@ -65,6 +65,7 @@ view Nerves() {
       link={link}
       nerve={player.show.network.nerves[id]}
       name={player.show.network.wiring.name_of(link)}
+      is_selected={workshop.is_tuning(:nerve(id))}
     />
   }
 }
@@ -83,7 +84,9 @@ view Junctions() {
       id={id}
       node={node}
       junction={player.show.network.junctions[id]}
-      is_pressed={player.show.is_pressed(id) or workshop.anchor == id}
+      is_pressed={
+        player.show.is_pressed(id) or workshop.anchor == id or workshop.is_tuning(:junction(id))
+      }
       role="button"
       tabindex="0"
       aria-label={node.name}

@@ -3,3 +3,4 @@
 .tempo { display: flex; flex: 1; align-items: center; gap: 8px; margin-inline-start: 6px }
 .tempo input { flex: 1; width: 6rem; min-width: 4rem }
 .tempo span { min-width: 4rem; font-variant-numeric: tabular-nums; white-space: nowrap }
+.twitching { margin-inline-end: 10px }

@@ -4,6 +4,17 @@ import ./player
 
 pub view Transport() {
   <div class="transport">
+    if player.show.network.wiring.has_twitches() {
+      <label class="twitching">
+        <input
+          type="checkbox"
+          role="switch"
+          checked={player.show.is_twitching}
+          on.change={player.set_twitching(checked)}
+        />
+        "Twitching"
+      </label>
+    }
     <button class="pause" class.primary={player.is_paused} on.click={player.toggle_pause()}>
       <Icon name={if player.is_paused { icons.play } else { icons.pause }}/>
       if player.is_paused { "Resume" } else { "Pause" }

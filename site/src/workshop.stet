@@ -4,7 +4,7 @@ import widgets/toasts
 import ./drawing
 import ./player
 import ./point { Point }
-import ./wiring { Id, Wiring }
+import ./wiring { Id, Link, Node, Wiring }
 
 pub table Tool | label: Str {
   tap          | "Tap"
@@ -43,9 +43,25 @@ fn apply(take next: Wiring) {
 }
 
 // Shows and plays a change that's still being made. Any number of these make one step to undo.
-pub fn preview(take next: Wiring) {
+fn preview(take next: Wiring) {
   if @before_preview is none { @before_preview = @plan }
   apply(next)
+}
+
+pub fn preview_node(id: Id, take node: Node) {
+  var next = @plan
+  next.replace_node(id, node)
+  preview(next)
+}
+
+pub fn preview_link(id: Id, link: Link) {
+  var next = @plan
+  next.replace_link(id, link)
+  preview(next)
+}
+
+pub fn abandon_preview() {
+  if @before_preview.take() is some(before) { apply(before) }
 }
 
 pub fn commit() {
@@ -79,6 +95,19 @@ pub fn pick_tool(chosen: Tool) {
 pub fn select(chosen: Selection) {
   commit()
   @selection = chosen
+}
+
+pub fn is_tuning(part: Selection) -> Bool { @tool == :tune and @selection == part }
+
+pub fn remove_selection() {
+  var next = @plan
+  match @selection {
+    :junction(id) => next.remove_node(id)
+    :nerve(id) => next.remove_link(id)
+    :nothing => {}
+  }
+
+  change(next)
 }
 
 pub fn set_anchor(junction: Id?) { @anchor = junction }

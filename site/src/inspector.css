@@ -1,0 +1,14 @@
+.inspector { display: flex; flex-direction: column; gap: 10px; outline: none }
+header { display: flex; align-items: center; gap: 6px }
+h2 { flex: 1; margin: 0; font-size: 1.05rem }
+p { margin: 6px 0 0; font-size: 0.9rem }
+
+.voices { display: grid; grid-template-columns: repeat(4, 1fr); gap: 5px }
+.voices [aria-pressed="true"] { background: currentColor }
+.voices [aria-pressed="true"] span { color: var(--ink) }
+
+.slider { display: grid; grid-template-columns: 4.6rem minmax(0, 1fr) 6.4rem; align-items: center; gap: 8px }
+.slider input { width: 100%; min-width: 0 }
+output { color: var(--muted-foreground); font-size: 0.9rem; text-align: end }
+
+ul { display: grid; gap: 4px; margin: 0; padding: 8px 0 0; border-top: 1px solid #fff2; list-style: none; font-size: 0.9rem }
