@@ -15,3 +15,13 @@
   --dropped: #ff7b7b;
   --resting: #a1475f;
 }
+
+/* The page is always dark, and the look's grays are tinted to match it. */
+:root, .dark {
+  --background: var(--ink);
+  --popover: #2c1d54;
+  --muted: #30215a;
+  --secondary: #3a2969;
+  --accent: #4a3682;
+  --muted-foreground: #c4b9e0;
+}

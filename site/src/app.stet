@@ -1,5 +1,6 @@
 import widgets/toasts
 import widgets/tooltips
+import ./body_picker { BodyPicker }
 import ./inspector { Inspector }
 import ./keys
 import ./player
@@ -29,6 +30,7 @@ view Page() {
     </header>
     <div class="theater"><Stage/><Toolbar/></div>
     <aside>
+      <BodyPicker/>
       <Score show={player.show}/>
       <div class="panel">
         if workshop.tool == :tune { <Inspector/> }

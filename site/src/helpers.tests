@@ -42,3 +42,9 @@ pub fn drag_through(tab: BrowserTab, points: [(F64, F64)]) {
 }
 
 pub fn nerves_named(tab: BrowserTab, name: Str) -> Int { tab.count(css("[data-name='{name}']")) }
+
+pub fn draw_by_keys(tab: BrowserTab, start: Str, end: Str) {
+  tab.click("Draw")
+  tab.press_in(start, "enter")
+  tab.press_in(end, "enter")
+}

@@ -8,7 +8,8 @@ p { margin: 6px 0 0; font-size: 0.9rem }
 .voices [aria-pressed="true"] span { color: var(--ink) }
 
 .slider { display: grid; grid-template-columns: 4.6rem minmax(0, 1fr) 6.4rem; align-items: center; gap: 8px }
-.slider input { width: 100%; min-width: 0 }
+.slider > * { grid-column: auto }
+.slider input { width: 100%; min-width: 0; height: 1.6rem; min-height: 0 }
 output { color: var(--muted-foreground); font-size: 0.9rem; text-align: end }
 
 ul { display: grid; gap: 4px; margin: 0; padding: 8px 0 0; border-top: 1px solid #fff2; list-style: none; font-size: 0.9rem }

@@ -1,19 +1,13 @@
 // The performance that the page is playing, and the clock that drives it.
+import ./bodies { Body, Piece, Tempo }
 import ./performance { Cue, Holder, Performance, ticks_per_beat }
 import ./point { picture_width }
 import ./speaker { Speaker }
-import ./tour
 import ./voice { Sound }
 import ./wiring { Id, Wiring }
 
-pub const slowest_tempo = 30
-pub const fastest_tempo = 200
-
-// In beats a minute.
-pub type Tempo = Int where slowest_tempo <= it <= fastest_tempo
-
-pub var show = Performance(tour.body)
-pub var tempo: Tempo = 124
+pub var show = Performance(Body.twinge.original().wiring)
+pub var tempo: Tempo = Body.twinge.original().tempo
 pub var is_paused = false
 pub var is_muted = false
 
@@ -87,6 +81,8 @@ pub fn step(at_ms: F64) {
 
 pub fn toggle_pause() { @is_paused = not @is_paused }
 
+pub fn resume() { @is_paused = false }
+
 pub fn toggle_mute() { @is_muted = not @is_muted }
 
 pub fn set_tempo(chosen: Tempo) { @tempo = chosen }
@@ -109,3 +105,8 @@ pub fn release(holder: Holder) { @show.release(holder) }
 pub fn pinch(nerve: Id, stretch: Size) { @show.pinch(nerve, stretch) }
 
 pub fn rewire(take wiring: Wiring) { @show.rewire(wiring) }
+
+pub fn load(piece: Piece) {
+  @show = Performance(piece.wiring)
+  @tempo = piece.tempo
+}

@@ -23,6 +23,11 @@ pub fn Sketch.junction(edit self, name: Str, x: Across, y: Down, voice: Voice, n
   @wiring.replace_node(id, Node { ..@wiring.nodes[id], name })
 }
 
+pub fn Sketch.sound(edit self, name: Str, voice: Voice, note: Note) {
+  id = id_named(@wiring, name)
+  @wiring.replace_node(id, Node { ..@wiring.nodes[id], sound: Sound { voice, note } })
+}
+
 pub fn Sketch.trigger(edit self, name: Str, needs: Needed = 1, window: Span = 2, rest: Rest = 1) {
   id = id_named(@wiring, name)
   @wiring.replace_node(id, Node { ..@wiring.nodes[id], trigger: Trigger { needs, window, rest } })

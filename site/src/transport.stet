@@ -1,5 +1,6 @@
 // The controls for time: pausing, stepping, hushing, the tempo and muting.
 import icons { Icon }
+import ./bodies
 import ./player
 
 pub view Transport() {
@@ -27,8 +28,8 @@ pub view Transport() {
       <input
         type="range"
         aria-label="Tempo"
-        min={player.slowest_tempo}
-        max={player.fastest_tempo}
+        min={bodies.slowest_tempo}
+        max={bodies.fastest_tempo}
         value={player.tempo}
         on.input={player.set_tempo(value)}
       />

@@ -87,6 +87,14 @@ pub fn redo_step() {
   if @history.redo(edit next) { apply(next) }
 }
 
+// Forgets all about the wiring that was being worked on.
+pub fn start_afresh() {
+  @history.clear()
+  @before_preview = none
+  @selection = :nothing
+  @anchor = none
+}
+
 pub fn pick_tool(chosen: Tool) {
   @tool = chosen
   @anchor = none

@@ -1,0 +1,74 @@
+// Which body is on the stage, and the saving of each one's changes.
+import json { Json }
+import storage
+import ./bodies { Body, Piece }
+import ./gestures
+import ./player
+import ./workshop
+
+// Only the bodies that have been changed are here.
+data Shelf is Json { pieces: Map<Body, Piece> = Map() }
+
+live shelf = storage.slot("bodies", Shelf {}, on.outside_change: follow_other_tab())
+live last_chosen = storage.slot("chosen", Body.twinge)
+
+pub var current = Body.twinge
+
+// The piece as it was when it was last opened or saved.
+var kept = Body.twinge.original()
+
+pub live piece = Piece { wiring: workshop.plan, tempo: player.tempo }
+pub live is_changed = @piece != @current.original()
+
+fn saved(body: Body) -> Piece { @shelf.value.pieces.get(body) else body.original() }
+
+task keep_saved {
+  open(@last_chosen.value)
+  loop {
+    await until @piece != @kept
+    save()
+  }
+}
+
+fn save() {
+  @kept = @piece
+  (body, changed) = (@current, if @is_changed { some(@piece) } else { none })
+  @shelf.change(it => {
+    if changed is some(latest) { it.pieces[body] = latest } else { _ = it.pieces.swap_remove(body) }
+  })
+}
+
+fn open(body: Body) {
+  gestures.put_down()
+  workshop.start_afresh()
+  @current = body
+  @kept = saved(body)
+  player.load(@kept)
+}
+
+// Undo is cleared, since it would take back the other tab's work.
+fn follow_other_tab() {
+  if saved(@current) == @kept { return }
+
+  gestures.put_down()
+  workshop.start_afresh()
+  @kept = saved(@current)
+  player.rewire(@kept.wiring)
+  player.set_tempo(@kept.tempo)
+}
+
+// Puts a body on the stage and sets it going. Choosing the one that's there starts it again.
+pub fn choose(body: Body) {
+  if body == @current { player.hush() } else { open(body) }
+  @last_chosen.set(body)
+  player.resume()
+  player.set_twitching(true)
+  for part in body.opening() { player.tap(part.id()) }
+}
+
+pub fn reset() {
+  original = @current.original()
+  workshop.select(:nothing)
+  workshop.change(original.wiring)
+  player.set_tempo(original.tempo)
+}

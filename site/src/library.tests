@@ -1,0 +1,73 @@
+import test_tabs { BrowserTab, css, open_blank_tab, open_tab, wait }
+import ./helpers { Ear, draw_by_keys, nerves_named, pulse_count }
+import ./speaker { Speaker }
+
+with test_tabs, Speaker = Ear {}
+
+fn chosen(tab: BrowserTab) -> List<Text> { tab.texts(css(".choices [aria-pressed=true]")) }
+
+test "choosing a groove sets it going at its own tempo, even if the page was paused" {
+  tab = open_tab("/")
+  tab.click("Pause")
+  tab.click("Butterflies")
+  wait(1s)
+  expect pulse_count(tab) >= 5 and tab.is_visible("116 bpm")
+  tab.click("Blank")
+  expect pulse_count(tab) == 0 and tab.count(css(".nerve")) == 0
+}
+
+test "each body keeps its own changes, through a reload" {
+  tab = open_tab("/")
+  draw_by_keys(tab, "Heart", "Brain")
+  tab.click("Blank")
+  expect tab.is_disabled("Undo")
+  draw_by_keys(tab, "Left thumb", "Brain")
+  tab.type("Tempo", "77")
+  tab.reload()
+  expect chosen(tab) == ["Blank"] and tab.is_visible("77 bpm") and tab.count(css(".nerve")) == 1
+  tab.click("First twinge")
+  expect nerves_named(tab, "Heart → Brain") == 1 and tab.is_visible("124 bpm")
+}
+
+test "a groove is silent after a reload, until it's asked for" {
+  tab = open_tab("/")
+  tab.click("Jitterbug")
+  tab.reload()
+  wait(1s)
+  expect pulse_count(tab) == 0 and not tab.is_checked("Twitching")
+  tab.click("Twitching")
+  wait(1s)
+  expect pulse_count(tab) > 0
+}
+
+test "Reset brings back the original wiring, and can be undone" {
+  tab = open_tab("/")
+  expect tab.is_disabled("Reset this body")
+  draw_by_keys(tab, "Heart", "Brain")
+  tab.click("Reset this body")
+  expect nerves_named(tab, "Heart → Brain") == 0 and tab.is_disabled("Reset this body")
+  tab.click("Undo")
+  tab.reload()
+  expect nerves_named(tab, "Heart → Brain") == 1
+}
+
+test "two tabs on one body keep each other's nerves" {
+  (first, second) = (open_tab("/"), open_tab("/"))
+  draw_by_keys(first, "Heart", "Brain")
+  draw_by_keys(second, "Liver", "Brain")
+  for tab in [first, second] {
+    expect nerves_named(tab, "Heart → Brain") == 1 and nerves_named(tab, "Liver → Brain") == 1
+  }
+
+  expect first.is_disabled("Undo")
+}
+
+test "the page still plays with damaged or full storage" {
+  tab = open_blank_tab()
+  tab.store(:local, "bodies", "[nonsense")
+  tab.visit("/")
+  tab.set_storage_full(true)
+  draw_by_keys(tab, "Heart", "Brain")
+  wait(1s)
+  expect nerves_named(tab, "Heart → Brain") == 1 and nerves_named(tab, "Throat → Brain") == 1
+}
