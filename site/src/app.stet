@@ -3,7 +3,9 @@ import widgets/tooltips
 import ./body_picker { BodyPicker }
 import ./inspector { Inspector }
 import ./keys
+import ./lesson_list { LessonList }
 import ./player
+import ./progress
 import ./score { Score }
 import ./speaker { Speaker, WebAudio }
 import ./stage { Stage }
@@ -33,7 +35,7 @@ view Page() {
       <BodyPicker/>
       <Score show={player.show}/>
       <div class="panel">
-        if workshop.tool == :tune { <Inspector/> }
+        if workshop.tool == :tune { <Inspector/> } else if progress.is_teaching { <LessonList/> }
       </div>
     </aside>
     <toasts.ToastList/>

@@ -33,7 +33,7 @@ pub data Spark { fate: Fate, at: Point }
 // What was heard and seen in one tick. It stays true when the wiring changes.
 pub data Entry { tick: Int, strikes: List<Strike>, sparks: List<Spark> }
 
-pub data Tally { hits: Int = 0, collided: Int = 0, dropped: Int = 0 }
+pub data Tally { hits: Int = 0, collided: Int = 0, dropped: Int = 0, loops_stopped: Int = 0 }
 
 pub type Performance {
   pub readonly network: Network,
@@ -75,7 +75,7 @@ pub fn Performance.set_twitching(edit self, is_on: Bool) { @is_twitching = is_on
 pub fn Performance.pinch(edit self, nerve: Id, stretch: Size) {
   @network.pinch(nerve, stretch)
   @quiet_ticks = 0
-  @is_circling = will_circle(@network)
+  @look_ahead()
 }
 
 pub fn Performance.rewire(edit self, take wiring: Wiring) {
@@ -121,8 +121,15 @@ pub fn Performance.advance(edit self) -> Entry {
   @remember(entry)
   @now += 1
   @quiet_ticks = if taps.is_empty() and @network.is_still() { @quiet_ticks + 1 } else { 0 }
-  if not taps.is_empty() or not @network.has_pulse() { @is_circling = will_circle(@network) }
+  if not taps.is_empty() or not @network.has_pulse() { @look_ahead() }
   entry
+}
+
+// Left alone, a loop goes on as it was forecast to, so only a tap or a pinch calls for this.
+fn Performance.look_ahead(edit self) {
+  was_circling = @is_circling
+  @is_circling = will_circle(@network)
+  if was_circling and not @is_circling { @tally.loops_stopped += 1 }
 }
 
 fn Performance.taps_due(self) -> List<Id> {

@@ -62,7 +62,7 @@ test "only a pulse that's bound for a loop counts as circling" {
   for _ in 0..16 { _ = show.advance() }
   expect show.is_circling
   _ = show.advance()
-  expect not show.is_circling
+  expect not show.is_circling and show.tally.loops_stopped == 1
 }
 
 test "a collision is recorded where it happens, and is counted once" {

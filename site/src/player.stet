@@ -96,6 +96,8 @@ pub fn audition(sound: Sound) {
 
 pub fn hush() { @show.hush() }
 
+pub fn cue(next: Cue) { @show.cue(next) }
+
 pub fn tap(junction: Id) { @show.cue(Cue { junction }) }
 
 pub fn press(holder: Holder, junction: Id) { @show.press(holder, junction) }

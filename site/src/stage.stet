@@ -9,6 +9,7 @@ import ./junction_view { JunctionView }
 import ./nerve_view { NerveView }
 import ./player
 import ./point { Point, picture_height, picture_width }
+import ./progress
 import ./pulses { Pulses }
 import ./reaction
 import ./workshop
@@ -44,6 +45,7 @@ pub view Stage() {
     <Nerves/>
     <Draft/>
     <Pulses/>
+    <Beacons/>
     <Junctions/>
     <Flashes entries={player.show.latest(flash_ticks)}/>
   </svg>
@@ -75,6 +77,20 @@ view Draft() {
   if workshop.anchor is some(id) and gestures.hover is some(end) {
     start = workshop.plan.nodes[id].at.point()
     <path class="draft" d={Curve(start, end, drawing.bend_of(start, end, gestures.stroke)).path()}/>
+  }
+}
+
+view Beacons() {
+  for part in progress.pointed_at {
+    <g class="beacon" transform="translate({part.x} {part.y})" aria-hidden="true">
+      <circle r="34"/>
+      <g class="bubble">
+        <path d="M -30 -82 h 60 a 17 17 0 0 1 0 34 h -21 l -9 11 l -9 -11 h -21 a 17 17 0 0 1 0 -34 Z"/>
+        <text y="-58">
+          if progress.opened == :drop { "Hold!" } else { "Tap!" }
+        </text>
+      </g>
+    </g>
   }
 }
 
