@@ -1,11 +1,10 @@
 import widgets/toasts
 import widgets/tooltips
 import ./body_picker { BodyPicker }
+import ./guide { Guide }
 import ./inspector { Inspector }
 import ./keys
-import ./lesson_list { LessonList }
 import ./player
-import ./progress
 import ./score { Score }
 import ./speaker { Speaker, WebAudio }
 import ./stage { Stage }
@@ -35,7 +34,7 @@ view Page() {
       <BodyPicker/>
       <Score show={player.show}/>
       <div class="panel">
-        if workshop.tool == :tune { <Inspector/> } else if progress.is_teaching { <LessonList/> }
+        if workshop.tool == :tune { <Inspector/> } else { <Guide/> }
       </div>
     </aside>
     <toasts.ToastList/>

@@ -1,12 +1,54 @@
-// What the keyboard does.
+// What the keyboard does. Letters drum, and the other keys run commands.
+import widgets/shortcuts { Command }
 import ./anatomy
+import ./gestures
 import ./player
+import ./workshop { Tool }
+
+pub type Order = pick(Tool) | pause | step | hush | undo | redo | remove | let_go
+
+pub const commands: List<Command<Order>> = [
+  Command { id: :pick(:tap), label: "Tap", keys: "1" },
+  Command { id: :pick(:draw), label: "Draw", keys: "2" },
+  Command { id: :pick(:tune), label: "Tune", keys: "3" },
+  Command { id: :pause, label: "Pause or resume", keys: "," },
+  Command { id: :step, label: "Step one tick", keys: "." },
+  Command { id: :hush, label: "Hush", keys: "0" },
+  Command { id: :undo, label: "Undo", keys: "mod+z" },
+  Command { id: :redo, label: "Redo", keys: "mod+shift+z" },
+  Command { id: :remove, label: "Remove what you're tuning", keys: "backspace" },
+  Command { id: :let_go, label: "Give up drawing or dragging", keys: "escape" },
+]
+
+var listener = shortcuts.Listener()
 
 pub fn down(event: KeyEvent) {
+  if event.key == "Delete" { return run(:remove, event) }
+  if @listener.press(event, commands) is some(order) { return run(order, event) }
   if event.in_text_field or event.ctrl or event.meta or event.alt { return }
+
   part = anatomy.part_for_key(event.key) else return
   event.prevent_default()
   if not event.repeat { player.press(:key(part.key), part.id()) }
 }
 
-pub fn up(event: KeyEvent) { player.release(:key(event.key.lower_ascii())) }
+pub fn up(event: KeyEvent) {
+  // A Mac doesn't report the keys that are let go while Command is down.
+  if event.key == "Meta" { return player.release_all() }
+  player.release(:key(event.key.lower_ascii()))
+}
+
+fn run(order: Order, event: KeyEvent) {
+  // A drag can't outlast a change to its tool or to what it's dragging.
+  if order is not (:pause | :step | :hush) { gestures.put_down() }
+  match order {
+    :pick(tool) => workshop.pick_tool(tool)
+    :pause => player.toggle_pause()
+    :step => player.step(event.time_stamp)
+    :hush => player.hush()
+    :undo => workshop.undo_step()
+    :redo => workshop.redo_step()
+    :remove => if workshop.tool == :tune { workshop.remove_selection() }
+    :let_go => {}
+  }
+}

@@ -104,6 +104,8 @@ pub fn press(holder: Holder, junction: Id) { @show.press(holder, junction) }
 
 pub fn release(holder: Holder) { @show.release(holder) }
 
+pub fn release_all() { @show.release_all() }
+
 pub fn pinch(nerve: Id, stretch: Size) { @show.pinch(nerve, stretch) }
 
 pub fn rewire(take wiring: Wiring) { @show.rewire(wiring) }

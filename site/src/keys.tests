@@ -1,0 +1,61 @@
+import test_tabs { css, open_tab, wait }
+import ./helpers { Ear, has_fired, nerves_named, point_to, pulse_count }
+import ./speaker { Speaker }
+
+with test_tabs, Speaker = Ear {}
+
+test "the keys pause, step and hush" {
+  tab = open_tab("/")
+  tab.press(",")
+  tab.press("h")
+  wait(1s)
+  expect pulse_count(tab) == 0
+  tab.press(".")
+  expect has_fired(tab, "Right big toe")
+  tab.press("0")
+  expect pulse_count(tab) == 0
+}
+
+test "a letter with Control is left to the browser" {
+  tab = open_tab("/")
+  tab.press("ctrl+h")
+  wait(1s)
+  expect Speaker.play.calls.is_empty()
+}
+
+test "Delete removes only with the Tune tool, and the keys undo and redo that" {
+  tab = open_tab("/")
+  tab.press("3")
+  tab.press_in("Heart", "enter")
+  tab.press("1")
+  tab.press("delete")
+  expect nerves_named(tab, "Left shoulder → Heart") == 1
+  tab.press("3")
+  tab.press("backspace")
+  expect nerves_named(tab, "Left shoulder → Heart") == 0
+  tab.press("ctrl+z")
+  expect nerves_named(tab, "Left shoulder → Heart") == 1
+  tab.press("ctrl+shift+z")
+  expect nerves_named(tab, "Left shoulder → Heart") == 0
+}
+
+test "Escape puts back a junction that's being dragged" {
+  tab = open_tab("/")
+  tab.press("3")
+  point_to(tab, 500.0, 402.0)
+  tab.pointer_down()
+  point_to(tab, 560.0, 430.0)
+  tab.press("escape")
+  point_to(tab, 570.0, 440.0)
+  tab.pointer_up()
+  expect tab.attribute("Heart", "transform") == "translate(500 402)" and tab.is_disabled("Undo")
+}
+
+test "the guide lists the keys, and has lessons only for the first body" {
+  tab = open_tab("/")
+  expect tab.texts(css("[role=tab]")) == ["Try this", "The rules", "Keys"]
+  tab.click("Blank")
+  expect tab.texts(css("[role=tab][aria-selected=true]")) == ["The rules"]
+  tab.click("Keys")
+  expect tab.is_visible("Step one tick")
+}
