@@ -6,6 +6,7 @@ import ./inspector { Inspector }
 import ./keys
 import ./player
 import ./score { Score }
+import ./sharing { ShareDialog }
 import ./speaker { Speaker, WebAudio }
 import ./stage { Stage }
 import ./toolbar { Toolbar }
@@ -37,6 +38,7 @@ view Page() {
         if workshop.tool == :tune { <Inspector/> } else { <Guide/> }
       </div>
     </aside>
+    <ShareDialog/>
     <toasts.ToastList/>
     <tooltips.Tooltips/>
   </main>

@@ -20,6 +20,7 @@ pub table Body | label: Str     | blurb: Str {
   butterflies  | "Butterflies"  | "Five loops drift in and out of step. Pinch them out, and tap them back in."
   crossfire    | "Crossfire"    | "Every nerve is two-way, so each tap floods the body until it meets another."
   blank        | "Blank"        | "This one came with no nerves at all. Choose Draw, and grow your own."
+  gift         | "Gift"         | "Someone sent you this one. Tap around to wake it up."
 }
 
 pub Body is Json
@@ -34,7 +35,7 @@ pub fn Body.original(self) -> Piece {
     :jitterbug => Piece { wiring: jitterbug, tempo: 104 }
     :butterflies => Piece { wiring: butterflies, tempo: 116 }
     :crossfire => Piece { wiring: crossfire, tempo: 132 }
-    :blank => Piece { wiring: Wiring(), tempo: 120 }
+    :blank | :gift => Piece { wiring: Wiring(), tempo: 120 }
   }
 }
 

@@ -1,12 +1,12 @@
 // The row of bodies to choose from.
 import icons { Icon }
-import ./bodies { Body }
 import ./library
+import ./sharing
 
 pub view BodyPicker() {
   <section class="bodies" aria-label="Bodies">
     <div class="choices">
-      for body in Body.all {
+      for body in library.choices {
         <button
           class="small"
           aria-pressed={library.current == body}
@@ -22,10 +22,18 @@ pub view BodyPicker() {
         class="small icon"
         aria-label="Reset this body"
         data-tip="Reset this body"
-        disabled={not library.is_changed}
+        disabled={not library.is_changed or library.current == :gift}
         on.click={library.reset()}
       >
         <Icon name={icons.rotate_ccw}/>
+      </button>
+      <button
+        class="small icon"
+        aria-label="Share this body"
+        data-tip="Share this body"
+        on.click={sharing.share()}
+      >
+        <Icon name={icons.share_2}/>
       </button>
     </div>
   </section>

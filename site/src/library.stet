@@ -20,6 +20,9 @@ var kept = Body.twinge.original()
 pub live piece = Piece { wiring: workshop.plan, tempo: player.tempo }
 pub live is_changed = @piece != @current.original()
 
+pub live choices =
+  Body.all.filter(body => body != :gift or @current == :gift or @shelf.value.pieces.has(:gift))
+
 fn saved(body: Body) -> Piece { @shelf.value.pieces.get(body) else body.original() }
 
 task keep_saved {
@@ -71,4 +74,12 @@ pub fn reset() {
   workshop.select(:nothing)
   workshop.change(original.wiring)
   player.set_tempo(original.tempo)
+}
+
+// There's room for one gift, and Undo brings back the one that this replaces.
+pub fn receive(gift: Piece) {
+  open(:gift)
+  @last_chosen.set(:gift)
+  if @is_changed { workshop.change(gift.wiring) } else { player.rewire(gift.wiring) }
+  player.set_tempo(gift.tempo)
 }

@@ -1,0 +1,57 @@
+import test_tabs { BrowserTab, css, open_tab, wait }
+import ./helpers { Ear, draw_by_keys, nerves_named }
+import ./speaker { Speaker }
+
+with test_tabs, Speaker = Ear {}
+
+// The address that the Share dialog copies, without its site.
+fn shared_address(tab: BrowserTab) -> Text {
+  tab.click("Share this body")
+  wait(100ms)
+  tab.click("Copy link")
+  (_, code) = (tab.copied() else "").cut('#')
+  "/#{code else panic("the link has no body in it")}"
+}
+
+test "a friend gets the same body and tempo, beside her own, and can change it" {
+  tab = open_tab("/")
+  tab.click("Blank")
+  draw_by_keys(tab, "Left thumb", "Brain")
+  tab.type("Tempo", "77")
+  address = shared_address(tab)
+
+  friend = open_tab("/", browser: "friend")
+  draw_by_keys(friend, "Heart", "Brain")
+  expect not friend.is_visible("Gift")
+  friend.visit(address)
+  wait(100ms)
+  expect friend.texts(css(".choices [aria-pressed=true]")) == ["Gift"]
+    and friend.is_visible("77 bpm")
+  expect friend.count(css(".nerve")) == 1 and nerves_named(friend, "Left thumb → Brain") == 1
+  draw_by_keys(friend, "Right thumb", "Brain")
+  friend.reload()
+  expect friend.count(css(".nerve")) == 2
+  friend.click("First twinge")
+  expect nerves_named(friend, "Heart → Brain") == 1
+}
+
+test "a second gift replaces the first, and Undo brings that back" {
+  tab = open_tab("/")
+  first = shared_address(tab)
+  tab.click("Blank")
+  second = shared_address(tab)
+  friend = open_tab(first, browser: "friend")
+  wait(100ms)
+  friend.visit(second)
+  wait(100ms)
+  expect friend.count(css(".nerve")) == 0
+  friend.click("Undo")
+  expect nerves_named(friend, "Throat → Brain") == 1
+}
+
+test "a link that's cut short says so, and changes nothing" {
+  address = shared_address(open_tab("/"))
+  friend = open_tab(address.first_bytes(address.size - 40), browser: "friend")
+  wait(100ms)
+  expect friend.has_text(css(".toast"), "That link is damaged") and not friend.is_visible("Gift")
+}
