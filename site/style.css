@@ -16,12 +16,13 @@
   --resting: #a1475f;
 }
 
-/* The page is always dark, and the look's grays are tinted to match it. */
+/* The page is always dark, and the look's dark grays are tinted to match it. */
 :root, .dark {
-  --background: var(--ink);
-  --popover: #2c1d54;
-  --muted: #30215a;
-  --secondary: #3a2969;
-  --accent: #4a3682;
-  --muted-foreground: #c4b9e0;
+  color-scheme: dark;
+  --background: light-dark(white, #170f2e);
+  --popover: light-dark(white, #2c1d54);
+  --muted: light-dark(white, #30215a);
+  --secondary: light-dark(white, #3a2969);
+  --accent: light-dark(white, #42307a);
+  --muted-foreground: light-dark(black, #c4b9e0);
 }

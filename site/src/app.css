@@ -1,6 +1,6 @@
 main {
   display: grid;
-  grid-template: auto minmax(0, 1fr) / minmax(0, 1fr) clamp(340px, 31vw, 460px);
+  grid-template: auto minmax(0, 1fr) / minmax(0, 1fr) clamp(356px, 31vw, 460px);
   gap: 10px 20px;
   height: 100dvh;
   padding: 14px 20px;
@@ -8,8 +8,29 @@ main {
 }
 
 header { grid-column: 1 / -1; display: flex; flex-wrap: wrap; align-items: center; justify-content: space-between; gap: 8px 24px }
+hgroup { display: flex; flex-flow: row wrap; align-items: baseline; gap: 0 14px }
+hgroup p { margin: 0; color: var(--muted-foreground) }
 h1 { margin: 0; color: var(--outline); font-size: 1.6rem; font-weight: 800 }
 
 .theater { display: grid; grid-template: minmax(0, 1fr) auto / minmax(0, 1fr); gap: 8px }
 aside { display: flex; flex-direction: column; gap: 12px; min-height: 0 }
 .panel { flex: 1; min-height: 0; padding: 14px; overflow-y: auto; border-radius: 16px; background: var(--panel) }
+
+/* The header keeps to one row, so that the picture doesn't jump when a switch is added to it. */
+@media (900px <= width < 1400px) {
+  hgroup p { display: none }
+}
+
+@media (900px <= width < 1080px) {
+  h1 { font-size: 1.1rem }
+}
+
+/* On a small screen the page scrolls, and the body comes before the transport. */
+@media (width < 900px), (height < 520px) {
+  main { display: flex; flex-direction: column; height: auto; min-height: 100dvh; padding: 12px }
+  header { display: contents }
+  hgroup { order: -2 }
+  h1 { font-size: 1.35rem }
+  .theater { order: -1; grid-template-rows: min(80vw, 80dvh) auto }
+  .panel { overflow: visible }
+}

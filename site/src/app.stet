@@ -27,7 +27,10 @@ view Page() {
     on.keyup={keys.up(event)}
   >
     <header>
-      <h1>"The Tingling Nerve Drum"</h1>
+      <hgroup>
+        <h1>"The Tingling Nerve Drum"</h1>
+        <p>"Poke a toe. Hear it race to the brain."</p>
+      </hgroup>
       <Transport/>
     </header>
     <div class="theater"><Stage/><Toolbar/></div>

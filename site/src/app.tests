@@ -174,3 +174,20 @@ test "pulses from both thumbs burst in the middle of the chest" {
   steps(tab, 9)
   expect tab.count(css("[transform='translate(500.0 335.0)'] > .collision")) == 1
 }
+
+test "the page fits a phone" {
+  tab = open_tab("/")
+  tab.resize(360, 740)
+  tab.click("Jitterbug")
+  tab.click("Tune")
+  tab.press_in("Heart", "enter")
+  expect not tab.overflows_horizontally(css("html"))
+  expect tab.bounding_box(css(".stage")).width > 320.0
+}
+
+test "no run of random steps breaks the page" {
+  set_time_limit(120s)
+  tab = open_tab("/")
+  tab.set_frame_rate(10)
+  tab.run_random_steps(80)
+}

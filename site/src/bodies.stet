@@ -14,13 +14,13 @@ pub type Tempo = Int where slowest_tempo <= it <= fastest_tempo
 // All that's saved of a body.
 pub data Piece is Json { wiring: Wiring, tempo: Tempo }
 
-pub table Body | label: Str     | blurb: Str {
-  twinge       | "First twinge" | "Each limb shows off one of the rules."
-  jitterbug    | "Jitterbug"    | "Four twitches, thinned into a groove by nerves that need their rest."
-  butterflies  | "Butterflies"  | "Five loops drift in and out of step. Pinch them out, and tap them back in."
-  crossfire    | "Crossfire"    | "Every nerve is two-way, so each tap floods the body until it meets another."
-  blank        | "Blank"        | "This one came with no nerves at all. Choose Draw, and grow your own."
-  gift         | "Gift"         | "Someone sent you this one. Tap around to wake it up."
+pub table Body | label: Str    | blurb: Str {
+  twinge       | "Twinge"      | "Each limb shows off one of the rules."
+  jitterbug    | "Jitterbug"   | "Four twitches, thinned into a groove by nerves that need their rest."
+  butterflies  | "Butterflies" | "Five loops drift in and out of step. Pinch them out, and tap them back in."
+  crossfire    | "Crossfire"   | "Every nerve is two-way, so each tap floods the body until it meets another."
+  blank        | "Blank"       | "This one came with no nerves at all. Choose Draw, and grow your own."
+  gift         | "Gift"        | "Someone sent you this one. Tap around to wake it up."
 }
 
 pub Body is Json

@@ -27,7 +27,7 @@ view Silhouette(extra: Int) {
   <ellipse cx="500" cy="158" rx="140" ry="112" stroke-width={extra}/>
   <path
     stroke-width={extra}
-    d="M 440 250 Q 444 284 400 294 Q 346 304 346 380 C 346 440 322 490 328 570 C 334 660 410 700 500 700 C 590 700 666 660 672 570 C 678 490 654 440 654 380 Q 654 304 600 294 Q 556 284 560 250 Z"
+    d="M 440 250 Q 444 284 400 294 Q 346 304 346 380 C 346 440 322 490 328 570 C 334 690 400 724 500 724 C 600 724 666 690 672 570 C 678 490 654 440 654 380 Q 654 304 600 294 Q 556 284 560 250 Z"
   />
   <Side extra={extra}/>
   <g transform={mirror}><Side extra={extra}/></g>

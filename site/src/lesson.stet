@@ -91,6 +91,6 @@ pub fn Lesson.can_be_shown(self, plan: Wiring) -> Bool {
 test "each demo does what its lesson says, and none is met before it's played" {
   for lesson in Lesson.all {
     expect lesson.can_be_shown(tour.body) == (lesson != :grow)
-    expect not lesson.is_met(Performance(tour.body))
+    expect not lesson.is_met(Performance(copy tour.body))
   }
 }

@@ -38,7 +38,7 @@ test "hushing a loop doesn't count as canceling it, and nor do other bodies' loo
   tab.click("Hush")
   tab.click("Crossfire")
   wait(5s)
-  tab.click("First twinge")
+  tab.click("Twinge")
   expect done(tab) == ["Start a loop"]
 }
 

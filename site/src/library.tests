@@ -25,7 +25,7 @@ test "each body keeps its own changes, through a reload" {
   tab.type("Tempo", "77")
   tab.reload()
   expect chosen(tab) == ["Blank"] and tab.is_visible("77 bpm") and tab.count(css(".nerve")) == 1
-  tab.click("First twinge")
+  tab.click("Twinge")
   expect nerves_named(tab, "Heart → Brain") == 1 and tab.is_visible("124 bpm")
 }
 

@@ -31,7 +31,7 @@ test "a friend gets the same body and tempo, beside her own, and can change it" 
   draw_by_keys(friend, "Right thumb", "Brain")
   friend.reload()
   expect friend.count(css(".nerve")) == 2
-  friend.click("First twinge")
+  friend.click("Twinge")
   expect nerves_named(friend, "Heart → Brain") == 1
 }
 

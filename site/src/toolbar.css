@@ -4,3 +4,8 @@
 
 /* There's always room for two lines, so that the picture doesn't jump when the words change. */
 .advice { display: flex; align-items: center; height: 2.6rem; margin: 0; font-size: 0.9rem; line-height: 1.25 }
+
+@media (width < 600px) {
+  .toolbar { grid-template-columns: auto auto; justify-content: space-between }
+  .advice { grid-area: 2 / 1 / auto / -1 }
+}
