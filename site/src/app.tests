@@ -91,6 +91,7 @@ test "pinching a nerve just ahead of a circling pulse stops it" {
   steps(tab, 7)
   expect has_fired(tab, "Liver")
   poke(tab, 504.0, 466.0)
+  expect tab.count(css(".pinch")) == 1
   steps(tab, 1)
   expect pulse_count(tab) == 0
 }

@@ -1,5 +1,6 @@
 // The ripples, bursts and fizzles of the latest ticks. Each fades by itself, in flashes.css.
 import ./performance { Entry, Spark, Strike }
+import ./point { Point }
 
 pub view Flashes(entries: [Entry]) {
   <g class="flashes" aria-hidden="true">
@@ -28,5 +29,13 @@ view Burst(spark: Spark) {
       />
       :dropped => <path class="fizzle" d="M -10 -10 L 10 10 M 10 -10 L -10 10"/>
     }
+  </g>
+}
+
+// A finger can hide the stretch that it pinches, so a ring closes in on the place.
+pub view PinchMark(at: Point) {
+  <g class="flashes" aria-hidden="true" transform="translate({at.svg()})">
+    <circle class="pinch" r="10"/>
+    <text class="word" y="-26" style.color="white">"pinch!"</text>
   </g>
 }

@@ -20,6 +20,10 @@ data Grip { pointer: Int, drag: Drag, stroke: List<Point> }
 var pressed = Map<Int, Id>()
 var grip: Grip? = none
 
+// Where a nerve was last pinched, and a count that tells one pinch from the next.
+pub data Pinch { at: Point, number: Int }
+
+pub var last_pinch: Pinch? = none
 pub var hover: Point? = none
 pub live stroke: List<Point> = @grip?.stroke else []
 
@@ -91,7 +95,10 @@ fn Grip.has_moved(self) -> Bool {
 fn touch(pointer: Int, point: Point) {
   match target.at(workshop.plan, point) {
     :junction(id) => press(pointer, id)
-    :nerve(id, stretch) => player.pinch(id, stretch)
+    :nerve(id, stretch) => {
+      player.pinch(id, stretch)
+      @last_pinch = Pinch { at: point, number: (@last_pinch?.number else 0) + 1 }
+    }
     :nothing => {}
   }
 }

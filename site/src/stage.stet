@@ -3,7 +3,7 @@ import ./curve { Curve }
 import ./drawing
 import ./face { Brain, Face }
 import ./figure { Figure }
-import ./flashes { Flashes }
+import ./flashes { Flashes, PinchMark }
 import ./gestures
 import ./junction_view { JunctionView }
 import ./nerve_view { NerveView }
@@ -48,6 +48,7 @@ pub view Stage() {
     <Beacons/>
     <Junctions/>
     <Flashes entries={player.show.latest(flash_ticks)}/>
+    if gestures.last_pinch is some(pinch) { <PinchMark key={pinch.number} at={pinch.at}/> }
   </svg>
 }
 
