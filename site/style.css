@@ -22,7 +22,8 @@
   --background: light-dark(white, #170f2e);
   --popover: light-dark(white, #2c1d54);
   --muted: light-dark(white, #30215a);
-  --secondary: light-dark(white, #3a2969);
-  --accent: light-dark(white, #42307a);
+  --secondary: light-dark(white, #35255f);
+  --accent: light-dark(white, #2b1a5c);
+  --input: light-dark(black, #9485bd);
   --muted-foreground: light-dark(black, #c4b9e0);
 }

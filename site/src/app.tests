@@ -167,6 +167,15 @@ test "the face winces when a pulse gets to the brain, and is dizzy while one cir
   expect tab.count(css(".face.dizzy")) == 1
 }
 
+test "a hush in the middle of a wince doesn't leave the face stuck" {
+  tab = open_tab("/")
+  tab.press_in("Brain", "enter")
+  steps(tab, 1)
+  expect tab.count(css(".face.ouch")) == 1
+  tab.click("Hush")
+  expect tab.count(css(".face.happy")) == 1
+}
+
 test "pulses from both thumbs burst in the middle of the chest" {
   tab = open_tab("/")
   tab.click("Pause")
@@ -184,6 +193,17 @@ test "the page fits a phone" {
   tab.press_in("Heart", "enter")
   expect not tab.overflows_horizontally(css("html"))
   expect tab.bounding_box(css(".stage")).width > 320.0
+}
+
+test "on a laptop, the picture stays put when a body with twitches is chosen" {
+  tab = open_tab("/")
+  for width in [920, 1280, 1440] {
+    tab.resize(width, 760)
+    tab.click("Twinge")
+    before = tab.bounding_box(css(".stage"))
+    tab.click("Jitterbug")
+    expect tab.bounding_box(css(".stage")) == before and before.y < 64.0
+  }
 }
 
 test "no run of random steps breaks the page" {

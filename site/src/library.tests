@@ -35,6 +35,7 @@ test "a groove is silent after a reload, until it's asked for" {
   tab.reload()
   wait(1s)
   expect pulse_count(tab) == 0 and not tab.is_checked("Twitching")
+  expect tab.has_text(css(".advice"), "Switch on Twitching")
   tab.click("Twitching")
   wait(1s)
   expect pulse_count(tab) > 0

@@ -27,7 +27,13 @@ pub fn to(show: Performance) -> Reaction {
 
   last_strike = show.record.last_where(entry => not entry.strikes.is_empty())?.strikes.first()
   Reaction {
-    mood: if is_hurt { :ouch } else if show.is_circling { :dizzy } else { :happy },
+    mood: if is_hurt and show.is_busy() {
+      :ouch
+    } else if show.is_circling {
+      :dizzy
+    } else {
+      :happy
+    },
     looks_at: last_strike?.at else Part.left_big_toe.spot().point(),
     snare: last_hit(show, true),
     cymbal: last_hit(show, false),

@@ -23,9 +23,9 @@ pub WebAudio is Speaker {
   fn play(self, sound: Sound, pan: F64, at_ms: F64) { schedule(sound, pan, at_ms) }
 }
 
-// A tick is played in the first frame after it's due. Its sounds are put off by a little more than
-// a frame, so that they can all be exactly on time.
-const lead_seconds = 0.035
+// A tick is played in the first frame after it's due. Its sounds are put off by a couple of
+// frames, so that they can all be exactly on time.
+const lead_seconds = 0.04
 
 // The audio clock is read in coarse steps, so only a larger drift than this is believed.
 const drift_seconds = 0.02

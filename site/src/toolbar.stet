@@ -8,6 +8,8 @@ fn advice() -> Text {
     :tap if player.is_paused => "Paused. Your taps wait for Step or Resume."
     :tap if player.show.is_circling =>
       "A pulse is circling! Tap a nerve just ahead of it to pinch it out."
+    :tap if workshop.plan.has_twitches() and not player.show.is_twitching =>
+      "This body can play by itself. Switch on Twitching, or tap along."
     :tap => "Tap a finger, a toe or any junction, or press its letter. Hold for a roll."
     :draw => if workshop.anchor is some(id) {
       "From {workshop.plan.nodes[id].name}: end on another junction, or anywhere for a new one."
