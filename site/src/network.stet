@@ -1,5 +1,7 @@
 // A wiring brought to life. In each tick, its junctions hear the pulses that leave the nerves, and
 // those that fire send new ones into every nerve that leads away from them.
+must only panic explicitly
+
 import ./junction { Junction }
 import ./nerve { Fate, Incoming, Nerve }
 import ./wiring { Id, Link, Wiring }
@@ -28,6 +30,10 @@ pub fn Network.new(take wiring: Wiring) -> Network {
 
 // Changes the wiring without stopping the pulses in the parts that remain.
 pub fn Network.rewire(edit self, take wiring: Wiring) {
+  claim every id, before in old @junctions {
+    not @junctions.has(id) or @junctions[id].rest_left == before.rest_left
+  }
+
   var junctions = Map<Id, Junction>(), nerves = Map<Id, Nerve>()
   for id, node in wiring.nodes {
     var junction = @junctions.get(id) else Junction(node.trigger)
@@ -83,7 +89,7 @@ pub fn Network.tick(edit self, taps: [Id]) -> Report {
   Report { sounded, losses }
 }
 
-spec fn lists_each_firing_once(ids: [Id], junctions: Map<Id, Junction>) -> Bool {
+pub spec fn lists_each_firing_once(ids: [Id], junctions: Map<Id, Junction>) -> Bool {
   every id: Id {
     ids.count(other => other == id) == if junctions.get(id)?.has_fired == true { 1 } else { 0 }
   }

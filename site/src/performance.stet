@@ -109,6 +109,16 @@ pub fn Performance.latest(self, count: Size) -> List<Entry> {
 
 // Plays one tick.
 pub fn Performance.advance(edit self) -> Entry {
+  // What goes to the speaker is one strike for each junction that fired, with that junction's
+  // sound.
+  claim network.lists_each_firing_once(
+    result.strikes.map(strike => strike.junction),
+    @network.junctions,
+  )
+  claim every strike in result.strikes {
+    @network.wiring.nodes.get(strike.junction)?.sound == strike.sound
+  }
+
   taps = @taps_due()
   @cues = @cues.filter(cue => cue.delay > 0).map(cue => Cue { ..cue, delay: cue.delay - 1 })
   report = @network.tick(taps)
