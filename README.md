@@ -29,7 +29,7 @@ A tick is a sixteenth note. A nerve is a row of stretches, each drawn as a dash.
 for every wiring and any taps:
 
 - **Pulses advance in whole ticks.** In a tick, a pulse moves to the next stretch unless that's
-  resting. No pulse appears unless the stretch behind it or a firing junction sent it.
+  resting or it meets another. No pulse appears unless the stretch behind it or a firing junction sent it.
 - **A resting stretch never fires.** One that has fired sits out its nerve's whole rest.
 - **Two pulses that meet head-on in a nerve both vanish,** inside a stretch or between two.
 - **A junction fires only when enough pulses arrive within its window.** No pulse counts toward two
@@ -59,7 +59,8 @@ nerve that's reversed starts afresh, and so does everything after Hush.
 - A nerve is one-way or two-way, and only a two-way one can have a collision. Pulses that meet at a
   junction count toward its firing, and neither goes down the nerve that the other is leaving.
 - There are two well-timed taps that cancel a loop. The first body's right little toe sends a pulse
-  the wrong way round its belly. A pinch works on any loop, and rests one stretch for four ticks.
+  the wrong way round its belly. A pinch rests one stretch for four ticks, which stops the
+  pulse that's coming to it in any loop.
 - The page says that a pulse is circling if, left alone, there would still be one 128 ticks later.
   So a chain that's longer than that is called a loop too.
 - A body has at most 160 junctions and 160 nerves.

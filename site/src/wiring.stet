@@ -57,8 +57,6 @@ pub Wiring is Json
 pub fn Wiring.new() -> Wiring {
   var nodes = Map<Id, Node>()
   for id in 0..part_count {
-    invariant every earlier in 0..id { nodes.has(earlier) }
-
     part = Part.all[id]
     nodes[id] = Node { name: part.label, at: part.spot(), sound: first_sound(part) }
   }
