@@ -84,3 +84,16 @@ test "drawing doesn't stop a loop that's playing" {
   wait(3s)
   expect pulse_count(tab) == 1
 }
+
+test "a second finger doesn't disturb the nerve that the first is drawing" {
+  tab = open_to_draw()
+  tab.finger_down(css(".stage"), 268.0, 190.0, finger: 1)
+  tab.finger_down(css(".stage"), 500.0, 600.0, finger: 2)
+  tab.finger_move(css(".stage"), 500.0, 700.0, finger: 2)
+  tab.finger_up(finger: 2)
+  tab.finger_move(css(".stage"), 732.0, 190.0, finger: 1)
+  tab.finger_up(finger: 1)
+  expect tab.count(css("[data-name='Left thumb → Right thumb'] .stretch")) == 8
+  tab.click("Undo")
+  expect tab.is_disabled("Undo")
+}

@@ -109,3 +109,21 @@ test "a click picks a nerve, a drag bends it, and an interrupted drag changes no
   tab.cancel_touch()
   expect tab.attribute(css(".selected .highlight"), "d") == straight and tab.is_disabled("Undo")
 }
+
+test "Pinch it rests a nerve's middle stretch" {
+  tab = open_to_tune("Left heel")
+  tab.click("Pause")
+  tab.click("Left sole → Left heel")
+  tab.click("Pinch it")
+
+  // The highlight comes before the five stretches.
+  expect tab.count(css(".selected .resting:nth-child(4)")) == 1
+}
+
+test "a reversed nerve stays where it was" {
+  tab = open_to_tune("Brain")
+  tab.click("Throat → Brain")
+  expect tab.attribute(css(".highlight"), "d") == "M 500.0 290.0 Q 304.0 199.0 500.0 108.0"
+  tab.click("Reverse")
+  expect tab.attribute(css(".highlight"), "d") == "M 500.0 108.0 Q 304.0 199.0 500.0 290.0"
+}
