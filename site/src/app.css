@@ -34,3 +34,10 @@ aside { display: flex; flex-direction: column; gap: 12px; min-height: 0 }
   .theater { order: -1; grid-template-rows: min(80vw, 80dvh) auto }
   .panel { overflow: visible }
 }
+
+/* On an upright phone, the body stays in view while the lessons and the settings scroll under it. */
+@media (width < 600px) and (height >= 640px) {
+  .theater { position: sticky; top: 0; z-index: 1; margin-inline: -12px; padding-inline: 12px; background: var(--ink) }
+  main { background: var(--ink) }
+  aside > :global(.score) { order: 1 }
+}
