@@ -6,7 +6,7 @@ cancel on their way to a drumming brain. The page synthesizes all of its own sou
 It's written in Stet, whose pages are experimental. It has only been tried in Chromium.
 
     stet run --watch    # serves it at http://127.0.0.1:8080
-    stet test
+    stet test --scripts # the script in test/ needs Python 3 and Chromium
     stet prove
     stet release        # writes the site to site/dist
 
@@ -46,6 +46,8 @@ nerve that's reversed starts afresh, and so does everything after Hush.
 ## What's only tested
 
 - The clock, rolls and twitches, and that each sound is asked for at its tick's exact time.
+- What reaches the sound card. test/listen.py records the built page in Chromium, and checks each
+  sound's time to two samples, its length and its side. Plain `stet test` doesn't run it.
 - The synthesized samples: their pitch and loudness, and that they start and end in silence. Nobody
   has listened to them yet.
 - The picture, the chart and its counts of hits, collisions and dropped pulses.
