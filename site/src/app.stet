@@ -15,6 +15,11 @@ import ./workshop
 
 with Speaker = WebAudio {}
 
+// Nothing sounds but a tick that's played, or a sound that's being chosen in Tune.
+claim never uses Speaker.play except [player.sound_out, player.audition]
+claim never uses player.sound_out except [player.play_tick]
+claim never uses player.audition except [inspector.JunctionSettings]
+
 view Page() {
   <main
     class="dark"

@@ -1,6 +1,6 @@
 // The performance that the page is playing, and the clock that drives it.
 import ./bodies { Body, Piece, Tempo }
-import ./performance { Cue, Holder, Performance, ticks_per_beat }
+import ./performance { Cue, Holder, Performance, Strike, ticks_per_beat }
 import ./point { picture_width }
 import ./speaker { Speaker }
 import ./voice { Sound }
@@ -33,7 +33,7 @@ fn play_while_busy() {
     if now >= due {
       // After a stall, or in a tab that was hidden, the beat carries on and doesn't catch up.
       if now - due > @tick_ms { due = now }
-      play_tick(due)
+      play_tick(due, @is_muted)
       due += @tick_ms
     }
 
@@ -64,18 +64,33 @@ task release_on_blur {
 // How far to one side the outermost finger is heard, out of 1.
 const widest_pan = 0.6
 
-fn play_tick(at_ms: F64) {
-  entry = @show.advance()
-  if @is_muted { return }
+// Moves the performance on by one tick, and sounds that tick's strikes unless it's muted.
+fn play_tick(at_ms: F64, is_muted: Bool) {
+  claim Performance.advance.calls.size == 1
+  claim sound_out.calls.size == if is_muted { 0 } else { 1 }
+  claim before sound_out(strikes, time) {
+    last Performance.advance(_) returned played
+      and identical(strikes, played.strikes)
+      and identical(time, at_ms)
+  }
 
-  for strike in entry.strikes {
+  entry = @show.advance()
+  if not is_muted { sound_out(entry.strikes, at_ms) }
+}
+
+// Each strike goes to the speaker once, with the tick's time, and nothing else does.
+fn sound_out(strikes: [Strike], at_ms: F64) {
+  claim Speaker.play.calls.map(call => call.args.sound) == strikes.map(strike => strike.sound)
+  claim before Speaker.play(_, _, time) { identical(time, at_ms) }
+
+  for strike in strikes {
     Speaker.play(strike.sound, widest_pan * (2.0 * strike.at.x / F64(picture_width) - 1.0), at_ms)
   }
 }
 
 pub fn step(at_ms: F64) {
   @is_paused = true
-  play_tick(at_ms)
+  play_tick(at_ms, @is_muted)
   @phase = 0.5
 }
 
