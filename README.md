@@ -63,6 +63,12 @@ nerve that's reversed starts afresh, and so does everything after Hush.
 - There are two well-timed taps that cancel a loop. The first body's right little toe sends a pulse
   the wrong way round its belly. A pinch rests one stretch for four ticks, which stops the
   pulse that's coming to it in any loop.
+- Tuning a nerve never moves a pulse or makes one. **Takes** adds and cuts off stretches at the
+  nerve's end, and a new one starts rested. **Rests for** applies from each stretch's next firing.
+- A pulse that an edit leaves no place for is dropped: one on a stretch that's cut off, one that's
+  going backward when **Two-way** is switched off, and any on a nerve that's reversed or removed.
+  The next tick shows and counts it. So shortening a nerve can end a loop, since moving its pulse
+  back could put it on a stretch that's resting.
 - The page says that a pulse is circling if, left alone, there would still be one 128 ticks later.
   So a chain that's longer than that is called a loop too.
 - A body has at most 160 junctions and 160 nerves.

@@ -127,3 +127,16 @@ test "a reversed nerve stays where it was" {
   tab.click("Reverse")
   expect tab.attribute(css(".highlight"), "d") == "M 500.0 108.0 Q 304.0 199.0 500.0 290.0"
 }
+
+test "a pulse that's on its way back is dropped and counted when Two-way is switched off" {
+  tab = open_to_tune("Right shoulder")
+  tab.click("Pause")
+  tab.click("Tap it")
+  steps(tab, 2)
+  tab.click("Left shoulder ↔ Right shoulder")
+  expect pulse_count(tab) == 3
+  tab.click("Two-way")
+  expect pulse_count(tab) == 2
+  steps(tab, 7)
+  expect not has_fired(tab, "Left shoulder") and tab.is_visible("1 dropped")
+}

@@ -97,16 +97,33 @@ pub fn Nerve.pinch(edit self, at: Size) {
   @stretches[at].rest_left = max(@stretches[at].rest_left, pinch_rest)
 }
 
-// Changes the nerve while it plays. The stretches that remain keep their pulses and their rests.
-pub fn Nerve.retune(edit self, crossing: Crossing, rest: Rest) {
+// Changes the nerve while it plays. The stretches that remain keep their rests, and their pulses
+// too, unless those go a way that the nerve no longer does.
+pub fn Nerve.retune(edit self, crossing: Crossing, rest: Rest, is_two_way: Bool) {
   claim @stretches.size == crossing and @rest == rest
-  claim every i, was in old @stretches { i >= crossing or @stretches[i] == was }
+  claim carries_over(old self, self, is_two_way)
 
-  @stretches = List.filled_by(crossing, at => @stretches.get(at) else Stretch {})
+  @stretches = List.filled_by(crossing, at => {
+    was = @stretches.get(at) else Stretch {}
+    if is_two_way or was.pulse == :forward { was } else { Stretch { ..was, pulse: none } }
+  })
+
   @rest = rest
 }
 
-// Two pulses met head-on, or one ran into something that was resting.
+// The rules for tuning a nerve. Stretches are added and cut off at its end.
+pub spec fn carries_over(before: Nerve, after: Nerve, is_two_way: Bool) -> Bool {
+  every at, now in after.stretches {
+    if before.stretches.get(at) is some(was) {
+      now.rest_left == was.rest_left
+        and now.pulse == if not is_two_way and was.pulse != :forward { none } else { was.pulse }
+    } else {
+      now.rest_left == 0 and now.pulse is none
+    }
+  }
+}
+
+// Two pulses met head-on, or one ran into something that was resting, or lost its place in an edit.
 pub type Fate = collided | dropped
 
 // `along` counts half stretches from the nerve's start, since pulses can meet inside a stretch.
@@ -133,6 +150,18 @@ pub fn Nerve.losses(self, launched: Incoming) -> List<Loss> {
     if incoming.from_end and stretch.pulse != :forward {
       losses.push(Loss { fate: :dropped, along: 2 * at + 2 })
     }
+  }
+
+  losses
+}
+
+// The pulses that would vanish if the nerve were replaced by `next`, or removed if that's none.
+pub fn Nerve.losses_in_edit(self, next: Nerve?) -> List<Loss> {
+  var losses = List<Loss>()
+  for at, stretch in @stretches {
+    if stretch.pulse is none or next?.stretches.get(at)?.pulse is not none { continue }
+    fate: Fate = if stretch.pulse == :colliding { :collided } else { :dropped }
+    losses.push(Loss { fate, along: 2 * at + 1 })
   }
 
   losses

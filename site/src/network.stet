@@ -20,6 +20,11 @@ pub type Network {
       and @nerves[id].stretches.size == link.crossing
       and @nerves[id].rest == link.rest
   }
+  // Nothing ever goes backward on a one-way nerve, so nothing can collide there.
+  claim every id, link in @wiring.links {
+    link.is_two_way
+      or every stretch in @nerves[id].stretches { stretch.pulse is none | some(:forward) }
+  }
 
 pub fn Network.new(take wiring: Wiring) -> Network {
   var junctions = Map<Id, Junction>(), nerves = Map<Id, Nerve>()
@@ -51,7 +56,7 @@ fn Network.nerve_for(self, id: Id, link: Link) -> Nerve {
   if (was.from, was.to) != (link.from, link.to) { return Nerve(link.crossing, link.rest) }
 
   var kept = @nerves[id]
-  kept.retune(link.crossing, link.rest)
+  kept.retune(link.crossing, link.rest, link.is_two_way)
   kept
 }
 
@@ -59,6 +64,22 @@ fn Network.nerve_for(self, id: Id, link: Link) -> Nerve {
 pub type Place = at_junction(Id) | on_nerve(id: Id, along: Int)
 
 pub data Loss { fate: Fate, place: Place }
+
+// The pulses that `rewire` would have no place for. Their places are in the present wiring.
+pub fn Network.losses_in_edit(self, wiring: Wiring) -> List<Loss> {
+  var losses = List<Loss>()
+  for id, nerve in @nerves {
+    if not nerve.has_pulse() { continue }
+    next = wiring.links.get(id).map(link => @nerve_for(id, link))
+    losses.extend(nerve.losses_in_edit(next).map(loss => on_nerve(id, loss)))
+  }
+
+  losses
+}
+
+fn on_nerve(id: Id, loss: nerve.Loss) -> Loss {
+  Loss { fate: loss.fate, place: :on_nerve(id, loss.along) }
+}
 
 // What happened in one tick.
 pub data Report { sounded: List<Id> = [], losses: List<Loss> = [] }
@@ -181,8 +202,7 @@ fn advance_nerves(
 
   for id, edit nerve in nerves {
     launched = launched_into(wiring.links[id], fired)
-    losses.extend(nerve.losses(launched)
-      .map(loss => Loss { fate: loss.fate, place: :on_nerve(id, loss.along) }))
+    losses.extend(nerve.losses(launched).map(loss => on_nerve(id, loss)))
     nerve.advance(launched)
   }
 }

@@ -44,6 +44,8 @@ pub type Performance {
   pub readonly is_twitching: Bool = false,
   pub readonly is_circling: Bool = false,
   holds: List<Hold> = [],
+  // The pulses that edits have taken since the last tick, which the next one records.
+  lost_in_edits: List<Spark> = [],
   quiet_ticks: Int = ticks_until_idle,
 }
 
@@ -81,6 +83,7 @@ pub fn Performance.pinch(edit self, nerve: Id, stretch: Size) {
 pub fn Performance.rewire(edit self, take wiring: Wiring) {
   @cues.retain(cue => wiring.nodes.has(cue.junction))
   @holds.retain(hold => wiring.nodes.has(hold.junction))
+  @lost_in_edits += @network.losses_in_edit(wiring).map(loss => spark_of(@network.wiring, loss))
   @network.rewire(wiring)
   @is_circling = will_circle(@network)
 }
@@ -125,9 +128,10 @@ pub fn Performance.advance(edit self) -> Entry {
   entry = Entry {
     tick: @now,
     strikes: report.sounded.map(id => strike_of(@network.wiring, id)),
-    sparks: report.losses.map(loss => spark_of(@network.wiring, loss)),
+    sparks: @lost_in_edits + report.losses.map(loss => spark_of(@network.wiring, loss)),
   }
 
+  @lost_in_edits.clear()
   @remember(entry)
   @now += 1
   @quiet_ticks = if taps.is_empty() and @network.is_still() { @quiet_ticks + 1 } else { 0 }

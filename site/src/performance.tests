@@ -1,6 +1,7 @@
 import ./anatomy { Part }
 import ./sketch { Sketch }
 import ./tour
+import ./wiring { Link }
 
 const thumb = Part.left_thumb.id()
 
@@ -76,4 +77,57 @@ test "a collision is recorded where it happens, and is counted once" {
   expect show.record.flat_map(entry => entry.sparks)
     == [Spark { fate: :collided, at: Point { x: 528.0, y: 335.0 } }]
   expect show.tally == Tally { hits: 13, collided: 1, dropped: 0 }
+}
+
+// A ring between the thumbs, whose pulse has just got to one stretch of the 8-tick nerve 0.
+fn circling_at(stretch: Size) -> Performance {
+  var plan = Sketch()
+  plan.nerve("Left thumb", "Right thumb", 8)
+  plan.nerve("Right thumb", "Left thumb", 2)
+  var show = Performance(plan.wiring)
+  show.cue(Cue { junction: thumb })
+  for _ in 0..=stretch { _ = show.advance() }
+  show
+}
+
+fn relink(edit show: Performance, change: fn(Link) -> Link) {
+  var plan = show.network.wiring
+  plan.replace_link(0, change(plan.links[0]))
+  show.rewire(plan)
+}
+
+test "shortening a nerve keeps a pulse whose stretch remains, and the loop gets quicker" {
+  var show = circling_at(6)
+  relink(edit show, link => Link { ..link, crossing: 7 })
+  expect ticks_of(edit show, thumb, 21) == [9, 18, 27]
+  expect show.is_circling and show.tally.dropped == 0
+}
+
+test "shortening a nerve drops a pulse whose stretch is cut off, and shows where it was" {
+  var show = circling_at(7)
+  relink(edit show, link => Link { ..link, crossing: 7 })
+  expect not show.is_circling and show.is_busy()
+
+  // The thumbs are at 268 and 732, so each of the eight stretches was 58 long.
+  expect show.advance().sparks == [Spark { fate: :dropped, at: Point { x: 703.0, y: 190.0 } }]
+  expect ticks_of(edit show, thumb, 20).is_empty()
+  expect show.tally == Tally { hits: 1, dropped: 1 }
+}
+
+test "switching Two-way off drops a pulse that's going backward, and keeps one that's not" {
+  var show = circling_at(1)
+  relink(edit show, link => Link { ..link, is_two_way: true })
+  show.cue(Cue { junction: Part.right_thumb.id() })
+  _ = show.advance()
+  relink(edit show, link => Link { ..link, is_two_way: false })
+  expect ticks_of(edit show, Part.right_thumb.id(), 6) == [8]
+  expect show.tally.dropped == 1 and show.tally.collided == 0
+}
+
+test "reversing or removing a nerve drops its pulse" {
+  var reversed = circling_at(3), removed = circling_at(3)
+  relink(edit reversed, link => link.reversed())
+  removed.rewire(Wiring())
+  expect ticks_of(edit reversed, thumb, 20).is_empty() and reversed.tally.dropped == 1
+  expect ticks_of(edit removed, thumb, 20).is_empty() and removed.tally.dropped == 1
 }
