@@ -22,6 +22,11 @@ pub type Junction {
   claim @recent.size < @trigger.window
   claim @rest_left == 0 or @recent.is_empty()
 
+// It holds no pulse, and isn't resting.
+pub spec fn is_fresh(junction: Junction) -> Bool {
+  junction.recent.is_empty() and junction.rest_left == 0 and not junction.has_fired
+}
+
 pub fn Junction.new(trigger: Trigger) -> Junction { Junction { trigger } }
 
 pub fn Junction.is_resting(self) -> Bool { @rest_left > 0 }
@@ -47,11 +52,22 @@ pub fn Junction.advance(edit self, arrivals: Size) {
 
 // Changes the junction while it plays. It forgets the pulses that it held, and finishes its rest.
 pub fn Junction.retune(edit self, trigger: Trigger) {
-  claim @trigger == trigger and @rest_left == old @rest_left
+  claim @trigger == trigger and carries_over(old self, self)
 
   if trigger == @trigger { return }
   @recent.clear()
   @trigger = trigger
+}
+
+// The rules for tuning a junction.
+pub spec fn carries_over(before: Junction, after: Junction) -> Bool {
+  after.rest_left == before.rest_left
+    and after.has_fired == before.has_fired
+    and if after.trigger == before.trigger {
+      after.recent == before.recent
+    } else {
+      after.recent.is_empty()
+    }
 }
 
 // The rules for one tick of a junction.

@@ -39,6 +39,11 @@ pub type Nerve { pub readonly stretches: List<Stretch>, pub readonly rest: Rest 
   // A stretch that has just fired is resting.
   claim every stretch in @stretches { stretch.pulse is none or stretch.rest_left > 0 }
 
+// It has no pulse, and no stretch of it is resting.
+pub spec fn is_fresh(nerve: Nerve) -> Bool {
+  every stretch in nerve.stretches { stretch.pulse is none and stretch.rest_left == 0 }
+}
+
 pub fn Nerve.new(crossing: Crossing, rest: Rest) -> Nerve {
   Nerve { stretches: List.filled(crossing, Stretch {}), rest }
 }
@@ -88,13 +93,20 @@ pub fn Nerve.has_pulse(self) -> Bool { @stretches.any(stretch => stretch.pulse i
 // Makes one stretch rest, so that a pulse which gets there soon is stopped.
 pub fn Nerve.pinch(edit self, at: Size) {
   require at < @stretches.size
-  claim @stretches.size == old @stretches.size
-  claim @stretches[at].rest_left >= pinch_rest
-  claim every i, was in old @stretches {
-    @stretches[i].pulse == was.pulse and @stretches[i].rest_left >= was.rest_left
-  }
+  claim is_pinched(old self, self, at)
 
   @stretches[at].rest_left = max(@stretches[at].rest_left, pinch_rest)
+}
+
+// The rules for a pinch. One stretch rests for at least four ticks, and nothing else changes.
+pub spec fn is_pinched(before: Nerve, after: Nerve, pinched: Int) -> Bool {
+  after.stretches.size == before.stretches.size
+    and after.rest == before.rest
+    and every at, was in before.stretches {
+      now = after.stretches[at]
+      now.pulse == was.pulse
+        and now.rest_left == if at == pinched and was.rest_left < 4 { 4 } else { was.rest_left }
+    }
 }
 
 // Changes the nerve while it plays. The stretches that remain keep their rests, and their pulses

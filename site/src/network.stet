@@ -25,8 +25,39 @@ pub type Network {
     link.is_two_way
       or every stretch in @nerves[id].stretches { stretch.pulse is none | some(:forward) }
   }
+  claim every method except [tick] { wakes_nothing(old self, self) }
+
+// No rest has been cut short, and no pulse has appeared, on the parts that are still there.
+pub spec fn wakes_nothing(before: Network, after: Network) -> Bool {
+  (every id, was in before.junctions {
+    if after.junctions.get(id) is some(now) { now.rest_left >= was.rest_left }
+  })
+    and every id, nerve in after.nerves {
+      every at, now in nerve.stretches {
+        if keeps_nerve(before, after, id) and before.nerves[id].stretches.get(at) is some(was) {
+          now.rest_left >= was.rest_left and (now.pulse is none or now.pulse == was.pulse)
+        } else {
+          now.pulse is none
+        }
+      }
+    }
+}
+
+// Whether a nerve is in both, and runs from the same junction to the same junction.
+pub spec fn keeps_nerve(before: Network, after: Network, id: Id) -> Bool {
+  was = before.wiring.links.get(id) else return false
+  now = after.wiring.links.get(id) else return false
+  now.from == was.from and now.to == was.to
+}
+
+pub spec fn is_fresh(network: Network) -> Bool {
+  (every _, each in network.junctions { junction.is_fresh(each) })
+    and every _, each in network.nerves { nerve.is_fresh(each) }
+}
 
 pub fn Network.new(take wiring: Wiring) -> Network {
+  claim identical(result.wiring, wiring) and is_fresh(result)
+
   var junctions = Map<Id, Junction>(), nerves = Map<Id, Nerve>()
   for id, node in wiring.nodes { junctions[id] = Junction(node.trigger) }
   for id, link in wiring.links { nerves[id] = Nerve(link.crossing, link.rest) }
@@ -35,8 +66,11 @@ pub fn Network.new(take wiring: Wiring) -> Network {
 
 // Changes the wiring without stopping the pulses in the parts that remain.
 pub fn Network.rewire(edit self, take wiring: Wiring) {
-  claim every id, before in old @junctions {
-    not @junctions.has(id) or @junctions[id].rest_left == before.rest_left
+  claim identical(@wiring, wiring) and carries_over(old self, self)
+
+  // An edit elsewhere doesn't touch a nerve.
+  claim every id, link in old @wiring.links {
+    if wiring.links.get(id) == link { @nerves[id].stretches == (old @nerves)[id].stretches }
   }
 
   var junctions = Map<Id, Junction>(), nerves = Map<Id, Nerve>()
@@ -48,6 +82,24 @@ pub fn Network.rewire(edit self, take wiring: Wiring) {
 
   for id, link in wiring.links { nerves[id] = @nerve_for(id, link) }
   self = Network { wiring, junctions, nerves }
+}
+
+// The rules for an edit.
+pub spec fn carries_over(before: Network, after: Network) -> Bool {
+  (every id, now in after.junctions {
+    if before.junctions.get(id) is some(was) {
+      junction.carries_over(was, now)
+    } else {
+      junction.is_fresh(now)
+    }
+  })
+    and every id, now in after.nerves {
+      if keeps_nerve(before, after, id) {
+        nerve.carries_over(before.nerves[id], now, after.wiring.links[id].is_two_way)
+      } else {
+        nerve.is_fresh(now)
+      }
+    }
 }
 
 // A nerve that's been turned round starts empty, or its pulses would jump to its other end.
@@ -207,7 +259,19 @@ fn advance_nerves(
   }
 }
 
+// The rules for a pinch, which does nothing if there's no such stretch.
+pub spec fn is_pinched(before: Network, after: Network, pinched: Id, stretch: Size) -> Bool {
+  identical(after.wiring, before.wiring)
+    and identical(after.junctions, before.junctions)
+    and every id, was in before.nerves {
+      now = after.nerves[id]
+      if id == pinched { nerve.is_pinched(was, now, stretch) } else { identical(now, was) }
+    }
+}
+
 pub fn Network.pinch(edit self, id: Id, stretch: Size) {
+  claim is_pinched(old self, self, id, stretch)
+
   if edit @nerves.get(id) is some(nerve) and stretch < nerve.stretches.size { nerve.pinch(stretch) }
 }
 

@@ -80,3 +80,22 @@ test "drawing and erasing elsewhere leaves a circling pulse on time" {
   network.rewire(plan)
   expect heard(edit network, [added].map(id => (0, id)), 3) == [(2, 0)]
 }
+
+test "an edit elsewhere leaves a nerve resting, whether it has fired or was pinched" {
+  var plan = wired([Link { from: 0, to: 1, rest: 8 }, Link { from: 2, to: 3 }])
+  var network = Network(plan)
+  expect heard(edit network, [(0, 0)], 3) == [(0, 0), (1, 1)]
+  network.pinch(1, 0)
+  _ = plan.add_link(Link { from: 4, to: 5 })
+  network.rewire(plan)
+  expect heard(edit network, [(3, 2), (5, 0)], 9) == [(3, 2), (5, 0)]
+  expect heard(edit network, [(0, 0), (0, 2)], 2) == [(0, 0), (0, 2), (1, 1), (1, 3)]
+}
+
+test "neither a pinch nor a shorter setting cuts short a rest that has begun" {
+  var network = Network(wired([Link { from: 0, to: 1, rest: 8 }]))
+  _ = heard(edit network, [(0, 0)], 2)
+  network.pinch(0, 0)
+  network.rewire(wired([Link { from: 0, to: 1, rest: 1 }]))
+  expect heard(edit network, [(6, 0), (8, 0)], 10) == [(6, 0), (8, 0), (9, 1)]
+}

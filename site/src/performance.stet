@@ -48,8 +48,13 @@ pub type Performance {
   lost_in_edits: List<Spark> = [],
   quiet_ticks: Int = ticks_until_idle,
 }
+  // Between two ticks, only Hush can end a rest, and only a pinch or an edit changes anything else.
+  claim every method except [advance, hush] { network.wakes_nothing(old @network, @network) }
+  claim every method except [advance, hush, pinch, rewire] { identical(@network, old @network) }
 
 pub fn Performance.new(take wiring: Wiring) -> Performance {
+  claim identical(result.network.wiring, wiring) and network.is_fresh(result.network)
+
   Performance { network: Network(wiring) }
 }
 
@@ -75,12 +80,16 @@ pub fn Performance.is_pressed(self, junction: Id) -> Bool {
 pub fn Performance.set_twitching(edit self, is_on: Bool) { @is_twitching = is_on }
 
 pub fn Performance.pinch(edit self, nerve: Id, stretch: Size) {
+  claim network.is_pinched(old @network, @network, nerve, stretch)
+
   @network.pinch(nerve, stretch)
   @quiet_ticks = 0
   @look_ahead()
 }
 
 pub fn Performance.rewire(edit self, take wiring: Wiring) {
+  claim identical(@network.wiring, wiring) and network.carries_over(old @network, @network)
+
   @cues.retain(cue => wiring.nodes.has(cue.junction))
   @holds.retain(hold => wiring.nodes.has(hold.junction))
   @lost_in_edits += @network.losses_in_edit(wiring).map(loss => spark_of(@network.wiring, loss))
@@ -90,6 +99,9 @@ pub fn Performance.rewire(edit self, take wiring: Wiring) {
 
 // Stops everything, and leaves the body fully rested. Only the record is kept.
 pub fn Performance.hush(edit self) {
+  claim identical(@network.wiring, old @network.wiring) and network.is_fresh(@network)
+  claim not @is_busy()
+
   self = Performance {
     network: Network(@network.wiring),
     now: @now,
