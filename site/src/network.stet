@@ -138,19 +138,7 @@ pub data Report { sounded: List<Id> = [], losses: List<Loss> = [] }
 
 // Moves everything on by one tick. A tap is one more pulse for its junction.
 pub fn Network.tick(edit self, taps: [Id]) -> Report {
-  claim identical(@wiring, old @wiring)
-  claim every id, before in old @junctions {
-    junction.follows(before, @junctions[id], arrivals_at(old self, taps, id))
-  }
-
-  claim every id, link in @wiring.links {
-    launched = Incoming {
-      from_start: result.sounded.has(link.from),
-      from_end: link.is_two_way and result.sounded.has(link.to),
-    }
-
-    nerve.follows((old @nerves)[id], @nerves[id], launched)
-  }
+  claim follows(old self, self, id => taps.count(tap => tap == id))
 
   // A junction sounds exactly once when it fires, and nothing else sounds.
   claim lists_each_firing_once(result.sounded, @junctions)
@@ -162,15 +150,31 @@ pub fn Network.tick(edit self, taps: [Id]) -> Report {
   Report { sounded, losses }
 }
 
+// The rules for one tick of a network, in which each junction is tapped `taps_at` times.
+pub spec fn follows(before: Network, after: Network, taps_at: fn(Id) -> Int) -> Bool {
+  identical(after.wiring, before.wiring)
+    and (every id, was in before.junctions {
+      junction.follows(was, after.junctions[id], taps_at(id) + pulses_for(before, id))
+    })
+    and every id, link in before.wiring.links {
+      launched = Incoming {
+        from_start: after.junctions[link.from].has_fired,
+        from_end: link.is_two_way and after.junctions[link.to].has_fired,
+      }
+
+      nerve.follows(before.nerves[id], after.nerves[id], launched)
+    }
+}
+
 pub spec fn lists_each_firing_once(ids: [Id], junctions: Map<Id, Junction>) -> Bool {
   every id: Id {
     ids.count(other => other == id) == if junctions.get(id)?.has_fired == true { 1 } else { 0 }
   }
 }
 
-spec fn arrivals_at(network: Network, taps: [Id], id: Id) -> Int {
-  taps.count(tap => tap == id)
-    + network.wiring.links.keys().sum(link_id => pulses_from(network, link_id, id))
+// How many pulses are about to leave all the nerves for one junction.
+spec fn pulses_for(network: Network, id: Id) -> Int {
+  network.wiring.links.keys().sum(link_id => pulses_from(network, link_id, id))
 }
 
 // How many pulses are about to leave one nerve for one junction.
@@ -184,7 +188,7 @@ spec fn pulses_from(network: Network, link_id: Id, id: Id) -> Int {
 // The junction that each pulse reaches in the next tick.
 fn Network.deliveries(self, taps: [Id]) -> List<Id> {
   claim every id: Id {
-    result.count(other => other == id) == arrivals_at(self, taps, id)
+    result.count(other => other == id) == taps.count(tap => tap == id) + pulses_for(self, id)
   }
 
   var reached: List<Id> = taps

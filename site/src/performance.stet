@@ -51,6 +51,9 @@ pub type Performance {
   // Between two ticks, only Hush can end a rest, and only a pinch or an edit changes anything else.
   claim every method except [advance, hush] { network.wakes_nothing(old @network, @network) }
   claim every method except [advance, hush, pinch, rewire] { identical(@network, old @network) }
+  // Only a tick moves time on, and nothing makes or loses a waiting tap on the side.
+  claim every method except [advance] { @now == old @now }
+  claim every method except [advance, cue, press, rewire, hush] { @cues == old @cues }
 
 pub fn Performance.new(take wiring: Wiring) -> Performance {
   claim identical(result.network.wiring, wiring) and network.is_fresh(result.network)
@@ -58,10 +61,16 @@ pub fn Performance.new(take wiring: Wiring) -> Performance {
   Performance { network: Network(wiring) }
 }
 
-pub fn Performance.cue(edit self, cue: Cue) { @cues.push(cue) }
+pub fn Performance.cue(edit self, cue: Cue) {
+  claim @cues == old @cues + [cue]
+
+  @cues.push(cue)
+}
 
 // Taps a junction, and then rolls on it until `holder` lets go.
 pub fn Performance.press(edit self, take holder: Holder, junction: Id) {
+  claim @cues == old @cues + [Cue { junction, delay: 0 }]
+
   @release(holder)
   @cue(Cue { junction })
   @holds.push(Hold { holder, junction, since: @now })
@@ -89,6 +98,7 @@ pub fn Performance.pinch(edit self, nerve: Id, stretch: Size) {
 
 pub fn Performance.rewire(edit self, take wiring: Wiring) {
   claim identical(@network.wiring, wiring) and network.carries_over(old @network, @network)
+  claim @cues == (old @cues).filter(cue => wiring.nodes.has(cue.junction))
 
   @cues.retain(cue => wiring.nodes.has(cue.junction))
   @holds.retain(hold => wiring.nodes.has(hold.junction))
@@ -124,6 +134,17 @@ pub fn Performance.latest(self, count: Size) -> List<Entry> {
 
 // Plays one tick.
 pub fn Performance.advance(edit self) -> Entry {
+  // The network moves on by exactly one tick, and hears each tap that's due exactly once.
+  claim network.follows(old @network, @network, id => taps_at(old self, id))
+  claim result.tick == old @now and @now == old @now + 1
+
+  // A tap that was due is used up, and each of the others comes one tick nearer.
+  claim every id: Id {
+    every delay: Size {
+      waiting(@cues, id, delay) == waiting(old @cues, id, delay + 1)
+    }
+  }
+
   // What goes to the speaker is one strike for each junction that fired, with that junction's
   // sound.
   claim network.lists_each_firing_once(
@@ -151,6 +172,30 @@ pub fn Performance.advance(edit self) -> Entry {
   entry
 }
 
+spec fn waiting(cues: [Cue], junction: Id, delay: Int) -> Int {
+  cues.count(cue => cue.junction == junction and cue.delay == delay)
+}
+
+// How many taps a junction gets in the next tick: those that were waiting for it, one for each
+// finger that's rolling on it, and its own twitch.
+spec fn taps_at(show: Performance, junction: Id) -> Int {
+  waiting(show.cues, junction, 0)
+    + rolling(show.holds, junction, show.now)
+    + twitching(show, junction)
+}
+
+// A roll starts a beat after its first tap, and goes on in every other tick.
+spec fn rolling(holds: [Hold], junction: Id, now: Int) -> Int {
+  holds.count(hold => {
+    hold.junction == junction and now - hold.since >= 4 and (now - hold.since) % 2 == 0
+  })
+}
+
+spec fn twitching(show: Performance, junction: Id) -> Int {
+  gap = show.network.wiring.nodes.get(junction)?.twitch else 0
+  if show.is_twitching and gap > 0 and show.now % gap == 0 { 1 } else { 0 }
+}
+
 // Left alone, a loop goes on as it was forecast to, so only a tap or a pinch calls for this.
 fn Performance.look_ahead(edit self) {
   was_circling = @is_circling
@@ -159,13 +204,26 @@ fn Performance.look_ahead(edit self) {
 }
 
 fn Performance.taps_due(self) -> List<Id> {
+  claim every id: Id { result.count(tap => tap == id) == taps_at(self, id) }
+
   var taps = @cues.filter(cue => cue.delay == 0).map(cue => cue.junction)
-  for hold in @holds {
+  for at, hold in @holds {
+    invariant every id: Id {
+      taps.count(tap => tap == id) == waiting(@cues, id, 0) + rolling(@holds[..at], id, @now)
+    }
+
     held_for = @now - hold.since
     if held_for >= roll_delay and held_for % roll_gap == 0 { taps.push(hold.junction) }
   }
 
   for id, node in @network.wiring.nodes {
+    invariant every any_id: Id {
+      taps.count(tap => tap == any_id)
+        == waiting(@cues, any_id, 0)
+          + rolling(@holds, any_id, @now)
+          + if _rest.has(any_id) { 0 } else { twitching(self, any_id) }
+    }
+
     if @is_twitching and node.twitch > 0 and @now % node.twitch == 0 { taps.push(id) }
   }
 

@@ -33,6 +33,14 @@ test "a tap that's over before the next tick still counts" {
   expect ticks_of(edit show, thumb, 9) == [0]
 }
 
+test "each waiting tap counts once, in its own tick" {
+  var plan = Sketch()
+  plan.trigger("Left thumb", needs: 2, window: 1)
+  var show = Performance(plan.wiring)
+  for delay in [7, 0, 3, 7, 9, 3] { show.cue(Cue { junction: thumb, delay }) }
+  expect ticks_of(edit show, thumb, 20) == [3, 7] and show.tally == Tally { hits: 2 }
+}
+
 test "a twitch taps only while twitching is on" {
   var plan = Sketch()
   plan.twitch("Left thumb", 3)
