@@ -147,23 +147,26 @@ pub fn Network.tick(edit self, taps: [Id]) -> Report {
   deliveries = @deliveries(taps)
   sounded = advance_junctions(edit @junctions, deliveries, edit losses)
   advance_nerves(edit @nerves, @wiring, sounded, edit losses)
+  prove every id, junction in @junctions { sounded.has(id) == junction.has_fired }
   Report { sounded, losses }
 }
 
 // The rules for one tick of a network, in which each junction is tapped `taps_at` times.
 pub spec fn follows(before: Network, after: Network, taps_at: fn(Id) -> Int) -> Bool {
-  identical(after.wiring, before.wiring)
-    and (every id, was in before.junctions {
-      junction.follows(was, after.junctions[id], taps_at(id) + pulses_for(before, id))
-    })
-    and every id, link in before.wiring.links {
-      launched = Incoming {
-        from_start: after.junctions[link.from].has_fired,
-        from_end: link.is_two_way and after.junctions[link.to].has_fired,
-      }
+  nerves_follow(before, after) and every id, was in before.junctions {
+    junction.follows(was, after.junctions[id], taps_at(id) + pulses_for(before, id))
+  }
+}
 
-      nerve.follows(before.nerves[id], after.nerves[id], launched)
+spec fn nerves_follow(before: Network, after: Network) -> Bool {
+  identical(after.wiring, before.wiring) and every id, link in before.wiring.links {
+    launched = Incoming {
+      from_start: after.junctions[link.from].has_fired,
+      from_end: link.is_two_way and after.junctions[link.to].has_fired,
     }
+
+    nerve.follows(before.nerves[id], after.nerves[id], launched)
+  }
 }
 
 pub spec fn lists_each_firing_once(ids: [Id], junctions: Map<Id, Junction>) -> Bool {
@@ -174,6 +177,8 @@ pub spec fn lists_each_firing_once(ids: [Id], junctions: Map<Id, Junction>) -> B
 
 // How many pulses are about to leave all the nerves for one junction.
 spec fn pulses_for(network: Network, id: Id) -> Int {
+  claim result >= 0
+
   network.wiring.links.keys().sum(link_id => pulses_from(network, link_id, id))
 }
 
@@ -283,6 +288,43 @@ pub fn Network.has_pulse(self) -> Bool { @nerves.any((_, nerve) => nerve.has_pul
 
 // Whether a tick with no taps would change nothing that matters.
 pub fn Network.is_still(self) -> Bool {
+  claim result == is_settled(self)
+
   @nerves.all((_, nerve) => not nerve.stretches.any(stretch => stretch.is_resting()))
     and @junctions.all((_, junction) => not junction.is_resting() and junction.charge() == 0)
+}
+
+// No pulse is on its way or being held, and nothing is resting.
+pub spec fn is_settled(network: Network) -> Bool {
+  (every _, each in network.nerves { nerve.is_fresh(each) })
+    and every _, each in network.junctions { each.rest_left == 0 and each.recent.sum() == 0 }
+}
+
+// Whatever ticks, pinches and edits come between, a stretch doesn't fire until it has sat out all
+// of its rest. `history` is a network after each of those, and `is_tick` says which were ticks.
+pub proof fn rests_through_edits(history: [Network], is_tick: [Bool], id: Id, at: Size) {
+  require is_tick.size == history.size >= 1
+  require every network in history {
+    network.nerves.has(id) and at < network.nerves[id].stretches.size
+  }
+
+  require every step in 1..history.size {
+    (before, after) = (history[step - 1], history[step])
+    if is_tick[step] {
+      nerves_follow(before, after)
+    } else {
+      wakes_nothing(before, after) and keeps_nerve(before, after, id)
+    }
+  }
+
+  claim every step in 1..history.size {
+    if is_tick[step] and history[step].nerves[id].stretches[at].pulse is not none {
+      is_tick[1..step].count(it => it) >= history[0].nerves[id].stretches[at].rest_left
+    }
+  }
+
+  prove every step in 0..history.size {
+    history[step].nerves[id].stretches[at].rest_left + is_tick[1..step + 1].count(it => it)
+      >= history[0].nerves[id].stretches[at].rest_left
+  }
 }

@@ -48,6 +48,7 @@ pub type Performance {
   lost_in_edits: List<Spark> = [],
   quiet_ticks: Int = ticks_until_idle,
 }
+  claim @quiet_ticks < ticks_until_idle or network.is_settled(@network)
   // Between two ticks, only Hush can end a rest, and only a pinch or an edit changes anything else.
   claim every method except [advance, hush] { network.wakes_nothing(old @network, @network) }
   claim every method except [advance, hush, pinch, rewire] { identical(@network, old @network) }
@@ -121,6 +122,9 @@ pub fn Performance.hush(edit self) {
 }
 
 pub fn Performance.is_busy(self) -> Bool {
+  // If the clock stopped too soon, a tap or a pulse would hang, and a rest or a window would last.
+  claim result or (network.is_settled(@network) and @cues.is_empty() and @holds.is_empty())
+
   @quiet_ticks < ticks_until_idle
     or not @cues.is_empty()
     or not @holds.is_empty()
@@ -155,6 +159,20 @@ pub fn Performance.advance(edit self) -> Entry {
     @network.wiring.nodes.get(strike.junction)?.sound == strike.sound
   }
 
+  // Nothing that's resting fires, and a tap on a ready junction that needs no more is never lost.
+  claim every strike in result.strikes { (old @network).junctions[strike.junction].rest_left == 0 }
+  claim every id, nerve in old @network.nerves {
+    every at, was in nerve.stretches {
+      was.rest_left == 0 or @network.nerves[id].stretches[at].pulse is none
+    }
+  }
+
+  claim every id, was in old @network.junctions {
+    if was.rest_left == 0 and was.trigger.needs == 1 and (old @cues).has(Cue { junction: id }) {
+      result.strikes.any(strike => strike.junction == id)
+    }
+  }
+
   taps = @taps_due()
   @cues = @cues.filter(cue => cue.delay > 0).map(cue => Cue { ..cue, delay: cue.delay - 1 })
   report = @network.tick(taps)
@@ -164,10 +182,16 @@ pub fn Performance.advance(edit self) -> Entry {
     sparks: @lost_in_edits + report.losses.map(loss => spark_of(@network.wiring, loss)),
   }
 
+  prove every id, was in old @network.junctions {
+    if was.rest_left == 0 and was.trigger.needs == 1 and (old @cues).has(Cue { junction: id }) {
+      waiting(old @cues, id, 0) >= 1 and @network.junctions[id].has_fired and report.sounded.has(id)
+    }
+  }
+
+  @quiet_ticks = if taps.is_empty() and @network.is_still() { @quiet_ticks + 1 } else { 0 }
   @lost_in_edits.clear()
   @remember(entry)
   @now += 1
-  @quiet_ticks = if taps.is_empty() and @network.is_still() { @quiet_ticks + 1 } else { 0 }
   if not taps.is_empty() or not @network.has_pulse() { @look_ahead() }
   entry
 }
