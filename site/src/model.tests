@@ -1,0 +1,224 @@
+// A slow, plain model of a performance, written from README.md. Its pulses are things that travel,
+// and its rests are times on a calendar, so it shares nothing with the real one but the wiring.
+import random
+import ./junction { Trigger }
+import ./performance { Cue, Performance }
+import ./point { Spot }
+import ./voice { Sound }
+import ./wiring { Id, Link, Node, Wiring }
+
+// `way` is 1 for forward, and -1 for backward.
+data Runner { nerve: Id, at: Int, way: Int }
+
+data Touch { junction: Id, tick: Int }
+
+data Model {
+  plan: Wiring,
+  now: Int = 0,
+  runners: List<Runner> = [],
+  // The first tick in which each can fire again.
+  stretch_wakes: Map<(Id, Int), Int> = Map(),
+  junction_wakes: Map<Id, Int> = Map(),
+  heard: List<Touch> = [],
+  taps: List<Touch> = [],
+  fingers: Map<Int, Touch> = Map(),
+  is_twitching: Bool = false,
+  collided: Int = 0,
+  dropped: Int = 0,
+}
+
+// Takes out each pair of pulses that face each other from at most `reach` stretches apart.
+fn Model.collide(edit self, reach: Int, is_among: fn(Runner) -> Bool) {
+  for one in copy @runners {
+    other = copy @runners.first_where(it => {
+      it.nerve == one.nerve and one.way == 1 and it.way == -1 and 0 <= it.at - one.at <= reach
+    }) else continue
+
+    if not is_among(other) { continue }
+    @runners.retain(it => it != one and it != other)
+    @collided += 1
+  }
+}
+
+fn Model.tapped(self) -> List<Id> {
+  var tapped = @taps.filter(tap => tap.tick == @now).map(tap => tap.junction)
+  for _, press in @fingers {
+    if @now >= press.tick + 4 and (@now - press.tick) % 2 == 0 { tapped.push(press.junction) }
+  }
+
+  for id, node in @plan.nodes {
+    if @is_twitching and node.twitch != 0 and @now % node.twitch == 0 { tapped.push(id) }
+  }
+
+  tapped
+}
+
+// Returns the junctions that fire.
+fn Model.hear(edit self, arrivals: [Id]) -> List<Id> {
+  var fired = List<Id>()
+  for id in arrivals {
+    if @now < (@junction_wakes.get(id) else 0) {
+      if not fired.has(id) { @dropped += 1 }
+      continue
+    }
+
+    trigger = @plan.nodes[id].trigger
+    @heard.push(Touch { junction: id, tick: @now })
+    if @heard.count(it => it.junction == id and it.tick > @now - trigger.window) >= trigger.needs {
+      fired.push(id)
+      @heard.retain(it => it.junction != id)
+      @junction_wakes[id] = @now + 1 + trigger.rest
+    }
+  }
+
+  fired
+}
+
+fn Model.tick(edit self) -> List<Id> {
+  @collide(1, _ => true)
+  var arrivals = @tapped(), moving = List<Runner>(), leaving = List<Runner>()
+  for runner in @runners {
+    link = @plan.links[runner.nerve]
+    if 0 <= runner.at + runner.way < link.crossing {
+      moving.push(Runner { ..runner, at: runner.at + runner.way })
+    } else {
+      leaving.push(runner)
+      arrivals.push(if runner.way == 1 { link.to } else { link.from })
+    }
+  }
+
+  fired = @hear(arrivals)
+  for nerve, link in @plan.links {
+    var sent = List<Runner>()
+    if fired.has(link.from) { sent.push(Runner { nerve, at: 0, way: 1 }) }
+    if fired.has(link.to) and link.is_two_way {
+      sent.push(Runner { nerve, at: link.crossing - 1, way: -1 })
+    }
+
+    moving += sent.filter(it => not leaving.has(Runner { ..it, way: -it.way }))
+  }
+
+  @runners = moving.filter(it => @now >= (@stretch_wakes.get((it.nerve, it.at)) else 0))
+  @dropped += moving.size - @runners.size
+  for it in @runners {
+    @stretch_wakes[(it.nerve, it.at)] = @now + 1 + @plan.links[it.nerve].rest
+  }
+
+  @now += 1
+  fired
+}
+
+fn Model.has_stretch_in(self, next: Wiring, nerve: Id, at: Int) -> Bool {
+  (was, now) = (@plan.links[nerve], next.links.get(nerve) else return false)
+  now.from == was.from and now.to == was.to and at < now.crossing
+}
+
+fn Model.has_place_in(self, next: Wiring, runner: Runner) -> Bool {
+  @has_stretch_in(next, runner.nerve, runner.at)
+    and (runner.way == 1 or next.links[runner.nerve].is_two_way)
+}
+
+fn Model.rewire(edit self, next: Wiring) {
+  before = copy self
+  @collide(0, it => not before.has_place_in(next, it))
+  @dropped += @runners.count(it => not before.has_place_in(next, it))
+  @runners.retain(it => before.has_place_in(next, it))
+  @stretch_wakes.retain((place, _) => before.has_stretch_in(next, place.0, place.1))
+  @junction_wakes.retain((id, _) => next.nodes.has(id))
+  @heard.retain(
+    it => next.nodes.get(it.junction)?.trigger == before.plan.nodes[it.junction].trigger
+  )
+  @taps.retain(it => next.nodes.has(it.junction))
+  @fingers.retain((_, it) => next.nodes.has(it.junction))
+  @plan = next
+}
+
+// With so few junctions and nerves, pulses keep meeting each other, and edits keep catching them.
+// Junction 17 is the one that can be removed.
+const junctions: List<Id> = [0, 1, 2, 17]
+const most_nerves = 5
+
+fn edited(take plan: Wiring, edit dice: random.Rng) -> Wiring {
+  (from, to) = (junctions[dice.below(4)], junctions[dice.below(4)])
+  (crossing, rest, nerve) = (1 + dice.below(5), 1 + dice.below(6), dice.below(most_nerves))
+  node = plan.nodes.get(from) else {
+    _ = plan.add_node(Spot { x: 500, y: 400 }, Sound { voice: :ding })
+    return plan
+  }
+
+  link = plan.links.get(nerve) else {
+    if from != to {
+      _ = plan.add_link(Link { from, to, crossing, is_two_way: true })
+    }
+
+    return plan
+  }
+
+  trigger = Trigger { needs: 1 + dice.below(2), window: crossing, rest: 1 + dice.below(3) }
+  match dice.below(10) {
+    0 => plan.remove_link(nerve)
+    1 => plan.remove_node(from)
+    2 => plan.replace_link(nerve, link.reversed())
+    3 => plan.replace_link(nerve, Link { ..link, rest })
+    4 | 5 => plan.replace_link(nerve, Link { ..link, is_two_way: not link.is_two_way })
+    6 | 7 => plan.replace_link(nerve, Link { ..link, crossing })
+    8 => plan.replace_node(from, Node { ..node, trigger })
+    else => plan.replace_node(from, Node { ..node, twitch: dice.below(8) })
+  }
+
+  plan
+}
+
+// Does one thing that a drummer can do between two ticks, to both.
+fn meddle(edit show: Performance, edit model: Model, edit dice: random.Rng) {
+  junction = junctions[dice.below(if model.plan.nodes.has(17) { 4 } else { 3 })]
+  (finger, nerve, small) = (dice.below(2), dice.below(most_nerves), dice.below(4))
+  match dice.below(16) {
+    0..=3 => {
+      show.cue(Cue { junction, delay: small })
+      model.taps.push(Touch { junction, tick: model.now + small })
+    }
+    4 => {
+      show.press(:pointer(finger), junction)
+      model.taps.push(Touch { junction, tick: model.now })
+      model.fingers[finger] = Touch { junction, tick: model.now }
+    }
+    5 | 6 => {
+      show.release(:pointer(finger))
+      _ = model.fingers.swap_remove(finger)
+    }
+    7 | 8 => {
+      show.pinch(nerve, small)
+      if small < (model.plan.links.get(nerve)?.crossing else 0) {
+        edit wakes = model.stretch_wakes.get_or_insert((nerve, small), 0)
+        wakes = max(wakes, model.now + 4)
+      }
+    }
+    9 => {
+      show.set_twitching(small > 0)
+      model.is_twitching = small > 0
+    }
+    else => {
+      next = edited(model.plan, edit dice)
+      show.rewire(next)
+      model.rewire(next)
+    }
+  }
+}
+
+test "a performance agrees with a plain model, through taps, pinches, edits and hushes" (
+  seed: u32,
+) {
+  var dice = random.new(seed), show = Performance(Wiring()), model = Model { plan: Wiring() }
+  for _ in 0..150 {
+    if dice.below(60) == 0 {
+      show.hush()
+      Model { plan, now, collided, dropped, .. } = model
+      model = Model { plan, now, collided, dropped }
+    }
+
+    for _ in 0..dice.below(3) { meddle(edit show, edit model, edit dice) }
+    expect show.advance().strikes.map(strike => strike.junction).sorted() == model.tick().sorted()
+    expect (show.tally.collided, show.tally.dropped) == (model.collided, model.dropped)
+  }
+}
