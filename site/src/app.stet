@@ -4,6 +4,8 @@ import ./body_picker { BodyPicker }
 import ./guide { Guide }
 import ./inspector { Inspector }
 import ./keys
+import ./lesson { Lesson }
+import ./performance { Performance }
 import ./player
 import ./score { Score }
 import ./sharing { ShareDialog }
@@ -19,6 +21,9 @@ with Speaker = WebAudio {}
 claim never uses Speaker.play except [player.sound_out, player.audition]
 claim never uses player.sound_out except [player.play_tick]
 claim never uses player.audition except [inspector.JunctionSettings]
+
+// No tick goes by unheard on the side. A lesson only tries out its demo on a copy.
+claim never uses Performance.advance except [player.play_tick, Lesson.can_be_shown]
 
 view Page() {
   <main

@@ -33,6 +33,16 @@ test "a tap that's over before the next tick still counts" {
   expect ticks_of(edit show, thumb, 9) == [0]
 }
 
+test "removing a junction ends its roll, so the next one to get its id isn't tapped" {
+  var plan = Sketch()
+  plan.junction("Elbow", 300, 300, :click)
+  var show = Performance(plan.wiring)
+  show.press(:pointer(1), 17)
+  show.rewire(Wiring())
+  show.rewire(plan.wiring)
+  expect not show.is_busy() and ticks_of(edit show, 17, 9).is_empty()
+}
+
 test "each waiting tap counts once, in its own tick" {
   var plan = Sketch()
   plan.trigger("Left thumb", needs: 2, window: 1)
