@@ -108,6 +108,28 @@ fn circling_at(stretch: Size) -> Performance {
   show
 }
 
+test "a pinch counts as stopping a loop only if it's in time" {
+  var ahead = circling_at(2), behind = circling_at(2)
+  ahead.pinch(0, 6)
+  behind.pinch(0, 1)
+  expect not ahead.is_circling and ahead.tally.loops_stopped == 1
+  expect behind.is_circling and behind.tally.loops_stopped == 0
+}
+
+test "a chain counts as a loop only if it takes 128 ticks or more" {
+  for last in [15, 16] {
+    var plan = Wiring()
+    for from in 0..8 {
+      _ = plan.add_link(Link { from, to: from + 1, crossing: if from < 7 { 16 } else { last } })
+    }
+
+    var show = Performance(plan)
+    show.cue(Cue { junction: 0 })
+    _ = show.advance()
+    expect show.is_circling == (last == 16)
+  }
+}
+
 fn relink(edit show: Performance, change: fn(Link) -> Link) {
   var plan = show.network.wiring
   plan.replace_link(0, change(plan.links[0]))

@@ -1,6 +1,10 @@
-import test_tabs { BrowserTab, css, open_tab, wait }
+import random
+import test_tabs { BrowserTab, css, open_blank_tab, open_tab, wait }
 import ./helpers { Ear, draw_by_keys, nerves_named }
+import ./point { Spot }
 import ./speaker { Speaker }
+import ./voice { Sound, Voice }
+import ./wiring { Link, Wiring }
 
 with test_tabs, Speaker = Ear {}
 
@@ -54,4 +58,37 @@ test "a link that's cut short says so, and changes nothing" {
   friend = open_tab(address.first_bytes(address.size - 40), browser: "friend")
   wait(100ms)
   expect friend.has_text(css(".toast"), "That link is damaged") and not friend.is_visible("Gift")
+}
+
+// It's made at random, so that it packs badly.
+fn fullest_body() -> Piece {
+  var plan = Wiring(), dice = random.new(1)
+  while plan.nodes.size < 160 {
+    at = Spot { x: 50 + dice.below(900), y: 50 + dice.below(700) }
+    _ = plan.add_node(at, Sound { voice: Voice.all[dice.below(8)], note: 1 + dice.below(10) })
+  }
+
+  for from in 0..160 {
+    _ = plan.add_link(Link {
+      from,
+      to: (from + 1 + dice.below(159)) % 160,
+      crossing: 1 + dice.below(16),
+      rest: 1 + dice.below(16),
+      is_two_way: dice.below(2) == 0,
+      bend: dice.below(601) - 300,
+    })
+  }
+
+  Piece { wiring: plan, tempo: 99 }
+}
+
+test "the fullest body fits in a link, and arrives unchanged" {
+  saved = `{"pieces":[["gift",` + json.encode(fullest_body()) + "]]}"
+  tab = open_blank_tab()
+  tab.store(:local, "bodies", saved)
+  tab.visit("/")
+  tab.click("Gift")
+  friend = open_tab(shared_address(tab), browser: "friend")
+  wait(100ms)
+  expect friend.count(css(".nerve")) == 160 and friend.stored(:local, "bodies") == saved
 }
