@@ -28,30 +28,51 @@ changes are kept in the browser, and **Share** puts a body in a link. The Keys t
 A tick is a sixteenth note. A nerve is a row of stretches, each drawn as a dash. These are proved
 for every wiring and any taps:
 
-- **Pulses advance in whole ticks.** In a tick, a pulse moves to the next stretch unless that's
-  resting or it meets another. No pulse appears unless the stretch behind it or a firing junction sent it.
-- **A resting stretch never fires.** One that has fired sits out its nerve's whole rest.
+- **Pulses advance in whole ticks.** Each tick that's played moves the whole body on by exactly one.
+  A pulse moves to the next stretch unless that's resting or it meets another. No pulse appears
+  unless the stretch behind it or a firing junction sent it, and none goes backward on a one-way nerve.
+- **A resting stretch never fires.** One that has fired or been pinched sits out its whole rest,
+  whatever edits and pinches come meanwhile. Neither of those shortens a junction's rest either.
 - **Two pulses that meet head-on in a nerve both vanish,** inside a stretch or between two.
 - **A junction fires only when enough pulses arrive within its window.** No pulse counts toward two
   firings. It does fire when the pulses that it's holding are enough and it isn't resting. What it
   hears is just its taps and the pulses that leave its nerves.
-- **It sounds exactly once when it fires.** Each tick's list of sounds has one for each junction that
-  fired, in that junction's voice, and nothing else. Getting that list to the speaker is only tested.
-- **No nerve dangles,** and a body can't lose a finger, a toe or its brain.
+- **Each waiting tap arrives exactly once,** in the tick that it's due, unless its junction is
+  removed or the body is hushed first. So does each beat of a roll or a twitch.
+- **A junction sounds exactly once when it fires.** Each tick's list of sounds has one for each
+  junction that fired, in that junction's voice, and nothing else. Unless the page is muted, the
+  speaker is asked once for each of those. Its only other sound is the preview in Tune.
+- **An edit leaves the other nerves' pulses and rests as they were,** and a pinch changes only one
+  stretch's rest. What tuning does to the nerve itself is proved too, and is under Choices below.
+- **The body doesn't count as idle** while a tap is waiting, a pulse is on its way or being held, or
+  anything is resting.
+- **No nerve dangles,** and a body can't lose a finger, a toe or its brain. A body that's read from
+  storage or a link is checked for that at run time.
 
-The claims that span several ticks are about a nerve or a junction that isn't edited, pinched or
-hushed meanwhile. A pinch is proved to shorten no rest, and an edit to shorten no junction's rest. A
-nerve that's reversed starts afresh, and so does everything after Hush.
+### Where the proofs stop
+
+- Hush ends every rest, and so do choosing a body and a lesson's Show me. A nerve that's reversed
+  starts afresh, and so does a part that's removed or cut off and then brought back.
+- The rule about a window is proved from when the junction's Needs, Within or Rests for last changed.
+  Changing one of those makes it forget the pulses that it held.
+- The rules are proved of `Performance`, which the page plays. That each key, button and gesture asks
+  it for the right thing is only tested.
+- The proof about sound ends at the `Speaker` port, and relies on Stet's experimental model of pages.
 
 ## What's only tested
 
-- The clock, rolls and twitches, and that each sound is asked for at its tick's exact time.
-- What reaches the sound card. test/listen.py records the built page in Chromium, and checks each
-  sound's time to two samples, its length and its side. Plain `stet test` doesn't run it.
+- The clock: that it runs until the body is idle, and gives each sound its tick's exact time.
+- What reaches the sound card. test/listen.py records the built page in Chromium, and checks a
+  phrase's timing to two samples, its voices, its sides and that a crowd of hits doesn't clip. It's
+  the only check of that, so **after changing speaker.stet, run `stet test --scripts`.**
 - The synthesized samples: their pitch and loudness, and that they start and end in silence. Nobody
   has listened to them yet.
-- The picture, the chart and its counts of hits, collisions and dropped pulses.
-- Drawing, tuning, Undo, saving, two tabs at once, links, the lessons and the phone's layout.
+- That a loop keeps circling until a well-timed tap cancels it, and the forecast of that.
+- When a roll starts and stops, and the counts of collisions and dropped pulses. model.tests compares
+  those and every firing with a plain model, through random taps, pinches, edits and hushes.
+- The picture and the chart.
+- Drawing, the tuning controls, Undo, saving, two tabs at once, links, the lessons and the phone's
+  layout.
 
 ## Choices where the brief is silent
 
@@ -67,8 +88,8 @@ nerve that's reversed starts afresh, and so does everything after Hush.
   nerve's end, and a new one starts rested. **Rests for** applies from each stretch's next firing.
 - A pulse that an edit leaves no place for is dropped: one on a stretch that's cut off, one that's
   going backward when **Two-way** is switched off, and any on a nerve that's reversed or removed.
-  The next tick shows and counts it. So shortening a nerve can end a loop, since moving its pulse
-  back could put it on a stretch that's resting.
+  The next tick shows and counts it. So shortening a nerve can end a loop. Its pulse isn't moved
+  back, since that could put it on a stretch that's resting.
 - The page says that a pulse is circling if, left alone, there would still be one 128 ticks later.
   So a chain that's longer than that is called a loop too.
 - A body has at most 160 junctions and 160 nerves.
@@ -84,7 +105,7 @@ It's all in site/src. These files have no vars or views:
 |-|-|
 | nerve, junction, network | The rules and their proofs |
 | wiring, anatomy, voice | The plan of a body, which is what's saved |
-| performance | Waiting taps, rolls, twitches and the record of each tick |
+| performance | Waiting taps, rolls, twitches and the record of each tick, with their proofs |
 | synth | The drum sounds |
 | bodies, tour, grooves, sketch, lesson | The bodies that come with the page, and the things to try |
 | point, curve, target, drawing, reaction | Geometry, and the face's mood |

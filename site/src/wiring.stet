@@ -104,16 +104,29 @@ pub fn Wiring.add_link(edit self, link: Link) -> Id? {
 }
 
 pub fn Wiring.replace_node(edit self, id: Id, take node: Node) {
+  claim @links == old @links
+  claim every other: Id {
+    was = (old @nodes).get(other)
+    @nodes.get(other) == if other == id and was is not none { some(node) } else { was }
+  }
+
   if @nodes.has(id) { @nodes[id] = node }
 }
 
 pub fn Wiring.replace_link(edit self, id: Id, link: Link) {
+  claim @nodes == old @nodes
+  claim every other: Id { other == id or @links.get(other) == (old @links).get(other) }
+  claim if (old @links).has(id) and @nodes.has(link.from) and @nodes.has(link.to) {
+    @links.get(id) == link
+  }
+
   if @links.has(id) and @nodes.has(link.from) and @nodes.has(link.to) { @links[id] = link }
 }
 
 // Its links go with it, and no others do. A finger, a toe or the brain stays.
 pub fn Wiring.remove_node(edit self, id: Id) {
   claim id < part_count or not @nodes.has(id)
+  claim every other, node in old @nodes { other == id or @nodes.get(other) == node }
   claim every other, link in old @links { link.touches(id) or @links.get(other) == link }
 
   if id < part_count { return }
@@ -121,7 +134,12 @@ pub fn Wiring.remove_node(edit self, id: Id) {
   @nodes.retain((other, _) => other != id)
 }
 
-pub fn Wiring.remove_link(edit self, id: Id) { @links.retain((other, _) => other != id) }
+pub fn Wiring.remove_link(edit self, id: Id) {
+  claim @nodes == old @nodes and not @links.has(id)
+  claim every other: Id { other == id or @links.get(other) == (old @links).get(other) }
+
+  @links.retain((other, _) => other != id)
+}
 
 pub fn Wiring.has_twitches(self) -> Bool { @nodes.any((_, node) => node.twitch > 0) }
 
