@@ -99,3 +99,12 @@ test "neither a pinch nor a shorter setting cuts short a rest that has begun" {
   network.rewire(wired([Link { from: 0, to: 1, rest: 1 }]))
   expect heard(edit network, [(6, 0), (8, 0)], 10) == [(6, 0), (8, 0), (9, 1)]
 }
+
+test "a reversed nerve's rests stay where they are in the picture" {
+  link = Link { from: 0, to: 1, crossing: 4, rest: 8 }
+  var network = Network(wired([link]))
+  _ = heard(edit network, [(0, 0)], 2)
+  network.rewire(wired([link.reversed()]))
+  expect network.nerves[0].stretches.map(stretch => stretch.rest_left) == [0, 0, 8, 7]
+  expect heard(edit network, [(0, 1)], 20) == [(0, 1)]
+}

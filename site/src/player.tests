@@ -46,6 +46,16 @@ test "a rest outlasts tuning and pinching its own nerve, and a change of tempo" 
   })
 }
 
+test "a rest outlasts reversing its nerve, and undoing that" {
+  expect_rest_to_outlast(tab => {
+    tab.click("Tune")
+    tab.press_in("Left pinky", "enter")
+    tab.click("Left pinky → Left palm")
+    tab.click("Reverse")
+    tab.click("Undo")
+  })
+}
+
 test "a rest outlasts an edit in another tab" {
   expect_rest_to_outlast(_ => draw_by_keys(open_tab("/"), "Heart", "Brain"))
 }
