@@ -118,7 +118,27 @@ fn Model.has_place_in(self, next: Wiring, runner: Runner) -> Bool {
     and (runner.way == 1 or next.links[runner.nerve].is_two_way)
 }
 
+// Nothing on the nerve moves. It's only counted from its other end.
+fn Model.reverse(edit self, nerve: Id) {
+  link = copy @plan.links[nerve]
+  for edit runner in @runners {
+    if runner.nerve == nerve {
+      runner = Runner { nerve, at: link.crossing - 1 - runner.at, way: -runner.way }
+    }
+  }
+
+  wakes = List.filled_by(link.crossing, at => @stretch_wakes.get((nerve, at)) else 0)
+  for at, tick in wakes.reversed() { @stretch_wakes[(nerve, at)] = tick }
+  @plan.replace_link(nerve, link.reversed())
+}
+
 fn Model.rewire(edit self, next: Wiring) {
+  for nerve, link in next.links {
+    if @plan.links.get(nerve).map(was => (was.to, was.from)) == (link.from, link.to) {
+      @reverse(nerve)
+    }
+  }
+
   before = copy self
   @collide(0, it => not before.has_place_in(next, it))
   @dropped += @runners.count(it => not before.has_place_in(next, it))

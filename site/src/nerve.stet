@@ -113,7 +113,7 @@ pub spec fn is_pinched(before: Nerve, after: Nerve, pinched: Int) -> Bool {
 // too, unless those go a way that the nerve no longer does.
 pub fn Nerve.retune(edit self, crossing: Crossing, rest: Rest, is_two_way: Bool) {
   claim @stretches.size == crossing and @rest == rest
-  claim carries_over(old self, self, is_two_way)
+  claim carries_over(old self, self, is_two_way, false)
 
   @stretches = List.filled_by(crossing, at => {
     was = @stretches.get(at) else Stretch {}
@@ -124,14 +124,27 @@ pub fn Nerve.retune(edit self, crossing: Crossing, rest: Rest, is_two_way: Bool)
 }
 
 // The rules for tuning a nerve. Stretches are added and cut off at its end.
-pub spec fn carries_over(before: Nerve, after: Nerve, is_two_way: Bool) -> Bool {
+pub spec fn carries_over(before: Nerve, after: Nerve, is_two_way: Bool, is_reversed: Bool) -> Bool {
   every at, now in after.stretches {
-    if before.stretches.get(at) is some(was) {
+    if at < before.stretches.size {
+      was = stretch_of(before, at, is_reversed)
       now.rest_left == was.rest_left
         and now.pulse == if not is_two_way and was.pulse != :forward { none } else { was.pulse }
     } else {
       now.rest_left == 0 and now.pulse is none
     }
+  }
+}
+
+// A stretch as it's seen from the nerve's start, or from its end if `is_from_end`.
+pub spec fn stretch_of(nerve: Nerve, at: Int, is_from_end: Bool) -> Stretch {
+  if not is_from_end { return nerve.stretches[at] }
+
+  stretch = nerve.stretches[nerve.stretches.size - 1 - at]
+  match stretch.pulse {
+    some(:forward) => Stretch { ..stretch, pulse: :backward }
+    some(:backward) => Stretch { ..stretch, pulse: :forward }
+    else => stretch
   }
 }
 

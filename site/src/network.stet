@@ -32,9 +32,10 @@ pub spec fn wakes_nothing(before: Network, after: Network) -> Bool {
   (every id, was in before.junctions {
     if after.junctions.get(id) is some(now) { now.rest_left >= was.rest_left }
   })
-    and every id, nerve in after.nerves {
-      every at, now in nerve.stretches {
-        if keeps_nerve(before, after, id) and before.nerves[id].stretches.get(at) is some(was) {
+    and every id, each in after.nerves {
+      every at, now in each.stretches {
+        if keeps_nerve(before, after, id) and at < before.nerves[id].stretches.size {
+          was = nerve.stretch_of(before.nerves[id], at, reverses_nerve(before, after, id))
           now.rest_left >= was.rest_left and (now.pulse is none or now.pulse == was.pulse)
         } else {
           now.pulse is none
@@ -43,11 +44,17 @@ pub spec fn wakes_nothing(before: Network, after: Network) -> Bool {
     }
 }
 
-// Whether a nerve is in both, and runs from the same junction to the same junction.
+// Whether a nerve is in both, and joins the same two junctions, whichever way it runs.
 pub spec fn keeps_nerve(before: Network, after: Network, id: Id) -> Bool {
   was = before.wiring.links.get(id) else return false
   now = after.wiring.links.get(id) else return false
-  now.from == was.from and now.to == was.to
+  (now.from == was.from and now.to == was.to) or reverses_nerve(before, after, id)
+}
+
+pub spec fn reverses_nerve(before: Network, after: Network, id: Id) -> Bool {
+  was = before.wiring.links.get(id) else return false
+  now = after.wiring.links.get(id) else return false
+  now.from == was.to and now.to == was.from
 }
 
 pub spec fn is_fresh(network: Network) -> Bool {
@@ -95,7 +102,8 @@ pub spec fn carries_over(before: Network, after: Network) -> Bool {
   })
     and every id, now in after.nerves {
       if keeps_nerve(before, after, id) {
-        nerve.carries_over(before.nerves[id], now, after.wiring.links[id].is_two_way)
+        is_two_way = after.wiring.links[id].is_two_way
+        nerve.carries_over(before.nerves[id], now, is_two_way, reverses_nerve(before, after, id))
       } else {
         nerve.is_fresh(now)
       }
@@ -302,10 +310,19 @@ pub spec fn is_settled(network: Network) -> Bool {
 
 // Whatever ticks, pinches and edits come between, a stretch doesn't fire until it has sat out all
 // of its rest. `history` is a network after each of those, and `is_tick` says which were ticks.
-pub proof fn rests_through_edits(history: [Network], is_tick: [Bool], id: Id, at: Size) {
-  require is_tick.size == history.size >= 1
-  require every network in history {
-    network.nerves.has(id) and at < network.nerves[id].stretches.size
+// `at` has the stretch's number at each step, since a reversed nerve is counted from its other end.
+pub proof fn rests_through_edits(history: [Network], is_tick: [Bool], id: Id, at: [Size]) {
+  require is_tick.size == history.size >= 1 and at.size == history.size
+  require every step, network in history {
+    network.nerves.has(id) and at[step] < network.nerves[id].stretches.size
+  }
+
+  require every step in 1..history.size {
+    at[step] == if reverses_nerve(history[step - 1], history[step], id) {
+      history[step - 1].nerves[id].stretches.size - 1 - at[step - 1]
+    } else {
+      at[step - 1]
+    }
   }
 
   require every step in 1..history.size {
@@ -318,13 +335,13 @@ pub proof fn rests_through_edits(history: [Network], is_tick: [Bool], id: Id, at
   }
 
   claim every step in 1..history.size {
-    if is_tick[step] and history[step].nerves[id].stretches[at].pulse is not none {
-      is_tick[1..step].count(it => it) >= history[0].nerves[id].stretches[at].rest_left
+    if is_tick[step] and history[step].nerves[id].stretches[at[step]].pulse is not none {
+      is_tick[1..step].count(it => it) >= history[0].nerves[id].stretches[at[0]].rest_left
     }
   }
 
   prove every step in 0..history.size {
-    history[step].nerves[id].stretches[at].rest_left + is_tick[1..step + 1].count(it => it)
-      >= history[0].nerves[id].stretches[at].rest_left
+    history[step].nerves[id].stretches[at[step]].rest_left + is_tick[1..step + 1].count(it => it)
+      >= history[0].nerves[id].stretches[at[0]].rest_left
   }
 }
