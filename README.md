@@ -51,8 +51,8 @@ for every wiring and any taps:
 
 ### Where the proofs stop
 
-- Hush ends every rest, and so do choosing a body and a lesson's Show me. A nerve that's reversed
-  starts afresh, and so does a part that's removed or cut off and then brought back.
+- Hush ends every rest, and so do choosing a body and a lesson's Show me. A part that's removed or
+  cut off and then brought back starts afresh.
 - The rule about a window is proved from when the junction's Needs, Within or Rests for last changed.
   Changing one of those makes it forget the pulses that it held.
 - The rules are proved of `Performance`, which the page plays. That each key, button and gesture asks
@@ -86,8 +86,10 @@ for every wiring and any taps:
   pulse that's coming to it in any loop.
 - Tuning a nerve never moves a pulse or makes one. **Takes** adds and cuts off stretches at the
   nerve's end, and a new one starts rested. **Rests for** applies from each stretch's next firing.
+  **Reverse** leaves each rest where it is in the picture.
 - A pulse that an edit leaves no place for is dropped: one on a stretch that's cut off, one that's
-  going backward when **Two-way** is switched off, and any on a nerve that's reversed or removed.
+  going backward when **Two-way** is switched off, and any on a nerve that's removed, or is
+  reversed and so runs against it.
   The next tick shows and counts it. So shortening a nerve can end a loop. Its pulse isn't moved
   back, since that could put it on a stretch that's resting.
 - The page says that a pulse is circling if, left alone, there would still be one 128 ticks later.

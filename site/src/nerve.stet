@@ -20,6 +20,12 @@ pub data Stretch { pulse: Pulse? = none, rest_left: RestLeft = 0 }
 
 pub fn Stretch.is_resting(self) -> Bool { @rest_left > 0 }
 
+table opposite(pulse: Pulse) -> Pulse {
+  :forward => :backward
+  :backward => :forward
+  :colliding => :colliding
+}
+
 // The pulses that come at a nerve, or at one stretch of it, in a tick.
 pub data Incoming { from_start: Bool = false, from_end: Bool = false }
 
@@ -109,6 +115,17 @@ pub spec fn is_pinched(before: Nerve, after: Nerve, pinched: Int) -> Bool {
     }
 }
 
+// Swaps the nerve's start and its end. Its pulses and its rests stay where they are in the body.
+pub fn Nerve.reverse(edit self) {
+  claim @stretches.size == old @stretches.size and @rest == old @rest
+  claim every at, now in @stretches { now == stretch_of(old self, at, true) }
+
+  @stretches = List.filled_by(@stretches.size, at => {
+    was = @stretches[@stretches.size - 1 - at]
+    Stretch { ..was, pulse: was.pulse.map(opposite) }
+  })
+}
+
 // Changes the nerve while it plays. The stretches that remain keep their rests, and their pulses
 // too, unless those go a way that the nerve no longer does.
 pub fn Nerve.retune(edit self, crossing: Crossing, rest: Rest, is_two_way: Bool) {
@@ -181,10 +198,11 @@ pub fn Nerve.losses(self, launched: Incoming) -> List<Loss> {
 }
 
 // The pulses that would vanish if the nerve were replaced by `next`, or removed if that's none.
-pub fn Nerve.losses_in_edit(self, next: Nerve?) -> List<Loss> {
+pub fn Nerve.losses_in_edit(self, next: Nerve?, is_reversed: Bool) -> List<Loss> {
   var losses = List<Loss>()
   for at, stretch in @stretches {
-    if stretch.pulse is none or next?.stretches.get(at)?.pulse is not none { continue }
+    next_at = if is_reversed { @stretches.size - 1 - at } else { at }
+    if stretch.pulse is none or next?.stretches.get(next_at)?.pulse is not none { continue }
     fate: Fate = if stretch.pulse == :colliding { :collided } else { :dropped }
     losses.push(Loss { fate, along: 2 * at + 1 })
   }

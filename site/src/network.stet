@@ -110,12 +110,16 @@ pub spec fn carries_over(before: Network, after: Network) -> Bool {
     }
 }
 
-// A nerve that's been turned round starts empty, or its pulses would jump to its other end.
+// Ids are used again, so a nerve between other junctions is a new one.
 fn Network.nerve_for(self, id: Id, link: Link) -> Nerve {
   was = @wiring.links.get(id) else return Nerve(link.crossing, link.rest)
-  if (was.from, was.to) != (link.from, link.to) { return Nerve(link.crossing, link.rest) }
-
   var kept = @nerves[id]
+  if link.runs_against(was) {
+    kept.reverse()
+  } else if (was.from, was.to) != (link.from, link.to) {
+    return Nerve(link.crossing, link.rest)
+  }
+
   kept.retune(link.crossing, link.rest, link.is_two_way)
   kept
 }
@@ -131,7 +135,8 @@ pub fn Network.losses_in_edit(self, wiring: Wiring) -> List<Loss> {
   for id, nerve in @nerves {
     if not nerve.has_pulse() { continue }
     next = wiring.links.get(id).map(link => @nerve_for(id, link))
-    losses.extend(nerve.losses_in_edit(next).map(loss => on_nerve(id, loss)))
+    is_reversed = wiring.links.get(id)?.runs_against(@wiring.links[id]) == true
+    losses.extend(nerve.losses_in_edit(next, is_reversed).map(loss => on_nerve(id, loss)))
   }
 
   losses
@@ -318,11 +323,12 @@ pub proof fn rests_through_edits(history: [Network], is_tick: [Bool], id: Id, at
   }
 
   require every step in 1..history.size {
-    at[step] == if reverses_nerve(history[step - 1], history[step], id) {
-      history[step - 1].nerves[id].stretches.size - 1 - at[step - 1]
-    } else {
-      at[step - 1]
-    }
+    at[step]
+      == if reverses_nerve(history[step - 1], history[step], id) {
+        history[step - 1].nerves[id].stretches.size - 1 - at[step - 1]
+      } else {
+        at[step - 1]
+      }
   }
 
   require every step in 1..history.size {

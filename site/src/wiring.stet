@@ -46,6 +46,8 @@ pub fn Link.touches(self, node: Id) -> Bool { @from == node or @to == node }
 
 pub fn Link.reversed(self) -> Link { Link { ..self, from: @to, to: @from, bend: -@bend } }
 
+pub fn Link.runs_against(self, other: Link) -> Bool { @from == other.to and @to == other.from }
+
 pub type Wiring { pub readonly nodes: Map<Id, Node>, pub readonly links: Map<Id, Link> }
   // No nerve dangles, and the body never loses a finger, a toe or its brain.
   claim every _, link in @links { @nodes.has(link.from) and @nodes.has(link.to) }
