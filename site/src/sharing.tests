@@ -53,6 +53,19 @@ test "a second gift replaces the first, and Undo brings that back" {
   expect nerves_named(friend, "Throat → Brain") == 1
 }
 
+test "opening a link again doesn't wipe out what she has made of its gift" {
+  address = shared_address(open_tab("/"))
+  friend = open_tab(address, browser: "friend")
+  wait(100ms)
+  draw_by_keys(friend, "Heart", "Brain")
+  friend.close()
+
+  again = open_tab(address, browser: "friend")
+  wait(100ms)
+  again.close()
+  expect nerves_named(open_tab("/", browser: "friend"), "Heart → Brain") == 1
+}
+
 test "a link that's cut short says so, and changes nothing" {
   address = shared_address(open_tab("/"))
   friend = open_tab(address.first_bytes(address.size - 40), browser: "friend")
