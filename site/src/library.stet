@@ -76,6 +76,10 @@ pub fn reset() {
   player.set_tempo(original.tempo)
 }
 
+pub fn would_replace_gift(gift: Piece) -> Bool {
+  @shelf.value.pieces.get(:gift) is some(earlier) and earlier != gift
+}
+
 // There's room for one gift, and Undo brings back the one that this replaces.
 pub fn receive(gift: Piece) {
   open(:gift)

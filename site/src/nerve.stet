@@ -21,8 +21,8 @@ pub data Stretch { pulse: Pulse? = none, rest_left: RestLeft = 0 }
 pub fn Stretch.is_resting(self) -> Bool { @rest_left > 0 }
 
 table opposite(pulse: Pulse) -> Pulse {
-  :forward => :backward
-  :backward => :forward
+  :forward   => :backward
+  :backward  => :forward
   :colliding => :colliding
 }
 
