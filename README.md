@@ -96,8 +96,8 @@ for every wiring and any taps:
   So a chain that's longer than that is called a loop too.
 - A body has at most 160 junctions and 160 nerves.
 - The music waits while its tab is hidden.
-- A link opens as the Gift body. A second link replaces that, and Undo brings the first back until
-  you leave that body or the page.
+- A link opens as the Gift body. If that would replace an earlier gift, or your changes to this one,
+  the page asks first. Undo then brings it back, until you leave that body or the page.
 
 ## The code
 

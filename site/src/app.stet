@@ -1,3 +1,4 @@
+import widgets/dialog
 import widgets/toasts
 import widgets/tooltips
 import ./body_picker { BodyPicker }
@@ -5,7 +6,6 @@ import ./guide { Guide }
 import ./inspector { Inspector }
 import ./keys
 import ./lesson { Lesson }
-import ./library
 import ./performance { Performance }
 import ./player
 import ./score { Score }
@@ -25,9 +25,6 @@ claim never uses player.audition except [inspector.JunctionSettings]
 
 // No tick goes by unheard on the side. A lesson only tries out its demo on a copy.
 claim never uses Performance.advance except [player.play_tick, Lesson.can_be_shown]
-
-// There's no way for a gift to get in without the question that protects the last one.
-claim never uses library.receive except [sharing.open_gift]
 
 view Page() {
   <main
@@ -56,6 +53,7 @@ view Page() {
       </div>
     </aside>
     <ShareDialog/>
+    <dialog.ConfirmDialog/>
     <toasts.ToastList/>
     <tooltips.Tooltips/>
   </main>

@@ -1,6 +1,7 @@
 // Which body is on the stage, and the saving of each one's changes.
 import json { Json }
 import storage
+import widgets/dialog
 import ./bodies { Body, Piece }
 import ./gestures
 import ./player
@@ -76,12 +77,34 @@ pub fn reset() {
   player.set_tempo(original.tempo)
 }
 
-pub fn would_replace_gift(gift: Piece) -> Bool {
+fn would_replace_gift(gift: Piece) -> Bool {
   @shelf.value.pieces.get(:gift) is some(earlier) and earlier != gift
 }
 
+// Only `ask_to_receive` makes one, so no gift can get in without that.
+pub check Welcome { gift: Piece }
+
+pub fn ask_to_receive(gift: Piece) -> Welcome? {
+  // A link replaces a body of hers only if she says so.
+  claim result is none or would_replace_gift(gift) returned false or dialog.confirm returned true
+
+  if would_replace_gift(gift) {
+    is_wanted = await dialog.confirm(
+      "Replace your Gift body?",
+      detail: "There's room for only one, so this link's body would take the place of yours, with any changes that you've made. To keep both, first share yours and save its link.",
+      accept: "Replace it",
+      decline: "Keep mine",
+      is_destructive: true,
+    )
+    if not is_wanted { return none }
+  }
+
+  Welcome { gift }
+}
+
 // There's room for one gift, and Undo brings back the one that this replaces.
-pub fn receive(gift: Piece) {
+pub fn receive(welcome: Welcome) {
+  gift = welcome.gift
   open(:gift)
   @last_chosen.set(:gift)
   if @is_changed { workshop.change(gift.wiring) } else { player.rewire(gift.wiring) }

@@ -47,21 +47,12 @@ task receive {
   fragment = router.fragment()
   code = fragment.strip_prefix(prefix) else return
   if await unpack(code) is some(piece) {
-    open_gift(piece)
+    if await library.ask_to_receive(piece) is some(welcome) { library.receive(welcome) }
   } else {
     toasts.show("That link is damaged or cut short, so its body couldn't be opened.", kind: :error)
   }
 
   router.replace("?")
-}
-
-fn open_gift(piece: Piece) {
-  // A link replaces a body of hers only if she says so.
-  claim before library.receive(gift) {
-    library.would_replace_gift(gift) returned false or dialog.confirm returned true
-  }
-
-  library.receive(piece)
 }
 
 pub view ShareDialog() {

@@ -39,7 +39,7 @@ test "a friend gets the same body and tempo, beside her own, and can change it" 
   expect nerves_named(friend, "Heart → Brain") == 1
 }
 
-test "a second gift replaces the first, and Undo brings that back" {
+test "a second gift replaces the first once she agrees, and Undo brings that back" {
   tab = open_tab("/")
   first = shared_address(tab)
   tab.click("Blank")
@@ -48,6 +48,8 @@ test "a second gift replaces the first, and Undo brings that back" {
   wait(100ms)
   friend.visit(second)
   wait(100ms)
+  expect nerves_named(friend, "Throat → Brain") == 1
+  friend.click("Replace it")
   expect friend.count(css(".nerve")) == 0
   friend.click("Undo")
   expect nerves_named(friend, "Throat → Brain") == 1
@@ -64,6 +66,23 @@ test "opening a link again doesn't wipe out what she has made of its gift" {
   wait(100ms)
   again.close()
   expect nerves_named(open_tab("/", browser: "friend"), "Heart → Brain") == 1
+}
+
+test "she can refuse a second gift, and isn't asked about the one that she has" {
+  tab = open_tab("/")
+  first = shared_address(tab)
+  tab.click("Blank")
+  friend = open_tab(first, browser: "friend")
+  wait(100ms)
+  friend.visit(shared_address(tab))
+  wait(100ms)
+  friend.click("Keep mine")
+  for address in [friend.address(), first] {
+    friend.visit(address)
+    friend.reload()
+    wait(100ms)
+    expect nerves_named(friend, "Throat → Brain") == 1 and not friend.is_visible("Keep mine")
+  }
 }
 
 test "a link that's cut short says so, and changes nothing" {
