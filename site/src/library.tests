@@ -52,6 +52,20 @@ test "Reset brings back the original wiring, and can be undone" {
   expect nerves_named(tab, "Heart → Brain") == 1
 }
 
+test "undoing Reset brings back her tempo too" {
+  tab = open_tab("/")
+  draw_by_keys(tab, "Heart", "Brain")
+  tab.type("Tempo", "77")
+  tab.click("Reset this body")
+  expect tab.is_visible("124 bpm")
+  tab.click("Undo")
+  expect tab.is_visible("77 bpm") and nerves_named(tab, "Heart → Brain") == 1
+
+  // The slider itself makes no step, so undoing an edit leaves the tempo alone.
+  tab.click("Undo")
+  expect tab.is_visible("77 bpm") and nerves_named(tab, "Heart → Brain") == 0
+}
+
 test "two tabs on one body keep each other's nerves" {
   (first, second) = (open_tab("/"), open_tab("/"))
   draw_by_keys(first, "Heart", "Brain")

@@ -50,9 +50,9 @@ test "a second gift replaces the first once she agrees, and Undo brings that bac
   wait(100ms)
   expect nerves_named(friend, "Throat → Brain") == 1
   friend.click("Replace it")
-  expect friend.count(css(".nerve")) == 0
+  expect friend.count(css(".nerve")) == 0 and friend.is_visible("120 bpm")
   friend.click("Undo")
-  expect nerves_named(friend, "Throat → Brain") == 1
+  expect nerves_named(friend, "Throat → Brain") == 1 and friend.is_visible("124 bpm")
 }
 
 test "opening a link again doesn't wipe out what she has made of its gift" {
