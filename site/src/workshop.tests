@@ -1,0 +1,58 @@
+import test_tabs { BrowserTab, open_tab }
+import ./helpers { Ear, draw_by_keys }
+import ./speaker { Speaker }
+
+with test_tabs, Speaker = Ear {}
+
+type Edit = draw | remove | slide | voice | reverse | reset
+
+fn tune(tab: BrowserTab, name: Str) {
+  tab.click("Tune")
+  tab.press_in(name, "enter")
+}
+
+fn make(tab: BrowserTab, chosen: Edit) {
+  match chosen {
+    :draw => draw_by_keys(tab, "Left thumb", "Right thumb")
+    :remove => if tab.is_visible("Liver") {
+      tune(tab, "Liver")
+      tab.click("Remove")
+    }
+    :slide => {
+      tune(tab, "Heart")
+      tab.type("Rests for", if tab.value("Rests for") == "9" { "3" } else { "9" })
+      tab.press("tab")
+    }
+    :voice => {
+      tune(tab, "Heart")
+      tab.click("Ding")
+    }
+    :reverse => {
+      tune(tab, "Brain")
+      tab.click(if tab.is_visible("Throat → Brain") { "Throat → Brain" } else { "Brain → Throat" })
+      tab.click("Reverse")
+    }
+    :reset => tab.click("Reset this body")
+  }
+}
+
+// This is all that's kept of her work, so it covers whatever is added to a body later.
+fn saved(tab: BrowserTab) -> Text? { tab.stored(:local, "bodies") }
+
+type Session = List<(Edit, u8)> where it.size <= 4
+
+test "Undo gives back all that an edit changed, and Redo all that it made" (session: Session) {
+  tab = open_tab("/")
+  for (chosen, speed) in session {
+    tab.type("Tempo", "{30 + Int(speed) % 90}")
+    before = saved(tab)
+    make(tab, chosen)
+    after = saved(tab)
+    if after == before { continue }
+
+    tab.click("Undo")
+    expect saved(tab) == before
+    tab.click("Redo")
+    expect saved(tab) == after
+  }
+}
