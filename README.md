@@ -94,6 +94,7 @@ for every wiring and any taps:
   back, since that could put it on a stretch that's resting.
 - The page says that a pulse is circling if, left alone, there would still be one 128 ticks later.
   So a chain that's longer than that is called a loop too.
+- The tempo's slider isn't a step to undo, but undoing **Reset** or a gift brings the tempo back.
 - A body has at most 160 junctions and 160 nerves.
 - The music waits while its tab is hidden.
 - A link opens as the Gift body. If that would replace an earlier gift, or your changes to this one,

@@ -18,8 +18,7 @@ pub var current = Body.twinge
 // The piece as it was when it was last opened or saved.
 var kept = Body.twinge.original()
 
-pub live piece = Piece { wiring: workshop.plan, tempo: player.tempo }
-pub live is_changed = @piece != @current.original()
+pub live is_changed = workshop.piece != @current.original()
 
 pub live choices =
   Body.all.filter(body => body != :gift or @current == :gift or @shelf.value.pieces.has(:gift))
@@ -29,14 +28,14 @@ fn saved(body: Body) -> Piece { @shelf.value.pieces.get(body) else body.original
 task keep_saved {
   open(@last_chosen.value)
   loop {
-    await until @piece != @kept
+    await until workshop.piece != @kept
     save()
   }
 }
 
 fn save() {
-  @kept = @piece
-  (body, changed) = (@current, if @is_changed { some(@piece) } else { none })
+  @kept = workshop.piece
+  (body, changed) = (@current, if @is_changed { some(workshop.piece) } else { none })
   @shelf.change(it => {
     if changed is some(latest) { it.pieces[body] = latest } else { _ = it.pieces.swap_remove(body) }
   })
@@ -71,10 +70,8 @@ pub fn choose(body: Body) {
 }
 
 pub fn reset() {
-  original = @current.original()
   workshop.select(:nothing)
-  workshop.change(original.wiring)
-  player.set_tempo(original.tempo)
+  workshop.replace_piece(@current.original())
 }
 
 fn would_replace_gift(gift: Piece) -> Bool {
@@ -104,9 +101,7 @@ pub fn ask_to_receive(gift: Piece) -> Welcome? {
 
 // There's room for one gift, and Undo brings back the one that this replaces.
 pub fn receive(welcome: Welcome) {
-  gift = welcome.gift
   open(:gift)
   @last_chosen.set(:gift)
-  if @is_changed { workshop.change(gift.wiring) } else { player.rewire(gift.wiring) }
-  player.set_tempo(gift.tempo)
+  if @is_changed { workshop.replace_piece(welcome.gift) } else { player.load(welcome.gift) }
 }

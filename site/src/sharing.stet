@@ -7,6 +7,7 @@ import widgets/dialog
 import widgets/toasts
 import ./bodies { Piece }
 import ./library
+import ./workshop
 
 // The fullest body takes less than half of this. The limit keeps a hostile link from unpacking to
 // more than a few megabytes.
@@ -34,7 +35,7 @@ var link: Text? = none
 pub action share() {
   skip if running
 
-  code = await pack(library.piece)
+  code = await pack(workshop.piece)
   (address, _) = window.location.href.cut('#')
   @link = "{address}#{prefix}{code}"
 }

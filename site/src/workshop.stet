@@ -1,6 +1,7 @@
 // Changes to the wiring, which can all be undone, and the tool and the selection that make them.
 import extra/undo
 import widgets/toasts
+import ./bodies { Piece }
 import ./drawing
 import ./player
 import ./point { Point }
@@ -20,12 +21,18 @@ pub var selection = Selection.nothing
 // The junction that the next nerve will start from.
 pub var anchor: Id? = none
 
-var history = undo.History<Wiring>.new(max_steps: 200)
+// A new edition begins whenever the whole piece is replaced. That's the only step that changes the
+// tempo, so undoing any other leaves the tempo where she has put it.
+data Version { piece: Piece, edition: Int }
+
+var edition = 0
+var history = undo.History<Version>.new(max_steps: 200)
 
 // How the wiring was before the drag or the slide that's under way.
 var before_preview: Wiring? = none
 
 pub live plan = player.show.network.wiring
+pub live piece = Piece { wiring: @plan, tempo: player.tempo }
 pub live can_undo = @history.can_undo()
 pub live can_redo = @history.can_redo()
 
@@ -64,27 +71,46 @@ pub fn abandon_preview() {
   if @before_preview.take() is some(before) { apply(before) }
 }
 
-pub fn commit() {
-  before = @before_preview.take() else return
-  if before != @plan { @history.record(before) }
+fn version_with(take wiring: Wiring) -> Version {
+  Version { piece: Piece { wiring, tempo: player.tempo }, edition: @edition }
 }
 
-pub fn change(take next: Wiring) {
+fn go_to(take version: Version) {
+  if version.edition != @edition { player.set_tempo(version.piece.tempo) }
+  @edition = version.edition
+  apply(version.piece.wiring)
+}
+
+pub fn commit() {
+  before = @before_preview.take() else return
+  if before != @plan { @history.record(version_with(before)) }
+}
+
+fn change(take next: Wiring) {
   commit()
   preview(next)
   commit()
 }
 
+// Replaces the wiring and the tempo, as one step.
+pub fn replace_piece(take next: Piece) {
+  commit()
+  if next == @piece { return }
+
+  @history.record(version_with(@plan))
+  go_to(Version { piece: next, edition: @edition + 1 })
+}
+
 pub fn undo_step() {
   commit()
-  var next = @plan
-  if @history.undo(edit next) { apply(next) }
+  var next = version_with(@plan)
+  if @history.undo(edit next) { go_to(next) }
 }
 
 pub fn redo_step() {
   commit()
-  var next = @plan
-  if @history.redo(edit next) { apply(next) }
+  var next = version_with(@plan)
+  if @history.redo(edit next) { go_to(next) }
 }
 
 // Forgets all about the wiring that was being worked on.

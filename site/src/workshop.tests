@@ -1,3 +1,4 @@
+import random
 import test_tabs { BrowserTab, open_tab }
 import ./helpers { Ear, draw_by_keys }
 import ./speaker { Speaker }
@@ -39,14 +40,14 @@ fn make(tab: BrowserTab, chosen: Edit) {
 // This is all that's kept of her work, so it covers whatever is added to a body later.
 fn saved(tab: BrowserTab) -> Text? { tab.stored(:local, "bodies") }
 
-type Session = List<(Edit, u8)> where it.size <= 4
-
-test "Undo gives back all that an edit changed, and Redo all that it made" (session: Session) {
+test "Undo gives back all that an edit changed, and Redo all that it made" {
   tab = open_tab("/")
-  for (chosen, speed) in session {
-    tab.type("Tempo", "{30 + Int(speed) % 90}")
+  var dice = random.new(1)
+  for _ in 0..80 {
+    // It's never the body's own tempo, so there's always something to reset.
+    tab.type("Tempo", "{30 + dice.below(90)}")
     before = saved(tab)
-    make(tab, chosen)
+    make(tab, Edit.all[dice.below(Edit.all.size)])
     after = saved(tab)
     if after == before { continue }
 
