@@ -51,6 +51,22 @@ test "Escape puts back a junction that's being dragged" {
   expect tab.attribute("Heart", "transform") == "translate(500 402)" and tab.is_disabled("Undo")
 }
 
+test "a slide that's cut short by a tool's key is kept, whatever is given up afterward" {
+  tab = open_tab("/")
+  tab.press("3")
+  tab.press_in("Brain", "enter")
+  tab.point_at("Pitch", tab.bounding_box("Pitch").width - 3.0, 10.0)
+  tab.pointer_down()
+  tab.press("2")
+  tab.pointer_up()
+  point_to(tab, 268.0, 190.0)
+  tab.pointer_down()
+  tab.press("escape")
+  tab.pointer_up()
+  tab.press("3")
+  expect tab.value("Pitch") == "10" and not tab.is_disabled("Undo")
+}
+
 test "the guide lists the keys, and has lessons only for the first body" {
   tab = open_tab("/")
   expect tab.texts(css("[role=tab]")) == ["Try this", "The rules", "Keys"]
