@@ -31,6 +31,9 @@ var history = undo.History<Version>.new(max_steps: 200)
 // How the wiring was before the drag or the slide that's under way.
 var before_preview: Wiring? = none
 
+// Only Tune can finish a preview, so one that outlived it would be no step, and could be abandoned.
+tested claim @before_preview is none or @tool == :tune
+
 pub live plan = player.show.network.wiring
 pub live piece = Piece { wiring: @plan, tempo: player.tempo }
 pub live can_undo = @history.can_undo()
