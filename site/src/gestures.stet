@@ -5,7 +5,7 @@ import ./player
 import ./point { Point }
 import ./target
 import ./wiring { Bend, Id, Link, Node, widest_bend }
-import ./workshop { Ending }
+import ./workshop { Ending, Tool }
 
 // A press that moves less than this is a click.
 const click_slack = 8.0
@@ -72,6 +72,12 @@ pub fn leave() { @hover = none }
 pub fn put_down() {
   if @grip.take() is not none { workshop.abandon_preview() }
   workshop.set_anchor(none)
+}
+
+// A drag can't outlast its tool.
+pub fn pick_tool(tool: Tool) {
+  put_down()
+  workshop.pick_tool(tool)
 }
 
 // What Enter does on a junction that has the focus.

@@ -97,6 +97,16 @@ test "dragging moves a junction as one step, but not a finger" {
   expect tab.attribute("Heart", "transform") == "translate(500 402)" and tab.is_disabled("Undo")
 }
 
+test "choosing another tool puts back a junction that's being dragged" {
+  tab = open_to_tune("Heart")
+  tab.finger_down(css(".stage"), 500.0, 402.0)
+  tab.finger_move(css(".stage"), 560.0, 430.0)
+  tab.press_in("Draw", "enter")
+  tab.finger_move(css(".stage"), 570.0, 440.0)
+  tab.finger_up()
+  expect tab.attribute("Heart", "transform") == "translate(500 402)" and tab.is_disabled("Undo")
+}
+
 test "a click picks a nerve, a drag bends it, and an interrupted drag changes nothing" {
   tab = open_to_tune("Heart")
   poke(tab, 540.0, 335.0)

@@ -1,5 +1,6 @@
 // The tools, with a line that says what the chosen one does.
 import icons { Icon }
+import ./gestures
 import ./player
 import ./workshop { Tool }
 
@@ -24,7 +25,7 @@ pub view Toolbar() {
   <div class="toolbar">
     <div class="segmented" role="group" aria-label="Tools">
       for tool in Tool.all {
-        <button aria-pressed={workshop.tool == tool} on.click={workshop.pick_tool(tool)}>
+        <button aria-pressed={workshop.tool == tool} on.click={gestures.pick_tool(tool)}>
           match tool {
             :tap => <Icon name={icons.pointer}/>
             :draw => <Icon name={icons.pencil}/>

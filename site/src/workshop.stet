@@ -124,7 +124,9 @@ pub fn start_afresh() {
   @anchor = none
 }
 
+// A slider that goes away while it's held never says that its slide is over.
 pub fn pick_tool(chosen: Tool) {
+  commit()
   @tool = chosen
   @anchor = none
 }
