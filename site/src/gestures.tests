@@ -39,6 +39,19 @@ test "a loop drawn in empty space keeps a pulse circling, until a well-timed tap
   expect pulse_count(tab) == 0
 }
 
+test "a loop between two toes can be pinched out" {
+  tab = open_to_draw()
+  drag_through(tab, [(82.0, 512.0), (148.0, 484.0)])
+  drag_through(tab, [(148.0, 484.0), (82.0, 512.0)])
+  tab.click("Tap")
+  tab.press("s")
+  wait(4s)
+  expect tab.has_text(css(".advice"), "A pulse is circling!")
+  poke(tab, 115.0, 498.0)
+  wait(4s)
+  expect pulse_count(tab) == 0
+}
+
 test "two clicks make a nerve too, and a second click on the same junction gives up" {
   tab = open_to_draw()
   poke(tab, 268.0, 190.0)
