@@ -7,6 +7,7 @@ import ./wiring { Id, Wiring }
 const tip_reach = 46.0
 const junction_reach = 24.0
 const nerve_reach = 16.0
+const middle_reach = 12.0
 
 pub type Target = junction(Id) | nerve(id: Id, stretch: Size) | nothing
 
@@ -21,8 +22,19 @@ pub fn junction_at(wiring: Wiring, point: Point) -> Id? {
 }
 
 pub fn at(wiring: Wiring, point: Point) -> Target {
-  if junction_at(wiring, point) is some(id) { return :junction(id) }
+  id = junction_at(wiring, point) else return nerve_at(wiring, point)
+  if wiring.nodes[id].at.point().distance_to(point) <= junction_reach { return :junction(id) }
 
+  // A short nerve can lie wholly within the reach of fingers or toes, so they leave it its middle.
+  is_on_middle = wiring.links.any((_, link) => {
+    middle = curve.of_link(wiring, link).at(0.5)
+    middle.distance_to(point) <= middle_reach and junction_at(wiring, middle) is not none
+  })
+
+  if is_on_middle { nerve_at(wiring, point) } else { :junction(id) }
+}
+
+fn nerve_at(wiring: Wiring, point: Point) -> Target {
   var best = Target.nothing, least = nerve_reach
   for id, link in wiring.links {
     line = curve.of_link(wiring, link)

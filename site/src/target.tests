@@ -3,15 +3,18 @@ import ./bodies { Body }
 import ./drawing
 import ./performance { Cue, Performance }
 
-// Whether a tap on the middle of one of its nerves, in one of its first ticks, stops a loop.
+// Whether a tap on one of its nerves, in one of its first ticks, stops a loop. It's also tried a
+// quarter of the way along, since the brain can lie on top of the middle.
 fn can_be_pinched_out(plan: Wiring, start: Id) -> Bool {
+  lines = plan.links.values().map(link => curve.of_link(plan, link))
+  points = lines.map(line => line.at(0.5)) + lines.map(line => line.at(0.25))
   var show = Performance(copy plan)
   show.cue(Cue { junction: start })
   for _ in 0..16 {
     _ = show.advance()
     expect show.is_circling
-    for _, link in plan.links {
-      :nerve(id, stretch) = at(plan, curve.of_link(plan, link).at(0.5)) else continue
+    for point in points {
+      :nerve(id, stretch) = at(plan, point) else continue
       var pinched = copy show
       pinched.pinch(id, stretch)
       if not pinched.is_circling { return true }
