@@ -118,9 +118,10 @@ class Tab:
             time.sleep(0.02)
         return True
 
-    def press(self, key):
-        for kind in ["keyDown", "keyUp"]:
-            self.call("Input.dispatchKeyEvent", type=kind, key=key)
+    def press(self, key, released_as=None):
+        code = f"Key{key.upper()}"
+        self.call("Input.dispatchKeyEvent", type="keyDown", code=code, key=key)
+        self.call("Input.dispatchKeyEvent", type="keyUp", code=code, key=released_as or key)
 
     def click(self, label):
         box = self.run(f"{labeled(label)}.getBoundingClientRect().toJSON()")

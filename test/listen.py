@@ -137,6 +137,15 @@ class Listening(unittest.TestCase):
         self.assert_on_ticks(hits, [0, 4, 7, 10, 12])
         self.assert_near([hits[0].start - stopped_at], [TICK_SECONDS - 0.1], 0.07)
 
+    # On a Mac, that's what the key is called if Option has gone down meanwhile.
+    def test_a_key_that_is_let_go_under_another_name_does_not_roll_on(self):
+        tab = self.open()
+        tab.click("Blank")
+        tab.slide("Tempo", SLOW_TEMPO)
+        tab.press("f", released_as="ƒ")
+        wait(tab, 4)
+        self.assertEqual(len(hits_in(tab)), 1)
+
     def test_every_finger_and_toe_at_once_does_not_clip(self):
         tab = self.open()
         for key in "qweruiopasdfhjkl":
