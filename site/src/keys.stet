@@ -29,13 +29,14 @@ pub fn down(event: KeyEvent) {
 
   part = anatomy.part_for_key(event.key) else return
   event.prevent_default()
-  if not event.repeat { player.press(:key(part.key), part.id()) }
+  if not event.repeat { player.press(:key(event.code), part.id()) }
 }
 
+// A held key is known by its place on the keyboard, since Shift or Option can change its name.
 pub fn up(event: KeyEvent) {
   // A Mac doesn't report the keys that are let go while Command is down.
   if event.key == "Meta" { return player.release_all() }
-  player.release(:key(event.key.lower_ascii()))
+  player.release(:key(event.code))
 }
 
 fn run(order: Order, event: KeyEvent) {
