@@ -1,5 +1,5 @@
 import test_tabs { BrowserTab, css, open_blank_tab, open_tab, wait }
-import ./helpers { Ear, draw_by_keys, nerves_named, pulse_count }
+import ./helpers { Ear, draw_by_keys, nerves_named, poke, pulse_count, steps }
 import ./speaker { Speaker }
 
 with test_tabs, Speaker = Ear {}
@@ -64,6 +64,23 @@ test "undoing Reset brings back her tempo too" {
   // The slider itself makes no step, so undoing an edit leaves the tempo alone.
   tab.click("Undo")
   expect tab.is_visible("77 bpm") and nerves_named(tab, "Heart → Brain") == 0
+}
+
+test "Reset doesn't pass her junction's tap, or a nerve begun there, to one that gets its id" {
+  tab = open_tab("/")
+  tab.click("Pause")
+  tab.click("Tune")
+  tab.press_in("Throat", "enter")
+  tab.click("Remove")
+  tab.click("Draw")
+  poke(tab, 40.0, 400.0)
+  tab.click("Tap")
+  tab.press_in("Junction 18", "enter")
+  tab.click("Draw")
+  tab.press_in("Junction 18", "enter")
+  tab.click("Reset this body")
+  steps(tab, 1)
+  expect tab.is_visible("0 hits") and tab.has_text(css(".advice"), "Drag from")
 }
 
 test "two tabs on one body keep each other's nerves" {
