@@ -99,13 +99,22 @@ pub fn Performance.pinch(edit self, nerve: Id, stretch: Size) {
 
 pub fn Performance.rewire(edit self, take wiring: Wiring) {
   claim identical(@network.wiring, wiring) and network.carries_over(old @network, @network)
-  claim @cues == (old @cues).filter(cue => wiring.nodes.has(cue.junction))
+
+  // A tap or a roll stays with the junction that was touched, and goes if that does.
+  claim @cues == (old @cues).filter(cue => is_in_both(old @network.wiring, wiring, cue.junction))
+  claim @holds == (old @holds).filter(it => is_in_both(old @network.wiring, wiring, it.junction))
 
   @cues.retain(cue => wiring.nodes.has(cue.junction))
   @holds.retain(hold => wiring.nodes.has(hold.junction))
   @lost_in_edits += @network.losses_in_edit(wiring).map(loss => spark_of(@network.wiring, loss))
   @network.rewire(wiring)
   @is_circling = will_circle(@network)
+}
+
+spec fn is_in_both(before: Wiring, after: Wiring, junction: Id) -> Bool {
+  before.nodes.has(junction)
+    and after.nodes.has(junction)
+    and after.nodes[junction].name == before.nodes[junction].name
 }
 
 // Stops everything, and leaves the body fully rested. Only the record is kept.
