@@ -104,8 +104,8 @@ pub fn Performance.rewire(edit self, take wiring: Wiring) {
   claim @cues == (old @cues).filter(cue => is_in_both(old @network.wiring, wiring, cue.junction))
   claim @holds == (old @holds).filter(it => is_in_both(old @network.wiring, wiring, it.junction))
 
-  @cues.retain(cue => wiring.nodes.has(cue.junction))
-  @holds.retain(hold => wiring.nodes.has(hold.junction))
+  @cues.retain(cue => @network.wiring.keeps_node(wiring, cue.junction))
+  @holds.retain(hold => @network.wiring.keeps_node(wiring, hold.junction))
   @lost_in_edits += @network.losses_in_edit(wiring).map(loss => spark_of(@network.wiring, loss))
   @network.rewire(wiring)
   @is_circling = will_circle(@network)

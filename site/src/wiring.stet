@@ -143,6 +143,11 @@ pub fn Wiring.remove_link(edit self, id: Id) {
   @links.retain((other, _) => other != id)
 }
 
+// Ids are used again, so after Reset or Undo, the node with this one may be a different node.
+pub fn Wiring.keeps_node(self, next: Wiring, id: Id) -> Bool {
+  @nodes.get(id) is some(node) and next.nodes.get(id)?.name == node.name
+}
+
 pub fn Wiring.has_twitches(self) -> Bool { @nodes.any((_, node) => node.twitch > 0) }
 
 pub fn Wiring.name_of(self, link: Link) -> Text {

@@ -42,13 +42,13 @@ pub live can_redo = @history.can_redo()
 // Ids are used again, so nothing may go on pointing at a part that has gone.
 fn apply(take next: Wiring) {
   is_gone = match @selection {
-    :junction(id) => not next.nodes.has(id)
+    :junction(id) => not @plan.keeps_node(next, id)
     :nerve(id) => not next.links.has(id)
     :nothing => false
   }
 
   if is_gone { @selection = :nothing }
-  if @anchor is some(id) and not next.nodes.has(id) { @anchor = none }
+  if @anchor is some(id) and not @plan.keeps_node(next, id) { @anchor = none }
   player.rewire(next)
 }
 
