@@ -6,6 +6,7 @@ To run it alone: stet build --dev && SITE=site/tmp/site test/listen.py
 """
 import array
 import base64
+import json
 import math
 import os
 import pathlib
@@ -66,6 +67,15 @@ def hits_in(tab):
         else:
             spans.append([at, at])
     return [Hit(first, left[first:last], right[first:last]) for first, last in spans]
+
+
+def crowded_body(voice):
+    """A script that saves the fullest body, whose left pinky sounds all the rest from one side."""
+    node = {"name": "Crowd", "at": {"x": 20, "y": 400}, "sound": {"voice": voice}}
+    nodes = [[at, node] for at in range(160)]
+    links = [[at, {"from": 0, "to": at}] for at in range(1, 160)]
+    shelf = {"pieces": [["twinge", {"wiring": {"nodes": nodes, "links": links}, "tempo": 200}]]}
+    return f"localStorage.setItem('bodies', {json.dumps(json.dumps(shelf))});"
 
 
 def wait(tab, seconds):
@@ -152,6 +162,16 @@ class Listening(unittest.TestCase):
             tab.press(key)
         wait(tab, 4)
         self.assertTrue(0.5 < max(hit.peak for hit in hits_in(tab)) < 1)
+
+    def test_the_fullest_body_does_not_clip_in_any_voice(self):
+        for voice in ["ding", "plink", "click", "knock", "clap", "slap", "throb", "thump"]:
+            with self.subTest(voice):
+                tab = self.open(crowded_body(voice) + STUDIO)
+                tab.press("q")
+                wait(tab, 1)
+                self.assertIn("160 hits", tab.run("document.querySelector('.tally').textContent"))
+                peak = max(hit.peak for hit in hits_in(tab))
+                self.assertTrue(0.5 < peak < 1, peak)
 
     def test_the_real_audio_context_wakes_and_sounds(self):
         tab = self.open(METER)
