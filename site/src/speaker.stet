@@ -52,7 +52,16 @@ action resume(context: AudioContext) {
   await context.resume() catch _ {}
 }
 
-// The compressor keeps a crowd of hits from clipping.
+// A shaper takes levels from -1 to 1, and the compressor lets through nearly twice that.
+const headroom = 2.0
+
+// Leaves a level alone up to 0.75, and bends any that's higher to stay under 1.
+fn rounded_off(level: F64) -> F64 {
+  plain = level.clamp(-0.75, 0.75)
+  plain + 0.24 * ((level - plain) / 0.24).tanh()
+}
+
+// The compressor turns down a crowd of hits, and the shaper rounds off the peaks that get past it.
 fn open_output() -> Output {
   context = AudioContext(latency_hint: :interactive)
   volume = GainNode(context, gain: 0.6)
@@ -64,8 +73,13 @@ fn open_output() -> Output {
     attack: 0.002,
     release: 0.12,
   )
+  trim = GainNode(context, gain: 1.0 / headroom)
+  curve = List.filled_by(513, at => rounded_off(headroom * (F64(at) / 256.0 - 1.0)))
+  shaper = WaveShaperNode(context, curve: Float32Array(curve.map(level => F32(level))))
   volume.connect(compressor)
-  compressor.connect(context.destination)
+  compressor.connect(trim)
+  trim.connect(shaper)
+  shaper.connect(context.destination)
   Output { context, input: volume }
 }
 
