@@ -1,5 +1,5 @@
 import test_tabs { css, open_tab, wait }
-import ./helpers { Ear, has_fired, nerves_named, point_to, pulse_count }
+import ./helpers { Ear, draw_by_keys, has_fired, nerves_named, point_to, pulse_count }
 import ./speaker { Speaker }
 
 with test_tabs, Speaker = Ear {}
@@ -65,6 +65,38 @@ test "a slide that's cut short by a tool's key is kept, whatever is given up aft
   tab.pointer_up()
   tab.press("3")
   expect tab.value("Pitch") == "10" and not tab.is_disabled("Undo")
+}
+
+test "N makes a junction in a clear place, or ends the nerve that's begun at a new one" {
+  tab = open_tab("/")
+  tab.click("Blank")
+  tab.press("n")
+  expect tab.is_disabled("Undo")
+  tab.press("2")
+  tab.press("n")
+  expect tab.has_text(css(".advice"), "From Junction 18")
+  tab.press("n")
+  expect nerves_named(tab, "Junction 18 → Junction 19") == 1
+  expect tab.attribute("Junction 18", "transform") == "translate(500 400)"
+  expect tab.attribute("Junction 19", "transform") == "translate(500 300)"
+}
+
+test "Shift and an arrow move or bend what's being tuned, but not a finger" {
+  tab = open_tab("/")
+  draw_by_keys(tab, "Left thumb", "Right thumb")
+  tab.press("shift+down")
+  tab.press("3")
+  for key in ["shift+down", "shift+left"] { tab.press(key) }
+  expect tab.attribute(css(".highlight"), "d") == "M 268.0 190.0 Q 500.0 230.0 732.0 190.0"
+  for name in ["Heart", "Left thumb"] {
+    tab.press_in(name, "enter")
+    for key in ["shift+right", "shift+right", "shift+up"] { tab.press(key) }
+  }
+
+  expect tab.attribute("Heart", "transform") == "translate(540 382)"
+  expect tab.attribute("Left thumb", "transform") == "translate(268 190)"
+  tab.click("Undo")
+  expect tab.attribute("Heart", "transform") == "translate(540 402)"
 }
 
 test "the guide lists the keys, and has lessons only for the first body" {
