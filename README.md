@@ -15,9 +15,10 @@ It's written in Stet, whose pages are experimental. It has only been tried in Ch
 - **Tap** a finger, a toe or any junction, or press its letter. Hold for a roll, and slide to strum.
   Tap a nerve to pinch it, which stops a pulse that's about to get there.
 - **Draw** nerves by dragging between junctions. Start or end anywhere else for a new junction. A
-  ring of nerves keeps a pulse circling.
+  ring of nerves keeps a pulse circling. On the keyboard, Enter picks each end, and N makes a new one.
 - **Tune** a junction's sound, threshold, window and rest, or make it twitch, which taps it every so
-  many ticks. Tune a nerve's speed, rest and direction. Drag to move or bend.
+  many ticks. Tune a nerve's speed, rest and direction. Drag to move or bend, or press Shift and
+  an arrow.
 - **Pause** and **Step** go one tick at a time. **Hush** stops everything and rests the whole body.
 
 The first body has seven things to try, and three others play grooves of their own. Each body's

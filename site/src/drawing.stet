@@ -1,7 +1,8 @@
 // Turns what a person draws into junctions and nerves.
 import ./curve { Curve }
 import ./nerve { longest_crossing }
-import ./point { Point, picture_height }
+import ./point { Point, picture_height, picture_width }
+import ./target
 import ./voice { Sound, Voice, highest_note }
 import ./wiring { Bend, Id, Link, Wiring, widest_bend }
 
@@ -22,6 +23,20 @@ pub fn add_junction(edit plan: Wiring, point: Point) -> Id? {
   height = 1.0 - point.y / F64(picture_height)
   note = (1.0 + height * F64(highest_note)).to_int_clamped(1, highest_note)
   plan.add_node(point.nearest_spot(), Sound { voice: kit[plan.nodes.size % kit.size], note })
+}
+
+// A junction that's made without a pointer goes on a grid of this size.
+const grid = 100
+
+// The nearest place on the grid that's clear of every junction, or the nearest if none is.
+pub fn clear_place(plan: Wiring, near: Point) -> Point {
+  var places = List<Point>()
+  for y in grid..picture_height by grid {
+    for x in grid..picture_width by grid { places.push(Point { x: F64(x), y: F64(y) }) }
+  }
+
+  places.sort_by(place => place.distance_to(near))
+  places.first_where(place => target.junction_at(plan, place) is none) else places[0]
 }
 
 // The bend that follows a stroke to its farthest point from the straight line.

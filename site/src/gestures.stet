@@ -1,14 +1,17 @@
 // What pointers do on the picture, with each of the tools.
 import ./anatomy { part_count }
 import ./curve
+import ./drawing
 import ./player
-import ./point { Point }
+import ./point { Point, picture_height, picture_width }
 import ./target
 import ./wiring { Bend, Id, Link, Node, widest_bend }
 import ./workshop { Ending, Tool }
 
 // A press that moves less than this is a click.
 const click_slack = 8.0
+
+const nudge_length = 20.0
 
 // `was_anchored` tells a second click on a junction, which lets go of it, from the first.
 type Drag = drawing(was_anchored: Bool) | moving(junction: Id) | bending(nerve: Id, from: Bend)
@@ -88,6 +91,37 @@ pub fn activate(junction: Id) {
     :draw => workshop.draw_nerve(:existing(junction), [])
     :tune => workshop.select(:junction(junction))
   }
+}
+
+// What a click on an empty place does in Draw, for someone who has no pointer.
+pub fn draw_afresh() {
+  if workshop.anchor is some(id) {
+    start = workshop.plan.nodes[id].at.point()
+    workshop.draw_nerve(:fresh(drawing.clear_place(workshop.plan, start)), [])
+  } else {
+    middle = Point { x: F64(picture_width / 2), y: F64(picture_height / 2) }
+    workshop.draw_junction(drawing.clear_place(workshop.plan, middle))
+  }
+}
+
+// What a short drag of the selection does in Tune, for someone who has no pointer.
+pub fn nudge(right: Int, down: Int) {
+  match workshop.selection {
+    :junction(id) if id >= part_count =>
+      move_junction(id, nudged(workshop.plan.nodes[id].at.point(), right, down))
+    :nerve(id) => {
+      link = copy workshop.plan.links[id]
+      start = workshop.plan.nodes[link.from].at.point()
+      bend_nerve(id, link.bend, start, nudged(start, right, down))
+    }
+    else => {}
+  }
+
+  workshop.commit()
+}
+
+fn nudged(point: Point, right: Int, down: Int) -> Point {
+  Point { x: point.x + nudge_length * F64(right), y: point.y + nudge_length * F64(down) }
 }
 
 fn take_grip(pointer: Int) -> Grip? {

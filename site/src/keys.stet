@@ -5,7 +5,17 @@ import ./gestures
 import ./player
 import ./workshop { Tool }
 
-pub type Order = pick(Tool) | pause | step | hush | undo | redo | remove | let_go
+pub type Order =
+  | pick(Tool)
+  | pause
+  | step
+  | hush
+  | undo
+  | redo
+  | draw_afresh
+  | nudge(right: Int, down: Int)
+  | remove
+  | let_go
 
 pub const commands: List<Command<Order>> = [
   Command { id: :pick(:tap), label: "Tap", keys: "1" },
@@ -16,6 +26,11 @@ pub const commands: List<Command<Order>> = [
   Command { id: :hush, label: "Hush", keys: "0" },
   Command { id: :undo, label: "Undo", keys: "mod+z" },
   Command { id: :redo, label: "Redo", keys: "mod+shift+z" },
+  Command { id: :draw_afresh, label: "Draw a new junction", keys: "n" },
+  Command { id: :nudge(-1, 0), label: "Move what you're tuning left", keys: "shift+left" },
+  Command { id: :nudge(1, 0), label: "Move it right", keys: "shift+right" },
+  Command { id: :nudge(0, -1), label: "Move it up", keys: "shift+up" },
+  Command { id: :nudge(0, 1), label: "Move it down", keys: "shift+down" },
   Command { id: :remove, label: "Remove what you're tuning", keys: "backspace" },
   Command { id: :let_go, label: "Give up drawing or dragging", keys: "escape" },
 ]
@@ -41,7 +56,7 @@ pub fn up(event: KeyEvent) {
 
 fn run(order: Order, event: KeyEvent) {
   // A drag can't outlast a change to its tool or to what it's dragging.
-  if order is not (:pause | :step | :hush) { gestures.put_down() }
+  if order is not (:pause | :step | :hush | :draw_afresh) { gestures.put_down() }
   match order {
     :pick(tool) => workshop.pick_tool(tool)
     :pause => player.toggle_pause()
@@ -49,6 +64,8 @@ fn run(order: Order, event: KeyEvent) {
     :hush => player.hush()
     :undo => workshop.undo_step()
     :redo => workshop.redo_step()
+    :draw_afresh => if workshop.tool == :draw and not event.repeat { gestures.draw_afresh() }
+    :nudge(right, down) => if workshop.tool == :tune { gestures.nudge(right, down) }
     :remove => if workshop.tool == :tune { workshop.remove_selection() }
     :let_go => {}
   }
