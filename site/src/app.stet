@@ -6,8 +6,10 @@ import ./guide { Guide }
 import ./inspector { Inspector }
 import ./keys
 import ./lesson { Lesson }
+import ./library
 import ./performance { Performance }
 import ./player
+import ./progress
 import ./score { Score }
 import ./sharing { ShareDialog }
 import ./speaker { Speaker, WebAudio }
@@ -25,6 +27,16 @@ claim never uses player.audition except [inspector.JunctionSettings]
 
 // No tick goes by unheard on the side. A lesson only tries out its demo on a copy.
 claim never uses Performance.advance except [player.play_tick, Lesson.can_be_shown]
+
+// Hushing and starting over end every rest, so no edit or gesture may do either on the side.
+claim never uses Performance.hush except [
+  transport.Transport,
+  keys.run,
+  library.choose,
+  progress.demonstrate,
+]
+
+claim never uses player.load except [library.open, library.receive]
 
 view Page() {
   <main

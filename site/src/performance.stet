@@ -133,6 +133,7 @@ pub fn Performance.hush(edit self) {
 pub fn Performance.is_busy(self) -> Bool {
   // If the clock stopped too soon, a tap or a pulse would hang, and a rest or a window would last.
   claim result or (network.is_settled(@network) and @cues.is_empty() and @holds.is_empty())
+  claim result or not @is_twitching or every _, node in @network.wiring.nodes { node.twitch == 0 }
 
   @quiet_ticks < ticks_until_idle
     or not @cues.is_empty()

@@ -87,6 +87,8 @@ fn free_id<T>(taken: Map<Id, T>) -> Id? {
 pub fn Wiring.add_node(edit self, at: Spot, sound: Sound) -> Id? {
   claim @links == old @links
   claim every id, node in old @nodes { @nodes.get(id) == node }
+  claim (result is none) == every id: Id { (old @nodes).has(id) }
+  claim every id: Id { @nodes.has(id) == ((old @nodes).has(id) or result == id) }
 
   id = try free_id(@nodes)
   @nodes[id] = Node { name: "Junction {id + 1}", at, sound }
@@ -98,6 +100,10 @@ pub fn Wiring.add_link(edit self, link: Link) -> Id? {
   claim @nodes == old @nodes
   claim every id, other in old @links { @links.get(id) == other }
   claim if result is some(id) { @links.get(id) == link }
+  claim every id: Id { @links.has(id) == ((old @links).has(id) or result == id) }
+  claim if @nodes.has(link.from) and @nodes.has(link.to) {
+    (result is none) == every id: Id { (old @links).has(id) }
+  }
 
   if not @nodes.has(link.from) or not @nodes.has(link.to) { return none }
   id = try free_id(@links)
@@ -129,7 +135,11 @@ pub fn Wiring.replace_link(edit self, id: Id, link: Link) {
 pub fn Wiring.remove_node(edit self, id: Id) {
   claim id < part_count or not @nodes.has(id)
   claim every other, node in old @nodes { other == id or @nodes.get(other) == node }
-  claim every other, link in old @links { link.touches(id) or @links.get(other) == link }
+  claim every other, link in old @links {
+    link.from == id or link.to == id or @links.get(other) == link
+  }
+
+  claim id >= part_count or identical(self, old self)
 
   if id < part_count { return }
   @links.retain((_, link) => not link.touches(id))
