@@ -10,6 +10,24 @@ It's written in Stet, whose pages are experimental. It has only been tried in Ch
     stet prove
     stet release        # writes the site to site/dist
 
+## Open questions for the owner
+
+1. **May Hush end a rest?** The brief says that a resting stretch never fires. But Hush, choosing a
+   body and Show me leave the whole body rested, so tap, Hush, tap gets two pulses down a nerve that
+   would have dropped the second. A stretch that's removed or cut off and then brought back is rested
+   too. If rests had to run out instead, a demo would have to wait for up to 16 ticks.
+2. **May shortening a nerve end a loop?** The brief has a loop circle until a tap cancels it. Lowering
+   Takes drops a pulse on the part that's cut off: taking one of the belly's nerves from 4 to 1 ends
+   its loop in 3 ticks out of 16. The edit could instead wait until the pulse has gone by.
+3. **Should the body wait for a slow speaker?** It waits 0.4 seconds at the first tap, and then plays
+   on. Junctions that fire while the speaker is asleep, or interrupted, are never heard. Waiting for
+   longer would hold up the picture on a device that has no sound.
+4. **Should Reset ask first?** It doesn't, since it can be undone. But Undo is forgotten when you
+   choose another body, open a link or reload, or when another tab changes this body, even its tempo.
+5. **Is "circling" good enough as a forecast?** A chain that takes 128 ticks or more is called a loop,
+   and when it ends by itself, the lesson Cancel the loop counts as done. An exact answer could take
+   far more ticks to work out.
+
 ## Playing it
 
 - **Tap** a finger, a toe or any junction, or press its letter. Hold for a roll, and slide to strum.
@@ -33,7 +51,8 @@ for every wiring and any taps:
   A pulse moves to the next stretch unless that's resting or it meets another. No pulse appears
   unless the stretch behind it or a firing junction sent it, and none goes backward on a one-way nerve.
 - **A resting stretch never fires.** One that has fired or been pinched sits out its whole rest,
-  whatever edits and pinches come meanwhile. Neither of those shortens a junction's rest either.
+  whatever edits and pinches come meanwhile, unless it's removed or the body is hushed. No edit or
+  pinch shortens a junction's rest either.
 - **Two pulses that meet head-on in a nerve both vanish,** inside a stretch or between two.
 - **A junction fires only when enough pulses arrive within its window.** No pulse counts toward two
   firings. It does fire when the pulses that it's holding are enough and it isn't resting. What it
@@ -46,7 +65,9 @@ for every wiring and any taps:
 - **An edit leaves the other nerves' pulses and rests as they were,** and a pinch changes only one
   stretch's rest. What tuning does to the nerve itself is proved too, and is under Choices below.
 - **The body doesn't count as idle** while a tap is waiting, a pulse is on its way or being held, or
-  anything is resting.
+  anything is resting, rolling or twitching.
+- **A link replaces the Gift body only if you agree.** Telling whether there's one to replace is only
+  tested.
 - **No nerve dangles,** and a body can't lose a finger, a toe or its brain. A body that's read from
   storage or a link is checked for that at run time.
 
@@ -54,17 +75,20 @@ for every wiring and any taps:
 
 - Hush ends every rest, and so do choosing a body and a lesson's Show me. A part that's removed or
   cut off and then brought back starts afresh.
+- When Reset, Undo or another tab swaps one junction for another in a single step, the new one can
+  take over the old one's rest and pulses. It doesn't get its taps or its roll, if their names differ.
 - The rule about a window is proved from when the junction's Needs, Within or Rests for last changed.
   Changing one of those makes it forget the pulses that it held.
 - The rules are proved of `Performance`, which the page plays. That each key, button and gesture asks
   it for the right thing is only tested.
-- The proof about sound ends at the `Speaker` port, and relies on Stet's experimental model of pages.
+- The proof about sound ends at the `Speaker` port. It and the one about links rely on Stet's
+  experimental model of pages.
 
 ## What's only tested
 
 - The clock: that it runs until the body is idle, and gives each sound its tick's exact time.
 - What reaches the sound card. test/listen.py records the built page in Chromium, and checks a
-  phrase's timing to two samples, its voices, its sides and that a crowd of hits doesn't clip. It's
+  phrase's timing to two samples, its voices, its sides and that the fullest body doesn't clip. It's
   the only check of that, so **after changing speaker.stet, run `stet test --scripts`.**
 - The synthesized samples: their pitch and loudness, and that they start and end in silence. Nobody
   has listened to them yet.
@@ -94,7 +118,10 @@ for every wiring and any taps:
   The next tick shows and counts it. So shortening a nerve can end a loop. Its pulse isn't moved
   back, since that could put it on a stretch that's resting.
 - The page says that a pulse is circling if, left alone, there would still be one 128 ticks later.
-  So a chain that's longer than that is called a loop too.
+- A near miss counts as a tap on a finger or a toe, unless it's on the middle of a nerve that's too
+  close to those to be tapped otherwise.
+- In Draw, pressing on an empty place makes a junction at once. It stays if the drag is given up.
+- The keyboard pinches only a nerve's middle stretch, with Pinch it, and rolls only on fingers and toes.
 - The tempo's slider isn't a step to undo, but undoing **Reset** or a gift brings the tempo back.
 - A body has at most 160 junctions and 160 nerves.
 - The music waits while its tab is hidden.

@@ -63,7 +63,8 @@ pub fn end(pointer: Int, point: Point) {
   }
 }
 
-// The browser has taken the pointer away, so whatever it had begun comes to nothing.
+// The browser has taken the pointer away, so its drag comes to nothing. A junction that its press
+// made stays, as it would after a click.
 pub fn cancel(pointer: Int) {
   release(pointer)
   if @grip?.pointer == pointer { put_down() }
