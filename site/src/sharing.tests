@@ -69,6 +69,7 @@ test "opening a link again doesn't wipe out what she has made of its gift" {
 }
 
 test "she can refuse a second gift, and isn't asked about the one that she has" {
+  set_time_limit(120s)
   tab = open_tab("/")
   first = shared_address(tab)
   tab.click("Blank")

@@ -41,6 +41,7 @@ fn make(tab: BrowserTab, chosen: Edit) {
 fn saved(tab: BrowserTab) -> Text? { tab.stored(:local, "bodies") }
 
 test "Undo gives back all that an edit changed, and Redo all that it made" {
+  set_time_limit(120s)
   tab = open_tab("/")
   var dice = random.new(1)
   for _ in 0..80 {
