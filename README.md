@@ -12,21 +12,11 @@ It's written in Stet, whose pages are experimental. It has only been tried in Ch
 
 ## Open questions for the owner
 
-1. **May Hush end a rest?** The brief says that a resting stretch never fires. But Hush, choosing a
-   body and Show me leave the whole body rested, so tap, Hush, tap gets two pulses down a nerve that
-   would have dropped the second. A stretch that's removed or cut off and then brought back is rested
-   too. If rests had to run out instead, a demo would have to wait for up to 16 ticks.
-2. **May shortening a nerve end a loop?** The brief has a loop circle until a tap cancels it. Lowering
-   Takes drops a pulse on the part that's cut off: taking one of the belly's nerves from 4 to 1 ends
-   its loop in 3 ticks out of 16. The edit could instead wait until the pulse has gone by.
-3. **Should the body wait for a slow speaker?** It waits 0.4 seconds at the first tap, and then plays
+1. **Should the body wait for a slow speaker?** It waits 0.4 seconds at the first tap, and then plays
    on. Junctions that fire while the speaker is asleep, or interrupted, are never heard. Waiting for
    longer would hold up the picture on a device that has no sound.
-4. **Should Reset ask first?** It doesn't, since it can be undone. But Undo is forgotten when you
+2. **Should Reset ask first?** It doesn't, since it can be undone. But Undo is forgotten when you
    choose another body, open a link or reload, or when another tab changes this body, even its tempo.
-5. **Is "circling" good enough as a forecast?** A chain that takes 128 ticks or more is called a loop,
-   and when it ends by itself, the lesson Cancel the loop counts as done. An exact answer could take
-   far more ticks to work out.
 
 ## Playing it
 
@@ -41,6 +31,14 @@ It's written in Stet, whose pages are experimental. It has only been tried in Ch
 
 The first body has seven things to try, and three others play grooves of their own. Each body's
 changes are kept in the browser, and **Share** puts a body in a link. The Keys tab lists the rest.
+
+## Rules that the owner has added to the brief
+
+- **Hush, choosing a body and Show me are a new start,** and end every rest. A part that's removed or
+  cut off and then brought back is new.
+- **Lowering Takes may end a loop.** A pulse on the part that's cut off is dropped, and counted.
+- **Circling is a forecast of 128 ticks.** The page says that a pulse is circling if, left alone,
+  there would still be one by then. So a chain that takes that long counts as a loop, in the lessons too.
 
 ## The rules, and what's proved
 
@@ -73,8 +71,6 @@ for every wiring and any taps:
 
 ### Where the proofs stop
 
-- Hush ends every rest, and so do choosing a body and a lesson's Show me. A part that's removed or
-  cut off and then brought back starts afresh.
 - When Reset, Undo or another tab swaps one junction for another in a single step, the new one can
   take over the old one's rest and pulses. It doesn't get its taps or its roll, if their names differ.
 - The rule about a window is proved from when the junction's Needs, Within or Rests for last changed.
@@ -115,9 +111,8 @@ for every wiring and any taps:
 - A pulse that an edit leaves no place for is dropped: one on a stretch that's cut off, one that's
   going backward when **Two-way** is switched off, and any on a nerve that's removed, or is
   reversed and so runs against it.
-  The next tick shows and counts it. So shortening a nerve can end a loop. Its pulse isn't moved
-  back, since that could put it on a stretch that's resting.
-- The page says that a pulse is circling if, left alone, there would still be one 128 ticks later.
+  The next tick shows and counts it. It isn't moved back along a shortened nerve, since that could
+  put it on a stretch that's resting.
 - A near miss counts as a tap on a finger or a toe, unless it's on the middle of a nerve that's too
   close to those to be tapped otherwise.
 - In Draw, pressing on an empty place makes a junction at once. It stays if the drag is given up.

@@ -60,6 +60,26 @@ test "a rest outlasts an edit in another tab" {
   expect_rest_to_outlast(_ => draw_by_keys(open_tab("/"), "Heart", "Brain"))
 }
 
+test "a rest ends with a new start, or when its nerve is removed and brought back" {
+  tab = open_tab("/")
+  tab.click("Pause")
+  tab.press("q")
+  steps(tab, 3)
+  rests = css("[data-name='Left pinky → Left palm'] .resting")
+  expect tab.count(rests) == 1
+  match each("Hush", "Twinge", "Show me", "Remove") {
+    "Remove" => {
+      tab.click("Tune")
+      tab.press_in("Left palm", "enter")
+      tab.click("Remove")
+      tab.click("Undo")
+    }
+    button => tab.click(button)
+  }
+
+  expect tab.count(rests) == 0
+}
+
 test "a loop stays exactly on time while the body is edited" {
   tab = open_tab("/")
   tab.type("Tempo", "150")
