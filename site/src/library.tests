@@ -1,5 +1,5 @@
 import test_tabs { BrowserTab, css, open_blank_tab, open_tab, wait }
-import ./helpers { Ear, draw_by_keys, nerves_named, poke, pulse_count, steps }
+import ./helpers { Ear, draw_by_keys, has_fired, nerves_named, poke, pulse_count, steps }
 import ./speaker { Speaker }
 
 with test_tabs, Speaker = Ear {}
@@ -81,6 +81,65 @@ test "Reset doesn't pass her junction's tap, or a nerve begun there, to one that
   tab.click("Reset this body")
   steps(tab, 1)
   expect tab.is_visible("0 hits") and tab.has_text(css(".advice"), "Drag from")
+}
+
+// Hers gets the Heart's id, and the same settings, so only its name tells them apart.
+fn put_hers_in_place_of_the_heart(tab: BrowserTab) {
+  tab.click("Tune")
+  tab.press_in("Heart", "enter")
+  tab.click("Remove")
+  tab.click("Draw")
+  tab.press("n")
+  tab.click("Tune")
+  tab.type("Needs", "2")
+  tab.type("Within", "3")
+}
+
+fn tap_and_step(tab: BrowserTab, name: Str) {
+  tab.click("Tap")
+  tab.press_in(name, "enter")
+  steps(tab, 1)
+}
+
+test "the Heart that Reset brings back doesn't count a pulse that came to her junction" {
+  tab = open_tab("/")
+  tab.click("Pause")
+  put_hers_in_place_of_the_heart(tab)
+  tap_and_step(tab, "Junction 32")
+  expect tab.texts(css(".charge")) == ["1/2"]
+  tab.click("Reset this body")
+  tap_and_step(tab, "Heart")
+  expect not has_fired(tab, "Heart") and tab.is_visible("0 hits")
+  tap_and_step(tab, "Heart")
+  expect has_fired(tab, "Heart") and tab.is_visible("1 hit")
+}
+
+test "a junction that Undo, Redo or another tab swaps in holds no pulse either" {
+  tab = open_tab("/")
+  tab.click("Pause")
+  put_hers_in_place_of_the_heart(tab)
+  tab.click("Reset this body")
+  for (name, swap) in [("Heart", "Undo"), ("Junction 32", "Redo"), ("Heart", "Undo")] {
+    tap_and_step(tab, name)
+    expect tab.texts(css(".charge")) == ["1/2"]
+    tab.click(swap)
+    expect tab.texts(css(".charge")) == ["0/2"]
+  }
+
+  tap_and_step(tab, "Junction 32")
+  open_tab("/").click("Reset this body")
+  tap_and_step(tab, "Heart")
+  expect tab.texts(css(".charge")) == ["1/2"] and tab.is_visible("0 hits")
+}
+
+test "a Heart that stays through a Reset keeps its pulse" {
+  tab = open_tab("/")
+  tab.click("Pause")
+  tap_and_step(tab, "Heart")
+  draw_by_keys(tab, "Left ear", "Right ear")
+  tab.click("Reset this body")
+  tap_and_step(tab, "Heart")
+  expect has_fired(tab, "Heart") and nerves_named(tab, "Left ear → Right ear") == 0
 }
 
 test "two tabs on one body keep each other's nerves" {

@@ -171,3 +171,25 @@ test "reversing or removing a nerve drops its pulse" {
   expect ticks_of(edit reversed, thumb, 20).is_empty() and reversed.tally.dropped == 1
   expect ticks_of(edit removed, thumb, 20).is_empty() and removed.tally.dropped == 1
 }
+
+// A ring through junction 17, which rests for long, beside a nerve between the thumbs.
+fn ring_through(name: Str) -> Wiring {
+  var plan = Sketch()
+  plan.junction(name, 300, 300, :click)
+  plan.trigger(name, rest: 16)
+  plan.nerve("Brain", name, 4, rest: 16)
+  plan.nerve(name, "Brain", 4, rest: 16)
+  plan.nerve("Left thumb", "Right thumb", 4)
+  plan.wiring
+}
+
+test "a junction that takes another's place is rested, and so are its nerves, which are emptied" {
+  var show = Performance(ring_through("Elbow"))
+  for junction in [17, Part.brain.id(), thumb] { show.cue(Cue { junction }) }
+  _ = show.advance()
+  show.rewire(ring_through("Knee"))
+  show.cue(Cue { junction: 17 })
+  sounded = List.filled_by(6, _ => show.advance().strikes.map(strike => strike.junction))
+  expect sounded == [[17], [], [], [Part.right_thumb.id()], [Part.brain.id()], []]
+  expect show.tally == Tally { hits: 6, dropped: 2 }
+}
