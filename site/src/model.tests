@@ -108,9 +108,16 @@ fn Model.tick(edit self) -> List<Id> {
   fired
 }
 
+fn Model.has_junction_in(self, next: Wiring, junction: Id) -> Bool {
+  next.nodes.get(junction)?.name == @plan.nodes[junction].name
+}
+
 fn Model.has_stretch_in(self, next: Wiring, nerve: Id, at: Int) -> Bool {
   (was, now) = (@plan.links[nerve], next.links.get(nerve) else return false)
-  now.from == was.from and now.to == was.to and at < now.crossing
+  [was.from, was.to].all(end => @has_junction_in(next, end))
+    and now.from == was.from
+    and now.to == was.to
+    and at < now.crossing
 }
 
 fn Model.has_place_in(self, next: Wiring, runner: Runner) -> Bool {
@@ -144,12 +151,13 @@ fn Model.rewire(edit self, next: Wiring) {
   @dropped += @runners.count(it => not before.has_place_in(next, it))
   @runners.retain(it => before.has_place_in(next, it))
   @stretch_wakes.retain((place, _) => before.has_stretch_in(next, place.0, place.1))
-  @junction_wakes.retain((id, _) => next.nodes.has(id))
+  @junction_wakes.retain((id, _) => before.has_junction_in(next, id))
+  @heard.retain(it => before.has_junction_in(next, it.junction))
   @heard.retain(
     it => next.nodes.get(it.junction)?.trigger == before.plan.nodes[it.junction].trigger
   )
-  @taps.retain(it => next.nodes.has(it.junction))
-  @fingers.retain((_, it) => next.nodes.has(it.junction))
+  @taps.retain(it => before.has_junction_in(next, it.junction))
+  @fingers.retain((_, it) => before.has_junction_in(next, it.junction))
   @plan = next
 }
 
@@ -175,7 +183,7 @@ fn edited(take plan: Wiring, edit dice: random.Rng) -> Wiring {
   }
 
   trigger = Trigger { needs: 1 + dice.below(2), window: crossing, rest: 1 + dice.below(3) }
-  match dice.below(10) {
+  match dice.below(11) {
     0 => plan.remove_link(nerve)
     1 => plan.remove_node(from)
     2 => plan.replace_link(nerve, link.reversed())
@@ -183,6 +191,8 @@ fn edited(take plan: Wiring, edit dice: random.Rng) -> Wiring {
     4 | 5 => plan.replace_link(nerve, Link { ..link, is_two_way: not link.is_two_way })
     6 | 7 => plan.replace_link(nerve, Link { ..link, crossing })
     8 => plan.replace_node(from, Node { ..node, trigger })
+    // Another junction takes this one's place, as it can in a Reset.
+    9 => plan.replace_node(from, Node { ..node, name: if node.name == "A" { "B" } else { "A" } })
     else => plan.replace_node(from, Node { ..node, twitch: dice.below(8) })
   }
 

@@ -27,10 +27,16 @@ pub type Network {
   }
   claim every method except [tick] { wakes_nothing(old self, self) }
 
-// No rest has been cut short, and no pulse has appeared, on the parts that are still there.
+// No rest has been cut short on the parts that are still there, and no part has a pulse that it
+// didn't have itself before.
 pub spec fn wakes_nothing(before: Network, after: Network) -> Bool {
-  (every id, was in before.junctions {
-    if after.junctions.get(id) is some(now) { now.rest_left >= was.rest_left }
+  (every id, now in after.junctions {
+    if keeps_junction(before.wiring, after.wiring, id) {
+      was = before.junctions[id]
+      now.rest_left >= was.rest_left and (now.recent.is_empty() or now.recent == was.recent)
+    } else {
+      now.recent.is_empty()
+    }
   })
     and every id, each in after.nerves {
       every at, now in each.stretches {
@@ -44,11 +50,18 @@ pub spec fn wakes_nothing(before: Network, after: Network) -> Bool {
     }
 }
 
+// Whether a junction is in both. Ids are used again, so it has to have the same name too.
+pub spec fn keeps_junction(before: Wiring, after: Wiring, id: Id) -> Bool {
+  before.nodes.has(id) and after.nodes.has(id) and after.nodes[id].name == before.nodes[id].name
+}
+
 // Whether a nerve is in both, and joins the same two junctions, whichever way it runs.
 pub spec fn keeps_nerve(before: Network, after: Network, id: Id) -> Bool {
   was = before.wiring.links.get(id) else return false
   now = after.wiring.links.get(id) else return false
-  (now.from == was.from and now.to == was.to) or reverses_nerve(before, after, id)
+  keeps_junction(before.wiring, after.wiring, was.from)
+    and keeps_junction(before.wiring, after.wiring, was.to)
+    and ((now.from == was.from and now.to == was.to) or reverses_nerve(before, after, id))
 }
 
 pub spec fn reverses_nerve(before: Network, after: Network, id: Id) -> Bool {
@@ -77,7 +90,9 @@ pub fn Network.rewire(edit self, take wiring: Wiring) {
 
   // An edit elsewhere doesn't touch a nerve.
   claim every id, link in old @wiring.links {
-    if wiring.links.get(id) == link { @nerves[id].stretches == (old @nerves)[id].stretches }
+    if wiring.links.get(id) == link and keeps_nerve(old self, self, id) {
+      @nerves[id].stretches == (old @nerves)[id].stretches
+    }
   }
 
   var junctions = Map<Id, Junction>(), nerves = Map<Id, Nerve>()
@@ -94,8 +109,8 @@ pub fn Network.rewire(edit self, take wiring: Wiring) {
 // The rules for an edit.
 pub spec fn carries_over(before: Network, after: Network) -> Bool {
   (every id, now in after.junctions {
-    if before.junctions.get(id) is some(was) {
-      junction.carries_over(was, now)
+    if keeps_junction(before.wiring, after.wiring, id) {
+      junction.carries_over(before.junctions[id], now)
     } else {
       junction.is_fresh(now)
     }

@@ -2,7 +2,7 @@
 // a record of the latest ticks.
 import ./curve
 import ./nerve { Fate }
-import ./network { Loss, Network }
+import ./network { Loss, Network, keeps_junction }
 import ./point { Point }
 import ./voice { Sound }
 import ./wiring { Id, Wiring }
@@ -101,20 +101,16 @@ pub fn Performance.rewire(edit self, take wiring: Wiring) {
   claim identical(@network.wiring, wiring) and network.carries_over(old @network, @network)
 
   // A tap or a roll stays with the junction that was touched, and goes if that does.
-  claim @cues == (old @cues).filter(cue => is_in_both(old @network.wiring, wiring, cue.junction))
-  claim @holds == (old @holds).filter(it => is_in_both(old @network.wiring, wiring, it.junction))
+  claim @cues
+    == (old @cues).filter(cue => keeps_junction(old @network.wiring, wiring, cue.junction))
+  claim @holds
+    == (old @holds).filter(it => keeps_junction(old @network.wiring, wiring, it.junction))
 
   @cues.retain(cue => @network.wiring.keeps_node(wiring, cue.junction))
   @holds.retain(hold => @network.wiring.keeps_node(wiring, hold.junction))
   @lost_in_edits += @network.losses_in_edit(wiring).map(loss => spark_of(@network.wiring, loss))
   @network.rewire(wiring)
   @is_circling = will_circle(@network)
-}
-
-spec fn is_in_both(before: Wiring, after: Wiring, junction: Id) -> Bool {
-  before.nodes.has(junction)
-    and after.nodes.has(junction)
-    and after.nodes[junction].name == before.nodes[junction].name
 }
 
 // Stops everything, and leaves the body fully rested. Only the record is kept.
