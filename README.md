@@ -36,6 +36,9 @@ changes are kept in the browser, and **Share** puts a body in a link. The Keys t
 
 - **Hush, choosing a body and Show me are a new start,** and end every rest. A part that's removed or
   cut off and then brought back is new.
+- **A junction that takes another's place is new,** whether by Reset, Undo, Redo, a gift or another
+  tab, and so are its nerves. Junctions are told apart by their names. Pulses on the old one's nerves
+  are dropped and counted, as with Remove, and the rest of the body carries on.
 - **Lowering Takes may end a loop.** A pulse on the part that's cut off is dropped, and counted.
 - **Circling is a forecast of 128 ticks.** The page says that a pulse is circling if, left alone,
   there would still be one by then. So a chain that takes that long counts as a loop, in the lessons too.
@@ -49,14 +52,16 @@ for every wiring and any taps:
   A pulse moves to the next stretch unless that's resting or it meets another. No pulse appears
   unless the stretch behind it or a firing junction sent it, and none goes backward on a one-way nerve.
 - **A resting stretch never fires.** One that has fired or been pinched sits out its whole rest,
-  whatever edits and pinches come meanwhile, unless it's removed or the body is hushed. No edit or
-  pinch shortens a junction's rest either.
+  whatever edits and pinches come meanwhile, unless it's removed or replaced, or the body is hushed.
+  No edit or pinch shortens a junction's rest either.
 - **Two pulses that meet head-on in a nerve both vanish,** inside a stretch or between two.
 - **A junction fires only when enough pulses arrive within its window.** No pulse counts toward two
   firings. It does fire when the pulses that it's holding are enough and it isn't resting. What it
   hears is just its taps and the pulses that leave its nerves.
+- **A junction fires only on pulses that came to that very junction.** One that takes another's place
+  starts with no pulses, rest, taps or roll, and its nerves start empty and rested.
 - **Each waiting tap arrives exactly once,** in the tick that it's due, unless its junction is
-  removed or the body is hushed first. So does each beat of a roll or a twitch.
+  removed or replaced, or the body is hushed first. So does each beat of a roll or a twitch.
 - **A junction sounds exactly once when it fires.** Each tick's list of sounds has one for each
   junction that fired, in that junction's voice, and nothing else. Unless the page is muted, the
   speaker is asked once for each of those. Its only other sound is the preview in Tune.
@@ -71,8 +76,6 @@ for every wiring and any taps:
 
 ### Where the proofs stop
 
-- When Reset, Undo or another tab swaps one junction for another in a single step, the new one can
-  take over the old one's rest and pulses. It doesn't get its taps or its roll, if their names differ.
 - The rule about a window is proved from when the junction's Needs, Within or Rests for last changed.
   Changing one of those makes it forget the pulses that it held.
 - The rules are proved of `Performance`, which the page plays. That each key, button and gesture asks

@@ -97,12 +97,17 @@ pub fn Network.rewire(edit self, take wiring: Wiring) {
 
   var junctions = Map<Id, Junction>(), nerves = Map<Id, Nerve>()
   for id, node in wiring.nodes {
-    var junction = @junctions.get(id) else Junction(node.trigger)
+    var junction = if @wiring.keeps_node(wiring, id) {
+      @junctions[id]
+    } else {
+      Junction(node.trigger)
+    }
+
     junction.retune(node.trigger)
     junctions[id] = junction
   }
 
-  for id, link in wiring.links { nerves[id] = @nerve_for(id, link) }
+  for id, link in wiring.links { nerves[id] = @nerve_for(wiring, id, link) }
   self = Network { wiring, junctions, nerves }
 }
 
@@ -125,16 +130,12 @@ pub spec fn carries_over(before: Network, after: Network) -> Bool {
     }
 }
 
-// Ids are used again, so a nerve between other junctions is a new one.
-fn Network.nerve_for(self, id: Id, link: Link) -> Nerve {
-  was = @wiring.links.get(id) else return Nerve(link.crossing, link.rest)
-  var kept = @nerves[id]
-  if link.runs_against(was) {
-    kept.reverse()
-  } else if (was.from, was.to) != (link.from, link.to) {
-    return Nerve(link.crossing, link.rest)
-  }
+// What plays for one of `next`'s links.
+fn Network.nerve_for(self, next: Wiring, id: Id, link: Link) -> Nerve {
+  if not @wiring.keeps_link(next, id) { return Nerve(link.crossing, link.rest) }
 
+  var kept = @nerves[id]
+  if link.runs_against(@wiring.links[id]) { kept.reverse() }
   kept.retune(link.crossing, link.rest, link.is_two_way)
   kept
 }
@@ -149,7 +150,7 @@ pub fn Network.losses_in_edit(self, wiring: Wiring) -> List<Loss> {
   var losses = List<Loss>()
   for id, nerve in @nerves {
     if not nerve.has_pulse() { continue }
-    next = wiring.links.get(id).map(link => @nerve_for(id, link))
+    next = wiring.links.get(id).map(link => @nerve_for(wiring, id, link))
     is_reversed = wiring.links.get(id)?.runs_against(@wiring.links[id]) == true
     losses.extend(nerve.losses_in_edit(next, is_reversed).map(loss => on_nerve(id, loss)))
   }

@@ -158,6 +158,13 @@ pub fn Wiring.keeps_node(self, next: Wiring, id: Id) -> Bool {
   @nodes.get(id) is some(node) and next.nodes.get(id)?.name == node.name
 }
 
+// A link is the same one only if it joins the same two nodes, whichever way it runs.
+pub fn Wiring.keeps_link(self, next: Wiring, id: Id) -> Bool {
+  was = @links.get(id) else return false
+  now = next.links.get(id) else return false
+  [was.from, was.to].all(end => now.touches(end) and @keeps_node(next, end))
+}
+
 pub fn Wiring.has_twitches(self) -> Bool { @nodes.any((_, node) => node.twitch > 0) }
 
 pub fn Wiring.name_of(self, link: Link) -> Text {
