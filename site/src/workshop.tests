@@ -1,5 +1,5 @@
 import random
-import test_tabs { BrowserTab, open_tab }
+import test_tabs { BrowserTab, css, open_tab }
 import ./helpers { Ear, draw_by_keys }
 import ./speaker { Speaker }
 
@@ -57,4 +57,17 @@ test "Undo gives back all that an edit changed, and Redo all that it made" {
     tab.click("Redo")
     expect saved(tab) == after
   }
+}
+
+test "the nerve that she's tuning isn't swapped for one that gets its id" {
+  tab = open_tab("/")
+  tune(tab, "Brain")
+  tab.click("Throat → Brain")
+  tab.click("Remove")
+  draw_by_keys(tab, "Heart", "Brain")
+  tab.click("Reset this body")
+  tune(tab, "Brain")
+  tab.click("Throat → Brain")
+  tab.click("Undo")
+  expect tab.texts(css(".inspector h2")) == ["Tune the body"]
 }
