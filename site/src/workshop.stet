@@ -43,7 +43,7 @@ pub live can_redo = @history.can_redo()
 fn apply(take next: Wiring) {
   is_gone = match @selection {
     :junction(id) => not @plan.keeps_node(next, id)
-    :nerve(id) => not next.links.has(id)
+    :nerve(id) => not @plan.keeps_link(next, id)
     :nothing => false
   }
 
