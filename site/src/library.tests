@@ -41,6 +41,14 @@ test "a groove is silent after a reload, until it's asked for" {
   expect pulse_count(tab) > 0
 }
 
+test "a slip on Reset doesn't lose her work" {
+  tab = open_tab("/")
+  draw_by_keys(tab, "Heart", "Brain")
+  tab.click("Reset this body")
+  tab.reload()
+  expect nerves_named(tab, "Heart → Brain") == 1
+}
+
 test "Reset brings back the original wiring, and can be undone" {
   tab = open_tab("/")
   expect tab.is_disabled("Reset this body")
