@@ -38,6 +38,9 @@ claim never uses Performance.hush except [
 
 claim never uses player.load except [library.open, library.receive]
 
+// Only these two can put another body in place of hers, and she has to agree to each.
+claim never uses workshop.replace_piece except [library.reset, library.receive]
+
 view Page() {
   <main
     class="dark"

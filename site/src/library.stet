@@ -70,6 +70,9 @@ pub fn choose(body: Body) {
 }
 
 pub fn reset() {
+  // Reset takes her changes only if she says so.
+  claim before workshop.replace_piece(_) { dialog.confirm returned true }
+
   workshop.select(:nothing)
   workshop.replace_piece(@current.original())
 }
