@@ -15,8 +15,6 @@ It's written in Stet, whose pages are experimental. It has only been tried in Ch
 1. **Should the body wait for a slow speaker?** It waits 0.4 seconds at the first tap, and then plays
    on. Junctions that fire while the speaker is asleep, or interrupted, are never heard. Waiting for
    longer would hold up the picture on a device that has no sound.
-2. **Should Reset ask first?** It doesn't, since it can be undone. But Undo is forgotten when you
-   choose another body, open a link or reload, or when another tab changes this body, even its tempo.
 
 ## Playing it
 
@@ -34,6 +32,8 @@ changes are kept in the browser, and **Share** puts a body in a link. The Keys t
 
 ## Rules that the owner has added to the brief
 
+- **Reset asks first,** and the music plays on meanwhile. Declining, or Escape, changes nothing. So
+  does accepting, if another body has come on the stage since.
 - **Hush, choosing a body and Show me are a new start,** and end every rest. A part that's removed or
   cut off and then brought back is new.
 - **A junction that takes another's place is new,** whether by Reset, Undo, Redo, a gift or another
@@ -69,6 +69,8 @@ for every wiring and any taps:
   stretch's rest. What tuning does to the nerve itself is proved too, and is under Choices below.
 - **The body doesn't count as idle** while a tap is waiting, a pulse is on its way or being held, or
   anything is resting, rolling or twitching.
+- **Reset takes your changes only if you agree,** and only from the body that it asked about. That it
+  does reset when you agree, and the question's words, are only tested.
 - **A link replaces the Gift body only if you agree.** Telling whether there's one to replace is only
   tested.
 - **No nerve dangles,** and a body can't lose a finger, a toe or its brain. A body that's read from
@@ -80,8 +82,8 @@ for every wiring and any taps:
   Changing one of those makes it forget the pulses that it held.
 - The rules are proved of `Performance`, which the page plays. That each key, button and gesture asks
   it for the right thing is only tested.
-- The proof about sound ends at the `Speaker` port. It and the one about links rely on Stet's
-  experimental model of pages.
+- The proof about sound ends at the `Speaker` port. It and those about Reset and links rely on
+  Stet's experimental model of pages.
 
 ## What's only tested
 
@@ -121,6 +123,8 @@ for every wiring and any taps:
 - In Draw, pressing on an empty place makes a junction at once. It stays if the drag is given up.
 - The keyboard pinches only a nerve's middle stretch, with Pinch it, and rolls only on fingers and toes.
 - The tempo's slider isn't a step to undo, but undoing **Reset** or a gift brings the tempo back.
+- Undo is forgotten when you choose another body, open a link or reload, or when another tab changes
+  this body.
 - A body has at most 160 junctions and 160 nerves.
 - The music waits while its tab is hidden.
 - A link opens as the Gift body. If that would replace an earlier gift, or your changes to this one,

@@ -3,6 +3,10 @@ import icons { Icon }
 import ./library
 import ./sharing
 
+fn reset() {
+  if await library.ask_to_reset(library.current) is some(consent) { library.reset(consent) }
+}
+
 pub view BodyPicker() {
   <section class="bodies" aria-label="Bodies">
     <div class="choices">
@@ -23,7 +27,7 @@ pub view BodyPicker() {
         aria-label="Reset this body"
         data-tip="Reset this body"
         disabled={not library.is_changed or library.current == :gift}
-        on.click={library.reset()}
+        on.click={await reset()}
       >
         <Icon name={icons.rotate_ccw}/>
       </button>

@@ -48,3 +48,8 @@ pub fn draw_by_keys(tab: BrowserTab, start: Str, end: Str) {
   tab.press_in(start, "enter")
   tab.press_in(end, "enter")
 }
+
+pub fn reset_body(tab: BrowserTab) {
+  tab.click("Reset this body")
+  tab.click("Reset it")
+}

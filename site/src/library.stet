@@ -69,10 +69,29 @@ pub fn choose(body: Body) {
   for part in body.opening() { player.tap(part.id()) }
 }
 
-pub fn reset() {
-  // Reset takes her changes only if she says so.
-  claim before workshop.replace_piece(_) { dialog.confirm returned true }
+// Only `ask_to_reset` makes one, so no body can be reset without that.
+pub check Consent { body: Body }
 
+pub fn ask_to_reset(body: Body) -> Consent? {
+  // Reset takes her changes only if she says so.
+  claim result is none or dialog.confirm returned true
+  claim if result is some(consent) { consent.body == body }
+
+  is_wanted = await dialog.confirm(
+    "Reset {body.label}?",
+    detail: "Your changes to {body.label} will go, and it will be as it came.",
+    accept: "Reset it",
+    decline: "Keep my changes",
+    is_destructive: true,
+  )
+  if is_wanted { Consent { body } } else { none }
+}
+
+pub fn reset(consent: Consent) {
+  // A link may have put another body on the stage while she was being asked.
+  claim if old @current != consent.body { workshop.replace_piece never called }
+
+  if @current != consent.body { return }
   workshop.select(:nothing)
   workshop.replace_piece(@current.original())
 }

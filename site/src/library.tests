@@ -1,5 +1,7 @@
 import test_tabs { BrowserTab, css, open_blank_tab, open_tab, wait }
-import ./helpers { Ear, draw_by_keys, has_fired, nerves_named, poke, pulse_count, steps }
+import ./helpers {
+  Ear, draw_by_keys, has_fired, nerves_named, poke, pulse_count, reset_body, steps,
+}
 import ./speaker { Speaker }
 
 with test_tabs, Speaker = Ear {}
@@ -49,11 +51,60 @@ test "a slip on Reset doesn't lose her work" {
   expect nerves_named(tab, "Heart → Brain") == 1
 }
 
+test "Reset names the body, and declining changes nothing" {
+  tab = open_tab("/")
+  draw_by_keys(tab, "Heart", "Brain")
+  draw_by_keys(tab, "Liver", "Brain")
+  tab.click("Undo")
+  tab.type("Tempo", "77")
+  saved = tab.stored(:local, "bodies")
+  tab.click("Reset this body")
+  expect tab.is_visible("Reset Twinge?")
+  expect tab.has_text(css("dialog"), "Your changes to Twinge will go")
+  if each(true, false) { tab.click("Keep my changes") } else { tab.press("escape") }
+  expect not tab.is_visible("Reset Twinge?") and tab.stored(:local, "bodies") == saved
+  expect nerves_named(tab, "Heart → Brain") == 1 and tab.is_visible("77 bpm")
+  expect tab.is_enabled("Redo")
+  tab.click("Undo")
+  expect nerves_named(tab, "Heart → Brain") == 0
+  for button in ["Redo", "Jitterbug", "Twinge"] { tab.click(button) }
+  tab.reload()
+  expect nerves_named(tab, "Heart → Brain") == 1 and tab.is_visible("77 bpm")
+}
+
+test "a loop plays on while Reset asks, and after it, and one Undo brings her changes back" {
+  tab = open_tab("/")
+  draw_by_keys(tab, "Heart", "Brain")
+  tab.type("Tempo", "77")
+  tab.press("h")
+  tab.click("Reset this body")
+  wait(1500ms)
+
+  // At 77 bpm, that's ticks 0 to 7: the toe, the ankle, the appendix and the liver.
+  expect Speaker.play.calls.size == 4
+  tab.click("Reset it")
+  expect nerves_named(tab, "Heart → Brain") == 0 and tab.is_visible("124 bpm")
+  wait(3s)
+  expect pulse_count(tab) == 1
+  tab.click("Undo")
+  expect nerves_named(tab, "Heart → Brain") == 1 and tab.is_visible("77 bpm")
+}
+
+test "a key that's let go while Reset asks stops rolling" {
+  tab = open_tab("/")
+  tab.type("Tempo", "150")
+  tab.key_down("r")
+  tab.click("Reset this body")
+  tab.key_up("r")
+  wait(3s)
+  expect pulse_count(tab) == 0
+}
+
 test "Reset brings back the original wiring, and can be undone" {
   tab = open_tab("/")
   expect tab.is_disabled("Reset this body")
   draw_by_keys(tab, "Heart", "Brain")
-  tab.click("Reset this body")
+  reset_body(tab)
   expect nerves_named(tab, "Heart → Brain") == 0 and tab.is_disabled("Reset this body")
   tab.click("Undo")
   tab.reload()
@@ -64,7 +115,7 @@ test "undoing Reset brings back her tempo too" {
   tab = open_tab("/")
   draw_by_keys(tab, "Heart", "Brain")
   tab.type("Tempo", "77")
-  tab.click("Reset this body")
+  reset_body(tab)
   expect tab.is_visible("124 bpm")
   tab.click("Undo")
   expect tab.is_visible("77 bpm") and nerves_named(tab, "Heart → Brain") == 1
@@ -86,7 +137,7 @@ test "Reset doesn't pass her junction's tap, or a nerve begun there, to one that
   tab.press_in("Junction 18", "enter")
   tab.click("Draw")
   tab.press_in("Junction 18", "enter")
-  tab.click("Reset this body")
+  reset_body(tab)
   steps(tab, 1)
   expect tab.is_visible("0 hits") and tab.has_text(css(".advice"), "Drag from")
 }
@@ -115,7 +166,7 @@ test "the Heart that Reset brings back doesn't count a pulse that came to her ju
   put_hers_in_place_of_the_heart(tab)
   tap_and_step(tab, "Junction 32")
   expect tab.texts(css(".charge")) == ["1/2"]
-  tab.click("Reset this body")
+  reset_body(tab)
   tap_and_step(tab, "Heart")
   expect not has_fired(tab, "Heart") and tab.is_visible("0 hits")
   tap_and_step(tab, "Heart")
@@ -126,7 +177,7 @@ test "a junction that Undo, Redo or another tab swaps in holds no pulse either" 
   tab = open_tab("/")
   tab.click("Pause")
   put_hers_in_place_of_the_heart(tab)
-  tab.click("Reset this body")
+  reset_body(tab)
   for (name, swap) in [("Heart", "Undo"), ("Junction 32", "Redo"), ("Heart", "Undo")] {
     tap_and_step(tab, name)
     expect tab.texts(css(".charge")) == ["1/2"]
@@ -135,7 +186,7 @@ test "a junction that Undo, Redo or another tab swaps in holds no pulse either" 
   }
 
   tap_and_step(tab, "Junction 32")
-  open_tab("/").click("Reset this body")
+  reset_body(open_tab("/"))
   tap_and_step(tab, "Heart")
   expect tab.texts(css(".charge")) == ["1/2"] and tab.is_visible("0 hits")
 }
@@ -145,7 +196,7 @@ test "a Heart that stays through a Reset keeps its pulse" {
   tab.click("Pause")
   tap_and_step(tab, "Heart")
   draw_by_keys(tab, "Left ear", "Right ear")
-  tab.click("Reset this body")
+  reset_body(tab)
   tap_and_step(tab, "Heart")
   expect has_fired(tab, "Heart") and nerves_named(tab, "Left ear → Right ear") == 0
 }

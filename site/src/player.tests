@@ -29,7 +29,7 @@ fn expect_rest_to_outlast(meddling: fn(BrowserTab)) {
 test "a rest outlasts drawing, Undo, Redo and Reset" {
   expect_rest_to_outlast(tab => {
     draw_by_keys(tab, "Heart", "Brain")
-    for button in ["Undo", "Redo", "Reset this body"] { tab.click(button) }
+    for button in ["Undo", "Redo", "Reset this body", "Reset it"] { tab.click(button) }
   })
 }
 

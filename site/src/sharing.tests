@@ -86,6 +86,20 @@ test "she can refuse a second gift, and isn't asked about the one that she has" 
   }
 }
 
+test "a link that's opened while Reset asks takes the question away, and neither body is reset" {
+  tab = open_tab("/")
+  draw_by_keys(tab, "Heart", "Brain")
+  address = shared_address(tab)
+  tab.click("Reset this body")
+  expect tab.is_visible("Reset it")
+  tab.visit(address)
+  wait(100ms)
+  expect tab.texts(css(".choices [aria-pressed=true]")) == ["Gift"]
+  expect not tab.is_visible("Reset it") and nerves_named(tab, "Heart → Brain") == 1
+  tab.click("Twinge")
+  expect nerves_named(tab, "Heart → Brain") == 1
+}
+
 test "a link that's cut short says so, and changes nothing" {
   address = shared_address(open_tab("/"))
   friend = open_tab(address.first_bytes(address.size - 40), browser: "friend")

@@ -1,6 +1,6 @@
 import random
 import test_tabs { BrowserTab, css, open_tab }
-import ./helpers { Ear, draw_by_keys }
+import ./helpers { Ear, draw_by_keys, reset_body }
 import ./speaker { Speaker }
 
 with test_tabs, Speaker = Ear {}
@@ -33,7 +33,7 @@ fn make(tab: BrowserTab, chosen: Edit) {
       tab.click(if tab.is_visible("Throat → Brain") { "Throat → Brain" } else { "Brain → Throat" })
       tab.click("Reverse")
     }
-    :reset => tab.click("Reset this body")
+    :reset => reset_body(tab)
   }
 }
 
@@ -65,7 +65,7 @@ test "the nerve that she's tuning isn't swapped for one that gets its id" {
   tab.click("Throat → Brain")
   tab.click("Remove")
   draw_by_keys(tab, "Heart", "Brain")
-  tab.click("Reset this body")
+  reset_body(tab)
   tune(tab, "Brain")
   tab.click("Throat → Brain")
   tab.click("Undo")
