@@ -2,15 +2,18 @@ import test_tabs { BrowserTab, css }
 import ./speaker { Speaker }
 import ./voice { Sound }
 
-// A speaker that plays nothing. A test reads what it was asked to play from `Speaker.play.calls`.
-pub data Ear { is_asleep: Bool = false }
+// A speaker that plays nothing, and that a test wakes or puts to sleep. What it was asked to play is
+// in `Speaker.play.calls`, and `heard` has the voices that it was awake for.
+pub shared type Ear { pub is_asleep: Bool = false, pub heard: List<Text> = [] }
 
 pub Ear is Speaker {
   fn wake(self) {}
 
   fn is_waking(self) -> Bool { @is_asleep }
 
-  fn play(self, _sound: Sound, _pan: F64, _at_ms: F64) {}
+  fn play(edit self, sound: Sound, _pan: F64, _at_ms: F64) {
+    if not @is_asleep { @heard.push(sound.voice.name) }
+  }
 }
 
 pub fn steps(tab: BrowserTab, count: Int) {
@@ -52,4 +55,12 @@ pub fn draw_by_keys(tab: BrowserTab, start: Str, end: Str) {
 pub fn reset_body(tab: BrowserTab) {
   tab.click("Reset this body")
   tab.click("Reset it")
+}
+
+pub fn hits(tab: BrowserTab) -> Int {
+  tab.texts(css(".tally span"))[0].cut(' ').0.to_int() else panic("the tally has no number")
+}
+
+pub fn says_no_sound(tab: BrowserTab) -> Bool {
+  tab.is_visible("No sound yet. Tap anywhere to wake the speaker.")
 }

@@ -1,0 +1,59 @@
+// What the page does about a speaker that's asleep.
+import test_tabs { open_tab, wait }
+import ./helpers { Ear, hits, says_no_sound }
+import ./speaker { Speaker }
+
+with test_tabs, Speaker = Ear { is_asleep: true }
+
+test "a speaker that takes 0.7 seconds to wake loses none of the phrase" {
+  tab = open_tab("/")
+  always(
+    () => not says_no_sound(tab),
+    () => {
+      tab.press("f")
+      wait(600ms)
+      expect hits(tab) == 0
+      wait(100ms)
+      Speaker.is_asleep = false
+      wait(50ms)
+      expect hits(tab) == 1
+      wait(4s)
+    },
+  )
+
+  expect hits(tab) == 11
+  expect Speaker.heard.join(" ")
+    == "knock click click click slap throb throb throb throb thump slap"
+}
+
+test "a speaker that stays asleep holds the body up only once, and the page says so" {
+  tab = open_tab("/")
+  tab.press("f")
+  wait(1900ms)
+  expect hits(tab) == 0 and not says_no_sound(tab)
+  wait(300ms)
+  expect hits(tab) >= 1 and says_no_sound(tab)
+  wait(10s)
+  expect hits(tab) == 11
+  tab.press("f")
+  wait(50ms)
+  expect hits(tab) == 12
+  tab.click("Mute")
+  expect not says_no_sound(tab)
+  tab.click("Mute")
+  expect says_no_sound(tab)
+  wait(5s)
+  Speaker.is_asleep = false
+  wait(50ms)
+  expect not says_no_sound(tab)
+  wait(2s)
+  expect Speaker.heard.is_empty()
+}
+
+test "a muted body doesn't wait for the speaker" {
+  tab = open_tab("/")
+  tab.click("Mute")
+  tab.press("f")
+  wait(50ms)
+  expect hits(tab) == 1 and not says_no_sound(tab)
+}
