@@ -1,4 +1,5 @@
 // What the page does about a speaker that's asleep.
+import random
 import test_tabs { open_tab, wait }
 import ./helpers { Ear, hits, says_no_sound }
 import ./speaker { Speaker }
@@ -56,4 +57,27 @@ test "a muted body doesn't wait for the speaker" {
   tab.press("f")
   wait(50ms)
   expect hits(tab) == 1 and not says_no_sound(tab)
+}
+
+test "every firing is heard exactly once, unless the page shows that it's muted or has no sound" {
+  set_time_limit(120s)
+  tab = open_tab("/")
+  tab.set_frame_rate(20)
+  var dice = random.new(each(1, 2, 3))
+  for _ in 0..120 {
+    (hits_before, heard_before) = (hits(tab), Speaker.heard.size)
+    match dice.below(10) {
+      0 | 1 => Speaker.is_asleep = not Speaker.is_asleep
+      2 => tab.click("Mute")
+      3 => tab.press(["0", ".", ","][dice.below(3)])
+      4 => tab.click("Show me")
+      else => tab.press(["f", "h", "q", "r"][dice.below(4)])
+    }
+
+    wait(100ms * (1 + dice.below(8)))
+    (fired, heard) = (hits(tab) - hits_before, Speaker.heard.size - heard_before)
+    is_muted = tab.attribute("Mute", "aria-pressed") == "true"
+    expect heard == if is_muted or says_no_sound(tab) { 0 } else { fired }
+    if says_no_sound(tab) { expect Speaker.is_asleep and not is_muted }
+  }
 }
