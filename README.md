@@ -10,12 +10,6 @@ It's written in Stet, whose pages are experimental. It has only been tried in Ch
     stet prove
     stet release        # writes the site to site/dist
 
-## Open questions for the owner
-
-1. **Should the body wait for a slow speaker?** It waits 0.4 seconds at the first tap, and then plays
-   on. Junctions that fire while the speaker is asleep, or interrupted, are never heard. Waiting for
-   longer would hold up the picture on a device that has no sound.
-
 ## Playing it
 
 - **Tap** a finger, a toe or any junction, or press its letter. Hold for a roll, and slide to strum.
@@ -34,6 +28,11 @@ changes are kept in the browser, and **Share** puts a body in a link. The Keys t
 
 - **Reset asks first,** and the music plays on meanwhile. Declining, or Escape, changes nothing. So
   does accepting, if another body has come on the stage since.
+- **A still body waits up to 2 seconds for a speaker that's waking,** and so do its taps. Then it plays
+  on, and doesn't wait again until the speaker has been awake. It doesn't wait while muted, for Step,
+  or for a speaker that falls asleep in mid-play.
+- **The page says when it has no sound,** from the first tick that's played while the speaker is asleep
+  or missing until that wakes, unless it's muted. Sounds that were missed are never played late.
 - **Hush, choosing a body and Show me are a new start,** and end every rest. A part that's removed or
   cut off and then brought back is new.
 - **A junction that takes another's place is new,** whether by Reset, Undo, Redo, a gift or another
@@ -63,8 +62,9 @@ for every wiring and any taps:
 - **Each waiting tap arrives exactly once,** in the tick that it's due, unless its junction is
   removed or replaced, or the body is hushed first. So does each beat of a roll or a twitch.
 - **A junction sounds exactly once when it fires.** Each tick's list of sounds has one for each
-  junction that fired, in that junction's voice, and nothing else. Unless the page is muted, the
-  speaker is asked once for each of those. Its only other sound is the preview in Tune.
+  junction that fired, in that junction's voice, and nothing else. Unless the page is muted, a
+  speaker that's awake is asked once for each of those. One that isn't awake is asked for none, and
+  the tick is noted as missed. Its only other sound is the preview in Tune.
 - **An edit leaves the other nerves' pulses and rests as they were,** and a pinch changes only one
   stretch's rest. What tuning does to the nerve itself is proved too, and is under Choices below.
 - **The body doesn't count as idle** while a tap is waiting, a pulse is on its way or being held, or
@@ -88,6 +88,8 @@ for every wiring and any taps:
 ## What's only tested
 
 - The clock: that it runs until the body is idle, and gives each sound its tick's exact time.
+- The wait for the speaker, and that the line about no sound shows from a missed tick until the speaker
+  wakes. waking.tests compares hits with what's heard, while a speaker sleeps and wakes at random.
 - What reaches the sound card. test/listen.py records the built page in Chromium, and checks a
   phrase's timing to two samples, its voices, its sides and that the fullest body doesn't clip. It's
   the only check of that, so **after changing speaker.stet, run `stet test --scripts`.**
@@ -104,6 +106,9 @@ for every wiring and any taps:
 
 - A tap is one pulse arriving at a junction, on the next tick. If the body is still, that tick comes
   at once.
+- For the speaker's sake, a body is still when its clock has stopped: in a pause, after Hush, or eight
+  ticks after its last pulse and rest. So Resume waits for a waking speaker too. The 2 seconds count
+  from when the wait began, even if you pause, hush or mute meanwhile.
 - Junctions rest too, and drop the pulses that come meanwhile.
 - A nerve is one-way or two-way, and only a two-way one can have a collision. Pulses that meet at a
   junction count toward its firing, and neither goes down the nerve that the other is leaving.
@@ -148,4 +153,5 @@ files are views.
 
 It uses Stet's look, icons, tabs, dialog, toasts, tooltips, shortcuts and undo. It leaves out
 extra/zoomable, because dragging and using two fingers already mean drawing and drumming here, and
-extra/data_table, because the chart is a drawing with nothing to sort or filter.
+extra/data_table, because the chart is a drawing with nothing to sort or filter. The line about no
+sound isn't a toast, because it has to stay for as long as it's true.

@@ -18,6 +18,7 @@ from chromium import Chromium, Tab
 
 STUDIO = pathlib.Path(__file__).with_name("studio.js").read_text()
 RATE = 48000
+NO_SOUND = "No sound yet. Tap anywhere to wake the speaker."
 
 # At this tempo each sound is over before the next, and a tick isn't a whole number of frames.
 SLOW_TEMPO = 47
@@ -82,6 +83,10 @@ def wait(tab, seconds):
     return tab.run(f"studio.wait({seconds})")
 
 
+def shows(tab, words):
+    return words in tab.run("document.body.innerText")
+
+
 class Listening(unittest.TestCase):
     @classmethod
     def setUpClass(cls):
@@ -131,6 +136,23 @@ class Listening(unittest.TestCase):
         hits = hits_in(tab)
         self.assert_near([hit.seconds for hit in hits], [1.1], 0.001)
         self.assert_near([hits[0].start], [clicked_at], 0.02)
+
+    def test_a_slow_speaker_loses_none_of_the_phrase(self):
+        tab = self.open()
+        tab.run("studio.wakeMs = 700")
+        tab.slide("Tempo", SLOW_TEMPO)
+        tab.press("f")
+        wait(tab, 0.6)
+        self.assertTrue(shows(tab, "0 hits") and not shows(tab, NO_SOUND))
+        wait(tab, 8)
+        self.assert_on_ticks(hits_in(tab), [0, 1, 2, 3, 4, 6, 8, 11, 14, 18, 20])
+
+    def test_a_browser_with_no_speaker_plays_at_once_and_says_so(self):
+        tab = self.open(STUDIO + "delete window.AudioContext")
+        self.assertFalse(shows(tab, NO_SOUND))
+        tab.press("f")
+        wait(tab, 0.05)
+        self.assertTrue(shows(tab, "1 hit") and shows(tab, NO_SOUND))
 
     def test_after_an_interruption_nothing_has_piled_up_and_the_loop_keeps_time(self):
         tab = self.open()

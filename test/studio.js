@@ -5,9 +5,8 @@
   const longestSeconds = 12
   const frameMs = 1000 / 60
 
-  // A sound card takes samples in blocks, so its clock moves in steps, and it's slow to wake.
+  // A sound card takes samples in blocks, so its clock moves in steps.
   const block = 512
-  const wakeMs = 100
 
   // The two clocks start far apart, as when a page has been open for a while before the first tap.
   let now = 5000
@@ -27,7 +26,7 @@
     context = new OfflineAudioContext(2, longestSeconds * rate, rate)
     Object.defineProperty(context, "state", { get: () => (now >= awakeAt ? "running" : "suspended") })
     context.resume = async () => {
-      if (navigator.userActivation.isActive) awakeAt = Math.min(awakeAt, now + wakeMs)
+      if (navigator.userActivation.isActive) awakeAt = Math.min(awakeAt, now + studio.wakeMs)
     }
     return context
   }
@@ -50,6 +49,9 @@
   }
 
   window.studio = {
+    // How long the sound card takes to wake.
+    wakeMs: 100,
+
     // Returns how far the recording has got, in seconds.
     async wait(seconds) {
       for (let ms = 0; ms < seconds * 1000; ms += frameMs) await frame()

@@ -16,6 +16,11 @@ h1 { margin: 0; color: var(--outline); font-size: 1.6rem; font-weight: 800 }
 aside { display: flex; flex-direction: column; gap: 12px; min-height: 0 }
 .panel { flex: 1; min-height: 0; padding: 14px; overflow-y: auto; border-radius: 16px; background: var(--panel) }
 
+/* It lies on the floor under the body, so the picture doesn't jump, and taps go through it. */
+.picture { position: relative }
+.silence { position: absolute; inset: auto 0 -4px; display: flex; justify-content: center; pointer-events: none }
+.silence p { margin: 0; padding: 2px 10px; border-radius: 12px; background: #ffe680; color: var(--ink); font-size: clamp(0.75rem, 1.2vw, 1rem); line-height: 1.3; text-align: center }
+
 /* The header keeps to one row, so that the picture doesn't jump when a switch is added to it. */
 @media (900px <= width < 1400px) {
   hgroup p { display: none }

@@ -59,7 +59,15 @@ view Page() {
       </hgroup>
       <Transport/>
     </header>
-    <div class="theater"><Stage/><Toolbar/></div>
+    <div class="theater">
+      <div class="picture">
+        <Stage/>
+        <div class="silence" role="status">
+          if player.has_no_sound { <p>"No sound yet. Tap anywhere to wake the speaker."</p> }
+        </div>
+      </div>
+      <Toolbar/>
+    </div>
     <aside>
       <BodyPicker/>
       <Score show={player.show}/>

@@ -143,16 +143,6 @@ test "coming back to a hidden tab doesn't bring a burst of sounds" {
   expect 1 <= Speaker.play.calls.size - before <= 2
 }
 
-test "the first tap waits for the speaker to wake, but not for long"
-    with Speaker = Ear { is_asleep: true } {
-  tab = open_tab("/")
-  tab.press("f")
-  wait(350ms)
-  expect Speaker.play.calls.is_empty()
-  wait(100ms)
-  expect has_fired(tab, "Left big toe")
-}
-
 test "the face winces when a pulse gets to the brain, and is dizzy while one circles" {
   tab = open_tab("/")
   tab.click("Pause")

@@ -1,15 +1,17 @@
 import test_tabs { BrowserTab, css }
-import ./speaker { Speaker }
+import ./speaker { Speaker, State }
 import ./voice { Sound }
 
-// A speaker that plays nothing, and that a test wakes or puts to sleep. What it was asked to play is
-// in `Speaker.play.calls`, and `heard` has the voices that it was awake for.
+// A speaker that plays nothing, and that a test wakes or puts to sleep. What it was asked to play
+// is in `Speaker.play.calls`, and `heard` has the voices that it was awake for.
 pub shared type Ear { pub is_asleep: Bool = false, pub heard: List<Text> = [] }
 
 pub Ear is Speaker {
   fn wake(self) {}
 
-  fn is_waking(self) -> Bool { @is_asleep }
+  fn state(self) -> State {
+    if @is_asleep { :waking } else { :awake }
+  }
 
   fn play(edit self, sound: Sound, _pan: F64, _at_ms: F64) {
     if not @is_asleep { @heard.push(sound.voice.name) }

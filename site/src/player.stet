@@ -14,6 +14,12 @@ pub var is_muted = false
 // How much of the latest tick has gone by, from 0 to 1. It only moves the drawing.
 pub var phase = 0.0
 
+// These two are forgotten as soon as the speaker is awake. The time is on the clock of the frames.
+var has_missed_a_tick = false
+var stops_waiting_at: F64? = none
+
+pub live has_no_sound = @has_missed_a_tick and not @is_muted
+
 live tick_ms = 60_000.0 / F64(@tempo * ticks_per_beat)
 
 // The clock stops while nothing is going on, so the tap that wakes it needn't wait for a tick.
@@ -42,15 +48,29 @@ fn play_while_busy() {
   }
 }
 
-const longest_wake_ms = 400.0
+const longest_wake_ms = 2000.0
 
 // The speaker takes a moment to wake at the first tap, whose sounds would be lost without this
-// wait.
+// wait. Later taps get no more time, so a device with no sound is held up only once.
 fn frame_with_sound() -> F64 {
-  first = await Window.next_frame()
-  var now = first
-  while Speaker.is_waking() and now - first < longest_wake_ms { now = await Window.next_frame() }
-  now
+  loop {
+    now = await Window.next_frame()
+    if @is_muted or Speaker.state() != :waking { return now }
+
+    deadline = @stops_waiting_at else (now + longest_wake_ms)
+    if now >= deadline { return now }
+    @stops_waiting_at = deadline
+  }
+}
+
+// The speaker may wake while the clock is stopped.
+task notice_waking {
+  loop {
+    await until @has_missed_a_tick or @stops_waiting_at is not none
+    while Speaker.state() != :awake { _ = await Window.next_frame() }
+    @has_missed_a_tick = false
+    @stops_waiting_at = none
+  }
 }
 
 // A key that's let go in another window is never reported.
@@ -64,10 +84,13 @@ task release_on_blur {
 // How far to one side the outermost finger is heard, out of 1.
 const widest_pan = 0.6
 
-// Moves the performance on by one tick, and sounds that tick's strikes unless it's muted.
+// Moves the performance on by one tick, and sounds that tick's strikes if they can be heard.
 fn play_tick(at_ms: F64, is_muted: Bool) {
   claim Performance.advance.calls.size == 1
-  claim sound_out.calls.size == if is_muted { 0 } else { 1 }
+
+  // A tick that isn't muted either goes to a speaker that's awake, or is noted as missed.
+  claim sound_out.calls.size == if not is_muted and Speaker.state() returned :awake { 1 } else { 0 }
+  claim Speaker.state() returned :awake or @has_missed_a_tick
   claim before sound_out(strikes, time) {
     last Performance.advance(_) returned played
       and identical(strikes, played.strikes)
@@ -75,7 +98,11 @@ fn play_tick(at_ms: F64, is_muted: Bool) {
   }
 
   entry = @show.advance()
-  if not is_muted { sound_out(entry.strikes, at_ms) }
+  if Speaker.state() != :awake {
+    @has_missed_a_tick = true
+  } else if not is_muted {
+    sound_out(entry.strikes, at_ms)
+  }
 }
 
 // Each strike goes to the speaker once, with the tick's time, and nothing else does.

@@ -3,11 +3,14 @@ import browser
 import ./synth
 import ./voice { Sound }
 
+// It's absent until it's first asked to wake, and in a browser that has none.
+pub type State = absent | waking | awake
+
 pub port Speaker {
   // A browser allows sound only after a click or a key press, so call this from their handlers.
   wake()
 
-  is_waking() -> Bool
+  state() -> State
 
   // `pan` is from -1 on the left to 1 on the right, and `at_ms` is on the clock of the frames.
   play(sound: Sound, pan: F64, at_ms: F64)
@@ -18,7 +21,7 @@ pub data WebAudio {}
 pub WebAudio is Speaker {
   fn wake(self) { wake_browser() }
 
-  fn is_waking(self) -> Bool { is_asleep() }
+  fn state(self) -> State { browser_state() }
 
   fn play(self, sound: Sound, pan: F64, at_ms: F64) { schedule(sound, pan, at_ms) }
 }
@@ -38,7 +41,10 @@ var rendered = Map<Sound, AudioBuffer>()
 // How far the audio clock is ahead of the clock of the frames, in seconds.
 var clock_offset = 0.0
 
-fn is_asleep() -> Bool { @output is some(output) and output.context.state != :running }
+fn browser_state() -> State {
+  Output { context, .. } = @output else return :absent
+  if context.state == :running { :awake } else { :waking }
+}
 
 fn wake_browser() {
   if @output is none and window.supports("AudioContext") { @output = open_output() }
@@ -97,7 +103,7 @@ fn schedule(sound: Sound, pan: F64, at_ms: F64) {
   Output { context, input } = @output else return
 
   // The clock of a sleeping context stands still, so its sounds would pile up and come all at once.
-  if is_asleep() { return }
+  if context.state != :running { return }
 
   source = AudioBufferSourceNode(context, buffer: buffer_of(context, sound))
   panner = StereoPannerNode(context, pan: pan)

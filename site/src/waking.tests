@@ -59,6 +59,72 @@ test "a muted body doesn't wait for the speaker" {
   expect hits(tab) == 1 and not says_no_sound(tab)
 }
 
+test "muting or stepping ends the wait" {
+  tab = open_tab("/")
+  tab.press("f")
+  wait(500ms)
+  button = each("Mute", "Step")
+  tab.click(button)
+  wait(50ms)
+  expect hits(tab) == 1 and says_no_sound(tab) == (button == "Step")
+}
+
+test "taps that are made during the wait all come in its first tick" {
+  tab = open_tab("/")
+  for key in ["f", "r", "u"] {
+    tab.press(key)
+    wait(500ms)
+  }
+
+  Speaker.is_asleep = false
+  wait(50ms)
+  expect hits(tab) == 3 and Speaker.heard.size == 3
+}
+
+test "a pause doesn't start the two seconds again" {
+  tab = open_tab("/")
+  tab.press("f")
+  wait(1500ms)
+  for button in ["Pause", "Resume"] { tab.click(button) }
+  wait(400ms)
+  expect hits(tab) == 0
+  wait(200ms)
+  expect hits(tab) == 1
+}
+
+test "the body waits again once the speaker has been awake, even with nothing playing" {
+  tab = open_tab("/")
+  tab.press("f")
+  wait(7s)
+  for is_asleep in [false, true] {
+    Speaker.is_asleep = is_asleep
+    wait(100ms)
+  }
+
+  tab.press("f")
+  wait(1900ms)
+  expect hits(tab) == 11 and not says_no_sound(tab)
+  wait(150ms)
+  expect hits(tab) == 12 and says_no_sound(tab)
+}
+
+// A tick is 100 ms, and the toe's hits are on ticks 0, 1, 2, 3, 4, 6, 8, 11, 14, 18 and 20.
+test "a speaker that falls asleep in mid-play isn't waited for, and misses what it sleeps through" {
+  Speaker.is_asleep = false
+  tab = open_tab("/")
+  tab.type("Tempo", "150")
+  tab.press("f")
+  wait(150ms)
+  Speaker.is_asleep = true
+  wait(100ms)
+  expect hits(tab) == 3 and says_no_sound(tab)
+  wait(1400ms)
+  Speaker.is_asleep = false
+  wait(400ms)
+  expect hits(tab) == 11 and not says_no_sound(tab)
+  expect Speaker.heard == ["knock", "click", "thump", "slap"]
+}
+
 test "every firing is heard exactly once, unless the page shows that it's muted or has no sound" {
   set_time_limit(120s)
   tab = open_tab("/")
