@@ -169,6 +169,24 @@ class Listening(unittest.TestCase):
         self.assert_on_ticks(hits, [0, 4, 7, 10, 12])
         self.assert_near([hits[0].start - stopped_at], [TICK_SECONDS - 0.1], 0.07)
 
+    def test_a_sound_that_an_interruption_cuts_off_is_not_played_on_waking(self):
+        # The toe's knock is still to come after the shortest of these, and is ringing after the rest.
+        for seconds in [0.11, 0.15, 0.2]:
+            with self.subTest(seconds):
+                tab = self.open()
+                tab.click("Blank")
+                tab.press("f")
+                stopped_at = wait(tab, seconds)
+                self.assertTrue(shows(tab, "1 hit"))
+                tab.run("studio.interrupt()")
+                wait(tab, 3)
+                tab.press("z")
+                pressed_at = wait(tab, 1)
+                tab.press("f")
+                wait(tab, 1)
+                hits = [hit for hit in hits_in(tab) if hit.start + hit.seconds > stopped_at]
+                self.assert_near([hit.start for hit in hits], [pressed_at + 0.04], 0.03)
+
     # On a Mac, that's what the key is called if Option has gone down meanwhile.
     def test_a_key_that_is_let_go_under_another_name_does_not_roll_on(self):
         tab = self.open()

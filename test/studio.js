@@ -61,6 +61,7 @@
     // The device stops the sound, as a phone does for a call, until the page asks for it again.
     interrupt() {
       awakeAt = Infinity
+      context.dispatchEvent(new Event("statechange"))
     },
 
     // The left and right channels, as 32-bit floats in base64.
