@@ -33,7 +33,7 @@ const lead_seconds = 0.04
 // The audio clock is read in coarse steps, so only a larger drift than this is believed.
 const drift_seconds = 0.02
 
-data Output { context: AudioContext, input: AudioNode }
+data Output { context: AudioContext, input: AudioNode, exit: AudioNode }
 
 var output: Output? = none
 var rendered = Map<Sound, AudioBuffer>()
@@ -47,7 +47,10 @@ fn browser_state() -> State {
 }
 
 fn wake_browser() {
-  if @output is none and window.supports("AudioContext") { @output = open_output() }
+  if @output is none and window.supports("AudioContext") {
+    @output = open_output(AudioContext(latency_hint: :interactive))
+  }
+
   if @output is some(output) and output.context.state != :running { resume(output.context) }
 }
 
@@ -56,6 +59,18 @@ action resume(context: AudioContext) {
   restart if running
 
   await context.resume() catch _ {}
+}
+
+// A context that falls asleep keeps the sounds that it hasn't finished, and would play them late.
+task discard_when_asleep {
+  await until @output is not none
+  while @output is some(Output { context, exit, .. }) {
+    _ = await context.next_statechange()
+    if context.state == :running { continue }
+
+    exit.disconnect()
+    @output = open_output(context)
+  }
 }
 
 // A shaper takes levels from -1 to 1, and the compressor lets through nearly twice that.
@@ -68,8 +83,7 @@ fn rounded_off(level: F64) -> F64 {
 }
 
 // The compressor turns down a crowd of hits, and the shaper rounds off the peaks that get past it.
-fn open_output() -> Output {
-  context = AudioContext(latency_hint: :interactive)
+fn open_output(context: AudioContext) -> Output {
   volume = GainNode(context, gain: 0.6)
   compressor = DynamicsCompressorNode(
     context,
@@ -86,7 +100,7 @@ fn open_output() -> Output {
   compressor.connect(trim)
   trim.connect(shaper)
   shaper.connect(context.destination)
-  Output { context, input: volume }
+  Output { context, input: volume, exit: shaper }
 }
 
 fn buffer_of(context: AudioContext, sound: Sound) -> AudioBuffer {
@@ -100,7 +114,7 @@ fn buffer_of(context: AudioContext, sound: Sound) -> AudioBuffer {
 }
 
 fn schedule(sound: Sound, pan: F64, at_ms: F64) {
-  Output { context, input } = @output else return
+  Output { context, input, .. } = @output else return
 
   // The clock of a sleeping context stands still, so its sounds would pile up and come all at once.
   if context.state != :running { return }
