@@ -1,0 +1,58 @@
+// Where things are on screens of different shapes.
+import test_tabs { BoundingBox, BrowserTab, css, open_blank_tab }
+import ./anatomy { Part }
+import ./helpers { Ear }
+import ./speaker { Speaker }
+
+with test_tabs, Speaker = Ear {}
+
+fn open_phone(width: Int, height: Int) -> BrowserTab {
+  tab = open_blank_tab()
+  tab.add_touch_screen()
+  tab.visit("/")
+  tab.resize(width, height)
+  tab
+}
+
+fn is_in_view(box: BoundingBox, width: Int, height: Int) -> Bool {
+  0.0 <= box.x <= F64(width) - box.width and 0.0 <= box.y <= F64(height) - box.height
+}
+
+fn expect_all_on_first_screen(tab: BrowserTab, width: Int, height: Int) {
+  var boxes = ["Tap", "Draw", "Tune", "Pause", "Hush"].map(label => tab.bounding_box(label))
+  boxes.push(tab.bounding_box(css(".stage")))
+  for at, box in boxes {
+    expect is_in_view(box, width, height)
+    expect not boxes[..at].any(other => other.overlaps(box))
+  }
+
+  // The picture is five wide to four high, and takes at least four fifths of the screen's height.
+  stage = tab.bounding_box(css(".stage"))
+  expect min(stage.height, 0.8 * stage.width) >= 0.8 * F64(height)
+  expect not tab.overflows_horizontally(css("html"))
+}
+
+test "a phone on its side shows the whole body, the tools, Pause and Hush" {
+  tab = open_phone(844, 390)
+  expect_all_on_first_screen(tab, 844, 390)
+  knobs = Part.all.map(part => tab.bounding_box(css("[aria-label='{part.label}'] .knob")))
+  for at, knob in knobs {
+    expect is_in_view(knob, 844, 390) and not knobs[..at].any(other => other.overlaps(knob))
+  }
+}
+
+// The top, the right edge and the height of each, none of which depends on how wide the font is.
+fn places(tab: BrowserTab) -> List<Text> {
+  [".stage", ".toolbar", ".transport"].map(selector => {
+    box = tab.bounding_box(css(selector))
+    [box.y, box.x + box.width, box.height].map(length => length.to_fixed(0)).join(" ")
+  })
+}
+
+test "a laptop has the transport above the body, and an upright phone has it below the tools" {
+  tab = open_blank_tab()
+  tab.visit("/")
+  expect places(tab) == ["56 843 680", "744 843 42", "14 1260 32"]
+  tab.resize(390, 800)
+  expect places(tab) == ["66 378 312", "386 378 80", "476 378 70"]
+}
