@@ -41,6 +41,25 @@ test "a phone on its side shows the whole body, the tools, Pause and Hush" {
   }
 }
 
+test "so does any phone on its side, with or without its browser's bars, and with any tool" {
+  set_time_limit(120s)
+  tab = open_phone(844, 390)
+
+  // This body adds a switch to the transport.
+  tab.click("Jitterbug")
+  tab.scroll_by(css(".bodies"), 0.0, -1000.0)
+  for (width, height) in [(640, 360), (667, 375), (740, 360), (844, 390), (915, 412), (956, 440)] {
+    for bars in [0, 60] {
+      tab.resize(width, height - bars)
+      for key in ["1", "2", "3"] {
+        tab.press(key)
+        expect_all_on_first_screen(tab, width, height - bars)
+        expect not tab.overflows_horizontally(css(".toolbar, .transport"))
+      }
+    }
+  }
+}
+
 // The top, the right edge and the height of each, none of which depends on how wide the font is.
 fn places(tab: BrowserTab) -> List<Text> {
   [".stage", ".toolbar", ".transport"].map(selector => {
