@@ -82,6 +82,8 @@ for every wiring and any taps:
   Changing one of those makes it forget the pulses that it held.
 - The rules are proved of `Performance`, which the page plays. That each key, button and gesture asks
   it for the right thing is only tested.
+- A sound that's still ringing when the speaker falls asleep is cut off, and one from the last 40
+  milliseconds is lost. The line about no sound comes with the next tick.
 - The proof about sound ends at the `Speaker` port. It and those about Reset and links rely on
   Stet's experimental model of pages.
 
@@ -131,6 +133,8 @@ for every wiring and any taps:
 - Undo is forgotten when you choose another body, open a link or reload, or when another tab changes
   this body.
 - A body has at most 160 junctions and 160 nerves.
+- A phone on its side has the controls beside the body, if it's at least 640 pixels wide. The other
+  bodies, the chart and Tune's settings are below, as are the controls on a smaller phone.
 - The music waits while its tab is hidden.
 - A link opens as the Gift body. If that would replace an earlier gift, or your changes to this one,
   the page asks first. Undo then brings it back, until you leave that body or the page.

@@ -46,3 +46,15 @@ aside { display: flex; flex-direction: column; gap: 12px; min-height: 0 }
   main { background: var(--ink) }
   aside > :global(.score) { order: 1 }
 }
+
+/* On a phone that's on its side, the body fills the height, and its controls stand beside it. */
+@media (height < 520px) and (width >= 640px) and (aspect-ratio >= 7 / 4) {
+  main { display: grid; grid-template: auto 1fr auto auto / minmax(100dvh, 1fr) minmax(0, 360px); gap: 6px 12px }
+  .theater { display: contents }
+  .picture { grid-area: 1 / 1 / 4; height: calc(100dvh - 24px) }
+  h1 { font-size: 1.1rem }
+  hgroup p { display: none }
+  .theater > :global(.toolbar) { grid-area: 2 / 2; align-self: center }
+  header > :global(.transport) { grid-area: 3 / 2 }
+  aside { grid-area: 4 / 1 / auto / -1; margin-top: 6px }
+}

@@ -9,3 +9,10 @@
   .toolbar { grid-template-columns: auto auto; justify-content: space-between }
   .advice { grid-area: 2 / 1 / auto / -1 }
 }
+
+/* Beside the body there may be no room for one row, and the advice can take three lines. */
+@media (height < 520px) and (width >= 640px) and (aspect-ratio >= 7 / 4) {
+  .toolbar { display: flex; flex-wrap: wrap; justify-content: space-between; column-gap: 6px }
+  .segmented button { padding-inline: 7px }
+  .advice { order: 1; width: 100%; height: 3.2rem; font-size: 0.85rem }
+}

@@ -5,7 +5,7 @@
 .tempo span { min-width: 4rem; font-variant-numeric: tabular-nums; white-space: nowrap }
 .twitching { margin-inline-end: 10px }
 
-@media (width < 680px) {
+@media (width < 680px), ((height < 520px) and (aspect-ratio >= 7 / 4)) {
   .transport > button:not(.icon) { flex: 1 1 26% }
   .tempo { flex-basis: 11rem }
   .twitching { order: 1 }
