@@ -42,6 +42,41 @@ changes are kept in the browser, and **Share** puts a body in a link. The Keys t
 - **Circling is a forecast of 128 ticks.** The page says that a pulse is circling if, left alone,
   there would still be one by then. So a chain that takes that long counts as a loop, in the lessons too.
 
+## The habit
+
+Each body has a habit: a loop of taps, empty at first, with one slot for each tick.
+
+- **Repeat** (9) plays it round and round, from slot 1 on the next tick, and keeps the clock going.
+  Its taps are ordinary pulses. Switching it off ends recording too, and pulses on their way carry on.
+- **Record** (8) switches Repeat on, but an empty, stopped habit waits for your first tap, which
+  becomes slot 1. Each pass adds your taps, strums and rolls, but not pinches or twitches. A slot holds
+  a junction once. With Record off again, it goes on repeating.
+- **A tap that's a little behind the beat is remembered on it.** That's one that comes less than two
+  thirds of a tick after a tick's time, and its roll moves with it. It's still heard on the next tick.
+  Any other, or one on a paused or still body, is remembered where it arrives.
+- **A remembered tap first repeats one whole pass later.** A live tap on an older one is a second pulse.
+- **The grid** has a row for each junction that has taps, and any cell can be switched. **Bars** is 1,
+  2 or 4. Lengthening repeats what's there, shortening cuts off the end, and play keeps its slot,
+  wrapped round to fit. **Clear** removes every tap.
+- **A take is one step to undo,** if it added anything, and so is a cell, Bars or Clear. Any edit,
+  Undo, Redo or change from another tab first ends the take. None stops Repeat.
+- **A junction's taps go when it's removed,** and one that takes its place never inherits them.
+- **Hush and Show me stop it,** and keep its taps. Choosing a body starts its habit afresh, if it has
+  taps. A reload or a link opens it stopped.
+- **It's part of the body:** saved, followed by other tabs, put in a link and emptied by Reset. Older
+  links and saved bodies open with an empty one.
+
+Where the owner didn't say:
+
+- While Record waits, Repeat is still off, and comes on with the first tap. So ending that take leaves
+  the habit stopped, and pressing Repeat starts the recording without a tap.
+- A tap is remembered if Record is on when you make it, even if the take ends before it arrives.
+- If the body is already playing, a first tap that's a little behind makes that tick slot 1, so the
+  habit lines up with what's playing.
+- A tap that's made just before a tick, but reaches the page after it, is remembered in that tick's slot.
+- Enter on a junction and **Tap it** are taps. The tempo, Twitching, a pinch, and picking a tool or a
+  part aren't edits, so they don't end a take.
+
 ## The rules, and what's proved
 
 A tick is a sixteenth note. A nerve is a row of stretches, each drawn as a dash. These are proved
