@@ -1,6 +1,8 @@
-// A network being played: the taps that are waiting for a tick, the fingers that are held down, and
-// a record of the latest ticks.
+// A network being played: the taps that are waiting for a tick, the fingers that are held down, its
+// habit, and a record of the latest ticks.
 import ./curve
+import ./habit { Habit }
+import ./looper { Looper }
 import ./nerve { Fate }
 import ./network { Loss, Network, keeps_junction }
 import ./point { Point }
@@ -37,6 +39,7 @@ pub data Tally { hits: Int = 0, collided: Int = 0, dropped: Int = 0, loops_stopp
 
 pub type Performance {
   pub readonly network: Network,
+  pub readonly looper: Looper,
   pub readonly now: Int = 0,
   pub readonly cues: List<Cue> = [],
   pub readonly record: List<Entry> = [],
@@ -55,11 +58,20 @@ pub type Performance {
   // Only a tick moves time on, and nothing makes or loses a waiting tap on the side.
   claim every method except [advance] { @now == old @now }
   claim every method except [advance, cue, press, rewire, hush] { @cues == old @cues }
+  // The habit has no tap on a junction that's gone, and nothing changes it or its place on the
+  // side.
+  claim @looper.habit.fits(@network.wiring)
+  claim every method except [rewire, set_habit] { identical(@looper.habit, old @looper.habit) }
+  claim every method except [advance, rewire, set_habit, set_repeating, hush] {
+    identical(@looper, old @looper)
+  }
 
-pub fn Performance.new(take wiring: Wiring) -> Performance {
+pub fn Performance.new(take wiring: Wiring, take habit: Habit = Habit()) -> Performance {
+  require habit.fits(wiring)
   claim identical(result.network.wiring, wiring) and network.is_fresh(result.network)
+  claim identical(result.looper.habit, habit) and result.looper.mode == :stopped
 
-  Performance { network: Network(wiring) }
+  Performance { network: Network(wiring), looper: Looper(habit) }
 }
 
 pub fn Performance.cue(edit self, cue: Cue) {
@@ -89,6 +101,22 @@ pub fn Performance.is_pressed(self, junction: Id) -> Bool {
 
 pub fn Performance.set_twitching(edit self, is_on: Bool) { @is_twitching = is_on }
 
+pub fn Performance.set_repeating(edit self, is_on: Bool) {
+  claim @looper.is_going() == is_on
+  claim if is_on {
+    @looper.next == if old @looper.is_going() { old @looper.next } else { 0 }
+  }
+
+  @looper.set_repeating(is_on)
+}
+
+pub fn Performance.set_habit(edit self, take habit: Habit) {
+  require habit.fits(@network.wiring)
+  claim identical(@looper.habit, habit) and looper.carries_on(old @looper, @looper)
+
+  @looper.set_habit(habit)
+}
+
 pub fn Performance.pinch(edit self, nerve: Id, stretch: Size) {
   claim network.is_pinched(old @network, @network, nerve, stretch)
 
@@ -106,6 +134,16 @@ pub fn Performance.rewire(edit self, take wiring: Wiring) {
   claim @holds
     == (old @holds).filter(it => keeps_junction(old @network.wiring, wiring, it.junction))
 
+  // So do the habit's taps.
+  claim looper.carries_on(old @looper, @looper) and @looper.habit.bars == old @looper.habit.bars
+  claim every id: Id {
+    every slot: Size {
+      @looper.habit.has(id, slot)
+        == ((old @looper).habit.has(id, slot) and keeps_junction(old @network.wiring, wiring, id))
+    }
+  }
+
+  @looper.rewire(@network.wiring, wiring)
   @cues.retain(cue => @network.wiring.keeps_node(wiring, cue.junction))
   @holds.retain(hold => @network.wiring.keeps_node(wiring, hold.junction))
   @lost_in_edits += @network.losses_in_edit(wiring).map(loss => spark_of(@network.wiring, loss))
@@ -113,13 +151,14 @@ pub fn Performance.rewire(edit self, take wiring: Wiring) {
   @is_circling = will_circle(@network)
 }
 
-// Stops everything, and leaves the body fully rested. Only the record is kept.
+// Stops everything, and leaves the body fully rested. Only the habit and the record are kept.
 pub fn Performance.hush(edit self) {
   claim identical(@network.wiring, old @network.wiring) and network.is_fresh(@network)
-  claim not @is_busy()
+  claim not @is_busy() and @looper.mode == :stopped
 
   self = Performance {
     network: Network(@network.wiring),
+    looper: Looper(@looper.habit),
     now: @now,
     record: @record,
     tally: @tally,
@@ -130,10 +169,12 @@ pub fn Performance.is_busy(self) -> Bool {
   // If the clock stopped too soon, a tap or a pulse would hang, and a rest or a window would last.
   claim result or (network.is_settled(@network) and @cues.is_empty() and @holds.is_empty())
   claim result or not @is_twitching or every _, node in @network.wiring.nodes { node.twitch == 0 }
+  claim result or not @looper.is_going()
 
   @quiet_ticks < ticks_until_idle
     or not @cues.is_empty()
     or not @holds.is_empty()
+    or @looper.is_going()
     or (@is_twitching and @network.wiring.has_twitches())
 }
 
@@ -147,6 +188,11 @@ pub fn Performance.advance(edit self) -> Entry {
   // The network moves on by exactly one tick, and hears each tap that's due exactly once.
   claim network.follows(old @network, @network, id => taps_at(old self, id))
   claim result.tick == old @now and @now == old @now + 1
+
+  // A habit that's going moves on by exactly one slot, and comes round after its last.
+  claim if old @looper.is_going() {
+    @looper.is_going() and @looper.next == (old @looper.next + 1) % @looper.habit.slot_count()
+  }
 
   // A tap that was due is used up, and each of the others comes one tick nearer.
   claim every id: Id {
@@ -179,7 +225,8 @@ pub fn Performance.advance(edit self) -> Entry {
     }
   }
 
-  taps = @taps_due()
+  taps = @live_taps_due() + @looper.taps_due()
+  @looper.move_on()
   @cues = @cues.filter(cue => cue.delay > 0).map(cue => Cue { ..cue, delay: cue.delay - 1 })
   report = @network.tick(taps)
   entry = Entry {
@@ -207,8 +254,12 @@ spec fn waiting(cues: [Cue], junction: Id, delay: Int) -> Int {
 }
 
 // How many taps a junction gets in the next tick: those that were waiting for it, one for each
-// finger that's rolling on it, and its own twitch.
+// finger that's rolling on it, its own twitch, and the habit's.
 spec fn taps_at(show: Performance, junction: Id) -> Int {
+  live_taps_at(show, junction) + looper.repeats(show.looper, junction)
+}
+
+spec fn live_taps_at(show: Performance, junction: Id) -> Int {
   waiting(show.cues, junction, 0)
     + rolling(show.holds, junction, show.now)
     + twitching(show, junction)
@@ -233,8 +284,8 @@ fn Performance.look_ahead(edit self) {
   if was_circling and not @is_circling { @tally.loops_stopped += 1 }
 }
 
-fn Performance.taps_due(self) -> List<Id> {
-  claim every id: Id { result.count(tap => tap == id) == taps_at(self, id) }
+fn Performance.live_taps_due(self) -> List<Id> {
+  claim every id: Id { result.count(tap => tap == id) == live_taps_at(self, id) }
 
   var taps = @cues.filter(cue => cue.delay == 0).map(cue => cue.junction)
   for at, hold in @holds {

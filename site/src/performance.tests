@@ -193,3 +193,30 @@ test "a junction that takes another's place is rested, and so are its nerves, wh
   expect sounded == [[17], [], [], [Part.right_thumb.id()], [Part.brain.id()], []]
   expect show.tally == Tally { hits: 6, dropped: 2 }
 }
+
+fn habit_of(slots: [Size]) -> Habit {
+  var taps = Habit(1)
+  for slot in slots { taps.set(thumb, slot, true) }
+  taps
+}
+
+test "Repeat plays from slot 1 on the next tick, round and round, and keeps the clock going" {
+  var show = Performance(Wiring(), habit: habit_of([0, 5]))
+  expect not show.is_busy() and ticks_of(edit show, thumb, 3).is_empty()
+  show.set_repeating(true)
+  expect ticks_of(edit show, thumb, 35) == [3, 8, 19, 24, 35]
+  show.set_habit(Habit())
+  expect ticks_of(edit show, thumb, 40).is_empty() and show.is_busy()
+}
+
+test "switching Repeat off leaves a pulse on its way, and Hush doesn't, and both keep the habit" {
+  var plan = Sketch()
+  plan.nerve("Left thumb", "Brain", 4)
+  var show = Performance(plan.wiring, habit: habit_of([0]))
+  show.set_repeating(true)
+  _ = show.advance()
+  is_hushed = each(true, false)
+  if is_hushed { show.hush() } else { show.set_repeating(false) }
+  expect ticks_of(edit show, Part.brain.id(), 40) == if is_hushed { [] } else { [4] }
+  expect not show.is_busy() and show.looper.habit == habit_of([0])
+}
