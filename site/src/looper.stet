@@ -1,8 +1,9 @@
-// A habit being played: whether it's going, and where it has got to.
+// A habit being played or recorded: whether it's going, and where it has got to.
 import ./habit { Habit }
 import ./wiring { Id, Wiring }
 
-pub type Mode = stopped | repeating
+// While it's waiting, Record is on, but the habit won't start until the first tap.
+pub type Mode = stopped | waiting | recording | repeating
 
 pub type Looper {
   pub readonly habit: Habit,
@@ -11,56 +12,116 @@ pub type Looper {
   pub readonly next: Size = 0,
   // The slot of the latest tick, if that had one. It's only for showing.
   pub readonly playing: Size? = none,
+  // The junctions and slots that have been added since the latest tick. Their live taps are still
+  // to arrive, so the next tick doesn't repeat them.
+  pub readonly newest: List<(Id, Size)> = [],
 }
   claim @next < @habit.slot_count()
+  claim @mode != :waiting or @habit.is_empty()
 
 pub fn Looper.new(take habit: Habit) -> Looper { Looper { habit } }
 
-pub fn Looper.is_going(self) -> Bool { @mode == :repeating }
+// Whether Repeat is on.
+pub fn Looper.is_going(self) -> Bool { @mode is :recording | :repeating }
+
+// Whether Record is on.
+pub fn Looper.is_listening(self) -> Bool { @mode is :waiting | :recording }
 
 pub fn Looper.set_repeating(edit self, is_on: Bool) {
-  claim @is_going() == is_on and identical(@habit, old @habit)
-  claim if is_on { @next == if old @is_going() { old @next } else { 0 } }
-
   if is_on and @is_going() { return }
-  @mode = if is_on { :repeating } else { :stopped }
+  @mode = if not is_on { :stopped } else if @is_listening() { :recording } else { :repeating }
   @next = 0
   @playing = none
 }
 
-// Play keeps its slot, wrapped round to fit.
-pub fn Looper.set_habit(edit self, take habit: Habit) {
-  claim identical(@habit, habit) and carries_on(old self, self)
+pub fn Looper.start_recording(edit self) {
+  if not @is_going() and @habit.is_empty() {
+    @mode = :waiting
+  } else {
+    @set_repeating(true)
+    @mode = :recording
+  }
+}
 
+pub fn Looper.stop_recording(edit self) {
+  @mode = if @is_going() { :repeating } else { :stopped }
+}
+
+pub fn Looper.set_habit(edit self, take habit: Habit) {
+  @stop_recording()
   @next %= habit.slot_count()
   @playing = @playing.map(slot => slot % habit.slot_count())
   @habit = habit
 }
 
 pub fn Looper.rewire(edit self, before: Wiring, after: Wiring) {
-  claim carries_on(old self, self)
-
+  @stop_recording()
   @habit.rewire(before, after)
+  @newest.retain(((junction, _)) => before.keeps_node(after, junction))
 }
 
-// The rules for an edit, which doesn't stop it or start it.
+// The rules for an edit. It ends the take, but doesn't stop Repeat, and play keeps its slot.
 pub spec fn carries_on(before: Looper, after: Looper) -> Bool {
-  after.is_going() == before.is_going() and after.next == before.next % after.habit.slot_count()
+  not after.is_listening()
+    and after.is_going() == before.is_going()
+    and after.next == before.next % after.habit.slot_count()
+}
+
+// Hears of a tap that will arrive in the next tick. One that's late belongs to the tick before.
+pub fn Looper.remember(edit self, junction: Id, is_late: Bool) {
+  claim remembers(old self, self, junction, is_late)
+
+  if not @is_listening() { return }
+  if @mode == :waiting {
+    @mode = :recording
+    @next = if is_late { 1 } else { 0 }
+  }
+
+  slot = if is_late { (@next - 1).floor_mod(@habit.slot_count()) } else { @next }
+  if @habit.has(junction, slot) { return }
+  @habit.set(junction, slot, true)
+  @newest.push((junction, slot))
+}
+
+// The slot of the tick that's this many before the next.
+pub spec fn slot_back(looper: Looper, ticks: Int) -> Int {
+  if looper.next >= ticks {
+    looper.next - ticks
+  } else {
+    looper.next - ticks + looper.habit.slot_count()
+  }
+}
+
+// The rules for recording one tap.
+pub spec fn remembers(before: Looper, after: Looper, junction: Id, is_late: Bool) -> Bool {
+  if not before.is_listening() { return identical(after, before) }
+
+  slot = slot_back(after, if is_late { 1 } else { 0 })
+  after.mode == :recording
+    and after.habit.bars == before.habit.bars
+    and (if before.mode == :waiting { slot == 0 } else { after.next == before.next })
+    and every id: Id {
+      every at: Size {
+        after.habit.has(id, at) == (before.habit.has(id, at) or (id == junction and at == slot))
+      }
+    }
 }
 
 // How many taps the habit gives a junction in the next tick.
 pub spec fn repeats(looper: Looper, junction: Id) -> Int {
-  if looper.is_going() and looper.habit.has(junction, looper.next) { 1 } else { 0 }
+  is_due = looper.is_going() and looper.habit.has(junction, looper.next)
+  if is_due and not looper.newest.has((junction, looper.next)) { 1 } else { 0 }
 }
 
 pub fn Looper.taps_due(self) -> List<Id> {
   claim every id: Id { result.count(tap => tap == id) == repeats(self, id) }
 
   if not @is_going() { return [] }
-  @habit.rows.keys().filter(id => @habit.has(id, @next))
+  @habit.rows.keys().filter(id => @habit.has(id, @next) and not @newest.has((id, @next)))
 }
 
 pub fn Looper.move_on(edit self) {
+  @newest.clear()
   if not @is_going() { return }
   @playing = @next
   @next = (@next + 1) % @habit.slot_count()

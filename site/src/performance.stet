@@ -24,7 +24,9 @@ const forecast_ticks = 128
 
 pub type Holder = key(Text) | pointer(Int)
 
-data Hold { holder: Holder, junction: Id, since: Int }
+// A late tap is one that came just behind a tick. It's remembered in that tick's slot, and each
+// beat of its roll is remembered a slot early too.
+data Hold { holder: Holder, junction: Id, since: Int, is_late: Bool }
 
 // A tap that's due after `delay` more ticks.
 pub data Cue { junction: Id, delay: Size = 0 }
@@ -57,14 +59,25 @@ pub type Performance {
   claim every method except [advance, hush, pinch, rewire] { identical(@network, old @network) }
   // Only a tick moves time on, and nothing makes or loses a waiting tap on the side.
   claim every method except [advance] { @now == old @now }
-  claim every method except [advance, cue, press, rewire, hush] { @cues == old @cues }
+  claim every method except [advance, cue, tap, press, rewire, hush] { @cues == old @cues }
   // The habit has no tap on a junction that's gone, and nothing changes it or its place on the
   // side.
   claim @looper.habit.fits(@network.wiring)
-  claim every method except [rewire, set_habit] { identical(@looper.habit, old @looper.habit) }
-  claim every method except [advance, rewire, set_habit, set_repeating, hush] {
-    identical(@looper, old @looper)
+  claim every hold in @holds { @network.wiring.nodes.has(hold.junction) }
+  claim every method except [rewire, set_habit] {
+    old @looper.is_listening() or identical(@looper.habit, old @looper.habit)
   }
+  claim every method except [advance, tap, press, rewire, set_habit] {
+    identical(@looper.habit, old @looper.habit)
+  }
+  claim every method except [advance, rewire, set_habit, set_repeating, hush] {
+    not old @looper.is_going() or (@looper.is_going() and @looper.next == old @looper.next)
+  }
+  claim every method except [start_recording] {
+    old @looper.is_listening() or not @looper.is_listening()
+  }
+  // The habit leaves out a tap only if it has just been recorded, and so is about to arrive live.
+  claim every (junction, _) in @looper.newest { @cues.has(Cue { junction }) }
 
 pub fn Performance.new(take wiring: Wiring, take habit: Habit = Habit()) -> Performance {
   require habit.fits(wiring)
@@ -74,19 +87,38 @@ pub fn Performance.new(take wiring: Wiring, take habit: Habit = Habit()) -> Perf
   Performance { network: Network(wiring), looper: Looper(habit) }
 }
 
+// A cue is one of the page's own taps, so it isn't recorded.
 pub fn Performance.cue(edit self, cue: Cue) {
   claim @cues == old @cues + [cue]
 
   @cues.push(cue)
 }
 
+pub fn Performance.tap(edit self, junction: Id, is_late: Bool = false) {
+  require @network.wiring.nodes.has(junction)
+  claim is_tapped(old self, self, junction, is_late)
+
+  @cue(Cue { junction })
+  @looper.remember(junction, is_late)
+}
+
 // Taps a junction, and then rolls on it until `holder` lets go.
-pub fn Performance.press(edit self, take holder: Holder, junction: Id) {
-  claim @cues == old @cues + [Cue { junction, delay: 0 }]
+pub fn Performance.press(edit self, take holder: Holder, junction: Id, is_late: Bool = false) {
+  require @network.wiring.nodes.has(junction)
+  claim is_tapped(old self, self, junction, is_late)
 
   @release(holder)
-  @cue(Cue { junction })
-  @holds.push(Hold { holder, junction, since: @now })
+  @tap(junction, is_late: is_late)
+  @holds.push(Hold { holder, junction, since: @now, is_late })
+}
+
+// The rules for a live tap. Recorded or not, late or not, it adds just one pulse to the next tick.
+spec fn is_tapped(before: Performance, after: Performance, junction: Id, is_late: Bool) -> Bool {
+  after.cues == before.cues + [Cue { junction, delay: 0 }]
+    and (every id: Id {
+      looper.repeats(after.looper, id) == looper.repeats(before.looper, id)
+    })
+    and looper.remembers(before.looper, after.looper, junction, is_late)
 }
 
 pub fn Performance.release(edit self, holder: Holder) {
@@ -103,11 +135,28 @@ pub fn Performance.set_twitching(edit self, is_on: Bool) { @is_twitching = is_on
 
 pub fn Performance.set_repeating(edit self, is_on: Bool) {
   claim @looper.is_going() == is_on
+  claim @looper.is_listening() == (is_on and old @looper.is_listening())
   claim if is_on {
     @looper.next == if old @looper.is_going() { old @looper.next } else { 0 }
   }
 
   @looper.set_repeating(is_on)
+}
+
+// This switches Repeat on, except that an empty, stopped habit waits for its first tap.
+pub fn Performance.start_recording(edit self) {
+  spec was = old @looper
+  claim @looper.mode
+    == if not was.is_going() and was.habit.is_empty() { :waiting } else { :recording }
+  claim if @looper.is_going() and not was.is_going() { @looper.next == 0 }
+
+  @looper.start_recording()
+}
+
+pub fn Performance.stop_recording(edit self) {
+  claim looper.carries_on(old @looper, @looper)
+
+  @looper.stop_recording()
 }
 
 pub fn Performance.set_habit(edit self, take habit: Habit) {
@@ -189,10 +238,7 @@ pub fn Performance.advance(edit self) -> Entry {
   claim network.follows(old @network, @network, id => taps_at(old self, id))
   claim result.tick == old @now and @now == old @now + 1
 
-  // A habit that's going moves on by exactly one slot, and comes round after its last.
-  claim if old @looper.is_going() {
-    @looper.is_going() and @looper.next == (old @looper.next + 1) % @looper.habit.slot_count()
-  }
+  claim habit_follows(old @looper, @looper, @holds, old @now)
 
   // A tap that was due is used up, and each of the others comes one tick nearer.
   claim every id: Id {
@@ -226,7 +272,7 @@ pub fn Performance.advance(edit self) -> Entry {
   }
 
   taps = @live_taps_due() + @looper.taps_due()
-  @looper.move_on()
+  advance_habit(edit @looper, @holds, @now)
   @cues = @cues.filter(cue => cue.delay > 0).map(cue => Cue { ..cue, delay: cue.delay - 1 })
   report = @network.tick(taps)
   entry = Entry {
@@ -249,6 +295,51 @@ pub fn Performance.advance(edit self) -> Entry {
   entry
 }
 
+fn advance_habit(edit going: Looper, holds: [Hold], now: Int) {
+  claim habit_follows(old going, going, holds, now)
+
+  for at, hold in holds {
+    invariant not going.is_listening() or has_rolls(old going, going, holds[..at], now, 0)
+    invariant identical(going, old going)
+      or (going.mode == :recording and (old going).is_listening())
+    invariant not (old going).is_going() or going.next == (old going).next
+
+    if hold.rolls_at(now) { going.remember(hold.junction, hold.is_late) }
+  }
+
+  going.move_on()
+}
+
+// The rules for one tick of a habit. If it's going, it moves on by exactly one slot, and comes
+// round after its last. Playing leaves its taps as they were, and recording adds only the beats of
+// rolls.
+spec fn habit_follows(before: Looper, after: Looper, holds: [Hold], now: Int) -> Bool {
+  after.newest.is_empty()
+    and after.is_listening() == before.is_listening()
+    and (before.mode == :waiting or after.mode == before.mode)
+    and (not before.is_going() or after.next == (before.next + 1) % before.habit.slot_count())
+    and if before.is_listening() {
+      has_rolls(before, after, holds, now, 1)
+    } else {
+      identical(after.habit, before.habit)
+    }
+}
+
+// Whether the habit has gained just the beats that fall at `now`, which is `ago` ticks before its
+// next.
+spec fn has_rolls(before: Looper, after: Looper, holds: [Hold], now: Int, ago: Int) -> Bool {
+  after.habit.bars == before.habit.bars and every id: Id {
+    every slot: Size {
+      after.habit.has(id, slot)
+        == (before.habit.has(id, slot) or any hold in holds {
+          hold.junction == id
+            and is_on_beat(hold, now)
+            and slot == looper.slot_back(after, if hold.is_late { ago + 1 } else { ago })
+        })
+    }
+  }
+}
+
 spec fn waiting(cues: [Cue], junction: Id, delay: Int) -> Int {
   cues.count(cue => cue.junction == junction and cue.delay == delay)
 }
@@ -265,11 +356,13 @@ spec fn live_taps_at(show: Performance, junction: Id) -> Int {
     + twitching(show, junction)
 }
 
-// A roll starts a beat after its first tap, and goes on in every other tick.
 spec fn rolling(holds: [Hold], junction: Id, now: Int) -> Int {
-  holds.count(hold => {
-    hold.junction == junction and now - hold.since >= 4 and (now - hold.since) % 2 == 0
-  })
+  holds.count(hold => hold.junction == junction and is_on_beat(hold, now))
+}
+
+// A roll starts a beat after its first tap, and goes on in every other tick.
+spec fn is_on_beat(hold: Hold, now: Int) -> Bool {
+  now - hold.since >= 4 and (now - hold.since) % 2 == 0
 }
 
 spec fn twitching(show: Performance, junction: Id) -> Int {
@@ -284,6 +377,11 @@ fn Performance.look_ahead(edit self) {
   if was_circling and not @is_circling { @tally.loops_stopped += 1 }
 }
 
+fn Hold.rolls_at(self, now: Int) -> Bool {
+  held_for = now - @since
+  held_for >= roll_delay and held_for % roll_gap == 0
+}
+
 fn Performance.live_taps_due(self) -> List<Id> {
   claim every id: Id { result.count(tap => tap == id) == live_taps_at(self, id) }
 
@@ -293,8 +391,7 @@ fn Performance.live_taps_due(self) -> List<Id> {
       taps.count(tap => tap == id) == waiting(@cues, id, 0) + rolling(@holds[..at], id, @now)
     }
 
-    held_for = @now - hold.since
-    if held_for >= roll_delay and held_for % roll_gap == 0 { taps.push(hold.junction) }
+    if hold.rolls_at(@now) { taps.push(hold.junction) }
   }
 
   for id, node in @network.wiring.nodes {

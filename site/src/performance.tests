@@ -220,3 +220,70 @@ test "switching Repeat off leaves a pulse on its way, and Hush doesn't, and both
   expect ticks_of(edit show, Part.brain.id(), 40) == if is_hushed { [] } else { [4] }
   expect not show.is_busy() and show.looper.habit == habit_of([0])
 }
+
+fn recording(take taps: Habit) -> Performance {
+  var show = Performance(Wiring(), habit: taps)
+  show.start_recording()
+  show
+}
+
+test "a late tap and its roll are heard as ever, and are remembered a slot earlier" {
+  var show = recording(habit_of([0]))
+  expect ticks_of(edit show, thumb, 5) == [0]
+  show.press(:key("r"), thumb, is_late: true)
+  expect ticks_of(edit show, thumb, 7) == [5, 9, 11]
+  show.release_all()
+  expect show.looper.habit == habit_of([0, 4, 8, 10])
+  expect ticks_of(edit show, thumb, 20) == [16, 20, 24, 26]
+}
+
+test "an empty, stopped habit waits for the first tap, which is slot 1 even if it's late" {
+  var show = recording(Habit(1))
+  _ = show.advance()
+  expect show.looper.mode == :waiting and not show.is_busy()
+  is_late = each(true, false)
+  show.tap(thumb, is_late: is_late)
+  expect show.looper.mode == :recording and show.looper.habit == habit_of([0])
+  expect ticks_of(edit show, thumb, 20) == [1, if is_late { 16 } else { 17 }]
+}
+
+fn needing_two() -> Wiring {
+  var plan = Sketch()
+  plan.trigger("Left thumb", needs: 2, window: 1)
+  plan.wiring
+}
+
+test "a tap that's being remembered is one pulse, and one on top of an older tap is a second" {
+  var show = Performance(needing_two(), habit: Habit(1))
+  show.start_recording()
+  for _ in 0..2 {
+    show.tap(thumb)
+    _ = ticks_of(edit show, thumb, 16)
+  }
+
+  expect show.record.filter(entry => not entry.strikes.is_empty()).map(entry => entry.tick) == [16]
+  expect ticks_of(edit show, thumb, 32).is_empty() and show.looper.habit == habit_of([0])
+}
+
+test "a tap is still one pulse if its take ends, or Repeat starts again, before it arrives" {
+  var show = Performance(needing_two(), habit: Habit(1))
+  show.start_recording()
+  show.tap(thumb, is_late: each(true, false))
+  if each(true, false) { show.stop_recording() } else { show.set_repeating(false) }
+  show.set_repeating(true)
+  expect ticks_of(edit show, thumb, 40).is_empty() and show.looper.habit == habit_of([0])
+}
+
+test "twitches, pinches and the page's own taps aren't remembered" {
+  var plan = Sketch()
+  plan.twitch("Left thumb", 3)
+  plan.nerve("Left thumb", "Brain", 2)
+  var show = Performance(plan.wiring)
+  show.set_twitching(true)
+  show.start_recording()
+  if each(true, false) { show.set_repeating(true) }
+  show.pinch(0, 1)
+  show.cue(Cue { junction: thumb, delay: 20 })
+  expect ticks_of(edit show, thumb, 8) == [0, 3, 6] and ticks_of(edit show, thumb, 32).has(20)
+  expect show.looper.habit.is_empty()
+}
