@@ -1,6 +1,7 @@
 // A slow, plain model of a performance, written from README.md. Its pulses are things that travel,
 // and its rests are times on a calendar, so it shares nothing with the real one but the wiring.
 import random
+import ./habit { Habit, bar_choices }
 import ./junction { Trigger }
 import ./performance { Cue, Performance }
 import ./point { Spot }
@@ -10,7 +11,10 @@ import ./wiring { Id, Link, Node, Wiring }
 // `way` is 1 for forward, and -1 for backward.
 data Runner { nerve: Id, at: Int, way: Int }
 
-data Touch { junction: Id, tick: Int }
+data Touch { junction: Id, tick: Int, is_late: Bool = false }
+
+// One of the habit's taps.
+data Memory { junction: Id, slot: Int }
 
 data Model {
   plan: Wiring,
@@ -25,6 +29,36 @@ data Model {
   is_twitching: Bool = false,
   collided: Int = 0,
   dropped: Int = 0,
+  memories: List<Memory> = [],
+  slots: Int = 16,
+  is_record_on: Bool = false,
+  // While Repeat is on, a tick that has slot 1.
+  pass_began: Int? = none,
+  // The tick in which each of the memories was played live.
+  played_live: Map<Memory, Int> = Map(),
+}
+
+fn Model.slot_at(self, tick: Int) -> Int? { (tick - try @pass_began).floor_mod(@slots) }
+
+fn Model.remember(edit self, junction: Id, is_late: Bool) {
+  if not @is_record_on { return }
+
+  tick = if is_late { @now - 1 } else { @now }
+  @pass_began = @pass_began else tick
+  memory = Memory { junction, slot: @slot_at(tick) else panic("Repeat has just come on") }
+  if @memories.has(memory) { return }
+  @memories.push(memory)
+  @played_live[memory] = @now
+}
+
+fn Model.set_slots(edit self, slots: Int) {
+  @pass_began = @slot_at(@now).map(slot => @now - slot)
+  for memory in copy @memories {
+    for slot in memory.slot + @slots..slots by @slots { @memories.push(Memory { ..memory, slot }) }
+  }
+
+  @memories.retain(memory => memory.slot < slots)
+  @slots = slots
 }
 
 // Takes out each pair of pulses that face each other from at most `reach` stretches apart.
@@ -40,10 +74,19 @@ fn Model.collide(edit self, reach: Int, is_among: fn(Runner) -> Bool) {
   }
 }
 
-fn Model.tapped(self) -> List<Id> {
+fn Model.tapped(edit self) -> List<Id> {
   var tapped = @taps.filter(tap => tap.tick == @now).map(tap => tap.junction)
-  for _, press in @fingers {
-    if @now >= press.tick + 4 and (@now - press.tick) % 2 == 0 { tapped.push(press.junction) }
+  for _, press in copy @fingers {
+    if @now >= press.tick + 4 and (@now - press.tick) % 2 == 0 {
+      tapped.push(press.junction)
+      @remember(press.junction, press.is_late)
+    }
+  }
+
+  for memory in @memories {
+    if @slot_at(@now) == memory.slot and @played_live.get(memory) != @now {
+      tapped.push(memory.junction)
+    }
   }
 
   for id, node in @plan.nodes {
@@ -158,6 +201,9 @@ fn Model.rewire(edit self, next: Wiring) {
   )
   @taps.retain(it => before.has_junction_in(next, it.junction))
   @fingers.retain((_, it) => before.has_junction_in(next, it.junction))
+  @memories.retain(it => before.has_junction_in(next, it.junction))
+  @played_live.retain((it, _) => before.has_junction_in(next, it.junction))
+  @is_record_on = false
   @plan = next
 }
 
@@ -209,13 +255,16 @@ fn meddle(edit show: Performance, edit model: Model, edit dice: random.Rng) {
       model.taps.push(Touch { junction, tick: model.now + small })
     }
     4 => {
-      show.press(:pointer(finger), junction)
+      is_late = small < 2
+      show.press(:pointer(finger), junction, is_late: is_late)
       model.taps.push(Touch { junction, tick: model.now })
-      model.fingers[finger] = Touch { junction, tick: model.now }
+      model.remember(junction, is_late)
+      model.fingers.retain((other, _) => other != finger)
+      model.fingers[finger] = Touch { junction, tick: model.now, is_late }
     }
     5 | 6 => {
       show.release(:pointer(finger))
-      _ = model.fingers.swap_remove(finger)
+      model.fingers.retain((other, _) => other != finger)
     }
     7 | 8 => {
       show.pinch(nerve, small)
@@ -236,19 +285,83 @@ fn meddle(edit show: Performance, edit model: Model, edit dice: random.Rng) {
   }
 }
 
-test "a performance agrees with a plain model, through taps, pinches, edits and hushes" (
+// Does one thing with the habit, to both.
+fn meddle_with_habit(edit show: Performance, edit model: Model, edit dice: random.Rng) {
+  junction = junctions[dice.below(if model.plan.nodes.has(17) { 4 } else { 3 })]
+  is_yes = dice.below(2) == 0
+  match dice.below(16) {
+    0..=5 => {
+      show.start_recording()
+      model.is_record_on = true
+      if not model.memories.is_empty() { model.pass_began = model.pass_began else model.now }
+    }
+    6..=10 => {
+      show.tap(junction, is_late: is_yes)
+      model.taps.push(Touch { junction, tick: model.now })
+      model.remember(junction, is_yes)
+    }
+    11 => {
+      show.set_repeating(is_yes)
+      model.pass_began = if is_yes { model.pass_began else model.now } else { none }
+      if not is_yes { model.is_record_on = false }
+    }
+    12 => {
+      show.stop_recording()
+      model.is_record_on = false
+    }
+    13 => {
+      bars = bar_choices[dice.below(3)]
+      show.set_habit(show.looper.habit.resized(bars))
+      model.set_slots(16 * bars)
+      model.is_record_on = false
+    }
+    14 => {
+      show.set_habit(Habit(show.looper.habit.bars))
+      model.memories.clear()
+      model.is_record_on = false
+    }
+    else => {
+      var next = show.looper.habit
+      memory = Memory { junction, slot: dice.below(model.slots) }
+      next.set(junction, memory.slot, is_yes)
+      show.set_habit(next)
+      model.memories.retain(other => other != memory)
+      if is_yes { model.memories.push(memory) }
+      model.is_record_on = false
+    }
+  }
+}
+
+fn expect_same_habit(show: Performance, model: Model) {
+  expect show.looper.is_listening() == model.is_record_on
+  expect show.looper.is_going() == (model.pass_began is not none)
+  expect model.memories.all(it => show.looper.habit.has(it.junction, it.slot))
+  expect show.looper.habit.rows.values().sum(row => row.count(it => it)) == model.memories.size
+}
+
+test "a performance agrees with a plain model, through taps, pinches, edits, takes and hushes" (
   seed: u32,
 ) {
-  var dice = random.new(seed), show = Performance(Wiring()), model = Model { plan: Wiring() }
+  has_habit = each(false, true)
+  var dice = random.new(seed), model = Model { plan: Wiring() }
+  var show = Performance(Wiring(), habit: Habit(1))
   for _ in 0..150 {
     if dice.below(60) == 0 {
       show.hush()
-      Model { plan, now, collided, dropped, .. } = model
-      model = Model { plan, now, collided, dropped }
+      Model { plan, now, collided, dropped, memories, slots, .. } = model
+      model = Model { plan, now, collided, dropped, memories, slots }
     }
 
-    for _ in 0..dice.below(3) { meddle(edit show, edit model, edit dice) }
+    for _ in 0..dice.below(3) {
+      if has_habit and dice.below(2) == 0 {
+        meddle_with_habit(edit show, edit model, edit dice)
+      } else {
+        meddle(edit show, edit model, edit dice)
+      }
+    }
+
     expect show.advance().strikes.map(strike => strike.junction).sorted() == model.tick().sorted()
     expect (show.tally.collided, show.tally.dropped) == (model.collided, model.dropped)
+    expect_same_habit(show, model)
   }
 }

@@ -340,6 +340,38 @@ spec fn has_rolls(before: Looper, after: Looper, holds: [Hold], now: Int, ago: I
   }
 }
 
+// From wherever it is, a pass comes to each slot exactly once, and plays each tap that's there.
+// `history` is a habit that's going, before each tick of one pass, and `holds` is the fingers that
+// are held down in each. It may be recording meanwhile.
+pub proof fn plays_each_tap_once(
+  history: [Looper],
+  holds: [List<Hold>],
+  start: Int,
+  junction: Id,
+  slot: Size,
+) {
+  require holds.size == history.size >= 1 and history.size == history[0].habit.slot_count()
+  require history[0].is_going() and history[0].newest.is_empty()
+  require history[0].habit.has(junction, slot)
+  require every t in 1..history.size {
+    habit_follows(history[t - 1], history[t], holds[t], start + t)
+  }
+
+  spec first = history[0].next
+  spec due = if slot >= first { slot - first } else { slot - first + history.size }
+  claim every t, now in history { (now.next == slot) == (t == due) }
+  claim 0 <= due < history.size and looper.repeats(history[due], junction) == 1
+
+  prove every t in 0..history.size {
+    history[t].is_going()
+      and history[t].newest.is_empty()
+      and history[t].habit.bars == history[0].habit.bars
+      and history[t].habit.has(junction, slot)
+      and history[t].next
+        == if first + t < history.size { first + t } else { first + t - history.size }
+  }
+}
+
 spec fn waiting(cues: [Cue], junction: Id, delay: Int) -> Int {
   cues.count(cue => cue.junction == junction and cue.delay == delay)
 }
