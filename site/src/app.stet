@@ -3,6 +3,7 @@ import widgets/toasts
 import widgets/tooltips
 import ./body_picker { BodyPicker }
 import ./guide { Guide }
+import ./habit_panel { HabitPanel }
 import ./inspector { Inspector }
 import ./keys
 import ./lesson { Lesson }
@@ -17,6 +18,7 @@ import ./stage { Stage }
 import ./toolbar { Toolbar }
 import ./transport { Transport }
 import ./workshop
+import ./gestures
 
 with Speaker = WebAudio {}
 
@@ -40,6 +42,18 @@ claim never uses player.load except [library.open, library.receive]
 
 // Only these two can put another body in place of hers, and she has to agree to each.
 claim never uses workshop.replace_piece except [library.reset, library.receive]
+
+// A habit is changed only by her edits, here or in another tab, or by her own taps while Record is
+// on.
+claim never uses Performance.set_habit except [workshop.go_to, library.follow_other_tab]
+claim never uses Performance.start_recording except [workshop.toggle_record]
+
+claim never uses Performance.tap except [
+  gestures.activate,
+  gestures.press,
+  keys.down,
+  inspector.JunctionSettings,
+]
 
 view Page() {
   <main
@@ -70,6 +84,7 @@ view Page() {
     </div>
     <aside>
       <BodyPicker/>
+      <HabitPanel/>
       <Score show={player.show}/>
       <div class="panel">
         if workshop.tool == :tune { <Inspector/> } else { <Guide/> }

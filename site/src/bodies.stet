@@ -2,6 +2,7 @@
 import json { Json }
 import ./anatomy { Part }
 import ./grooves
+import ./habit { Habit }
 import ./tour
 import ./wiring { Wiring }
 
@@ -12,7 +13,9 @@ pub const fastest_tempo = 200
 pub type Tempo = Int where slowest_tempo <= it <= fastest_tempo
 
 // All that's saved of a body.
-pub data Piece is Json { wiring: Wiring, tempo: Tempo }
+pub data Piece { wiring: Wiring, tempo: Tempo, habit: Habit = Habit() } where habit.fits(wiring)
+
+pub Piece is Json
 
 pub table Body | label: Str    | blurb: Str {
   twinge       | "Twinge"      | "Each limb shows off one of the rules."

@@ -66,3 +66,17 @@ pub fn hits(tab: BrowserTab) -> Int {
 pub fn says_no_sound(tab: BrowserTab) -> Bool {
   tab.is_visible("No sound yet. Tap anywhere to wake the speaker.")
 }
+
+// What the habit is doing, in the page's words.
+pub fn mode(tab: BrowserTab) -> Text { tab.texts(css(".mode"))[0] }
+
+// The steps, out of the next `count` and counting from 1, in which a junction fires.
+pub fn firings(tab: BrowserTab, name: Str, count: Int) -> List<Int> {
+  var found = List<Int>()
+  for step in 1..=count {
+    steps(tab, 1)
+    if has_fired(tab, name) { found.push(step) }
+  }
+
+  found
+}

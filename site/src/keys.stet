@@ -10,6 +10,8 @@ pub type Order =
   | pause
   | step
   | hush
+  | record
+  | repeat
   | undo
   | redo
   | draw_afresh
@@ -23,6 +25,8 @@ pub const commands: List<Command<Order>> = [
   Command { id: :pick(:tune), label: "Tune", keys: "3" },
   Command { id: :pause, label: "Pause or resume", keys: "," },
   Command { id: :step, label: "Step one tick", keys: "." },
+  Command { id: :record, label: "Record your taps", keys: "8" },
+  Command { id: :repeat, label: "Repeat them", keys: "9" },
   Command { id: :hush, label: "Hush", keys: "0" },
   Command { id: :undo, label: "Undo", keys: "mod+z" },
   Command { id: :redo, label: "Redo", keys: "mod+shift+z" },
@@ -56,12 +60,14 @@ pub fn up(event: KeyEvent) {
 
 fn run(order: Order, event: KeyEvent) {
   // A drag can't outlast a change to its tool or to what it's dragging.
-  if order is not (:pause | :step | :hush | :draw_afresh) { gestures.put_down() }
+  if order is not (:pause | :step | :hush | :record | :repeat | :draw_afresh) { gestures.put_down() }
   match order {
     :pick(tool) => workshop.pick_tool(tool)
     :pause => player.toggle_pause()
     :step => player.step(event.time_stamp)
     :hush => player.hush()
+    :record => if not event.repeat { workshop.toggle_record() }
+    :repeat => if not event.repeat { player.toggle_repeat() }
     :undo => workshop.undo_step()
     :redo => workshop.redo_step()
     :draw_afresh => if workshop.tool == :draw and not event.repeat { gestures.draw_afresh() }

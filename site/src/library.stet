@@ -4,6 +4,7 @@ import storage
 import widgets/dialog
 import ./bodies { Body, Piece }
 import ./gestures
+import ./performance { Cue }
 import ./player
 import ./workshop
 
@@ -57,6 +58,7 @@ fn follow_other_tab() {
   workshop.start_afresh()
   @kept = saved(@current)
   player.rewire(@kept.wiring)
+  player.set_habit(@kept.habit)
   player.set_tempo(@kept.tempo)
 }
 
@@ -66,7 +68,8 @@ pub fn choose(body: Body) {
   @last_chosen.set(body)
   player.resume()
   player.set_twitching(true)
-  for part in body.opening() { player.tap(part.id()) }
+  player.start_habit()
+  for part in body.opening() { player.cue(Cue { junction: part.id() }) }
 }
 
 // Only `ask_to_reset` makes one, so no body can be reset without that.

@@ -1,5 +1,6 @@
 // The performance that the page is playing, and the clock that drives it.
 import ./bodies { Body, Piece, Tempo }
+import ./habit { Habit }
 import ./performance { Cue, Holder, Performance, Strike, ticks_per_beat }
 import ./point { picture_width }
 import ./speaker { Speaker }
@@ -140,7 +141,7 @@ pub fn hush() { @show.hush() }
 
 pub fn cue(next: Cue) { @show.cue(next) }
 
-pub fn tap(junction: Id) { @show.cue(Cue { junction }) }
+pub fn tap(junction: Id) { @show.tap(junction) }
 
 pub fn press(holder: Holder, junction: Id) { @show.press(holder, junction) }
 
@@ -152,7 +153,18 @@ pub fn pinch(nerve: Id, stretch: Size) { @show.pinch(nerve, stretch) }
 
 pub fn rewire(take wiring: Wiring) { @show.rewire(wiring) }
 
+pub fn toggle_repeat() { @show.set_repeating(not @show.looper.is_going()) }
+
+// A body plays its habit as soon as it's chosen, if there's anything to play.
+pub fn start_habit() { @show.set_repeating(not @show.looper.habit.is_empty()) }
+
+pub fn start_recording() { @show.start_recording() }
+
+pub fn stop_recording() { @show.stop_recording() }
+
+pub fn set_habit(take next: Habit) { @show.set_habit(next) }
+
 pub fn load(piece: Piece) {
-  @show = Performance(piece.wiring)
+  @show = Performance(piece.wiring, habit: piece.habit)
   @tempo = piece.tempo
 }

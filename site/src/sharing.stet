@@ -61,7 +61,7 @@ pub view ShareDialog() {
     <dialog.Dialog aria-label="Share this body" on.close={@link = none}>
       <h2>"Share this body"</h2>
       <label>
-        "This link holds all of its nerves, sounds and twitches."
+        "This link holds all of its nerves, sounds and twitches, and its habit."
         <input readonly value={address}/>
       </label>
       <footer>

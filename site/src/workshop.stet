@@ -1,8 +1,10 @@
-// Changes to the wiring, which can all be undone, and the tool and the selection that make them.
+// Changes to the wiring and the habit, which can all be undone, and the tool and the selection that
+// make them.
 import extra/undo
 import widgets/toasts
 import ./bodies { Piece }
 import ./drawing
+import ./habit { Habit }
 import ./player
 import ./point { Point }
 import ./wiring { Id, Link, Node, Wiring }
@@ -28,16 +30,26 @@ data Version { piece: Piece, edition: Int }
 var edition = 0
 var history = undo.History<Version>.new(max_steps: 200)
 
-// How the wiring was before the drag or the slide that's under way.
-var before_preview: Wiring? = none
+// How the piece was before the drag or the slide that's under way.
+var before_preview: Piece? = none
 
 // Only Tune can finish a preview, so one that outlived it would be no step, and could be abandoned.
 tested claim @before_preview is none or @tool == :tune
 
+// How the habit was before the latest take. Hush and Repeat can end a take too, so it only goes
+// into the history when `end_take` is called, which is before any other step.
+var before_take: Habit? = none
+
+tested claim @before_take is not none or not player.show.looper.is_listening()
+tested claim @before_take is none or @before_preview is none
+
 pub live plan = player.show.network.wiring
-pub live piece = Piece { wiring: @plan, tempo: player.tempo }
-pub live can_undo = @history.can_undo()
-pub live can_redo = @history.can_redo()
+pub live taps = player.show.looper.habit
+pub live piece = Piece { wiring: @plan, tempo: player.tempo, habit: @taps }
+
+live has_take = @before_take is some(before) and before != @taps
+pub live can_undo = @has_take or @history.can_undo()
+pub live can_redo = not @has_take and @history.can_redo()
 
 // Ids are used again, so nothing may go on pointing at a part that has gone.
 fn apply(take next: Wiring) {
@@ -54,7 +66,8 @@ fn apply(take next: Wiring) {
 
 // Shows and plays a change that's still being made. Any number of these make one step to undo.
 fn preview(take next: Wiring) {
-  if @before_preview is none { @before_preview = @plan }
+  end_take()
+  if @before_preview is none { @before_preview = @piece }
   apply(next)
 }
 
@@ -71,22 +84,44 @@ pub fn preview_link(id: Id, link: Link) {
 }
 
 pub fn abandon_preview() {
-  if @before_preview.take() is some(before) { apply(before) }
+  if @before_preview.take() is some(before) { apply(before.wiring) }
 }
 
-fn version_with(take wiring: Wiring) -> Version {
-  Version { piece: Piece { wiring, tempo: player.tempo }, edition: @edition }
-}
+fn version_of(take kept: Piece) -> Version { Version { piece: kept, edition: @edition } }
 
 fn go_to(take version: Version) {
   if version.edition != @edition { player.set_tempo(version.piece.tempo) }
   @edition = version.edition
   apply(version.piece.wiring)
+  player.set_habit(version.piece.habit)
 }
 
 pub fn commit() {
   before = @before_preview.take() else return
-  if before != @plan { @history.record(version_with(before)) }
+  if before.wiring != @plan { @history.record(version_of(before)) }
+}
+
+fn end_take() {
+  before = @before_take.take() else return
+  player.stop_recording()
+  if before != @taps {
+    @history.record(version_of(Piece { ..@piece, habit: before }))
+  }
+}
+
+// Whatever is under way becomes a step of its own.
+fn finish() {
+  commit()
+  end_take()
+}
+
+pub fn toggle_record() {
+  was_on = player.show.looper.is_listening()
+  finish()
+  if was_on { return }
+
+  @before_take = @taps
+  player.start_recording()
 }
 
 fn change(take next: Wiring) {
@@ -95,29 +130,30 @@ fn change(take next: Wiring) {
   commit()
 }
 
-// Replaces the wiring and the tempo, as one step.
+// Replaces the wiring, the tempo and the habit, as one step.
 pub fn replace_piece(take next: Piece) {
-  commit()
+  finish()
   if next == @piece { return }
 
-  @history.record(version_with(@plan))
+  @history.record(version_of(@piece))
   go_to(Version { piece: next, edition: @edition + 1 })
 }
 
 pub fn undo_step() {
-  commit()
-  var next = version_with(@plan)
+  finish()
+  var next = version_of(@piece)
   if @history.undo(edit next) { go_to(next) }
 }
 
 pub fn redo_step() {
-  commit()
-  var next = version_with(@plan)
+  finish()
+  var next = version_of(@piece)
   if @history.redo(edit next) { go_to(next) }
 }
 
-// Forgets all about the wiring that was being worked on.
+// Forgets all about the piece that was being worked on.
 pub fn start_afresh() {
+  end_take()
   @history.clear()
   @before_preview = none
   @selection = :nothing

@@ -1,0 +1,10 @@
+.habit { display: grid; grid-template-columns: minmax(0, 1fr); gap: 6px; padding: 10px 12px; border-radius: 16px; background: var(--panel) }
+.switches { display: flex; align-items: center; gap: 6px }
+.mode { flex: 1; color: var(--muted-foreground); font-size: 0.85rem; line-height: 1.1; text-align: end }
+
+.record :global(svg) { color: var(--dropped) }
+.waiting .record { background: #ffe680; color: var(--ink) }
+.recording .record { background: var(--dropped); color: var(--ink) }
+.record[aria-pressed="true"] :global(svg) { color: inherit }
+.recording .record :global(svg) { fill: currentColor }
+.repeat[aria-pressed="true"] { background: var(--steady); color: var(--ink) }

@@ -1,0 +1,36 @@
+// The habit's controls.
+import icons { Icon }
+import ./looper { Mode }
+import ./player
+import ./workshop
+
+table words_for(mode: Mode) -> Str {
+  :stopped   => "Stopped"
+  :waiting   => "Waiting for a tap"
+  :recording => "Recording"
+  :repeating => "Repeating"
+}
+
+pub view HabitPanel() {
+  live mode = player.show.looper.mode
+
+  <section class="habit" aria-label="Habit">
+    <div class="switches {@mode.name}">
+      <button
+        class="record"
+        aria-pressed={player.show.looper.is_listening()}
+        on.click={workshop.toggle_record()}
+      >
+        <Icon name={if @mode == :waiting { icons.circle_dashed } else { icons.circle }}/>"Record"
+      </button>
+      <button
+        class="repeat"
+        aria-pressed={player.show.looper.is_going()}
+        on.click={player.toggle_repeat()}
+      >
+        <Icon name={icons.repeat}/>"Repeat"
+      </button>
+      <span class="mode" role="status">{words_for(@mode)}</span>
+    </div>
+  </section>
+}
