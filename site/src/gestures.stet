@@ -30,17 +30,17 @@ pub var last_pinch: Pinch? = none
 pub var hover: Point? = none
 pub live stroke: List<Point> = @grip?.stroke else []
 
-pub fn begin(pointer: Int, point: Point) {
+pub fn begin(pointer: Int, point: Point, at_ms: F64) {
   @hover = point
   match workshop.tool {
-    :tap => touch(pointer, point)
+    :tap => touch(pointer, point, at_ms)
     :draw => if @grip is none { begin_drawing(pointer, point) }
     :tune => if @grip is none { begin_tuning(pointer, point) }
   }
 }
 
-pub fn move(pointer: Int, point: Point) {
-  if @pressed.has(pointer) { return strum(pointer, point) }
+pub fn move(pointer: Int, point: Point, at_ms: F64) {
+  if @pressed.has(pointer) { return strum(pointer, point, at_ms) }
   if @grip is some(other) and other.pointer != pointer { return }
 
   @hover = point
@@ -85,9 +85,9 @@ pub fn pick_tool(tool: Tool) {
 }
 
 // What Enter does on a junction that has the focus.
-pub fn activate(junction: Id) {
+pub fn activate(junction: Id, at_ms: F64) {
   match workshop.tool {
-    :tap => player.tap(junction)
+    :tap => player.tap(junction, at_ms)
     :draw if workshop.anchor is none => workshop.set_anchor(junction)
     :draw => workshop.draw_nerve(:existing(junction), [])
     :tune => workshop.select(:junction(junction))
@@ -133,9 +133,9 @@ fn Grip.has_moved(self) -> Bool {
   @stroke.any(point => point.distance_to(@stroke[0]) > click_slack)
 }
 
-fn touch(pointer: Int, point: Point) {
+fn touch(pointer: Int, point: Point, at_ms: F64) {
   match target.at(workshop.plan, point) {
-    :junction(id) => press(pointer, id)
+    :junction(id) => press(pointer, id, at_ms)
     :nerve(id, stretch) => {
       player.pinch(id, stretch)
       @last_pinch = Pinch { at: point, number: (@last_pinch?.number else 0) + 1 }
@@ -144,15 +144,15 @@ fn touch(pointer: Int, point: Point) {
   }
 }
 
-fn press(pointer: Int, junction: Id) {
+fn press(pointer: Int, junction: Id, at_ms: F64) {
   @pressed[pointer] = junction
-  player.press(:pointer(pointer), junction)
+  player.press(:pointer(pointer), junction, at_ms)
 }
 
 // Sliding from one junction to the next taps each of them.
-fn strum(pointer: Int, point: Point) {
+fn strum(pointer: Int, point: Point, at_ms: F64) {
   under = target.junction_at(workshop.plan, point) else return
-  if @pressed.get(pointer) != under { press(pointer, under) }
+  if @pressed.get(pointer) != under { press(pointer, under, at_ms) }
 }
 
 fn release(pointer: Int) {

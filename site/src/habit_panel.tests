@@ -1,6 +1,6 @@
 // Recording and repeating, from the page.
 import test_tabs { BrowserTab, css, open_tab, wait }
-import ./helpers { Ear, draw_by_keys, firings, hits, mode, steps }
+import ./helpers { Ear, drag_through, draw_by_keys, firings, hits, mode, poke, steps }
 import ./speaker { Speaker }
 
 with test_tabs, Speaker = Ear {}
@@ -120,4 +120,89 @@ test "another tab follows the habit, and its own change ends the take but not Re
   second.press("j")
   expect mode(first) == "Repeating" and first.is_disabled("Undo")
   expect firings(first, "Right second toe", 4) == [3]
+}
+
+// When each sound was heard, in milliseconds from the first.
+fn times_heard() -> List<Text> {
+  times = Speaker.play.calls.map(call => call.args.at_ms)
+  times.map(time => (time - times[0]).to_fixed(0))
+}
+
+// Taps a still body, and waits until the tick in which that arrives.
+fn tap_first(tab: BrowserTab, key: Str) {
+  before = hits(tab)
+  tab.press(key)
+  while hits(tab) == before { wait(1ms) }
+}
+
+fn recording_on_blank() -> BrowserTab {
+  tab = open_tab("/")
+  tab.click("Blank")
+  tab.click("Record")
+  tab
+}
+
+test "case 3: taps behind the beat are heard late once, and then on the beat" {
+  tab = recording_on_blank()
+  tap_first(tab, "f")
+  for gap in [550ms, 430ms, 620ms] {
+    wait(gap)
+    tab.press("f")
+  }
+
+  wait(6s)
+  expect times_heard() == ["0", "625", "1000", "1625", "4000", "4500", "5000", "5625"]
+}
+
+test "two thirds of a tick is the limit, at any tempo" {
+  tab = recording_on_blank()
+  (tempo, gap, heard) = each(
+    ("120", 583ms, "0 625 4000 4500"),
+    ("120", 584ms, "0 625 4000 4625"),
+    ("200", 349ms, "0 375 2400 2700 4800 5100"),
+    ("200", 351ms, "0 375 2400 2775 4800 5175"),
+  )
+  tab.type("Tempo", tempo)
+  tap_first(tab, "f")
+  wait(gap)
+  tab.press("j")
+  wait(5s)
+  expect times_heard().join(" ") == heard
+}
+
+test "a pointer, a strum, Enter and Tap it are remembered as a key is" {
+  tab = recording_on_blank()
+  way = each("pointer", "strum", "enter", "Tap it")
+  if way == "Tap it" {
+    tab.click("Tune")
+    tab.press_in("Left pinky", "enter")
+  }
+
+  tap_first(tab, "f")
+  wait(530ms)
+  match way {
+    "pointer" => poke(tab, 46.0, 196.0)
+    "strum" => drag_through(tab, [(92.0, 122.0), (46.0, 196.0)])
+    "enter" => tab.press_in("Left pinky", "enter")
+    else => tab.click("Tap it")
+  }
+
+  wait(5s)
+  expect times_heard()
+    == if way == "strum" {
+      ["0", "625", "625", "4000", "4500", "4500"]
+    } else {
+      ["0", "625", "4000", "4500"]
+    }
+}
+
+test "a tap on a body that's paused, or waiting for the speaker, is remembered where it arrives" {
+  tab = recording_on_blank()
+  tab.type("Tempo", "30")
+  tap_first(tab, "f")
+  tab.click("Pause")
+  Speaker.is_asleep = true
+  if each(true, false) { tab.click("Resume") }
+  tab.press("j")
+  expect firings(tab, "Right second toe", 33) == [1, 33]
 }

@@ -42,7 +42,7 @@ view JunctionSettings(id: Id, node: Node) {
 
   <header>
     <h2>{node.name}</h2>
-    <button class="small" on.click={player.tap(id)}>"Tap it"</button>
+    <button class="small" on.click={player.tap(id, event.time_stamp)}>"Tap it"</button>
     if id >= part_count { <Remove/> }
   </header>
   <div class="voices" role="group" aria-label="Sound">

@@ -48,7 +48,7 @@ pub fn down(event: KeyEvent) {
 
   part = anatomy.part_for_key(event.key) else return
   event.prevent_default()
-  if not event.repeat { player.press(:key(event.code), part.id()) }
+  if not event.repeat { player.press(:key(event.code), part.id(), event.time_stamp) }
 }
 
 // A held key is known by its place on the keyboard, since Shift or Option can change its name.

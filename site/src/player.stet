@@ -19,6 +19,11 @@ pub var phase = 0.0
 var has_missed_a_tick = false
 var stops_waiting_at: F64? = none
 
+// While the clock is running, a tap before this time is just behind the latest tick.
+var late_until: F64? = none
+
+const late_part_of_tick = 2.0 / 3.0
+
 pub live has_no_sound = @has_missed_a_tick and not @is_muted
 
 live tick_ms = 60_000.0 / F64(@tempo * ticks_per_beat)
@@ -28,6 +33,7 @@ task keep_time {
   run while not @is_paused
 
   loop {
+    @late_until = none
     await until @show.is_busy()
     await play_while_busy()
   }
@@ -41,6 +47,7 @@ fn play_while_busy() {
       // After a stall, or in a tab that was hidden, the beat carries on and doesn't catch up.
       if now - due > @tick_ms { due = now }
       play_tick(due, @is_muted)
+      @late_until = due + late_part_of_tick * @tick_ms
       due += @tick_ms
     }
 
@@ -141,9 +148,14 @@ pub fn hush() { @show.hush() }
 
 pub fn cue(next: Cue) { @show.cue(next) }
 
-pub fn tap(junction: Id) { @show.tap(junction) }
+// This goes by the event's own time, since a busy page may hear of it well afterward.
+fn is_late(at_ms: F64) -> Bool { not @is_paused and @late_until is some(limit) and at_ms < limit }
 
-pub fn press(holder: Holder, junction: Id) { @show.press(holder, junction) }
+pub fn tap(junction: Id, at_ms: F64) { @show.tap(junction, is_late: is_late(at_ms)) }
+
+pub fn press(holder: Holder, junction: Id, at_ms: F64) {
+  @show.press(holder, junction, is_late: is_late(at_ms))
+}
 
 pub fn release(holder: Holder) { @show.release(holder) }
 

@@ -33,8 +33,8 @@ pub view Stage() {
     viewBox="0 0 {picture_width} {picture_height}"
     role="group"
     aria-label="The body"
-    on.pointerdown={if event.button == 0 { gestures.begin(event.id, point_of(event)) }}
-    on.pointermove={gestures.move(event.id, point_of(event))}
+    on.pointerdown={if event.button == 0 { gestures.begin(event.id, point_of(event), event.time_stamp) }}
+    on.pointermove={gestures.move(event.id, point_of(event), event.time_stamp)}
     on.pointerup={gestures.end(event.id, point_of(event))}
     on.pointercancel={gestures.cancel(event.id)}
     on.pointerleave={gestures.leave()}
@@ -107,8 +107,8 @@ view Junctions() {
       role="button"
       tabindex="0"
       aria-label={node.name}
-      on.keydown.enter={if not event.repeat { gestures.activate(id) }}
-      on.keydown.space.prevent={if not event.repeat { gestures.activate(id) }}
+      on.keydown.enter={if not event.repeat { gestures.activate(id, event.time_stamp) }}
+      on.keydown.space.prevent={if not event.repeat { gestures.activate(id, event.time_stamp) }}
     />
   }
 }
