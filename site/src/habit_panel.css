@@ -8,3 +8,7 @@
 .record[aria-pressed="true"] :global(svg) { color: inherit }
 .recording .record :global(svg) { fill: currentColor }
 .repeat[aria-pressed="true"] { background: var(--steady); color: var(--ink) }
+
+.length { display: flex; align-items: center; gap: 8px; font-size: 0.85rem }
+.segmented button { min-width: 2rem }
+.segmented [aria-pressed="true"] { background: var(--outline); color: var(--ink) }

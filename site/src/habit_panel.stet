@@ -1,5 +1,7 @@
-// The habit's controls.
+// The habit's controls, and its grid.
 import icons { Icon }
+import ./habit { bar_choices }
+import ./habit_grid { HabitGrid }
 import ./looper { Mode }
 import ./player
 import ./workshop
@@ -32,5 +34,28 @@ pub view HabitPanel() {
       </button>
       <span class="mode" role="status">{words_for(@mode)}</span>
     </div>
+    <div class="length">
+      <span id="bars">"Bars"</span>
+      <div class="segmented" role="group" aria-labelledby="bars">
+        for bars in bar_choices {
+          <button
+            class="small"
+            aria-label={bars.with_noun("bar", "bars")}
+            aria-pressed={workshop.taps.bars == bars}
+            on.click={workshop.set_bars(bars)}
+          >
+            "{bars}"
+          </button>
+        }
+      </div>
+      <button
+        class="small end"
+        disabled={workshop.taps.is_empty()}
+        on.click={workshop.clear_habit()}
+      >
+        <Icon name={icons.eraser}/>"Clear"
+      </button>
+    </div>
+    <HabitGrid/>
   </section>
 }

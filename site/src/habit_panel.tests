@@ -1,16 +1,11 @@
 // Recording and repeating, from the page.
 import test_tabs { BrowserTab, css, open_tab, wait }
-import ./helpers { Ear, drag_through, draw_by_keys, firings, hits, mode, poke, steps }
+import ./helpers {
+  Ear, drag_through, draw_by_keys, firings, hits, grid, mode, paused_on, poke, steps,
+}
 import ./speaker { Speaker }
 
 with test_tabs, Speaker = Ear {}
-
-fn paused_on(body: Str) -> BrowserTab {
-  tab = open_tab("/")
-  tab.click(body)
-  tab.click("Pause")
-  tab
-}
 
 fn looks(tab: BrowserTab) -> (Text, List<Text>) {
   (mode(tab), tab.texts(css(".switches [aria-pressed=true]")))
@@ -150,6 +145,7 @@ test "case 3: taps behind the beat are heard late once, and then on the beat" {
     tab.press("f")
   }
 
+  expect grid(tab) == ["Left big toe: 1 5 9 14"]
   wait(6s)
   expect times_heard() == ["0", "625", "1000", "1625", "4000", "4500", "5000", "5625"]
 }

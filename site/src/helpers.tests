@@ -1,4 +1,4 @@
-import test_tabs { BrowserTab, css }
+import test_tabs { BrowserTab, css, open_tab }
 import ./speaker { Speaker, State }
 import ./voice { Sound }
 
@@ -80,3 +80,41 @@ pub fn firings(tab: BrowserTab, name: Str, count: Int) -> List<Int> {
 
   found
 }
+
+pub fn paused_on(body: Str) -> BrowserTab {
+  tab = open_tab("/")
+  tab.click(body)
+  tab.click("Pause")
+  tab
+}
+
+// Each row of the habit's grid, as in "Heart: 1 3".
+pub fn grid(tab: BrowserTab) -> List<Text> {
+  tab.texts(css("[role=rowheader]")).map(name => {
+    slots = List.filled_by(64, at => "{at + 1}").filter(slot => {
+      tab.count(css("[aria-label='{name}, slot {slot}'][aria-pressed=true]")) == 1
+    })
+
+    "{name}: {slots.join(" ")}"
+  })
+}
+
+pub fn bars(tab: BrowserTab) -> Text { tab.texts(css(".length [aria-pressed=true]")).join(" ") }
+
+// Case 1 of the habit's ticket, as far as its take.
+pub fn record_two_toes() -> BrowserTab {
+  tab = paused_on("Blank")
+  tab.click("1 bar")
+  tab.click("Record")
+  steps(tab, 3)
+  expect mode(tab) == "Waiting for a tap"
+  for (key, count) in [("f", 4), ("j", 12)] {
+    tab.press(key)
+    steps(tab, count)
+  }
+
+  tab.click("Record")
+  tab
+}
+
+pub const two_toes: List<Text> = ["Left big toe: 1", "Right second toe: 5"]

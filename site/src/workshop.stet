@@ -4,7 +4,7 @@ import extra/undo
 import widgets/toasts
 import ./bodies { Piece }
 import ./drawing
-import ./habit { Habit }
+import ./habit { Bars, Habit }
 import ./player
 import ./point { Point }
 import ./wiring { Id, Link, Node, Wiring }
@@ -129,6 +129,24 @@ fn change(take next: Wiring) {
   preview(next)
   commit()
 }
+
+fn change_habit(take next: Habit) {
+  finish()
+  if next == @taps { return }
+
+  @history.record(version_of(@piece))
+  player.set_habit(next)
+}
+
+pub fn switch_cell(junction: Id, slot: Size) {
+  var next = @taps
+  next.set(junction, slot, not @taps.has(junction, slot))
+  change_habit(next)
+}
+
+pub fn set_bars(bars: Bars) { change_habit(@taps.resized(bars)) }
+
+pub fn clear_habit() { change_habit(Habit(@taps.bars)) }
 
 // Replaces the wiring, the tempo and the habit, as one step.
 pub fn replace_piece(take next: Piece) {

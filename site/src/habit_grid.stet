@@ -1,0 +1,106 @@
+// The habit's taps, with a row for each junction that has any, and a cell for each slot.
+import extra/data_table/cells { Cell }
+import ./habit { slots_per_bar }
+import ./performance { ticks_per_beat }
+import ./player
+import ./wiring { Id }
+import ./workshop
+
+const lines_per_page = 4
+
+live junctions = workshop.taps.rows.keys().sorted()
+live slot_count = workshop.taps.slot_count()
+
+// Tab stops at just one cell, which is the last that had the focus, if that's still there.
+var focused_junction: Id = 0
+var focused_slot: Size = 0
+
+live stop_junction = if @junctions.has(@focused_junction) {
+  @focused_junction
+} else {
+  @junctions.first()
+}
+
+fn cell_id(junction: Id, slot: Size) -> HtmlName { "cell-{junction}-{slot}" }
+
+fn move_focus(junction: Id, slot: Size, event: KeyEvent) {
+  // Shift and an arrow move what's being tuned.
+  if event.shift or event.alt { return }
+
+  move = cells.move_for(event.key, event.ctrl or event.meta, false) else return
+  line = @junctions.find(junction) else return
+  last = Cell { line: @junctions.size - 1, column: @slot_count - 1 }
+  next = Cell { line, column: slot }.after(move, last, lines_per_page)
+  event.prevent_default()
+  Window.focus(cell_id(@junctions[next.line], next.column))
+}
+
+// A row goes with its last tap, so the focus passes to the one that takes its place.
+fn switch_cell(junction: Id, slot: Size) {
+  line = @junctions.find(junction) else return
+  workshop.switch_cell(junction, slot)
+  if (@junctions.get(line) else @junctions.last()) is some(now_there) {
+    Window.focus(cell_id(now_there, slot))
+  }
+}
+
+pub view HabitGrid() {
+  <div class="taps" tabindex="-1">
+    <div class="scroller">
+      <div class="sheet" style.--slots={@slot_count}>
+        <Ruler/>
+        <div role="grid" aria-label="The habit's taps">
+          for junction in @junctions {
+            node = workshop.plan.nodes.get(junction) else continue
+            <Row
+              junction={junction}
+              name={node.name}
+              slots={workshop.taps.rows.get(junction) else []}
+              stop={if @stop_junction == junction { @focused_slot % @slot_count } else { none }}
+              style.color={node.sound.voice.color}
+            />
+          }
+        </div>
+        <Playhead/>
+      </div>
+    </div>
+    if @junctions.is_empty() {
+      <p class="muted">"No taps yet. Press Record, then drum on the body."</p>
+    }
+  </div>
+}
+
+view Ruler() {
+  <div class="ruler" aria-hidden="true">
+    for slot in 0..@slot_count by ticks_per_beat {
+      <span class.downbeat={slot % slots_per_bar == 0}>"{slot + 1}"</span>
+    }
+  </div>
+}
+
+view Playhead() {
+  if player.show.looper.playing is some(slot) {
+    <div class="playing" data-slot={slot + 1} style.--slot={slot}></div>
+  }
+}
+
+view Row(junction: Id, name: Str, slots: [Bool], stop: Size?, ...div) {
+  <div class="line" role="row" ...>
+    <div class="name" role="rowheader">{name}</div>
+    for slot, is_on in slots key slot {
+      <div role="gridcell">
+        <button
+          id={cell_id(junction, slot)}
+          class="plain cell"
+          class.beat={slot % ticks_per_beat == 0}
+          aria-label="{name}, slot {slot + 1}"
+          aria-pressed={is_on}
+          tabindex={if stop == slot { 0 } else { -1 }}
+          on.focus={(@focused_junction, @focused_slot) = (junction, slot)}
+          on.keydown={move_focus(junction, slot, event)}
+          on.click={switch_cell(junction, slot)}
+        ></button>
+      </div>
+    }
+  </div>
+}

@@ -1,0 +1,95 @@
+// Reading and editing the habit's grid.
+import test_tabs { BrowserTab, css }
+import ./helpers {
+  Ear, bars, firings, grid, hits, mode, paused_on, record_two_toes, steps, two_toes,
+}
+import ./speaker { Speaker }
+
+with test_tabs, Speaker = Ear {}
+
+const how_to_begin = "No taps yet. Press Record, then drum on the body."
+
+fn playing(tab: BrowserTab) -> Text? {
+  if tab.count(css(".playing")) == 0 { none } else { tab.attribute(css(".playing"), "data-slot") }
+}
+
+test "case 1: a take is remembered, repeated, undone and redone" {
+  tab = record_two_toes()
+  expect grid(tab) == two_toes and hits(tab) == 2 and not tab.is_visible(how_to_begin)
+  steps(tab, 32)
+  expect hits(tab) == 6
+  tab.click("Undo")
+  expect grid(tab).is_empty() and bars(tab) == "1" and tab.is_visible(how_to_begin)
+  tab.click("Redo")
+  expect grid(tab) == two_toes
+}
+
+test "case 7: Bars repeats or cuts what's there, and play keeps its slot" {
+  tab = record_two_toes()
+  tab.click("4 bars")
+  expect grid(tab) == ["Left big toe: 1 17 33 49", "Right second toe: 5 21 37 53"]
+  tab.click("Left big toe, slot 20")
+  steps(tab, 20)
+  expect playing(tab) == "20"
+  tab.click("1 bar")
+  expect grid(tab) == two_toes and playing(tab) == "4"
+  expect firings(tab, "Right second toe", 1) == [1] and playing(tab) == "5"
+  tab.click("Undo")
+  expect bars(tab) == "4" and grid(tab)[0] == "Left big toe: 1 17 20 33 49"
+}
+
+test "the grid marks the beats, and the slot that's playing until it's stopped" {
+  tab = paused_on("Blank")
+  expect bars(tab) == "2" and tab.texts(css(".ruler span")).join(" ") == "1 5 9 13 17 21 25 29"
+  tab.click("Repeat")
+  expect playing(tab) is none
+  steps(tab, 33)
+  expect playing(tab) == "1"
+  tab.click(each("Repeat", "Hush"))
+  expect playing(tab) is none
+}
+
+test "a row is in its junction's color, and follows a change of voice" {
+  tab = record_two_toes()
+  tab.click("Tune")
+  tab.press_in("Left big toe", "enter")
+  first_row = css("[role=row]", text: "Left big toe")
+  before = tab.attribute(first_row, "style")
+  expect before == tab.attribute("Left big toe", "style")
+  tab.click("Thump")
+  after = tab.attribute(first_row, "style")
+  expect after != before and after == tab.attribute("Left big toe", "style")
+}
+
+test "Clear ends the take, is a step of its own, and keeps Bars and Repeat" {
+  tab = record_two_toes()
+  tab.click("Record")
+  tab.press("q")
+  tab.click("Clear")
+  expect grid(tab).is_empty() and bars(tab) == "1" and mode(tab) == "Repeating"
+  expect tab.is_disabled("Clear")
+  tab.click("Undo")
+  expect grid(tab) == ["Left pinky: 1"] + two_toes
+  tab.click("Undo")
+  expect grid(tab) == two_toes
+}
+
+test "the keyboard reaches and switches any cell, and the letters still drum there" {
+  tab = record_two_toes()
+  tab.focus("Clear")
+  tab.press("tab")
+  expect tab.is_focused("Left big toe, slot 1")
+  for key in ["left", "right", "right", "enter", "down", "down", "end", "space"] { tab.press(key) }
+  expect grid(tab) == ["Left big toe: 1 3", "Right second toe: 5 16"]
+  expect tab.count(css(".cell[tabindex='0']")) == 1
+  tab.press("q")
+  expect firings(tab, "Left pinky", 1) == [1]
+}
+
+test "a row goes with its last tap, and the focus stays in the grid" {
+  tab = record_two_toes()
+  tab.press_in("Right second toe, slot 5", "enter")
+  expect grid(tab) == ["Left big toe: 1"] and tab.is_focused("Left big toe, slot 5")
+  for key in ["home", "enter"] { tab.press(key) }
+  expect tab.is_visible(how_to_begin) and tab.is_focused(css(".taps"))
+}
