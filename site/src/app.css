@@ -13,8 +13,11 @@ hgroup p { margin: 0; color: var(--muted-foreground) }
 h1 { margin: 0; color: var(--outline); font-size: 1.6rem; font-weight: 800 }
 
 .theater { display: grid; grid-template: minmax(0, 1fr) auto / minmax(0, 1fr); gap: 8px }
-aside { display: flex; flex-direction: column; gap: 12px; min-height: 0 }
-.panel { flex: 1; min-height: 0; padding: 14px; overflow-y: auto; border-radius: 16px; background: var(--panel) }
+aside { display: flex; flex-direction: column; gap: 12px; min-height: 0; overflow-y: auto; scrollbar-width: thin }
+.panel { position: relative; flex: 1; padding: 14px; border-radius: 16px; background: var(--panel) }
+
+/* There's no room for the habit, the chart and Tune's settings at once, so the chart makes way. */
+aside.tuning > :global(.score) { order: 1 }
 
 /* It lies on the floor under the body, so the picture doesn't jump, and taps go through it. */
 .picture { position: relative }
@@ -37,7 +40,8 @@ aside { display: flex; flex-direction: column; gap: 12px; min-height: 0 }
   hgroup { order: -2 }
   h1 { font-size: 1.35rem }
   .theater { order: -1; grid-template-rows: min(80vw, 80dvh) auto }
-  .panel { overflow: visible }
+  aside { overflow: visible }
+  aside > :global(.habit) { order: -1 }
 }
 
 /* On an upright phone, the body stays in view while the lessons and the settings scroll under it. */
@@ -49,12 +53,15 @@ aside { display: flex; flex-direction: column; gap: 12px; min-height: 0 }
 
 /* On a phone that's on its side, the body fills the height, and its controls stand beside it. */
 @media (height < 520px) and (width >= 640px) and (aspect-ratio >= 7 / 4) {
-  main { display: grid; grid-template: auto 1fr auto auto / minmax(100dvh, 1fr) minmax(0, 360px); gap: 6px 12px }
+  main { position: relative; display: grid; grid-template: auto 1fr 2.75rem auto auto / minmax(100dvh, 1fr) minmax(0, 360px); gap: 6px 12px }
   .theater { display: contents }
-  .picture { grid-area: 1 / 1 / 4; height: calc(100dvh - 24px) }
+  .picture { grid-area: 1 / 1 / 5; height: calc(100dvh - 24px) }
   h1 { font-size: 1.1rem }
   hgroup p { display: none }
   .theater > :global(.toolbar) { grid-area: 2 / 2; align-self: center }
-  header > :global(.transport) { grid-area: 3 / 2 }
-  aside { grid-area: 4 / 1 / auto / -1; margin-top: 6px }
+
+  /* Record and Repeat leave their panel for a row that's kept free for them. */
+  aside :global(.switches) { position: absolute; inset: 0; grid-area: 3 / 2 / 4 / 3 }
+  header > :global(.transport) { grid-area: 4 / 2 }
+  aside { grid-area: 5 / 1 / auto / -1; margin-top: 6px }
 }

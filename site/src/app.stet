@@ -82,7 +82,7 @@ view Page() {
       </div>
       <Toolbar/>
     </div>
-    <aside>
+    <aside class.tuning={workshop.tool == :tune}>
       <BodyPicker/>
       <HabitPanel/>
       <Score show={player.show}/>

@@ -1,4 +1,4 @@
-.taps { --cell-width: 10px; --cell-height: 20px; outline: none }
+.taps { --cell-width: 10px; --cell-height: 20px; isolation: isolate; outline: none }
 .scroller { max-height: 21dvh; overflow: auto; scroll-padding-top: 2rem; scrollbar-width: thin }
 .sheet { position: relative; min-width: calc(var(--slots) * var(--cell-width)) }
 p { margin: 4px 2px 0; font-size: 0.85rem; line-height: 1.25 }

@@ -17,6 +17,29 @@ pub view HabitPanel() {
   live mode = player.show.looper.mode
 
   <section class="habit" aria-label="Habit">
+    <div class="length">
+      <h2>"Habit"</h2>
+      <span id="bars">"Bars"</span>
+      <div class="segmented" role="group" aria-labelledby="bars">
+        for bars in bar_choices {
+          <button
+            class="small"
+            aria-label={bars.with_noun("bar", "bars")}
+            aria-pressed={workshop.taps.bars == bars}
+            on.click={workshop.set_bars(bars)}
+          >
+            "{bars}"
+          </button>
+        }
+      </div>
+      <button
+        class="small"
+        disabled={workshop.taps.is_empty()}
+        on.click={workshop.clear_habit()}
+      >
+        <Icon name={icons.eraser}/>"Clear"
+      </button>
+    </div>
     <div class="switches {@mode.name}">
       <button
         class="record"
@@ -33,28 +56,6 @@ pub view HabitPanel() {
         <Icon name={icons.repeat}/>"Repeat"
       </button>
       <span class="mode" role="status">{words_for(@mode)}</span>
-    </div>
-    <div class="length">
-      <span id="bars">"Bars"</span>
-      <div class="segmented" role="group" aria-labelledby="bars">
-        for bars in bar_choices {
-          <button
-            class="small"
-            aria-label={bars.with_noun("bar", "bars")}
-            aria-pressed={workshop.taps.bars == bars}
-            on.click={workshop.set_bars(bars)}
-          >
-            "{bars}"
-          </button>
-        }
-      </div>
-      <button
-        class="small end"
-        disabled={workshop.taps.is_empty()}
-        on.click={workshop.clear_habit()}
-      >
-        <Icon name={icons.eraser}/>"Clear"
-      </button>
     </div>
     <HabitGrid/>
   </section>

@@ -1,5 +1,5 @@
 // Where things are on screens of different shapes.
-import test_tabs { BoundingBox, BrowserTab, css, open_blank_tab }
+import test_tabs { BoundingBox, BrowserTab, css, open_blank_tab, open_tab }
 import ./anatomy { Part }
 import ./helpers { Ear }
 import ./speaker { Speaker }
@@ -19,7 +19,9 @@ fn is_in_view(box: BoundingBox, width: Int, height: Int) -> Bool {
 }
 
 fn expect_all_on_first_screen(tab: BrowserTab, width: Int, height: Int) {
-  var boxes = ["Tap", "Draw", "Tune", "Pause", "Hush"].map(label => tab.bounding_box(label))
+  var boxes = ["Tap", "Draw", "Tune", "Pause", "Hush", "Record", "Repeat"].map(
+    label => tab.bounding_box(label)
+  )
   boxes.push(tab.bounding_box(css(".stage")))
   for at, box in boxes {
     expect is_in_view(box, width, height)
@@ -32,7 +34,7 @@ fn expect_all_on_first_screen(tab: BrowserTab, width: Int, height: Int) {
   expect not tab.overflows_horizontally(css("html"))
 }
 
-test "a phone on its side shows the whole body, the tools, Pause and Hush" {
+test "a phone on its side shows the whole body, the tools, Pause, Hush, Record and Repeat" {
   tab = open_phone(844, 390)
   expect_all_on_first_screen(tab, 844, 390)
   knobs = Part.all.map(part => tab.bounding_box(css("[aria-label='{part.label}'] .knob")))
@@ -74,4 +76,27 @@ test "a laptop has the transport above the body, and an upright phone has it bel
   expect places(tab) == ["56 843 680", "744 843 42", "14 1260 32"]
   tab.resize(390, 800)
   expect places(tab) == ["66 378 312", "386 378 80", "476 378 70"]
+}
+
+test "Record and Repeat are on the first screen with the fullest grid, and the body is no smaller" {
+  set_time_limit(120s)
+  (width, height, body) = each((1280, 800, "823 680"), (390, 800, "366 312"), (844, 390, "448 366"))
+  tab = if width < 1000 { open_phone(width, height) } else { open_tab("/") }
+  for button in ["Jitterbug", "Pause", "4 bars", "Record"] { tab.click(button) }
+  for key in "qweruiopasdfhjkl".chars { tab.press("{key}") }
+  tab.scroll_by(css(".bodies"), 0.0, -2000.0)
+  for label in ["Record", "Repeat"] { expect is_in_view(tab.bounding_box(label), width, height) }
+  stage = tab.bounding_box(css(".stage"))
+  expect "{stage.width.to_fixed(0)} {stage.height.to_fixed(0)}" == body
+  expect not tab.overflows_horizontally(css("html"))
+}
+
+test "a finger can switch a cell, even the last of four bars" {
+  tab = open_phone(390, 800)
+  for button in ["Pause", "4 bars", "Record"] { tab.tap(button) }
+  tab.press("f")
+  tab.tap("Left big toe, slot 64")
+  cell = tab.bounding_box("Left big toe, slot 64")
+  expect tab.attribute("Left big toe, slot 64", "aria-pressed") == "true"
+  expect cell.width >= 21.0 and cell.height >= 30.0
 }
