@@ -45,7 +45,12 @@ claim never uses workshop.replace_piece except [library.reset, library.receive]
 
 // A habit is changed only by her edits, here or in another tab, or by her own taps while Record is
 // on.
-claim never uses Performance.set_habit except [workshop.change_habit, workshop.go_to, library.follow_other_tab]
+claim never uses Performance.set_habit except [
+  workshop.change_habit,
+  workshop.go_to,
+  library.follow_other_tab,
+]
+
 claim never uses Performance.start_recording except [workshop.toggle_record]
 
 claim never uses Performance.tap except [

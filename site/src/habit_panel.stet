@@ -32,11 +32,7 @@ pub view HabitPanel() {
           </button>
         }
       </div>
-      <button
-        class="small"
-        disabled={workshop.taps.is_empty()}
-        on.click={workshop.clear_habit()}
-      >
+      <button class="small" disabled={workshop.taps.is_empty()} on.click={workshop.clear_habit()}>
         <Icon name={icons.eraser}/>"Clear"
       </button>
     </div>

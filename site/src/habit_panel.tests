@@ -1,7 +1,8 @@
 // Recording and repeating, from the page.
 import test_tabs { BrowserTab, css, open_tab, wait }
 import ./helpers {
-  Ear, drag_through, draw_by_keys, firings, hits, grid, mode, paused_on, poke, steps,
+  Ear, drag_through, draw_by_keys, firings, hits, grid, has_fired, mode, paused_on, poke,
+  pulse_count, steps,
 }
 import ./speaker { Speaker }
 
@@ -201,4 +202,79 @@ test "a tap on a body that's paused, or waiting for the speaker, is remembered w
   if each(true, false) { tab.click("Resume") }
   tab.press("j")
   expect firings(tab, "Right second toe", 33) == [1, 33]
+}
+
+fn record_the_heart() -> BrowserTab {
+  tab = paused_on("Twinge")
+  tab.click("1 bar")
+  tab.click("Record")
+  tab.press_in("Heart", "enter")
+  steps(tab, 48)
+  expect hits(tab) == 0 and grid(tab) == ["Heart: 1"]
+  tab.click("Heart, slot 3")
+  expect looks(tab) == ("Repeating", ["Repeat"]) and firings(tab, "Heart", 16) == [3]
+  tab
+}
+
+test "cases 2 and 6: the Heart's taps are ordinary pulses, and go and come back with it" {
+  tab = record_the_heart()
+  tab.click("Tune")
+  tab.press_in("Heart", "enter")
+  tab.click("Remove")
+  expect grid(tab).is_empty()
+  tab.click("Draw")
+  tab.press("n")
+  expect tab.is_visible("Junction 32") and firings(tab, "Junction 32", 32).is_empty()
+  expect grid(tab).is_empty()
+  for _ in 0..2 { tab.click("Undo") }
+  expect grid(tab) == ["Heart: 1 3"] and firings(tab, "Heart", 16) == [3]
+}
+
+// The steps of one pass in which the Left long finger fires, and those in which its palm does.
+fn finger_and_palm(tab: BrowserTab, lets_go_after: Int = 0) -> (List<Int>, List<Int>) {
+  var finger = List<Int>(), palm = List<Int>()
+  for step in 1..=16 {
+    steps(tab, 1)
+    if has_fired(tab, "Left long finger") { finger.push(step) }
+    if has_fired(tab, "Left palm") { palm.push(step) }
+    if step == lets_go_after { tab.key_up("w") }
+  }
+
+  (finger, palm)
+}
+
+test "case 4: a roll is remembered, and the wiring decides what's heard of it" {
+  tab = paused_on("Twinge")
+  tab.click("1 bar")
+  tab.click("Record")
+  tab.key_down("w")
+  expect finger_and_palm(tab, lets_go_after: 9) == ([1, 5, 7, 9], [2, 6, 10])
+  expect grid(tab) == ["Left long finger: 1 5 7 9"]
+  expect finger_and_palm(tab) == ([1, 5, 7, 9], [2, 6, 10])
+  tab.click("Tune")
+  tab.press_in("Left long finger", "enter")
+  tab.click("Left long finger → Left palm")
+  tab.type("Rests for", "1")
+  expect finger_and_palm(tab) == ([1, 5, 7, 9], [2, 6, 8, 10])
+}
+
+test "case 5: a habit starts a loop and cancels it, and the loop outlives Repeat" {
+  set_time_limit(120s)
+  tab = paused_on("Twinge")
+  tab.click("Record")
+  for key in ["h", "l"] {
+    tab.press(key)
+    steps(tab, 16)
+  }
+
+  tab.click("Record")
+  expect grid(tab) == ["Right big toe: 1", "Right little toe: 17"]
+  for pass in 1..=3 {
+    expect hits(tab) == 14 * pass and pulse_count(tab) == 0
+    steps(tab, if pass < 3 { 32 } else { 8 })
+  }
+
+  tab.click("Repeat")
+  steps(tab, 64)
+  expect pulse_count(tab) == 1 and tab.count(css(".face.dizzy")) == 1
 }

@@ -60,7 +60,10 @@ pub fn up(event: KeyEvent) {
 
 fn run(order: Order, event: KeyEvent) {
   // A drag can't outlast a change to its tool or to what it's dragging.
-  if order is not (:pause | :step | :hush | :record | :repeat | :draw_afresh) { gestures.put_down() }
+  if order is not (:pause | :step | :hush | :record | :repeat | :draw_afresh) {
+    gestures.put_down()
+  }
+
   match order {
     :pick(tool) => workshop.pick_tool(tool)
     :pause => player.toggle_pause()

@@ -149,7 +149,9 @@ pub fn hush() { @show.hush() }
 pub fn cue(next: Cue) { @show.cue(next) }
 
 // This goes by the event's own time, since a busy page may hear of it well afterward.
-fn is_late(at_ms: F64) -> Bool { not @is_paused and @late_until is some(limit) and at_ms < limit }
+fn is_late(at_ms: F64) -> Bool {
+  not @is_paused and @late_until is some(limit) and at_ms < limit
+}
 
 pub fn tap(junction: Id, at_ms: F64) { @show.tap(junction, is_late: is_late(at_ms)) }
 

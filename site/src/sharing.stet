@@ -9,8 +9,8 @@ import ./bodies { Piece }
 import ./library
 import ./workshop
 
-// The fullest body takes less than half of this. The limit keeps a hostile link from unpacking to
-// more than a few megabytes.
+// The fullest body, with any habit, takes less than two thirds of this. The limit keeps a hostile
+// link from unpacking to more than a few megabytes.
 const longest_code = 20_000
 
 const prefix = "body="

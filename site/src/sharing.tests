@@ -1,10 +1,15 @@
 import random
 import test_tabs { BrowserTab, css, open_blank_tab, open_tab, wait }
-import ./helpers { Ear, draw_by_keys, nerves_named }
+import ./habit { Habit }
+import ./helpers {
+  Ear, bars, draw_by_keys, grid, hits, mode, nerves_named, record_two_toes, reset_body, steps,
+  two_toes,
+}
+import ./junction { Trigger }
 import ./point { Spot }
 import ./speaker { Speaker }
 import ./voice { Sound, Voice }
-import ./wiring { Link, Wiring }
+import ./wiring { Link, Node, Wiring }
 
 with test_tabs, Speaker = Ear {}
 
@@ -138,4 +143,97 @@ test "the fullest body fits in a link, and arrives unchanged" {
   friend = open_tab(shared_address(tab), browser: "friend")
   wait(100ms)
   expect friend.count(css(".nerve")) == 160 and friend.stored(:local, "bodies") == saved
+}
+
+test "case 8: a habit outlasts Hush and a reload, goes in a link, and is emptied by Reset" {
+  set_time_limit(120s)
+  tab = record_two_toes()
+  tab.click("Hush")
+  steps(tab, 32)
+  expect hits(tab) == 2 and grid(tab) == two_toes
+  tab.reload()
+  wait(1s)
+  expect hits(tab) == 0 and grid(tab) == two_toes
+  for body in ["Twinge", "Blank"] { tab.click(body) }
+  wait(600ms)
+  expect Speaker.play.calls[2..].map(call => call.args.sound.note) == [4, 6]
+
+  friend = open_tab(shared_address(tab), browser: "friend")
+  wait(1s)
+  expect grid(friend) == two_toes and bars(friend) == "1"
+  expect mode(friend) == "Stopped" and hits(friend) == 0
+
+  reset_body(tab)
+  expect grid(tab).is_empty() and bars(tab) == "2" and mode(tab) == "Repeating"
+  tab.click("Undo")
+  expect grid(tab) == two_toes and bars(tab) == "1"
+}
+
+// Share made this before bodies had habits.
+const old_address = "/#body=H4sIAAAAAAAAA6WWzW6DMBCEXyXasw_YscFw7LmnXqOoIuAQq8SOsFNaVXn3mgblx3EVC46IZf1pd2bwD_Syk6qB4geUroWBYrVKkHso9wIKeBVbuzhI9fENCEo7lH1BQVME31DgPD0hMPqo6uHFp5bV8M2hdfWuXGnrHokrsZ1sGtH9HSJE7Q7ByB2sat27AgSdMK41Hip7aasdFMlpjVbY42i1ahZbR-ta3dDk5ExDyHOa5XQa4k9FS2XvSXA2Diahz1HodJSlh2J3x_3mFoSkfNxQ8hyETQehV5A32ewCJNmSxJOk00mYTxJYDyc0fj3ZdJbUZ_lPuAmPVy6fzpM9zMY3dM5ovKPz6STcd7S0thULq8VdvJxhWBYcy4fS1RUGT4fJH1wku9pn4Wf5MhzBMifq_Mw1otLqgQbTs2IoDyr4HmdG1mE_ejey8VnI6GyWRIxmRthh4ss3AJONgRcFMyPw8NKHCS-KMxK_qBmxhwMJHFBxjnm8jGckH36I4bDDc5bGW3xG8uGbKH7pSqluIViSjL8DHoIwbXmYL5k1giE8L_eqbaf3zpquRrtaN4Wq08b83cDopQUCad5tr9_70vFty9YIBBsx8A0thxPE_uAaZNnpFz6gxE7CCQAA"
+
+test "a link from before habits opens with its wiring, its tempo and an empty habit" {
+  tab = open_tab(old_address)
+  wait(100ms)
+  expect nerves_named(tab, "Left thumb → Brain") == 1 and tab.is_visible("77 bpm")
+  expect grid(tab).is_empty() and bars(tab) == "2"
+}
+
+test "a gift asks before it takes her habit, and Undo brings that back" {
+  tab = open_tab(old_address)
+  wait(100ms)
+  tab.click("Record")
+  tab.press("f")
+  tab.visit(old_address)
+  wait(100ms)
+  tab.click("Replace it")
+  expect grid(tab).is_empty() and mode(tab) == "Stopped"
+  tab.click("Undo")
+  expect grid(tab) == ["Left big toe: 1"]
+}
+
+test "a saved body from before habits opens, and one with a tap on no junction is refused" {
+  old_fields = `{"wiring":` + json.encode(Wiring()) + `,"tempo":77`
+  tab = open_blank_tab()
+  tab.store(:local, "bodies", `{"pieces":[["twinge",` + old_fields + "}]]}")
+  tab.visit("/")
+  expect tab.is_visible("77 bpm") and grid(tab).is_empty() and bars(tab) == "2"
+  for junction in [16, 17] {
+    var taps = Habit()
+    taps.set(junction, 0, true)
+    read = json.try_decode<Piece>(old_fields + `,"habit":` + json.encode(taps) + "}")
+    expect (read is none) == (junction == 17)
+  }
+}
+
+// Every junction has random settings, and its row is as likely to have any slot as not.
+fn fullest_with_habit() -> Piece {
+  var plan = fullest_body().wiring, taps = Habit(4), dice = random.new(2), ids = plan.nodes.keys()
+  dice.shuffle(edit ids)
+  for id in ids {
+    trigger = Trigger {
+      needs: 1 + dice.below(4),
+      window: 1 + dice.below(8),
+      rest: 1 + dice.below(16),
+    }
+
+    plan.replace_node(id, Node { ..plan.nodes[id], trigger, twitch: dice.below(33) })
+    for slot in 0..64 { taps.set(id, slot, dice.below(2) == 0) }
+  }
+
+  Piece { wiring: plan, tempo: 99, habit: taps }
+}
+
+test "the fullest body with the habit that packs worst fits in a link, and arrives unchanged" {
+  set_time_limit(120s)
+  saved = `{"pieces":[["gift",` + json.encode(fullest_with_habit()) + "]]}"
+  tab = open_blank_tab()
+  tab.store(:local, "bodies", saved)
+  tab.store(:local, "chosen", `"gift"`)
+  tab.visit("/")
+  address = shared_address(tab)
+  expect address.size < longest_code * 2 / 3
+  friend = open_tab(address, browser: "friend")
+  wait(100ms)
+  expect friend.count(css("[role=row]")) == 160 and friend.stored(:local, "bodies") == saved
 }

@@ -33,7 +33,9 @@ pub view Stage() {
     viewBox="0 0 {picture_width} {picture_height}"
     role="group"
     aria-label="The body"
-    on.pointerdown={if event.button == 0 { gestures.begin(event.id, point_of(event), event.time_stamp) }}
+    on.pointerdown={
+      if event.button == 0 { gestures.begin(event.id, point_of(event), event.time_stamp) }
+    }
     on.pointermove={gestures.move(event.id, point_of(event), event.time_stamp)}
     on.pointerup={gestures.end(event.id, point_of(event))}
     on.pointercancel={gestures.cancel(event.id)}
