@@ -13,6 +13,7 @@ pub table Lesson | title: Str {
   circle         | "Start a loop"
   cancel         | "Cancel the loop"
   grow           | "Grow a nerve"
+  repeat         | "Give it a habit"
 }
 
 pub Lesson is Json
@@ -27,6 +28,7 @@ pub fn Lesson.hint(self) -> Str {
       "Tap the right big toe, H. Its pulse circles the belly, and keeps the beat while you play."
     :cancel => "While the loop plays, tap the right little toe, L, just after its clap. That sends a pulse round the wrong way to meet it. Or tap the nerve just ahead of the pulse."
     :grow => "Choose Draw, and drag from one junction to another. Then tap its start. Draw a nerve back again, and you have a loop of your own."
+    :repeat => "Press Record, or 8, and drum a few taps. They come round again after two bars, and you can add more on top. Press Record again to keep them, and Repeat to stop."
   }
 }
 
@@ -38,13 +40,14 @@ pub fn Lesson.parts(self) -> List<Part> {
     :collide | :agree => [:left_thumb, :right_thumb]
     :circle => [:right_big_toe]
     :cancel => [:right_little_toe]
-    :grow => []
+    :grow | :repeat => []
   }
 }
 
 fn tap(part: Part, delay: Size) -> Cue { Cue { junction: part.id(), delay } }
 
-// The taps that "Show me" plays.
+// The taps that "Show me" plays. It never changes her wiring or her habit, so two lessons have
+// none.
 pub fn Lesson.demo(self) -> List<Cue> {
   match self {
     :stub => [tap(:left_big_toe, 0)]
@@ -53,7 +56,7 @@ pub fn Lesson.demo(self) -> List<Cue> {
     :agree => [tap(:left_thumb, 0), tap(:right_thumb, 0)]
     :circle => [tap(:right_big_toe, 0)]
     :cancel => [tap(:right_big_toe, 0), tap(:right_little_toe, 32)]
-    :grow => []
+    :grow | :repeat => []
   }
 }
 
@@ -69,6 +72,7 @@ pub fn Lesson.is_met(self, show: Performance) -> Bool {
     :circle => show.is_circling
     :cancel => show.tally.loops_stopped > 0
     :grow => network.wiring.links.any((id, link) => network.nerves[id].has_pulse() and is_new(link))
+    :repeat => show.tally.repeated > 0
   }
 }
 
@@ -90,7 +94,7 @@ pub fn Lesson.can_be_shown(self, plan: Wiring) -> Bool {
 
 test "each demo does what its lesson says, and none is met before it's played" {
   for lesson in Lesson.all {
-    expect lesson.can_be_shown(tour.body) == (lesson != :grow)
+    expect lesson.can_be_shown(tour.body) == (lesson is not (:grow | :repeat))
     expect not lesson.is_met(Performance(copy tour.body))
   }
 }

@@ -61,3 +61,15 @@ test "a demo isn't offered once its part has been removed" {
   tab.click("Tap")
   expect not tab.is_visible("Show me") and tab.has_text(css(".open"), "You've rewired this part.")
 }
+
+test "a habit counts once a tap that she recorded has come round, and has no Show me" {
+  tab = open_tab("/")
+  tab.click("Give it a habit")
+  expect not tab.is_visible("Show me") and tab.has_text(css(".open"), "Press Record")
+  tab.click("Record")
+  tab.press("p")
+  wait(3500ms)
+  expect not done(tab).has("Give it a habit")
+  wait(500ms)
+  expect done(tab).has("Give it a habit")
+}

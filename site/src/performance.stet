@@ -37,7 +37,7 @@ pub data Spark { fate: Fate, at: Point }
 // What was heard and seen in one tick. It stays true when the wiring changes.
 pub data Entry { tick: Int, strikes: List<Strike>, sparks: List<Spark> }
 
-pub data Tally { hits: Int = 0, collided: Int = 0, dropped: Int = 0, loops_stopped: Int = 0 }
+pub data Tally { hits: Int = 0, collided: Int = 0, dropped: Int = 0, loops_stopped: Int = 0, repeated: Int = 0 }
 
 pub type Performance {
   pub readonly network: Network,
@@ -271,7 +271,9 @@ pub fn Performance.advance(edit self) -> Entry {
     }
   }
 
-  taps = @live_taps_due() + @looper.taps_due()
+  repeated = @looper.taps_due()
+  taps = @live_taps_due() + repeated
+  @tally.repeated += repeated.size
   advance_habit(edit @looper, @holds, @now)
   @cues = @cues.filter(cue => cue.delay > 0).map(cue => Cue { ..cue, delay: cue.delay - 1 })
   report = @network.tick(taps)
