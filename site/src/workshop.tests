@@ -1,6 +1,6 @@
 import random
 import test_tabs { BrowserTab, css, open_tab }
-import ./helpers { Ear, draw_by_keys, reset_body }
+import ./helpers { Ear, draw_by_keys, grid, mode, paused_on, point_to, reset_body, steps }
 import ./speaker { Speaker }
 
 with test_tabs, Speaker = Ear {}
@@ -70,4 +70,60 @@ test "the nerve that she's tuning isn't swapped for one that gets its id" {
   tab.click("Throat → Brain")
   tab.click("Undo")
   expect tab.texts(css(".inspector h2")) == ["Tune the body"]
+}
+
+test "each take and each edit of the habit is one step, all the way back and forward again" {
+  set_time_limit(120s)
+  tab = paused_on("Twinge")
+  var dice = random.new(each(1, 2))
+  tab.type("Tempo", "99")
+  var versions: List<Text?> = [saved(tab)]
+  for _ in 0..30 {
+    rows = tab.texts(css("[role=rowheader]"))
+    match dice.below(8) {
+      0..=2 => {
+        tab.click("Record")
+        tab.click("Tap")
+        for name in ["Left pinky", "Liver"] {
+          if tab.is_visible(name) { tab.press_in(css(".junction[aria-label='{name}']"), "enter") }
+          steps(tab, dice.below(4))
+        }
+
+        tab.click(["Record", "Repeat", "Hush"][dice.below(3)])
+      }
+      3 => tab.click(["1 bar", "2 bars", "4 bars"][dice.below(3)])
+      4 => if rows.first() is some(name) { tab.click("{name}, slot {1 + dice.below(16)}") }
+      5 => if not rows.is_empty() { tab.click("Clear") }
+      6 => make(tab, :slide)
+      else => make(tab, :remove)
+    }
+
+    if versions[versions.size - 1] != saved(tab) { versions.push(saved(tab)) }
+  }
+
+  for version in reverse versions[..versions.size - 1] {
+    tab.click("Undo")
+    expect saved(tab) == version
+  }
+
+  expect tab.is_disabled("Undo") and versions.size > 15
+  for version in versions[1..] {
+    tab.click("Redo")
+    expect saved(tab) == version
+  }
+}
+
+test "a take that's begun in the middle of a drag ends when the drag goes on, and keeps its taps" {
+  tab = paused_on("Twinge")
+  tab.click("Tune")
+  point_to(tab, 500.0, 402.0)
+  tab.pointer_down()
+  point_to(tab, 560.0, 430.0)
+  for key in ["8", "f"] { tab.press(key) }
+  point_to(tab, 570.0, 440.0)
+  tab.press("escape")
+  tab.pointer_up()
+  expect mode(tab) == "Repeating" and grid(tab) == ["Left big toe: 1"]
+  tab.click("Undo")
+  expect grid(tab).is_empty() and tab.attribute("Heart", "transform") == "translate(560 430)"
 }
