@@ -19,9 +19,10 @@ It's written in Stet, whose pages are experimental. It has only been tried in Ch
 - **Tune** a junction's sound, threshold, window and rest, or make it twitch, which taps it every so
   many ticks. Tune a nerve's speed, rest and direction. Drag to move or bend, or press Shift and
   an arrow.
+- **Record** your taps, and **Repeat** plays them round and round while you add more or rewire.
 - **Pause** and **Step** go one tick at a time. **Hush** stops everything and rests the whole body.
 
-The first body has seven things to try, and three others play grooves of their own. Each body's
+The first body has eight things to try, and three others play grooves of their own. Each body's
 changes are kept in the browser, and **Share** puts a body in a link. The Keys tab lists the rest.
 
 ## Rules that the owner has added to the brief
@@ -76,6 +77,9 @@ Where the owner didn't say:
 - A tap that's made just before a tick, but reaches the page after it, is remembered in that tick's slot.
 - Enter on a junction and **Tap it** are taps. The tempo, Twitching, a pinch, and picking a tool or a
   part aren't edits, so they don't end a take.
+- The grid's rows are in the body's order: fingers, toes, the brain, then the rest. Tab stops at one
+  cell, the arrows move, and Enter or Space switches it. A long habit scrolls sideways, and the grid
+  doesn't scroll by itself to follow the slot that's playing.
 
 ## The rules, and what's proved
 
@@ -96,6 +100,16 @@ for every wiring and any taps:
   starts with no pulses, rest, taps or roll, and its nerves start empty and rested.
 - **Each waiting tap arrives exactly once,** in the tick that it's due, unless its junction is
   removed or replaced, or the body is hushed first. So does each beat of a roll or a twitch.
+- **While the habit repeats, each of its taps arrives exactly once in each pass,** in its slot and at
+  that very junction. One that has just been recorded arrives live in its place. An edit ends
+  recording, doesn't stop Repeat, and keeps the slot, wrapped round to fit.
+- **Recording never doubles, moves or loses a live tap.** Recorded or not, a tap adds just one pulse to
+  the next tick. It's remembered in that tick's slot, or the one before if it's late. Telling whether
+  it's late is only tested.
+- **Only recording and edits change a habit.** With Record off, no tick or tap does. With it on, the
+  habit gains your taps and the beats of your rolls, and nothing else. Rewiring takes just the taps
+  of the junctions that are removed or replaced.
+- **Switching a cell changes no other, and Bars repeats or cuts off what's there.**
 - **A junction sounds exactly once when it fires.** Each tick's list of sounds has one for each
   junction that fired, in that junction's voice, and nothing else. Unless the page is muted, a
   speaker that's awake is asked once for each of those. One that isn't awake is asked for none, and
@@ -103,18 +117,20 @@ for every wiring and any taps:
 - **An edit leaves the other nerves' pulses and rests as they were,** and a pinch changes only one
   stretch's rest. What tuning does to the nerve itself is proved too, and is under Choices below.
 - **The body doesn't count as idle** while a tap is waiting, a pulse is on its way or being held, or
-  anything is resting, rolling or twitching.
+  anything is resting, rolling, twitching or repeating.
 - **Reset takes your changes only if you agree,** and only from the body that it asked about. That it
   does reset when you agree, and the question's words, are only tested.
 - **A link replaces the Gift body only if you agree.** Telling whether there's one to replace is only
   tested.
 - **No nerve dangles,** and a body can't lose a finger, a toe or its brain. A body that's read from
-  storage or a link is checked for that at run time.
+  storage or a link is checked for that at run time, and for a habit that taps a missing junction.
 
 ### Where the proofs stop
 
 - The rule about a window is proved from when the junction's Needs, Within or Rests for last changed.
   Changing one of those makes it forget the pulses that it held.
+- The rule about a pass is proved for one in which the habit isn't edited or started again. Across
+  those, it's proved of each tick that it plays just the taps in its slot.
 - The rules are proved of `Performance`, which the page plays. That each key, button and gesture asks
   it for the right thing is only tested.
 - A sound that's still ringing when the speaker falls asleep is cut off, and one from the last 40
@@ -134,8 +150,13 @@ for every wiring and any taps:
   has listened to them yet.
 - That a loop keeps circling until a well-timed tap cancels it, and the forecast of that.
 - When a roll starts and stops, and the counts of collisions and dropped pulses. model.tests compares
-  those and every firing with a plain model, through random taps, pinches, edits and hushes.
-- The picture and the chart.
+  those, every firing and the habit with a plain model, through random taps, pinches, edits, takes
+  and hushes.
+- The two thirds of a tick, that a late tap's roll moves with it, and that a roll can start a habit
+  that's waiting.
+- That a take is one step to undo, and that the fullest body with a random habit takes less than two
+  thirds of the longest link.
+- The picture, the chart and the grid.
 - Drawing, the tuning controls, Undo, saving, two tabs at once, links, the lessons and the phone's
   layout.
 
@@ -169,7 +190,8 @@ for every wiring and any taps:
   this body.
 - A body has at most 160 junctions and 160 nerves.
 - A phone on its side has the controls beside the body, if it's at least 640 pixels wide. The other
-  bodies, the chart and Tune's settings are below, as are the controls on a smaller phone.
+  bodies, the grid, the chart and Tune's settings are below, as are the controls on a smaller phone.
+- On a laptop, the column beside the body scrolls, and in Tune the chart goes below the settings.
 - The music waits while its tab is hidden.
 - A link opens as the Gift body. If that would replace an earlier gift, or your changes to this one,
   the page asks first. Undo then brings it back, until you leave that body or the page.
@@ -181,8 +203,8 @@ It's all in site/src. These files have no vars or views:
 | | |
 |-|-|
 | nerve, junction, network | The rules and their proofs |
-| wiring, anatomy, voice | The plan of a body, which is what's saved |
-| performance | Waiting taps, rolls, twitches and the record of each tick, with their proofs |
+| wiring, anatomy, voice, habit | The plan of a body, which is what's saved |
+| performance, looper | Waiting taps, rolls, twitches, recording, repeating and the record of each tick, with their proofs |
 | synth | The drum sounds |
 | bodies, tour, grooves, sketch, lesson | The bodies that come with the page, and the things to try |
 | point, curve, target, drawing, reaction | Geometry, and the face's mood |
@@ -190,7 +212,9 @@ It's all in site/src. These files have no vars or views:
 The state is in player, speaker, workshop, gestures, keys, library, sharing and progress. The other
 files are views.
 
-It uses Stet's look, icons, tabs, dialog, toasts, tooltips, shortcuts and undo. It leaves out
-extra/zoomable, because dragging and using two fingers already mean drawing and drumming here, and
-extra/data_table, because the chart is a drawing with nothing to sort or filter. The line about no
-sound isn't a toast, because it has to stay for as long as it's true.
+It uses Stet's look, icons, tabs, dialog, toasts, tooltips, shortcuts and undo, and the grid moves by
+the keys of extra/data_table/cells. It leaves out extra/zoomable, because dragging and using two
+fingers already mean drawing and drumming here. It leaves out the rest of extra/data_table, because
+the chart is a drawing with nothing to sort or filter, and the habit's cells are switches, far
+narrower than that table's columns. Its grid would also take the letters that drum for typing. The
+line about no sound isn't a toast, because it has to stay for as long as it's true.
