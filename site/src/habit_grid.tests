@@ -76,7 +76,7 @@ test "Clear ends the take, is a step of its own, and keeps Bars and Repeat" {
 
 test "the keyboard reaches and switches any cell, and the letters still drum there" {
   tab = record_two_toes()
-  tab.focus("Clear")
+  tab.focus("Repeat")
   tab.press("tab")
   expect tab.is_focused("Left big toe, slot 1")
   for key in ["left", "right", "right", "enter", "down", "down", "end", "space"] { tab.press(key) }
