@@ -28,7 +28,7 @@ pub fn Lesson.hint(self) -> Str {
       "Tap the right big toe, H. Its pulse circles the belly, and keeps the beat while you play."
     :cancel => "While the loop plays, tap the right little toe, L, just after its clap. That sends a pulse round the wrong way to meet it. Or tap the nerve just ahead of the pulse."
     :grow => "Choose Draw, and drag from one junction to another. Then tap its start. Draw a nerve back again, and you have a loop of your own."
-    :repeat => "Press Record, or 8, and drum a few taps. They come round again after two bars, and you can add more on top. Press Record again to keep them, and Repeat to stop."
+    :repeat => "Press Record, or 8, and drum a few taps. They come round again and again, and you can add more on top. Switch Record off to play along, and Repeat off to stop."
   }
 }
 

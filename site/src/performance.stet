@@ -37,7 +37,13 @@ pub data Spark { fate: Fate, at: Point }
 // What was heard and seen in one tick. It stays true when the wiring changes.
 pub data Entry { tick: Int, strikes: List<Strike>, sparks: List<Spark> }
 
-pub data Tally { hits: Int = 0, collided: Int = 0, dropped: Int = 0, loops_stopped: Int = 0, repeated: Int = 0 }
+pub data Tally {
+  hits: Int = 0,
+  collided: Int = 0,
+  dropped: Int = 0,
+  loops_stopped: Int = 0,
+  repeated: Int = 0,
+}
 
 pub type Performance {
   pub readonly network: Network,
