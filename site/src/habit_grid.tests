@@ -1,17 +1,13 @@
 // Reading and editing the habit's grid.
-import test_tabs { BrowserTab, css }
+import test_tabs { css }
 import ./helpers {
-  Ear, bars, firings, grid, hits, mode, paused_on, record_two_toes, steps, two_toes,
+  Ear, bars, firings, grid, hits, mode, paused_on, playing, record_two_toes, steps, two_toes,
 }
 import ./speaker { Speaker }
 
 with test_tabs, Speaker = Ear {}
 
 const how_to_begin = "No taps yet. Press Record, then drum on the body."
-
-fn playing(tab: BrowserTab) -> Text? {
-  if tab.count(css(".playing")) == 0 { none } else { tab.attribute(css(".playing"), "data-slot") }
-}
 
 test "case 1: a take is remembered, repeated, undone and redone" {
   tab = record_two_toes()

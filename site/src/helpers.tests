@@ -1,4 +1,4 @@
-import test_tabs { BrowserTab, css, open_tab }
+import test_tabs { BrowserTab, css, open_tab, wait }
 import ./speaker { Speaker, State }
 import ./voice { Sound }
 
@@ -59,6 +59,15 @@ pub fn reset_body(tab: BrowserTab) {
   tab.click("Reset it")
 }
 
+// The address that the Share dialog copies, without its site.
+pub fn shared_address(tab: BrowserTab) -> Text {
+  tab.click("Share this body")
+  wait(100ms)
+  tab.click("Copy link")
+  (_, code) = (tab.copied() else "").cut('#')
+  "/#{code else panic("the link has no body in it")}"
+}
+
 pub fn hits(tab: BrowserTab) -> Int {
   tab.texts(css(".tally span"))[0].cut(' ').0.to_int() else panic("the tally has no number")
 }
@@ -97,6 +106,11 @@ pub fn grid(tab: BrowserTab) -> List<Text> {
 
     "{name}: {slots.join(" ")}"
   })
+}
+
+// The slot that the grid marks as playing.
+pub fn playing(tab: BrowserTab) -> Text? {
+  if tab.count(css(".playing")) == 0 { none } else { tab.attribute(css(".playing"), "data-slot") }
 }
 
 pub fn bars(tab: BrowserTab) -> Text { tab.texts(css(".length [aria-pressed=true]")).join(" ") }

@@ -2,8 +2,8 @@ import random
 import test_tabs { BrowserTab, css, open_blank_tab, open_tab, wait }
 import ./habit { Habit }
 import ./helpers {
-  Ear, bars, draw_by_keys, grid, hits, mode, nerves_named, record_two_toes, reset_body, steps,
-  two_toes,
+  Ear, bars, draw_by_keys, grid, hits, mode, nerves_named, record_two_toes, reset_body,
+  shared_address, steps, two_toes,
 }
 import ./junction { Trigger }
 import ./point { Spot }
@@ -12,15 +12,6 @@ import ./voice { Sound, Voice }
 import ./wiring { Link, Node, Wiring }
 
 with test_tabs, Speaker = Ear {}
-
-// The address that the Share dialog copies, without its site.
-fn shared_address(tab: BrowserTab) -> Text {
-  tab.click("Share this body")
-  wait(100ms)
-  tab.click("Copy link")
-  (_, code) = (tab.copied() else "").cut('#')
-  "/#{code else panic("the link has no body in it")}"
-}
 
 test "a friend gets the same body and tempo, beside her own, and can change it" {
   tab = open_tab("/")

@@ -1,0 +1,122 @@
+// The habit and the twitches share one bar.
+import test_tabs { BrowserTab, open_tab, wait }
+import ./anatomy { Part }
+import ./bodies { Body }
+import ./helpers { Ear, grid, has_fired, paused_on, playing, shared_address, steps }
+import ./speaker { Speaker }
+
+with test_tabs, Speaker = Ear {}
+
+const toe = "Left second toe"
+const pinky = "Right pinky"
+
+// The steps, out of the next 16, in which one junction fires, and those in which another does.
+fn bar_of(tab: BrowserTab, one: Str, other: Str) -> (List<Int>, List<Int>) {
+  var ones = List<Int>(), others = List<Int>()
+  for step in 1..=16 {
+    steps(tab, 1)
+    if has_fired(tab, one) { ones.push(step) }
+    if has_fired(tab, other) { others.push(step) }
+  }
+
+  (ones, others)
+}
+
+fn step_to_toe(tab: BrowserTab) {
+  for _ in 0..16 {
+    steps(tab, 1)
+    if has_fired(tab, toe) { return }
+  }
+
+  panic("the toe didn't fire for a whole bar")
+}
+
+fn record_the_pinky() -> BrowserTab {
+  tab = paused_on("Jitterbug")
+  tab.click("1 bar")
+  step_to_toe(tab)
+  steps(tab, 7)
+  tab.click("Record")
+  tab.press("p")
+  steps(tab, 8)
+  tab.click("Record")
+  tab
+}
+
+test "case 1: the first tap goes in the slot that the twitches have reached" {
+  tab = record_the_pinky()
+  expect grid(tab) == ["Right pinky: 9"] and bar_of(tab, toe, pinky) == ([1], [9])
+}
+
+test "case 2: choosing a body, even the one that's there, starts both on slot 1" {
+  tab = record_the_pinky()
+  for button in ["Twinge", "Jitterbug", "Pause"] { tab.click(button) }
+  expect bar_of(tab, toe, pinky) == ([1], [9])
+  step_to_toe(tab)
+  steps(tab, 2)
+  for button in ["Jitterbug", "Pause"] { tab.click(button) }
+  expect bar_of(tab, toe, pinky) == ([1], [9])
+}
+
+test "case 3: Repeat joins the twitches where they are, and so does Record" {
+  tab = record_the_pinky()
+  tab.click("Repeat")
+  steps(tab, 5)
+  tab.click(each("Repeat", "Record"))
+  expect bar_of(tab, toe, pinky) == ([12], [4])
+
+  // That was a whole pass, so this step has the slot that it began with.
+  steps(tab, 1)
+  expect playing(tab) == "6"
+}
+
+test "case 4: twitches that are switched on fall in with a habit from a link" {
+  friend = open_tab(shared_address(record_the_pinky()), browser: "friend")
+  wait(100ms)
+  friend.click("Pause")
+  steps(friend, 3)
+  expect grid(friend) == ["Right pinky: 9"] and not friend.is_checked("Twitching")
+  friend.click("Repeat")
+  steps(friend, 5)
+  expect playing(friend) == "5"
+  friend.click("Twitching")
+  expect bar_of(friend, toe, pinky) == ([12], [4])
+}
+
+// When a part of Jitterbug was heard. No other junction has its sound on that side of the body.
+fn times_of(part: Part) -> List<F64> {
+  sound = Body.jitterbug.original().wiring.nodes[part.id()].sound
+  Speaker.play.calls
+    .filter(call => call.args.sound == sound and call.args.pan.abs() > 0.4)
+    .map(call => call.args.at_ms)
+}
+
+test "case 5: a late first tap goes in the slot that it's just behind" {
+  tab = open_tab("/")
+  tab.click("Jitterbug")
+  tab.type("Tempo", "120")
+  tab.click("Record")
+  while times_of(:left_second_toe).is_empty() { wait(1ms) }
+  start = times_of(:left_second_toe)[0]
+  wait(1030ms)
+  tab.press("p")
+  wait(5100ms)
+  expect grid(tab) == ["Right pinky: 9"]
+  expect times_of(:right_pinky).map(time => (time - start).to_fixed(0)) == ["1125", "5000"]
+  expect times_of(:left_second_toe)[1..].map(time => (time - start).to_fixed(0))
+    == ["2000", "4000", "6000"]
+}
+
+test "case 6: a body's first twitch falls in with its habit" {
+  tab = paused_on("Blank")
+  tab.click("1 bar")
+  steps(tab, 3)
+  tab.click("Record")
+  tab.press("f")
+  steps(tab, 6)
+  expect grid(tab) == ["Left big toe: 1"]
+  tab.click("Tune")
+  tab.press_in("Right big toe", "enter")
+  tab.type("Twitches", "4")
+  expect bar_of(tab, "Right big toe", "Left big toe") == ([3, 7, 11, 15], [11])
+}
