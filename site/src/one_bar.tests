@@ -1,4 +1,5 @@
 // The habit and the twitches share one bar.
+import random
 import test_tabs { BrowserTab, open_tab, wait }
 import ./anatomy { Part }
 import ./bodies { Body }
@@ -119,4 +120,42 @@ test "case 6: a body's first twitch falls in with its habit" {
   tab.press_in("Right big toe", "enter")
   tab.type("Twitches", "4")
   expect bar_of(tab, "Right big toe", "Left big toe") == ([3, 7, 11, 15], [11])
+}
+
+const habit_buttons: List<Text> = ["Record", "Repeat", "1 bar", "2 bars", "4 bars"]
+
+test "whatever she presses, the toe falls on each bar's first slot, and the habit never moves it" {
+  set_time_limit(120s)
+  var dice = random.new(each(1, 2, 3))
+  tab = paused_on("Jitterbug")
+
+  // How many steps come before the toe's next, if it's twitching and that's known.
+  var toe_in: Int? = 0
+  for _ in 0..40 {
+    match dice.below(12) {
+      0..=5 => tab.click(habit_buttons[dice.below(habit_buttons.size)])
+      6 | 7 => tab.press("p")
+      8 => tab.press("ctrl+z")
+      9 => {
+        for button in ["Jitterbug", "Pause"] { tab.click(button) }
+        toe_in = 0
+      }
+      else => {
+        tab.click(
+          if tab.is_checked("Twitching") and dice.below(2) == 0 { "Hush" } else { "Twitching" }
+        )
+        toe_in = none
+      }
+    }
+
+    for _ in 0..dice.below(7) {
+      steps(tab, 1)
+      if not tab.is_checked("Twitching") { continue }
+
+      is_toe = has_fired(tab, toe)
+      if playing(tab)?.to_int() is some(slot) { expect is_toe == (slot % 16 == 1) }
+      if toe_in is some(count) { expect is_toe == (count == 0) }
+      toe_in = if is_toe { 15 } else { toe_in.map(count => count - 1) }
+    }
+  }
 }

@@ -246,6 +246,14 @@ pub fn Performance.advance(edit self) -> Entry {
 
   claim habit_follows(old @looper, @looper, @holds, old @now)
 
+  // However the two were started, a twitch that fits a bar falls on slot 1 of each pass, and on
+  // the same other slots too.
+  claim every id, node in old @network.wiring.nodes {
+    if old @is_twitching and node.twitch is 1 | 2 | 4 | 8 | 16 and @looper.is_going() {
+      (twitching(old self, id) == 1) == (looper.slot_back(@looper, 1) % node.twitch == 0)
+    }
+  }
+
   // A tap that was due is used up, and each of the others comes one tick nearer.
   claim every id: Id {
     every delay: Size {
