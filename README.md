@@ -47,11 +47,19 @@ changes are kept in the browser, and **Share** puts a body in a link. The Keys t
 
 Each body has a habit: a loop of taps, empty at first, with one slot for each tick.
 
-- **Repeat** (9) plays it round and round, from slot 1 on the next tick, and keeps the clock going.
+- **Repeat** (9) plays it round and round, from the next tick, and keeps the clock going.
   Its taps are ordinary pulses. Switching it off ends recording too, and pulses on their way carry on.
-- **Record** (8) switches Repeat on, but an empty, stopped habit waits for your first tap, which
-  becomes slot 1. Each pass adds your taps, strums and rolls, but not pinches or twitches. A slot holds
-  a junction once. With Record off again, it goes on repeating.
+- **Record** (8) switches Repeat on, but an empty, stopped habit waits for your first tap. Each pass
+  adds your taps, strums and rolls, but not pinches or twitches. A slot holds a junction once. With
+  Record off again, it goes on repeating.
+- **The habit and the twitches share one bar of 16 ticks.** A body is twitching when Twitching is on
+  and it has a junction that twitches. There the habit joins the twitches at the place that they've
+  reached, so it begins at one of slots 1 to 16, and a first tap goes in the slot where it falls. On
+  any other body it starts from slot 1, which is where a first tap goes, and twitches that begin while
+  it's going fall in with it.
+- **So a twitch of every 1, 2, 4, 8 or 16 ticks falls on slot 1 of each pass.** Twitches at other
+  gaps, and circling pulses, may still shift against a habit.
+- **Recording, repeating or editing a habit never moves, doubles or skips a beat of the twitches.**
 - **A tap that's a little behind the beat is remembered on it.** That's one that comes less than two
   thirds of a tick after a tick's time, and its roll moves with it. It's still heard on the next tick.
   Any other, or one on a paused or still body, is remembered where it arrives.
@@ -62,8 +70,9 @@ Each body has a habit: a loop of taps, empty at first, with one slot for each ti
 - **A take is one step to undo,** if it added anything, and so is a cell, Bars or Clear. Any edit,
   Undo, Redo or change from another tab first ends the take. None stops Repeat.
 - **A junction's taps go when it's removed,** and one that takes its place never inherits them.
-- **Hush and Show me stop it,** and keep its taps. Choosing a body starts its habit afresh, if it has
-  taps. A reload or a link opens it stopped.
+- **Hush and Show me stop it,** and keep its taps. Choosing a body, even the one that's there,
+  starts its twitches and its habit together on slot 1, though an empty habit stays stopped. A reload
+  or a link opens it stopped.
 - **It's part of the body:** saved, followed by other tabs, put in a link and emptied by Reset. Older
   links and saved bodies open with an empty one.
 
@@ -72,8 +81,13 @@ Where the owner didn't say:
 - While Record waits, Repeat is still off, and comes on with the first tap. So ending that take leaves
   the habit stopped, and pressing Repeat starts the recording without a tap.
 - A tap is remembered if Record is on when you make it, even if the take ends before it arrives.
-- If the body is already playing, a first tap that's a little behind makes that tick slot 1, so the
-  habit lines up with what's playing.
+- If the body is playing but not twitching, a first tap that's a little behind makes that tick slot 1,
+  so the habit lines up with what's playing. If it's twitching, a first tap that's just behind the last
+  tick of their bar goes in slot 16, however many bars there are.
+- The twitches' count of ticks goes on while Twitching is off, and through Hush. They come back where
+  it has got to, unless they have a habit to fall in with.
+- A habit's tap on a junction that twitches is an ordinary pulse, so the rest that follows it can drop
+  a twitch, as a live tap's can.
 - A tap that's made just before a tick, but reaches the page after it, is remembered in that tick's slot.
 - Enter on a junction and **Tap it** are taps. The tempo, Twitching, a pinch, and picking a tool or a
   part aren't edits, so they don't end a take.
@@ -103,6 +117,12 @@ for every wiring and any taps:
 - **While the habit repeats, each of its taps arrives exactly once in each pass,** in its slot and at
   that very junction. One that has just been recorded arrives live in its place. An edit ends
   recording, doesn't stop Repeat, and keeps the slot, wrapped round to fit.
+- **While the habit is going, a twitch of every 1, 2, 4, 8 or 16 ticks falls on slot 1 of each pass,**
+  however the two were started. Repeat, Record and a first tap begin in the twitches' place in their
+  bar, or at slot 1 if the body isn't twitching.
+- **Only choosing a body moves twitches that are playing.** It starts all of them on the next tick,
+  with the habit's slot 1. Nothing that's done with the habit moves, doubles or skips one of their
+  taps, or switches Twitching.
 - **Recording never doubles, moves or loses a live tap.** Recorded or not, a tap adds just one pulse to
   the next tick. It's remembered in that tick's slot, or the one before if it's late. Telling whether
   it's late is only tested.

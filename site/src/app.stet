@@ -40,6 +40,9 @@ claim never uses Performance.hush except [
 
 claim never uses player.load except [library.open, library.receive]
 
+// Only choosing a body moves twitches that are playing.
+claim never uses Performance.begin except [library.choose]
+
 // Only these two can put another body in place of hers, and she has to agree to each.
 claim never uses workshop.replace_piece except [library.reset, library.receive]
 

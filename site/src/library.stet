@@ -67,8 +67,7 @@ pub fn choose(body: Body) {
   if body == @current { player.hush() } else { open(body) }
   @last_chosen.set(body)
   player.resume()
-  player.set_twitching(true)
-  player.start_habit()
+  player.begin()
   for part in body.opening() { player.cue(Cue { junction: part.id() }) }
 }
 

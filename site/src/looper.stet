@@ -1,9 +1,13 @@
 // A habit being played or recorded: whether it's going, and where it has got to.
-import ./habit { Habit }
+import ./habit { Habit, slots_per_bar }
 import ./wiring { Id, Wiring }
 
 // While it's waiting, Record is on, but the habit won't start until the first tap.
 pub type Mode = stopped | waiting | recording | repeating
+
+// How far through a bar a tick is. A function here that may start the habit is given `joins`, which
+// is the place of the next tick in the twitches' bar, or none if the body isn't twitching.
+pub type Place = Int where 0 <= it < slots_per_bar
 
 pub type Looper {
   pub readonly habit: Habit,
@@ -27,18 +31,18 @@ pub fn Looper.is_going(self) -> Bool { @mode is :recording | :repeating }
 // Whether Record is on.
 pub fn Looper.is_listening(self) -> Bool { @mode is :waiting | :recording }
 
-pub fn Looper.set_repeating(edit self, is_on: Bool) {
+pub fn Looper.set_repeating(edit self, is_on: Bool, joins: Place?) {
   if is_on and @is_going() { return }
   @mode = if not is_on { :stopped } else if @is_listening() { :recording } else { :repeating }
-  @next = 0
+  @next = joins else 0
   @playing = none
 }
 
-pub fn Looper.start_recording(edit self) {
+pub fn Looper.start_recording(edit self, joins: Place?) {
   if not @is_going() and @habit.is_empty() {
     @mode = :waiting
   } else {
-    @set_repeating(true)
+    @set_repeating(true, joins)
     @mode = :recording
   }
 }
@@ -68,13 +72,15 @@ pub spec fn carries_on(before: Looper, after: Looper) -> Bool {
 }
 
 // Hears of a tap that will arrive in the next tick. One that's late belongs to the tick before.
-pub fn Looper.remember(edit self, junction: Id, is_late: Bool) {
-  claim remembers(old self, self, junction, is_late)
+pub fn Looper.remember(edit self, junction: Id, is_late: Bool, joins: Place?) {
+  claim remembers(old self, self, junction, is_late, joins)
 
   if not @is_listening() { return }
   if @mode == :waiting {
     @mode = :recording
-    @next = if is_late { 1 } else { 0 }
+    behind = if is_late { 1 } else { 0 }
+    first = if joins is some(place) { (place - behind).floor_mod(slots_per_bar) } else { 0 }
+    @next = (first + behind) % @habit.slot_count()
   }
 
   slot = if is_late { (@next - 1).floor_mod(@habit.slot_count()) } else { @next }
@@ -93,13 +99,27 @@ pub spec fn slot_back(looper: Looper, ticks: Int) -> Int {
 }
 
 // The rules for recording one tap.
-pub spec fn remembers(before: Looper, after: Looper, junction: Id, is_late: Bool) -> Bool {
+pub spec fn remembers(
+  before: Looper,
+  after: Looper,
+  junction: Id,
+  is_late: Bool,
+  joins: Int?,
+) -> Bool {
   if not before.is_listening() { return identical(after, before) }
 
   slot = slot_back(after, if is_late { 1 } else { 0 })
+  is_in_place = if before.mode != :waiting {
+    after.next == before.next
+  } else if joins is some(place) {
+    slot < 16 and after.next % 16 == place
+  } else {
+    slot == 0
+  }
+
   after.mode == :recording
     and after.habit.bars == before.habit.bars
-    and (if before.mode == :waiting { slot == 0 } else { after.next == before.next })
+    and is_in_place
     and every id: Id {
       every at: Size {
         after.habit.has(id, at) == (before.habit.has(id, at) or (id == junction and at == slot))

@@ -6,7 +6,7 @@ import ./junction { Trigger }
 import ./performance { Cue, Performance }
 import ./point { Spot }
 import ./voice { Sound }
-import ./wiring { Id, Link, Node, Wiring }
+import ./wiring { Id, Link, Node, Twitch, Wiring }
 
 // `way` is 1 for forward, and -1 for backward.
 data Runner { nerve: Id, at: Int, way: Int }
@@ -27,6 +27,8 @@ data Model {
   taps: List<Touch> = [],
   fingers: Map<Int, Touch> = Map(),
   is_twitching: Bool = false,
+  // A tick in which every twitch falls, and their bar begins.
+  twitches_began: Int = 0,
   collided: Int = 0,
   dropped: Int = 0,
   memories: List<Memory> = [],
@@ -40,11 +42,30 @@ data Model {
 
 fn Model.slot_at(self, tick: Int) -> Int? { (tick - try @pass_began).floor_mod(@slots) }
 
+fn Model.has_twitches_playing(self) -> Bool {
+  @is_twitching and @plan.nodes.values().any(node => node.twitch != 0)
+}
+
+// Switches Repeat on. Slot 1 is `tick`, or on a twitching body, the start of the bar that it's in.
+fn Model.repeat_from(edit self, tick: Int) {
+  if @pass_began is not none { return }
+
+  var first = tick
+  while @has_twitches_playing() and (first - @twitches_began) % 16 != 0 { first -= 1 }
+  @pass_began = first
+}
+
+// The twitches have just begun, so they fall in with a habit that's going.
+fn Model.start_twitches(edit self) {
+  first = @pass_began else return
+  while (first - @twitches_began) % 16 != 0 { @twitches_began -= 1 }
+}
+
 fn Model.remember(edit self, junction: Id, is_late: Bool) {
   if not @is_record_on { return }
 
   tick = if is_late { @now - 1 } else { @now }
-  @pass_began = @pass_began else tick
+  @repeat_from(tick)
   memory = Memory { junction, slot: @slot_at(tick) else panic("Repeat has just come on") }
   if @memories.has(memory) { return }
   @memories.push(memory)
@@ -90,7 +111,9 @@ fn Model.tapped(edit self) -> List<Id> {
   }
 
   for id, node in @plan.nodes {
-    if @is_twitching and node.twitch != 0 and @now % node.twitch == 0 { tapped.push(id) }
+    if @is_twitching and node.twitch != 0 and (@now - @twitches_began) % node.twitch == 0 {
+      tapped.push(id)
+    }
   }
 
   tapped
@@ -211,6 +234,7 @@ fn Model.rewire(edit self, next: Wiring) {
 // Junction 17 is the one that can be removed.
 const junctions: List<Id> = [0, 1, 2, 17]
 const most_nerves = 5
+const gaps: List<Twitch> = [0, 0, 1, 2, 3, 4, 5, 6, 7, 8, 16, 20]
 
 fn edited(take plan: Wiring, edit dice: random.Rng) -> Wiring {
   (from, to) = (junctions[dice.below(4)], junctions[dice.below(4)])
@@ -239,7 +263,7 @@ fn edited(take plan: Wiring, edit dice: random.Rng) -> Wiring {
     8 => plan.replace_node(from, Node { ..node, trigger })
     // Another junction takes this one's place, as it can in a Reset.
     9 => plan.replace_node(from, Node { ..node, name: if node.name == "A" { "B" } else { "A" } })
-    else => plan.replace_node(from, Node { ..node, twitch: dice.below(8) })
+    else => plan.replace_node(from, Node { ..node, twitch: gaps[dice.below(gaps.size)] })
   }
 
   plan
@@ -249,6 +273,7 @@ fn edited(take plan: Wiring, edit dice: random.Rng) -> Wiring {
 fn meddle(edit show: Performance, edit model: Model, edit dice: random.Rng) {
   junction = junctions[dice.below(if model.plan.nodes.has(17) { 4 } else { 3 })]
   (finger, nerve, small) = (dice.below(2), dice.below(most_nerves), dice.below(4))
+  was_twitching = model.has_twitches_playing()
   match dice.below(16) {
     0..=3 => {
       show.cue(Cue { junction, delay: small })
@@ -283,6 +308,8 @@ fn meddle(edit show: Performance, edit model: Model, edit dice: random.Rng) {
       model.rewire(next)
     }
   }
+
+  if not was_twitching and model.has_twitches_playing() { model.start_twitches() }
 }
 
 // Does one thing with the habit, to both.
@@ -293,7 +320,7 @@ fn meddle_with_habit(edit show: Performance, edit model: Model, edit dice: rando
     0..=5 => {
       show.start_recording()
       model.is_record_on = true
-      if not model.memories.is_empty() { model.pass_began = model.pass_began else model.now }
+      if not model.memories.is_empty() { model.repeat_from(model.now) }
     }
     6..=10 => {
       show.tap(junction, is_late: is_yes)
@@ -302,8 +329,12 @@ fn meddle_with_habit(edit show: Performance, edit model: Model, edit dice: rando
     }
     11 => {
       show.set_repeating(is_yes)
-      model.pass_began = if is_yes { model.pass_began else model.now } else { none }
-      if not is_yes { model.is_record_on = false }
+      if is_yes {
+        model.repeat_from(model.now)
+      } else {
+        model.pass_began = none
+        model.is_record_on = false
+      }
     }
     12 => {
       show.stop_recording()
@@ -335,6 +366,7 @@ fn meddle_with_habit(edit show: Performance, edit model: Model, edit dice: rando
 fn expect_same_habit(show: Performance, model: Model) {
   expect show.looper.is_listening() == model.is_record_on
   expect show.looper.is_going() == (model.pass_began is not none)
+  if model.slot_at(model.now) is some(slot) { expect show.looper.next == slot }
   expect model.memories.all(it => show.looper.habit.has(it.junction, it.slot))
   expect show.looper.habit.rows.values().sum(row => row.count(it => it)) == model.memories.size
 }
@@ -348,8 +380,15 @@ test "a performance agrees with a plain model, through taps, pinches, edits, tak
   for _ in 0..150 {
     if dice.below(60) == 0 {
       show.hush()
-      Model { plan, now, collided, dropped, memories, slots, .. } = model
-      model = Model { plan, now, collided, dropped, memories, slots }
+      Model { plan, now, twitches_began, collided, dropped, memories, slots, .. } = model
+      model = Model { plan, now, twitches_began, collided, dropped, memories, slots }
+
+      // Choosing the body that's there hushes it first.
+      if dice.below(2) == 0 {
+        show.begin()
+        (model.is_twitching, model.twitches_began) = (true, now)
+        if not model.memories.is_empty() { model.pass_began = now }
+      }
     }
 
     for _ in 0..dice.below(3) {

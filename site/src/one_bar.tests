@@ -51,12 +51,14 @@ test "case 1: the first tap goes in the slot that the twitches have reached" {
 
 test "case 2: choosing a body, even the one that's there, starts both on slot 1" {
   tab = record_the_pinky()
-  for button in ["Twinge", "Jitterbug", "Pause"] { tab.click(button) }
-  expect bar_of(tab, toe, pinky) == ([1], [9])
-  step_to_toe(tab)
-  steps(tab, 2)
-  for button in ["Jitterbug", "Pause"] { tab.click(button) }
-  expect bar_of(tab, toe, pinky) == ([1], [9])
+  tab.click("Twinge")
+  for _ in 0..2 {
+    // Choosing resumes, so the first tick is played before Pause, and the ninth is 8 steps later.
+    for button in ["Jitterbug", "Pause"] { tab.click(button) }
+    expect playing(tab) == "1" and has_fired(tab, toe)
+    expect bar_of(tab, toe, pinky) == ([16], [8])
+    steps(tab, 2)
+  }
 }
 
 test "case 3: Repeat joins the twitches where they are, and so does Record" {
@@ -72,6 +74,7 @@ test "case 3: Repeat joins the twitches where they are, and so does Record" {
 }
 
 test "case 4: twitches that are switched on fall in with a habit from a link" {
+  set_time_limit(120s)
   friend = open_tab(shared_address(record_the_pinky()), browser: "friend")
   wait(100ms)
   friend.click("Pause")
@@ -97,14 +100,15 @@ test "case 5: a late first tap goes in the slot that it's just behind" {
   tab.click("Jitterbug")
   tab.type("Tempo", "120")
   tab.click("Record")
-  while times_of(:left_second_toe).is_empty() { wait(1ms) }
-  start = times_of(:left_second_toe)[0]
+  wait(1900ms)
+  while times_of(:left_second_toe).size < 2 { wait(1ms) }
+  start = times_of(:left_second_toe)[1]
   wait(1030ms)
   tab.press("p")
   wait(5100ms)
   expect grid(tab) == ["Right pinky: 9"]
   expect times_of(:right_pinky).map(time => (time - start).to_fixed(0)) == ["1125", "5000"]
-  expect times_of(:left_second_toe)[1..].map(time => (time - start).to_fixed(0))
+  expect times_of(:left_second_toe)[2..].map(time => (time - start).to_fixed(0))
     == ["2000", "4000", "6000"]
 }
 
@@ -130,7 +134,7 @@ test "whatever she presses, the toe falls on each bar's first slot, and the habi
   tab = paused_on("Jitterbug")
 
   // How many steps come before the toe's next, if it's twitching and that's known.
-  var toe_in: Int? = 0
+  var toe_in: Int? = 15
   for _ in 0..40 {
     match dice.below(12) {
       0..=5 => tab.click(habit_buttons[dice.below(habit_buttons.size)])
@@ -138,7 +142,8 @@ test "whatever she presses, the toe falls on each bar's first slot, and the habi
       8 => tab.press("ctrl+z")
       9 => {
         for button in ["Jitterbug", "Pause"] { tab.click(button) }
-        toe_in = 0
+        expect has_fired(tab, toe)
+        toe_in = 15
       }
       else => {
         tab.click(

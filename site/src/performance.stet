@@ -1,8 +1,8 @@
 // A network being played: the taps that are waiting for a tick, the fingers that are held down, its
 // habit, and a record of the latest ticks.
 import ./curve
-import ./habit { Habit }
-import ./looper { Looper }
+import ./habit { Habit, slots_per_bar }
+import ./looper { Looper, Place }
 import ./nerve { Fate }
 import ./network { Loss, Network, keeps_junction }
 import ./point { Point }
@@ -49,6 +49,8 @@ pub type Performance {
   pub readonly network: Network,
   pub readonly looper: Looper,
   pub readonly now: Int = 0,
+  // The tick that every twitch counts from. A bar begins there, and every 16 ticks after.
+  pub readonly downbeat: Int = 0,
   pub readonly cues: List<Cue> = [],
   pub readonly record: List<Entry> = [],
   pub readonly tally: Tally = Tally {},
@@ -76,7 +78,7 @@ pub type Performance {
   claim every method except [advance, tap, press, rewire, set_habit] {
     identical(@looper.habit, old @looper.habit)
   }
-  claim every method except [advance, rewire, set_habit, set_repeating, hush] {
+  claim every method except [advance, rewire, set_habit, set_repeating, hush, begin] {
     not old @looper.is_going() or (@looper.is_going() and @looper.next == old @looper.next)
   }
   claim every method except [start_recording] {
@@ -84,6 +86,12 @@ pub type Performance {
   }
   // The habit leaves out a tap only if it has just been recorded, and so is about to arrive live.
   claim every (junction, _) in @looper.newest { @cues.has(Cue { junction }) }
+  // The habit and the twitches share one bar.
+  claim @downbeat <= @now
+  claim not (twitches(self) and @looper.is_going()) or @looper.next % 16 == place_in_bar(self)
+  // Only `begin` moves twitches that are playing, and nothing switches Twitching on the side.
+  claim every method except [begin] { not twitches(old self) or @downbeat == old @downbeat }
+  claim every method except [begin, set_twitching, hush] { @is_twitching == old @is_twitching }
 
 pub fn Performance.new(take wiring: Wiring, take habit: Habit = Habit()) -> Performance {
   require habit.fits(wiring)
@@ -105,7 +113,7 @@ pub fn Performance.tap(edit self, junction: Id, is_late: Bool = false) {
   claim is_tapped(old self, self, junction, is_late)
 
   @cue(Cue { junction })
-  @looper.remember(junction, is_late)
+  @looper.remember(junction, is_late, @twitches_place())
 }
 
 // Taps a junction, and then rolls on it until `holder` lets go.
@@ -124,7 +132,7 @@ spec fn is_tapped(before: Performance, after: Performance, junction: Id, is_late
     and (every id: Id {
       looper.repeats(after.looper, id) == looper.repeats(before.looper, id)
     })
-    and looper.remembers(before.looper, after.looper, junction, is_late)
+    and looper.remembers(before.looper, after.looper, junction, is_late, joining(before))
 }
 
 pub fn Performance.release(edit self, holder: Holder) {
@@ -137,16 +145,60 @@ pub fn Performance.is_pressed(self, junction: Id) -> Bool {
   @holds.any(hold => hold.junction == junction) or @cues.has(Cue { junction })
 }
 
-pub fn Performance.set_twitching(edit self, is_on: Bool) { @is_twitching = is_on }
+// Whether the body is twitching.
+spec fn twitches(show: Performance) -> Bool {
+  opaque
+  show.is_twitching and any _, node in show.network.wiring.nodes { node.twitch > 0 }
+}
+
+spec fn place_in_bar(show: Performance) -> Int { (show.now - show.downbeat) % 16 }
+
+// Where a habit would join the twitches, if it were started now.
+spec fn joining(show: Performance) -> Int? {
+  if twitches(show) { place_in_bar(show) } else { none }
+}
+
+fn Performance.twitches_place(self) -> Place? {
+  claim result == joining(self)
+
+  if not @is_twitching or not @network.wiring.has_twitches() { return none }
+  (@now - @downbeat) % slots_per_bar
+}
+
+// The downbeat for when Twitching or the wiring changes to these. Twitches that begin while the
+// habit is going fall in with it. Any that were already playing are in its bar, and so don't move.
+fn Performance.downbeat_for(self, is_twitching: Bool, wiring: Wiring) -> Int {
+  if not (is_twitching and wiring.has_twitches() and @looper.is_going()) { return @downbeat }
+  @downbeat - (@looper.next - (@now - @downbeat)).floor_mod(slots_per_bar)
+}
+
+pub fn Performance.set_twitching(edit self, is_on: Bool) {
+  claim @is_twitching == is_on
+
+  @downbeat = @downbeat_for(is_on, @network.wiring)
+  @is_twitching = is_on
+}
+
+// Starts the twitches on the next tick, and the habit with them, if there's anything to play.
+pub fn Performance.begin(edit self) {
+  claim @is_twitching and @downbeat == @now
+  claim @looper.mode == if @looper.habit.is_empty() { :stopped } else { :repeating }
+  claim @looper.next == 0
+
+  @is_twitching = true
+  @downbeat = @now
+  @looper.set_repeating(false, none)
+  @looper.set_repeating(not @looper.habit.is_empty(), none)
+}
 
 pub fn Performance.set_repeating(edit self, is_on: Bool) {
   claim @looper.is_going() == is_on
   claim @looper.is_listening() == (is_on and old @looper.is_listening())
   claim if is_on {
-    @looper.next == if old @looper.is_going() { old @looper.next } else { 0 }
+    @looper.next == if old @looper.is_going() { old @looper.next } else { joining(old self) else 0 }
   }
 
-  @looper.set_repeating(is_on)
+  @looper.set_repeating(is_on, @twitches_place())
 }
 
 // This switches Repeat on, except that an empty, stopped habit waits for its first tap.
@@ -154,9 +206,9 @@ pub fn Performance.start_recording(edit self) {
   spec was = old @looper
   claim @looper.mode
     == if not was.is_going() and was.habit.is_empty() { :waiting } else { :recording }
-  claim if @looper.is_going() and not was.is_going() { @looper.next == 0 }
+  claim if @looper.is_going() and not was.is_going() { @looper.next == (joining(old self) else 0) }
 
-  @looper.start_recording()
+  @looper.start_recording(@twitches_place())
 }
 
 pub fn Performance.stop_recording(edit self) {
@@ -198,6 +250,7 @@ pub fn Performance.rewire(edit self, take wiring: Wiring) {
     }
   }
 
+  @downbeat = @downbeat_for(@is_twitching, wiring)
   @looper.rewire(@network.wiring, wiring)
   @cues.retain(cue => @network.wiring.keeps_node(wiring, cue.junction))
   @holds.retain(hold => @network.wiring.keeps_node(wiring, hold.junction))
@@ -215,6 +268,7 @@ pub fn Performance.hush(edit self) {
     network: Network(@network.wiring),
     looper: Looper(@looper.habit),
     now: @now,
+    downbeat: @downbeat,
     record: @record,
     tally: @tally,
   }
@@ -288,13 +342,21 @@ pub fn Performance.advance(edit self) -> Entry {
   repeated = @looper.taps_due()
   taps = @live_taps_due() + repeated
   @tally.repeated += repeated.size
-  advance_habit(edit @looper, @holds, @now)
+  advance_habit(edit @looper, @holds, @now, @twitches_place())
   @cues = @cues.filter(cue => cue.delay > 0).map(cue => Cue { ..cue, delay: cue.delay - 1 })
   report = @network.tick(taps)
+  prove every id, was in old @network.nerves {
+    @network.nerves.has(id) and @network.nerves[id].stretches.size == was.stretches.size
+  }
+
   entry = Entry {
     tick: @now,
     strikes: report.sounded.map(id => strike_of(@network.wiring, id)),
     sparks: @lost_in_edits + report.losses.map(loss => spark_of(@network.wiring, loss)),
+  }
+
+  prove every id: Id {
+    not (old @cues).has(Cue { junction: id }) or taps_at(old self, id) >= 1
   }
 
   prove every id, was in old @network.junctions {
@@ -305,22 +367,25 @@ pub fn Performance.advance(edit self) -> Entry {
 
   @quiet_ticks = if taps.is_empty() and @network.is_still() { @quiet_ticks + 1 } else { 0 }
   @lost_in_edits.clear()
-  @remember(entry)
   @now += 1
+  @remember(entry)
   if not taps.is_empty() or not @network.has_pulse() { @look_ahead() }
   entry
 }
 
-fn advance_habit(edit going: Looper, holds: [Hold], now: Int) {
+fn advance_habit(edit going: Looper, holds: [Hold], now: Int, joins: Place?) {
+  require joins is none or not going.is_going() or joins == going.next % 16
   claim habit_follows(old going, going, holds, now)
+  claim if joins is some(place) and going.is_going() { going.next % 16 == (place + 1) % 16 }
 
   for at, hold in holds {
     invariant not going.is_listening() or has_rolls(old going, going, holds[..at], now, 0)
     invariant identical(going, old going)
       or (going.mode == :recording and (old going).is_listening())
     invariant not (old going).is_going() or going.next == (old going).next
+    invariant joins is none or not going.is_going() or joins == going.next % 16
 
-    if hold.rolls_at(now) { going.remember(hold.junction, hold.is_late) }
+    if hold.rolls_at(now) { going.remember(hold.junction, hold.is_late, joins) }
   }
 
   going.move_on()
@@ -415,7 +480,7 @@ spec fn is_on_beat(hold: Hold, now: Int) -> Bool {
 
 spec fn twitching(show: Performance, junction: Id) -> Int {
   gap = show.network.wiring.nodes.get(junction)?.twitch else 0
-  if show.is_twitching and gap > 0 and show.now % gap == 0 { 1 } else { 0 }
+  if show.is_twitching and gap > 0 and (show.now - show.downbeat) % gap == 0 { 1 } else { 0 }
 }
 
 // Left alone, a loop goes on as it was forecast to, so only a tap or a pinch calls for this.
@@ -450,7 +515,7 @@ fn Performance.live_taps_due(self) -> List<Id> {
           + if _rest.has(any_id) { 0 } else { twitching(self, any_id) }
     }
 
-    if @is_twitching and node.twitch > 0 and @now % node.twitch == 0 { taps.push(id) }
+    if @is_twitching and node.twitch > 0 and (@now - @downbeat) % node.twitch == 0 { taps.push(id) }
   }
 
   taps

@@ -1,7 +1,7 @@
 import ./anatomy { Part }
 import ./sketch { Sketch }
 import ./tour
-import ./wiring { Link }
+import ./wiring { Link, Twitch }
 
 const thumb = Part.left_thumb.id()
 
@@ -245,6 +245,47 @@ test "an empty, stopped habit waits for the first tap, which is slot 1 even if i
   show.tap(thumb, is_late: is_late)
   expect show.looper.mode == :recording and show.looper.habit == habit_of([0])
   expect ticks_of(edit show, thumb, 20) == [1, if is_late { 16 } else { 17 }]
+}
+
+// The pinky twitches at this gap, and has been at it for `ticks`.
+fn twitching_for(gap: Twitch, ticks: Int, take taps: Habit) -> Performance {
+  var plan = Sketch()
+  plan.twitch("Left pinky", gap)
+  var show = Performance(plan.wiring, habit: taps)
+  show.set_twitching(true)
+  for _ in 0..ticks { _ = show.advance() }
+  show
+}
+
+test "on a twitching body, a first tap is in the first bar, even if it's just behind that bar's end" {
+  bars = each(1, 2, 4)
+  (ticks, is_late, slot) = each((32, false, 0), (33, true, 0), (32, true, 15), (31, false, 15))
+  var show = twitching_for(16, ticks, Habit(bars))
+  show.start_recording()
+  show.tap(thumb, is_late: is_late)
+  expect show.looper.habit.has(thumb, slot)
+  again = ticks + 16 * bars - if is_late { 1 } else { 0 }
+  expect ticks_of(edit show, thumb, 16 * bars + 1) == [ticks, again]
+}
+
+test "a roll that starts a waiting habit joins the twitches too" {
+  var show = twitching_for(16, 3, Habit(1))
+  show.press(:key("r"), thumb)
+  _ = show.advance()
+  show.start_recording()
+  expect ticks_of(edit show, thumb, 6) == [7, 9] and show.looper.habit == habit_of([7, 9])
+}
+
+test "a twitch that doesn't fit a bar keeps its beat through a take, and starts afresh with the body" {
+  var show = twitching_for(20, 23, habit_of([0]))
+  show.start_recording()
+  show.set_twitching(false)
+  show.set_twitching(true)
+  show.set_habit(show.looper.habit.resized(4))
+  expect ticks_of(edit show, Part.left_pinky.id(), 40) == [40, 60]
+  show.hush()
+  show.begin()
+  expect ticks_of(edit show, Part.left_pinky.id(), 21) == [63, 83]
 }
 
 fn needing_two() -> Wiring {

@@ -169,8 +169,7 @@ pub fn rewire(take wiring: Wiring) { @show.rewire(wiring) }
 
 pub fn toggle_repeat() { @show.set_repeating(not @show.looper.is_going()) }
 
-// A body plays its habit as soon as it's chosen, if there's anything to play.
-pub fn start_habit() { @show.set_repeating(not @show.looper.habit.is_empty()) }
+pub fn begin() { @show.begin() }
 
 pub fn start_recording() { @show.start_recording() }
 
