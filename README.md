@@ -86,6 +86,7 @@ Where the owner didn't say:
   tick of their bar goes in slot 16, however many bars there are.
 - The twitches' count of ticks goes on while Twitching is off, and through Hush. They come back where
   it has got to, unless they have a habit to fall in with.
+- The chart's bars are the twitches' bars, so what's drawn moves along when those begin afresh.
 - A habit's tap on a junction that twitches is an ordinary pulse, so the rest that follows it can drop
   a twitch, as a live tap's can.
 - A tap that's made just before a tick, but reaches the page after it, is remembered in that tick's slot.

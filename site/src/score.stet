@@ -18,7 +18,10 @@ table label_of(fate: Fate) -> Str {
   :dropped  => "Dropped"
 }
 
-fn left_of(tick: Int) -> Int { label_width + tick % remembered_ticks * column_width }
+// Ticks are counted from the downbeat, so that the chart's bars are those of the twitches.
+fn left_of(count: Int) -> Int {
+  label_width + count.floor_mod(remembered_ticks) * column_width
+}
 
 fn middle_of(lane: Int) -> Int { lane * lane_height + lane_height / 2 }
 
@@ -27,9 +30,16 @@ pub view Score(show: Performance) {
     <svg viewBox="0 0 {width} {height}" role="img" aria-label="A chart of the last three bars">
       <Staff/>
       if show.record.last() is some(entry) {
-        <rect class="playhead" x={left_of(entry.tick)} width={column_width} height={height}/>
+        <rect
+          class="playhead"
+          x={left_of(entry.tick - show.downbeat)}
+          width={column_width}
+          height={height}
+        />
       }
-      for entry in show.record key entry.tick { <Column entry={entry}/> }
+      for entry in show.record key entry.tick {
+        <Column entry={entry} left={left_of(entry.tick - show.downbeat)}/>
+      }
     </svg>
     <p class="tally">
       <span>{show.tally.hits.with_noun("hit", "hits")}</span>
@@ -58,8 +68,8 @@ view Staff() {
   }
 }
 
-view Column(entry: Entry) {
-  <g class="column" transform="translate({left_of(entry.tick)} 0)">
+view Column(entry: Entry, left: Int) {
+  <g class="column" transform="translate({left} 0)">
     for kind in Voice.all {
       if entry.strikes.any(strike => strike.sound.voice == kind) {
         <rect

@@ -1,5 +1,5 @@
 import test_tabs { BrowserTab, css, open_tab, wait }
-import ./helpers { Ear, steps }
+import ./helpers { Ear, paused_on, steps }
 import ./speaker { Speaker }
 
 with test_tabs, Speaker = Ear {}
@@ -52,4 +52,16 @@ test "a loop of one bar stands still as the chart wraps round" {
   tab.press("h")
   wait(9s)
   expect notes_of(tab, "Clap") == [14, 30, 46]
+}
+
+test "the chart's bars are the twitches' bars, when a body is chosen again or they fall in" {
+  tab = paused_on("Jitterbug")
+  steps(tab, 4)
+  if each(true, false) {
+    for button in ["Jitterbug", "Pause"] { tab.click(button) }
+    expect notes_of(tab, "Knock") == [0, 43]
+  } else {
+    for button in ["Twitching", "Repeat", "Twitching", "Step"] { tab.click(button) }
+    expect notes_of(tab, "Knock") == [11, 16]
+  }
 }
