@@ -1,7 +1,7 @@
 // Where things are on screens of different shapes.
 import test_tabs { BoundingBox, BrowserTab, css, open_blank_tab, open_tab }
 import ./anatomy { Part }
-import ./helpers { Ear }
+import ./helpers { Ear, paused_on }
 import ./speaker { Speaker }
 
 with test_tabs, Speaker = Ear {}
@@ -99,4 +99,22 @@ test "a finger can switch a cell, even the last of four bars" {
   cell = tab.bounding_box("Left big toe, slot 64")
   expect tab.attribute("Left big toe, slot 64", "aria-pressed") == "true"
   expect cell.width >= 21.0 and cell.height >= 30.0
+}
+
+// Gives the habit a row for each of these keys.
+fn record(tab: BrowserTab, keys: Str) {
+  tab.click("Record")
+  for key in keys.chars { tab.press("{key}") }
+  tab.click("Record")
+}
+
+test "a laptop's grid shows four rows, and says so when there's a fifth" {
+  tab = paused_on("Blank")
+  tab.resize(1280, 800)
+  record(tab, "qwer")
+  frame = tab.bounding_box(css(".scroller"))
+  expect frame.overlaps(tab.bounding_box("Left thumb, slot 1")) and not tab.is_visible("More rows")
+  record(tab, "u")
+  expect tab.is_visible("More rows")
+  expect is_in_view(tab.bounding_box(css(".signs")), 1280, 800)
 }
