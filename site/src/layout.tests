@@ -118,3 +118,48 @@ test "a laptop's grid shows four rows, and says so when there's a fifth" {
   expect tab.is_visible("More rows")
   expect is_in_view(tab.bounding_box(css(".signs")), 1280, 800)
 }
+
+// Each edge of the grid has its sign just when some of the cells reach past it.
+fn expect_true_signs(tab: BrowserTab) {
+  (frame, sheet) = (tab.bounding_box(css(".scroller")), tab.bounding_box(css(".sheet")))
+  is_cut_above = sheet.y < frame.y - 1.0
+  signs_height = if tab.is_visible(css(".signs")) {
+    tab.bounding_box(css(".signs")).height
+  } else {
+    0.0
+  }
+
+  is_cut_below = sheet.y + sheet.height > frame.y + frame.height - signs_height + 1.0
+  expect tab.is_visible("More rows") == (is_cut_above or is_cut_below)
+  expect tab.is_visible("↑") == is_cut_above and tab.is_visible("↓") == is_cut_below
+  expect tab.is_visible("← More slots") == (sheet.x < frame.x - 1.0)
+  expect tab.is_visible("More slots →") == (sheet.x + sheet.width > frame.x + frame.width + 1.0)
+  if signs_height > 0.0 {
+    signs = tab.bounding_box(css(".signs"))
+    expect (signs.x - frame.x).abs() < 1.0 and signs.y + signs.height < frame.y + frame.height + 1.0
+    expect not tab.overflows_horizontally(css(".signs"))
+  }
+}
+
+test "on any screen, the signs say just what's out of view, as the grid grows, scrolls and shrinks" {
+  set_time_limit(120s)
+  (width, height) = each((1280, 800), (1920, 1080), (320, 640), (844, 390))
+  tab = if width < 1000 { open_phone(width, height) } else { open_tab("/") }
+  tab.resize(width, height)
+  for button in ["Pause", "1 bar"] { tab.click(button) }
+  for (keys, length) in [("q", "2 bars"), ("wer", "4 bars"), ("u", "1 bar"), ("iopas", "4 bars")] {
+    record(tab, keys)
+    tab.click(length)
+    expect_true_signs(tab)
+    for distance in [20.0, 5000.0, -5000.0] {
+      tab.scroll_by(css(".scroller"), distance, distance)
+      expect_true_signs(tab)
+    }
+  }
+
+  tab.scroll_by(css(".scroller"), 20.0, 20.0)
+  for button in ["1 bar", "Clear", "Undo"] {
+    tab.click(button)
+    expect_true_signs(tab)
+  }
+}
