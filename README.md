@@ -67,6 +67,7 @@ Each body has a habit: a loop of taps, empty at first, with one slot for each ti
 - **The grid** has a row for each junction that has taps, and any cell can be switched. **Bars** is 1,
   2 or 4. Lengthening repeats what's there, shortening cuts off the end, and play keeps its slot,
   wrapped round to fit. **Clear** removes every tap.
+- **The grid makes it plain when rows or slots are out of view.**
 - **A take is one step to undo,** if it added anything, and so is a cell, Bars or Clear. Any edit,
   Undo, Redo or change from another tab first ends the take. None stops Repeat.
 - **A junction's taps go when it's removed,** and one that takes its place never inherits them.
@@ -95,6 +96,8 @@ Where the owner didn't say:
 - The grid's rows are in the body's order: fingers, toes, the brain, then the rest. Tab stops at one
   cell, the arrows move, and Enter or Space switches it. A long habit scrolls sideways, and the grid
   doesn't scroll by itself to follow the slot that's playing.
+- A line at the grid's foot says "More rows" or "More slots", with an arrow for each way that there's
+  more. A browser that lacks CSS's scroll-state queries lights those edges of the grid instead.
 
 ## The rules, and what's proved
 
@@ -171,13 +174,14 @@ for every wiring and any taps:
   has listened to them yet.
 - That a loop keeps circling until a well-timed tap cancels it, and the forecast of that.
 - When a roll starts and stops, and the counts of collisions and dropped pulses. model.tests compares
-  those, every firing and the habit with a plain model, through random taps, pinches, edits, takes
-  and hushes.
+  those, every firing and the habit with a plain model, through random taps, pinches, edits, takes,
+  hushes and new starts.
 - The two thirds of a tick, that a late tap's roll moves with it, and that a roll can start a habit
   that's waiting.
 - That a take is one step to undo, and that the fullest body with a random habit takes less than two
   thirds of the longest link.
-- The picture, the chart and the grid.
+- The picture, the chart, the grid and its signs. The lit edges that stand in for those have no test,
+  and were only looked at by forcing them on in Chromium.
 - Drawing, the tuning controls, Undo, saving, two tabs at once, links, the lessons and the phone's
   layout.
 

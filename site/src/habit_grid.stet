@@ -63,10 +63,24 @@ pub view HabitGrid() {
         </div>
         <Playhead/>
       </div>
+      <Signs/>
     </div>
     if @junctions.is_empty() {
       <p class="muted">"No taps yet. Press Record, then drum on the body."</p>
     }
+  </div>
+}
+
+// The style sheet shows each of these only while something is out of view that way.
+view Signs() {
+  <div class="signs" aria-hidden="true">
+    <span class="earlier">"← More slots"</span>
+    <span class="rows">
+      <span class="above">"↑"</span>
+      <span>"More rows"</span>
+      <span class="below">"↓"</span>
+    </span>
+    <span class="later">"More slots →"</span>
   </div>
 }
 
