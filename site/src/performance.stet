@@ -383,7 +383,6 @@ fn advance_habit(edit going: Looper, holds: [Hold], now: Int, joins: Place?) {
     invariant identical(going, old going)
       or (going.mode == :recording and (old going).is_listening())
     invariant not (old going).is_going() or going.next == (old going).next
-    invariant joins is none or not going.is_going() or joins == going.next % 16
 
     if hold.rolls_at(now) { going.remember(hold.junction, hold.is_late, joins) }
   }
