@@ -16,9 +16,9 @@ It's written in Stet, whose pages are experimental. It has only been tried in Ch
   Tap a nerve to pinch it, which stops a pulse that's about to get there.
 - **Draw** nerves by dragging between junctions. Start or end anywhere else for a new junction. A
   ring of nerves keeps a pulse circling. On the keyboard, Enter picks each end, and N makes a new one.
-- **Tune** a junction's sound, threshold, window and rest, or make it twitch, which taps it every so
-  many ticks. Tune a nerve's speed, rest and direction. Drag to move or bend, or press Shift and
-  an arrow.
+- **Tune** a junction's name, sound, threshold, window and rest, or make it twitch, which taps it
+  every so many ticks. Tune a nerve's speed, rest and direction. Drag to move or bend, or press Shift
+  and an arrow.
 - **Record** your taps, and **Repeat** plays them round and round while you add more or rewire.
 - **Pause** and **Step** go one tick at a time. **Hush** stops everything and rests the whole body.
 
@@ -37,8 +37,8 @@ changes are kept in the browser, and **Share** puts a body in a link. The Keys t
 - **Hush, choosing a body and Show me are a new start,** and end every rest. A part that's removed or
   cut off and then brought back is new.
 - **A junction that takes another's place is new,** whether by Reset, Undo, Redo, a gift or another
-  tab, and so are its nerves. Junctions are told apart by their names. Pulses on the old one's nerves
-  are dropped and counted, as with Remove, and the rest of the body carries on.
+  tab, and so are its nerves. Junctions are told apart by the names that they began with. Pulses on
+  the old one's nerves are dropped and counted, as with Remove, and the rest of the body carries on.
 - **Lowering Takes may end a loop.** A pulse on the part that's cut off is dropped, and counted.
 - **Circling is a forecast of 128 ticks.** The page says that a pulse is circling if, left alone,
   there would still be one by then. So a chain that takes that long counts as a loop, in the lessons too.
@@ -98,6 +98,35 @@ Where the owner didn't say:
   doesn't scroll by itself to follow the slot that's playing.
 - A line at the grid's foot says "More rows" or "More slots", with an arrow for each way that there's
   more. A browser that lacks CSS's scroll-state queries lights those edges of the grid instead.
+
+## Names
+
+- **In Tune, any junction but a finger, a toe or the brain has a Name field.** Enter, or leaving the
+  field, takes the new name. Escape puts back what was there. Spaces at either end are dropped.
+- **A name has 1 to 20 characters, in any script.** They're counted as Unicode code points, once each
+  accent has been joined to its letter where Unicode has one character for the two (NFC). So é, ж, 鼓
+  and 🥁 are one each. A mark that stays apart, such as a Hindi vowel sign, is one more, and an emoji
+  that's made of several counts as those: a flag is two.
+- **A name that's empty, too long, or just the same as another junction's is refused.** The page says
+  why, and the old name stays.
+- **Neither renaming nor drawing ever gives two junctions the same name.**
+- **Typing a name never drums, and never runs one of the page's keys.**
+- **The new name shows wherever the old one did,** and the longest fits on a phone. The lessons keep
+  their words. The junction's place, sound, settings and nerves stay as they were.
+- **A rename is one step to undo.** One that's refused, or changes nothing, is no step.
+- **Names are part of the body:** saved, followed by other tabs, put in a link and put back by Reset.
+
+Where the owner didn't say:
+
+- A renamed junction is still the same junction. It keeps its pulses, its rest, its roll and its row
+  of the habit, and so it does when Undo, Redo, Reset or another tab changes its name. One that's only
+  been given a removed junction's name is still another junction.
+- Capitals count, so "liver" isn't "Liver". A name with nothing to see in it counts as empty.
+- A drawn junction whose number is taken gets the next one that's free.
+- The focus stays in the field after Enter or Escape, so that a slip can't drum or remove anything.
+  While it's there, Ctrl+Z undoes only typing.
+- A rename is an edit, so it ends a take. One that's refused, or changes nothing, doesn't.
+- If another tab changes the body while you type a name, you go on typing, unless that junction has gone.
 
 ## The rules, and what's proved
 
