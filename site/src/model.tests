@@ -174,8 +174,10 @@ fn Model.tick(edit self) -> List<Id> {
   fired
 }
 
+fn began_as(node: Node) -> Text { node.renamed_from else node.name }
+
 fn Model.has_junction_in(self, next: Wiring, junction: Id) -> Bool {
-  next.nodes.get(junction)?.name == @plan.nodes[junction].name
+  next.nodes.get(junction).map(began_as) == began_as(@plan.nodes[junction])
 }
 
 fn Model.has_stretch_in(self, next: Wiring, nerve: Id, at: Int) -> Bool {
@@ -262,7 +264,10 @@ fn edited(take plan: Wiring, edit dice: random.Rng) -> Wiring {
     6 | 7 => plan.replace_link(nerve, Link { ..link, crossing })
     8 => plan.replace_node(from, Node { ..node, trigger })
     // Another junction takes this one's place, as it can in a Reset.
-    9 => plan.replace_node(from, Node { ..node, name: if node.name == "A" { "B" } else { "A" } })
+    9 => {
+      name = if began_as(node) == "A" { "B" } else { "A" }
+      plan.replace_node(from, Node { ..node, name, renamed_from: none })
+    }
     else => plan.replace_node(from, Node { ..node, twitch: gaps[dice.below(gaps.size)] })
   }
 
@@ -274,7 +279,7 @@ fn meddle(edit show: Performance, edit model: Model, edit dice: random.Rng) {
   junction = junctions[dice.below(if model.plan.nodes.has(17) { 4 } else { 3 })]
   (finger, nerve, small) = (dice.below(2), dice.below(most_nerves), dice.below(4))
   was_twitching = model.has_twitches_playing()
-  match dice.below(16) {
+  match dice.below(17) {
     0..=3 => {
       show.cue(Cue { junction, delay: small })
       model.taps.push(Touch { junction, tick: model.now + small })
@@ -301,6 +306,12 @@ fn meddle(edit show: Performance, edit model: Model, edit dice: random.Rng) {
     9 => {
       show.set_twitching(small > 0)
       model.is_twitching = small > 0
+    }
+    // A rename ends a take, and the model does nothing else about it, whichever name it's given.
+    10 => if model.plan.nodes.has(17) {
+      model.plan.rename_node(17, ["A", "B", "Kick", "Junction 18"][small]) catch :taken { return }
+      show.rewire(model.plan)
+      model.is_record_on = false
     }
     else => {
       next = edited(model.plan, edit dice)

@@ -50,9 +50,12 @@ pub spec fn wakes_nothing(before: Network, after: Network) -> Bool {
     }
 }
 
-// Whether a junction is in both. Ids are used again, so it has to have the same name too.
+// Whether a junction is in both. Ids are used again, so it has to have begun with the same name
+// too.
 pub spec fn keeps_junction(before: Wiring, after: Wiring, id: Id) -> Bool {
-  before.nodes.has(id) and after.nodes.has(id) and after.nodes[id].name == before.nodes[id].name
+  was = before.nodes.get(id) else return false
+  now = after.nodes.get(id) else return false
+  (now.renamed_from else now.name) == (was.renamed_from else was.name)
 }
 
 // Whether a nerve is in both, and joins the same two junctions, whichever way it runs.

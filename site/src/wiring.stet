@@ -4,6 +4,7 @@ import json { Json }
 import ./anatomy { Part, part_count }
 import ./junction { Trigger }
 import ./nerve { Crossing, Rest }
+import ./network
 import ./point { Spot }
 import ./voice { Sound }
 
@@ -13,8 +14,11 @@ pub const capacity = 160
 pub const slowest_twitch = 32
 pub const widest_bend = 300
 
+// She can give a junction a name of this many code points, each of which takes up to four bytes.
+pub const longest_name = 20
+
 pub type Id = Int where 0 <= it < capacity
-pub type Name = Text where 1 <= it.size <= 40
+pub type Name = Text where 1 <= it.size <= 4 * longest_name
 
 // A junction that twitches taps itself once in this many ticks. With 0 it never does.
 pub type Twitch = Int where 0 <= it <= slowest_twitch
@@ -28,7 +32,14 @@ pub data Node is Json {
   sound: Sound,
   trigger: Trigger = Trigger {},
   twitch: Twitch = 0,
+  // The name that it began with, while it has another.
+  renamed_from: Name? = none,
 }
+
+pub fn Node.first_name(self) -> Str { @renamed_from else @name }
+
+// Why a junction can't have a name. A finger, a toe and the brain are fixed.
+pub type Refusal = fixed | empty | too_long | taken
 
 // A pulse can always go from `from` to `to`, and can go back only if the link is two-way.
 pub data Link {
@@ -83,16 +94,58 @@ fn free_id<T>(taken: Map<Id, T>) -> Id? {
   none
 }
 
+fn Wiring.has_name(self, name: Str) -> Bool { @nodes.any((_, node) => node.name == name) }
+
+// Two junctions have the same name only if they both had it before, as they can in a link that was
+// written by hand.
+spec fn keeps_names_apart(before: Wiring, after: Wiring) -> Bool {
+  every id, node in after.nodes {
+    every other_id, other in after.nodes {
+      id == other_id or node.name != other.name or before.nodes.get(id)?.name == node.name
+    }
+  }
+}
+
 // Returns none if there's no room for it.
 pub fn Wiring.add_node(edit self, at: Spot, sound: Sound) -> Id? {
   claim @links == old @links
   claim every id, node in old @nodes { @nodes.get(id) == node }
   claim (result is none) == every id: Id { (old @nodes).has(id) }
   claim every id: Id { @nodes.has(id) == ((old @nodes).has(id) or result == id) }
+  claim keeps_names_apart(old self, self)
 
   id = try free_id(@nodes)
-  @nodes[id] = Node { name: "Junction {id + 1}", at, sound }
+  var number = id + 1
+  while @has_name("Junction {number}") { number += 1 }
+  @nodes[id] = Node { name: "Junction {number}", at, sound }
   id
+}
+
+pub fn Wiring.rename_node(edit self, id: Id, name: Str) {
+  require @nodes.has(id)
+  spec was = (old @nodes)[id]
+  spec is_free = every _, other in old @nodes { other.name != name }
+  claim succeeds
+    == (id >= part_count and (name == was.name or (1 <= name.char_count() <= 20 and is_free)))
+  claim if fails or name == was.name { identical(self, old self) }
+  claim if succeeds { @nodes[id].name == name }
+  claim keeps_names_apart(old self, self)
+
+  // Only its name changes, and it's still the same junction, so it loses no pulse or tap.
+  claim @links == old @links
+  claim every other: Id { other == id or @nodes.get(other) == (old @nodes).get(other) }
+  claim Node { ..@nodes[id], name: was.name, renamed_from: was.renamed_from } == was
+  claim every other, _ in old @nodes { network.keeps_junction(old self, self, other) }
+
+  if id < part_count { fail Refusal.fixed }
+  node = @nodes[id]
+  if name == node.name { return }
+  if name.is_empty() { fail Refusal.empty }
+  if name.char_count() > longest_name { fail Refusal.too_long }
+  if @has_name(name) { fail Refusal.taken }
+
+  first = node.first_name()
+  @nodes[id] = Node { ..node, name, renamed_from: if name == first { none } else { first } }
 }
 
 // Returns none if there's no room for it, or if one of its ends isn't there.
@@ -155,7 +208,7 @@ pub fn Wiring.remove_link(edit self, id: Id) {
 
 // Ids are used again, so after Reset or Undo, the node with this one may be a different node.
 pub fn Wiring.keeps_node(self, next: Wiring, id: Id) -> Bool {
-  @nodes.get(id) is some(node) and next.nodes.get(id)?.name == node.name
+  @nodes.get(id) is some(node) and next.nodes.get(id)?.first_name() == node.first_name()
 }
 
 // A link is the same one only if it joins the same two nodes, whichever way it runs.

@@ -35,3 +35,52 @@ test "saved text with a dangling nerve isn't read" {
   expect json.try_decode<Wiring>(text) == wiring
   expect json.try_decode<Wiring>(text.replace(`"to":16`, `"to":17`)) is none
 }
+
+fn with_two_drawn() -> Wiring {
+  var wiring = Wiring()
+  for _ in 0..2 { _ = wiring.add_node(middle, click) }
+  wiring
+}
+
+test "a name has 1 to 20 characters, however many bytes they take" {
+  var wiring = with_two_drawn()
+  letter = each("a", "ж", "鼓", "🥁")
+  expect wiring.rename_node(17, "") fails Refusal.empty
+  expect wiring.rename_node(17, letter.repeat(21)) fails Refusal.too_long
+  for name in [letter.repeat(1), letter.repeat(20)] {
+    wiring.rename_node(17, name)
+    expect wiring.nodes[17].name == name and json.try_decode<Wiring>(json.encode(wiring)) == wiring
+  }
+}
+
+test "a name is taken only while another junction has just that one, and the brain keeps its own" {
+  var wiring = with_two_drawn()
+  expect wiring.rename_node(16, "Snare") fails Refusal.fixed
+  expect wiring.rename_node(17, "Brain") fails Refusal.taken
+  expect wiring.rename_node(17, "Junction 19") fails Refusal.taken
+  wiring.rename_node(18, "brain")
+  wiring.rename_node(17, "Junction 19")
+  expect wiring.nodes.values()[16..].map(node => node.name) == ["Brain", "Junction 19", "brain"]
+}
+
+test "a junction that's given its first name again is just as it was" {
+  var wiring = with_two_drawn()
+  for name in ["Kick", "Snare", "Junction 18"] { wiring.rename_node(17, name) }
+  expect wiring == with_two_drawn()
+}
+
+test "a new junction passes over the numbers that are taken" {
+  var wiring = with_two_drawn()
+  wiring.rename_node(17, "Junction 21")
+  wiring.rename_node(18, "Junction 20")
+  for _ in 0..2 { _ = wiring.add_node(middle, click) }
+  expect wiring.nodes.values()[19..].map(node => node.name) == ["Junction 22", "Junction 23"]
+}
+
+test "an older body's names are read as they are, even long ones that are the same" {
+  long = "x".repeat(40)
+  text = json.encode(with_two_drawn()).replace("Junction 18", long).replace("Junction 19", long)
+  var wiring = json.decode<Wiring>(text)
+  wiring.rename_node(17, long)
+  expect json.encode(wiring) == text and not text.contains("renamed_from")
+}
