@@ -54,6 +54,18 @@ pub fn draw_by_keys(tab: BrowserTab, start: Str, end: Str) {
   tab.press_in(end, "enter")
 }
 
+// Picks a junction in Tune.
+pub fn pick(tab: BrowserTab, name: Str) {
+  tab.click("Tune")
+  tab.press_in(css(".junction[aria-label='{name}']"), "enter")
+}
+
+// Renames the junction that's being tuned.
+pub fn rename(tab: BrowserTab, name: Str) {
+  tab.type("Name", name)
+  tab.press("enter")
+}
+
 pub fn reset_body(tab: BrowserTab) {
   tab.click("Reset this body")
   tab.click("Reset it")

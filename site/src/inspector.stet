@@ -45,6 +45,7 @@ view JunctionSettings(id: Id, node: Node) {
     <button class="small" on.click={player.tap(id, event.time_stamp)}>"Tap it"</button>
     if id >= part_count { <Remove/> }
   </header>
+  if id >= part_count { <NameField name={node.name}/> }
   <div class="voices" role="group" aria-label="Sound">
     for kind in Voice.all {
       <button
@@ -112,6 +113,25 @@ view JunctionSettings(id: Id, node: Node) {
       }
     }
   </ul>
+}
+
+view NameField(name: Str) {
+  <label class="name">
+    <span>"Name"</span>
+    <input
+      dir="auto"
+      autocomplete="off"
+      spellcheck="false"
+      value={workshop.typed_name else name}
+      on.input={workshop.type_name(value)}
+      on.blur={workshop.take_name()}
+      on.keydown={match event.key {
+        "Enter" => workshop.take_name()
+        "Escape" => workshop.abandon_name()
+        else => {}
+      }}
+    />
+  </label>
 }
 
 view NerveSettings(id: Id, link: Link) {

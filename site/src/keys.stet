@@ -42,9 +42,13 @@ pub const commands: List<Command<Order>> = [
 var listener = shortcuts.Listener()
 
 pub fn down(event: KeyEvent) {
+  // Typing a name never drums, and never runs one of the page's keys.
+  claim if event.in_text_field { player.press never called and run never called }
+
+  if event.in_text_field { return }
   if event.key == "Delete" { return run(:remove, event) }
   if @listener.press(event, commands) is some(order) { return run(order, event) }
-  if event.in_text_field or event.ctrl or event.meta or event.alt { return }
+  if event.ctrl or event.meta or event.alt { return }
 
   part = anatomy.part_for_key(event.key) else return
   event.prevent_default()

@@ -5,6 +5,7 @@ import widgets/toasts
 import ./bodies { Piece }
 import ./drawing
 import ./habit { Bars, Habit }
+import ./naming
 import ./player
 import ./point { Point }
 import ./wiring { Id, Link, Node, Wiring }
@@ -22,6 +23,12 @@ pub var selection = Selection.nothing
 
 // The junction that the next nerve will start from.
 pub var anchor: Id? = none
+
+// What's in the Name field, from her first change to it until that's taken or given up.
+pub var typed_name: Text? = none
+
+// It's for the junction that's being tuned, and mustn't be left over for another.
+tested claim @typed_name is none or (@tool == :tune and @selection is :junction(_))
 
 // A new edition begins whenever the whole piece is replaced. That's the only step that changes the
 // tempo, so undoing any other leaves the tempo where she has put it.
@@ -59,7 +66,7 @@ fn apply(take next: Wiring) {
     :nothing => false
   }
 
-  if is_gone { @selection = :nothing }
+  if is_gone { (@selection, @typed_name) = (:nothing, none) }
   if @anchor is some(id) and not @plan.keeps_node(next, id) { @anchor = none }
   player.rewire(next)
 }
@@ -111,6 +118,7 @@ fn end_take() {
 
 // Whatever is under way becomes a step of its own.
 fn finish() {
+  take_name()
   commit()
   end_take()
 }
@@ -128,6 +136,25 @@ fn change(take next: Wiring) {
   commit()
   preview(next)
   commit()
+}
+
+pub fn type_name(take typed: Text) { @typed_name = typed }
+
+pub fn abandon_name() { @typed_name = none }
+
+// A field that goes away never says that it has been left, so picking anything else calls this too.
+pub fn take_name() {
+  typed = @typed_name.take() else return
+  :junction(id) = @selection else return
+  var next = @plan
+  next.rename_node(id, naming.tidy(typed)) catch refusal {
+    return toasts.show(
+      "{naming.reason(refusal)} This one is still {@plan.nodes[id].name}.",
+      kind: :warning,
+    )
+  }
+
+  if next != @plan { change(next) }
 }
 
 fn change_habit(take next: Habit) {
@@ -174,18 +201,21 @@ pub fn start_afresh() {
   end_take()
   @history.clear()
   @before_preview = none
+  @typed_name = none
   @selection = :nothing
   @anchor = none
 }
 
 // A slider that goes away while it's held never says that its slide is over.
 pub fn pick_tool(chosen: Tool) {
+  take_name()
   commit()
   @tool = chosen
   @anchor = none
 }
 
 pub fn select(chosen: Selection) {
+  take_name()
   commit()
   @selection = chosen
 }

@@ -1,0 +1,142 @@
+import test_tabs { BrowserTab, css, open_tab, wait }
+import ./helpers {
+  Ear, firings, grid, hits, mode, nerves_named, paused_on, pick, poke, rename, reset_body,
+  shared_address, steps,
+}
+import ./speaker { Speaker }
+
+with test_tabs, Speaker = Ear {}
+
+fn tuning_the_heart() -> BrowserTab {
+  tab = open_tab("/")
+  pick(tab, "Heart")
+  tab
+}
+
+fn heart_is_called(tab: BrowserTab, name: Str) -> Bool {
+  tab.attribute(css(".junction[transform='translate(500 402)']"), "aria-label") == name
+    and nerves_named(tab, "Left shoulder → {name}") == 1
+}
+
+// Whether Tune's heading and its field both have this name.
+fn tune_shows(tab: BrowserTab, name: Str) -> Bool {
+  tab.texts(css(".inspector h2")) == [name] and tab.value("Name") == name
+}
+
+test "case 1: a renamed Heart has its nerves and its settings, and fires as it did" {
+  tab = tuning_the_heart()
+  expect tune_shows(tab, "Heart")
+  rename(tab, "  Kick ")
+  expect tune_shows(tab, "Kick") and heart_is_called(tab, "Kick")
+  expect tab.texts(css(".inspector li")) == ["Left shoulder → Kick", "Right shoulder → Kick"]
+  expect tab.texts(css(".voices [aria-pressed=true]")) == ["Thump"]
+  expect tab.texts(css(".inspector output"))
+    == ["2 of 10", "2 pulses", "3 ticks", "1 tick", "never"]
+  tab.click("Pause")
+  for key in ["r", "u"] { tab.press(key) }
+  expect firings(tab, "Kick", 16) == [11]
+}
+
+test "case 2: a rename is one step, outlasts a reload, goes in a link, and is put back by Reset" {
+  set_time_limit(120s)
+  tab = tuning_the_heart()
+  rename(tab, "Kick")
+  tab.click("Undo")
+  expect heart_is_called(tab, "Heart") and tune_shows(tab, "Heart") and tab.is_disabled("Undo")
+  tab.click("Redo")
+  expect heart_is_called(tab, "Kick") and tune_shows(tab, "Kick")
+  tab.reload()
+  expect heart_is_called(tab, "Kick")
+  friend = open_tab(shared_address(tab), browser: "friend")
+  wait(100ms)
+  expect heart_is_called(friend, "Kick")
+  reset_body(tab)
+  expect heart_is_called(tab, "Heart")
+}
+
+test "case 3: a name that's empty, taken or too long is refused with its reason, and is no step" {
+  tab = tuning_the_heart()
+  for (name, why) in [
+    ("", "A name can't be empty."),
+    ("   ", "A name can't be empty."),
+    ("Liver", "Another junction already has that name."),
+    ("Brain", "Another junction already has that name."),
+    ("abcdefghijklmnopqrstu", "A name can't have more than 20 characters."),
+  ] {
+    rename(tab, name)
+    expect tab.is_visible("{why} This one is still Heart.")
+    expect heart_is_called(tab, "Heart") and tune_shows(tab, "Heart") and tab.is_disabled("Undo")
+    wait(6s)
+    expect tab.count(css(".toast")) == 0
+  }
+
+  for name in ["abcdefghijklmnopqrst", "Большой барабан"] {
+    rename(tab, name)
+    expect heart_is_called(tab, name) and tab.count(css(".toast")) == 0
+  }
+}
+
+test "case 4: typing a name doesn't drum, or run any of the page's keys" {
+  tab = tuning_the_heart()
+  junctions = tab.count(css(".junction"))
+  tab.type("Name", "")
+  for key in ["f", "j", "space", "8", "0", "8", ",", "space", "n", ".", "1", "backspace", "enter"] {
+    tab.press(key)
+  }
+
+  wait(1s)
+  expect heart_is_called(tab, "fj 808, n.") and tune_shows(tab, "fj 808, n.")
+  expect hits(tab) == 0 and tab.is_visible("Pause") and mode(tab) == "Stopped"
+  expect tab.texts(css(".toolbar [aria-pressed=true]")) == ["Tune"]
+  expect tab.count(css(".junction")) == junctions
+}
+
+test "nor do Delete, Shift and an arrow, or the keys that undo, even after Enter or Escape" {
+  tab = tuning_the_heart()
+  tab.click("Ding")
+  rename(tab, "Kick")
+  for key in ["delete", "shift+left", "ctrl+z", "ctrl+shift+z", "escape", "backspace", "escape"] {
+    tab.press(key)
+    expect heart_is_called(tab, "Kick") and tab.is_focused("Name")
+  }
+}
+
+test "case 5: Escape gives up a name, picking another junction takes it, and parts have no field" {
+  tab = tuning_the_heart()
+  tab.type("Name", "Kick")
+  tab.press("escape")
+  expect heart_is_called(tab, "Heart") and tune_shows(tab, "Heart")
+  tab.type("Name", "Kick")
+  poke(tab, 552.0, 482.0)
+  expect heart_is_called(tab, "Kick") and tune_shows(tab, "Liver")
+  for part in ["Left big toe", "Brain"] {
+    pick(tab, part)
+    expect tab.texts(css(".inspector h2")) == [part] and not tab.is_visible("Name")
+  }
+}
+
+fn draw_junction(tab: BrowserTab) {
+  tab.click("Draw")
+  tab.press("n")
+  tab.click("Tune")
+}
+
+test "case 6: a junction that's drawn doesn't get a name that she has given to another" {
+  tab = paused_on("Blank")
+  draw_junction(tab)
+  expect tune_shows(tab, "Junction 18")
+  rename(tab, "Junction 19")
+  draw_junction(tab)
+  expect tune_shows(tab, "Junction 20") and tab.is_visible("Junction 19")
+}
+
+test "case 7: the grid and Draw's hint have the new name" {
+  tab = paused_on("Blank")
+  draw_junction(tab)
+  rename(tab, "Cowbell")
+  for button in ["Record", "Tap it", "Step", "Record"] { tab.click(button) }
+  expect grid(tab) == ["Cowbell: 1"]
+  tab.click("Draw")
+  tab.press_in(css(".junction[aria-label=Cowbell]"), "enter")
+  expect tab.has_text(css(".advice"), "From Cowbell:")
+}
