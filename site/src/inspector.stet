@@ -189,7 +189,8 @@ view Remove() {
   </button>
 }
 
-// Each step of a slide is heard at once, and the whole slide is one step to undo.
+// Each step of a slide is heard at once, and the whole slide is one step to undo. A finger on a
+// slider leaves the Name field without taking the focus from it.
 view Slider(label: Str, least: Int = 1, most: Int, amount: Int, shown: Str, on.slide: Int) {
   <label class="slider">
     <span>{label}</span>
@@ -200,6 +201,7 @@ view Slider(label: Str, least: Int = 1, most: Int, amount: Int, shown: Str, on.s
       min={least}
       max={most}
       value={amount}
+      on.pointerdown={workshop.take_name()}
       on.input={on.slide(value)}
       on.change={workshop.commit()}
     />

@@ -55,8 +55,8 @@ fn follow_other_tab() {
   if saved(@current) == @kept { return }
 
   gestures.put_down()
-  workshop.start_afresh()
   @kept = saved(@current)
+  workshop.make_way_for(@kept.wiring)
   player.rewire(@kept.wiring)
   player.set_habit(@kept.habit)
   player.set_tempo(@kept.tempo)

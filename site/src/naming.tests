@@ -1,7 +1,7 @@
-import test_tabs { BrowserTab, css, open_tab, wait }
+import test_tabs { BrowserTab, css, open_blank_tab, open_tab, wait }
 import ./helpers {
-  Ear, firings, grid, hits, mode, nerves_named, paused_on, pick, poke, rename, reset_body,
-  shared_address, steps,
+  Ear, drag_through, firings, grid, has_fired, hits, mode, nerves_named, paused_on, pick, poke,
+  rename, reset_body, shared_address, steps,
 }
 import ./speaker { Speaker }
 
@@ -139,4 +139,129 @@ test "case 7: the grid and Draw's hint have the new name" {
   tab.click("Draw")
   tab.press_in(css(".junction[aria-label=Cowbell]"), "enter")
   expect tab.has_text(css(".advice"), "From Cowbell:")
+}
+
+test "however she leaves the field, the Heart gets the name, and keeps it" {
+  set_time_limit(120s)
+  tab = tuning_the_heart()
+  tab.type("Name", "Kick")
+  match each(0..9) {
+    0 => tab.press("tab")
+    1 => tab.click("Ding")
+    2 => tab.click("Rests for")
+    3 => tab.click("Draw")
+    4 => tab.click("Left shoulder → Heart")
+    5 => for body in ["Blank", "Twinge"] { tab.click(body) }
+    6 => for button in ["Remove", "Undo"] { tab.click(button) }
+    7 => poke(tab, 20.0, 20.0)
+    else => {
+      drag_through(tab, [(500.0, 402.0), (520.0, 420.0), (560.0, 430.0)])
+      tab.click("Undo")
+    }
+  }
+
+  expect heart_is_called(tab, "Kick")
+  tab.reload()
+  expect heart_is_called(tab, "Kick")
+}
+
+test "so it does on a phone" {
+  set_time_limit(120s)
+  tab = open_blank_tab()
+  tab.add_touch_screen()
+  tab.visit("/")
+  tab.resize(390, 800)
+  pick(tab, "Heart")
+  tab.type("Name", "Kick")
+  for target in each(["Liver"], ["Ding"], ["Rests for"], ["Blank", "Twinge"]) { tab.tap(target) }
+  expect heart_is_called(tab, "Kick")
+}
+
+test "a name and the slide that takes it are a step each" {
+  tab = tuning_the_heart()
+  tab.type("Name", "Kick")
+  if each(true, false) { tab.click("Rests for") } else { tab.tap("Rests for") }
+  expect heart_is_called(tab, "Kick") and tab.value("Rests for") != "1"
+  tab.click("Undo")
+  expect heart_is_called(tab, "Kick") and tab.value("Rests for") == "1"
+}
+
+test "a name that's refused as she picks another junction still gets its reason" {
+  tab = tuning_the_heart()
+  tab.type("Name", "Spleen")
+  poke(tab, 552.0, 482.0)
+  expect tab.is_visible("Another junction already has that name. This one is still Heart.")
+  expect heart_is_called(tab, "Heart") and tune_shows(tab, "Liver") and tab.is_disabled("Undo")
+}
+
+test "a rename ends a take, but one that's refused or changes nothing doesn't, and is no step" {
+  tab = paused_on("Twinge")
+  pick(tab, "Heart")
+  for button in ["Record", "Tap it"] { tab.click(button) }
+  rename(tab, " Heart ")
+  expect tab.count(css(".toast")) == 0
+  rename(tab, "Liver")
+  expect mode(tab) == "Recording" and tune_shows(tab, "Heart")
+  rename(tab, "Kick")
+  expect mode(tab) == "Repeating" and grid(tab) == ["Kick: 1"]
+  tab.click("Undo")
+  expect grid(tab) == ["Heart: 1"]
+  tab.click("Undo")
+  expect grid(tab).is_empty() and tab.is_disabled("Undo")
+}
+
+test "the Heart keeps the pulses that it's holding or that are on their way, whatever renames it" {
+  tab = paused_on("Twinge")
+  pick(tab, "Heart")
+  tab.press("r")
+  steps(tab, 9)
+  tab.click("Tap it")
+  steps(tab, 1)
+  rename(tab, "Kick")
+  for button in ["Undo", "Redo"] { tab.click(button) }
+  reset_body(tab)
+  other = tuning_the_heart()
+  rename(other, "Boom")
+  expect tab.texts(css(".charge")) == ["1/2"]
+  steps(tab, 1)
+  expect has_fired(tab, "Boom")
+}
+
+test "a junction that's only called Heart doesn't pass its pulse to the one that Reset brings back" {
+  tab = paused_on("Twinge")
+  pick(tab, "Heart")
+  tab.click("Remove")
+  draw_junction(tab)
+  rename(tab, "Heart")
+  tab.type("Needs", "2")
+  tab.type("Within", "3")
+  tab.click("Tap it")
+  steps(tab, 1)
+  expect tab.texts(css(".charge")) == ["1/2"]
+  reset_body(tab)
+  expect tab.texts(css(".charge")) == ["0/2"]
+}
+
+test "she goes on typing while another tab renames, and can't take the name that it has given" {
+  (tab, other) = (tuning_the_heart(), open_tab("/"))
+  tab.type("Name", "Ha")
+  pick(other, "Liver")
+  rename(other, "Half")
+  for key in ["l", "f", "enter"] { tab.press(key) }
+  expect tab.is_visible("Another junction already has that name. This one is still Heart.")
+  rename(tab, "Kick")
+  wait(1s)
+  expect hits(tab) == 0
+  for either in [tab, other] {
+    expect heart_is_called(either, "Kick") and nerves_named(either, "Half ↔ Spleen") == 1
+  }
+}
+
+test "a name that's being typed goes with its junction, if another tab removes that" {
+  (tab, other) = (tuning_the_heart(), tuning_the_heart())
+  tab.type("Name", "Kick")
+  other.click("Remove")
+  draw_junction(other)
+  pick(tab, "Junction 32")
+  expect tune_shows(tab, "Junction 32") and not tab.is_visible("Kick")
 }

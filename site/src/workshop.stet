@@ -206,6 +206,16 @@ pub fn start_afresh() {
   @anchor = none
 }
 
+// Starts afresh for another tab's wiring, but keeps a name that's being typed. If its field went
+// away, the rest of her typing would drum.
+pub fn make_way_for(next: Wiring) {
+  (typed, tuned) = (copy @typed_name, @selection)
+  start_afresh()
+  if typed is not none and tuned is :junction(id) and @plan.keeps_node(next, id) {
+    (@typed_name, @selection) = (typed, tuned)
+  }
+}
+
 // A slider that goes away while it's held never says that its slide is over.
 pub fn pick_tool(chosen: Tool) {
   take_name()

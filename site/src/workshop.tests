@@ -1,11 +1,11 @@
 import random
 import test_tabs { BrowserTab, css, open_tab }
-import ./helpers { Ear, draw_by_keys, grid, mode, paused_on, point_to, reset_body, steps }
+import ./helpers { Ear, draw_by_keys, grid, mode, paused_on, point_to, rename, reset_body, steps }
 import ./speaker { Speaker }
 
 with test_tabs, Speaker = Ear {}
 
-type Edit = draw | remove | slide | voice | reverse | reset
+type Edit = draw | remove | slide | voice | reverse | reset | rename
 
 fn tune(tab: BrowserTab, name: Str) {
   tab.click("Tune")
@@ -34,6 +34,10 @@ fn make(tab: BrowserTab, chosen: Edit) {
       tab.click("Reverse")
     }
     :reset => reset_body(tab)
+    :rename => {
+      tune(tab, if tab.is_visible("Spleen") { "Spleen" } else { "Hat" })
+      rename(tab, if tab.value("Name") == "Hat" { "Spleen" } else { "Hat" })
+    }
   }
 }
 
