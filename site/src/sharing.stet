@@ -9,9 +9,9 @@ import ./bodies { Piece }
 import ./library
 import ./workshop
 
-// The fullest body, with any habit, takes less than two thirds of this. The limit keeps a hostile
-// link from unpacking to more than a few megabytes.
-const longest_code = 20_000
+// The fullest body, with any habit and any names, takes less than two thirds of this. The limit
+// keeps a hostile link from unpacking to more than about 30 megabytes.
+const longest_code = 42_000
 
 const prefix = "body="
 

@@ -223,6 +223,32 @@ test "the fullest body with the habit that packs worst fits in a link, and arriv
   tab.store(:local, "chosen", `"gift"`)
   tab.visit("/")
   address = shared_address(tab)
+  expect address.size < 13_333
+  friend = open_tab(address, browser: "friend")
+  wait(100ms)
+  expect friend.count(css("[role=row]")) == 160 and friend.stored(:local, "bodies") == saved
+}
+
+// Each name is 20 characters of four bytes, from all over the planes that have those.
+fn fullest_with_names() -> Piece {
+  fullest = fullest_with_habit()
+  var plan = fullest.wiring, dice = random.new(3)
+  for id in 17..160 {
+    letters = List.filled_by(20, _ => Char(0x10000 + dice.below(0x100000)))
+    plan.rename_node(id, letters.map(letter => "{letter}").join(""))
+  }
+
+  Piece { ..fullest, wiring: plan }
+}
+
+test "so does that body with the names that pack worst" {
+  set_time_limit(120s)
+  saved = `{"pieces":[["gift",` + json.encode(fullest_with_names()) + "]]}"
+  tab = open_blank_tab()
+  tab.store(:local, "bodies", saved)
+  tab.store(:local, "chosen", `"gift"`)
+  tab.visit("/")
+  address = shared_address(tab)
   expect address.size < longest_code * 2 / 3
   friend = open_tab(address, browser: "friend")
   wait(100ms)
