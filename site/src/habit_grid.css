@@ -7,8 +7,8 @@ p { margin: 4px 2px 0; font-size: 0.85rem; line-height: 1.25 }
 .ruler span { flex: 1; padding-inline-start: 2px; border-inline-start: 1px solid #fff3 }
 .ruler .downbeat { border-color: #fffa; color: #fff; font-weight: 700 }
 
-.line { display: grid; grid-template: 1.1rem var(--cell-height) / repeat(var(--slots), minmax(0, 1fr)) }
-.name { position: sticky; left: 0; grid-column: 1 / -1; justify-self: start; font-size: 0.75rem; font-weight: 600; line-height: 1.2rem; white-space: nowrap }
+.line { display: grid; grid-template: auto var(--cell-height) / repeat(var(--slots), minmax(0, 1fr)) }
+.name { position: sticky; left: 0; grid-column: 1 / -1; justify-self: start; max-width: calc(100vw - 48px); margin-bottom: -0.1rem; font-size: 0.75rem; font-weight: 600; line-height: 1.2rem; overflow-wrap: anywhere }
 
 /* The gaps between cells are their own borders, so that no press falls through one. */
 .cell { display: block; width: 100%; height: 100%; min-width: 0; min-height: 0; padding: 0; border: 1px solid transparent; border-radius: 4px; background: #ffffff12 padding-box; color: inherit; outline-color: #fff; outline-offset: -2px }

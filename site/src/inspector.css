@@ -1,11 +1,12 @@
-.inspector { display: flex; flex-direction: column; gap: 10px; outline: none }
+.inspector { display: flex; flex-direction: column; gap: 10px; outline: none; overflow-wrap: anywhere }
 header { display: flex; align-items: center; gap: 6px }
+header button { flex: none }
 h2 { flex: 1; margin: 0; font-size: 1.05rem }
 p { margin: 6px 0 0; font-size: 0.9rem }
 
-.name { display: grid; grid-template-columns: 4.6rem minmax(0, 1fr); align-items: center; gap: 8px }
+.name { display: grid; grid-template-columns: auto minmax(0, 1fr); align-items: center; gap: 8px }
 .name > * { grid-column: auto }
-.name input { width: 100%; min-width: 0; height: 2rem; min-height: 0 }
+.name input { width: 100%; min-width: 0 }
 
 .voices { display: grid; grid-template-columns: repeat(4, 1fr); gap: 5px }
 .voices [aria-pressed="true"] { background: currentColor }

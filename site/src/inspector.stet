@@ -107,7 +107,7 @@ view JunctionSettings(id: Id, node: Node) {
       if link.touches(id) {
         <li>
           <button class="link" on.click={workshop.select(:nerve(nerve_id))}>
-            {workshop.plan.name_of(link)}
+            <NerveName link={link}/>
           </button>
         </li>
       }
@@ -134,6 +134,15 @@ view NameField(name: Str) {
   </label>
 }
 
+// Each name is set apart, or two that run from right to left would swap sides of the arrow.
+view NerveName(link: Link) {
+  <span>
+    <bdi>{workshop.plan.nodes.get(link.from)?.name else ""}</bdi>
+    " {link.arrow()} "
+    <bdi>{workshop.plan.nodes.get(link.to)?.name else ""}</bdi>
+  </span>
+}
+
 view NerveSettings(id: Id, link: Link) {
   fn set_link(changed: Link) {
     workshop.preview_link(id, changed)
@@ -141,7 +150,7 @@ view NerveSettings(id: Id, link: Link) {
   }
 
   <header>
-    <h2>{workshop.plan.name_of(link)}</h2>
+    <h2><NerveName link={link}/></h2>
     <button class="small" on.click={player.pinch(id, link.crossing / 2)}>"Pinch it"</button>
     <Remove/>
   </header>

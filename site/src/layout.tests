@@ -1,7 +1,7 @@
 // Where things are on screens of different shapes.
 import test_tabs { BoundingBox, BrowserTab, css, open_blank_tab, open_tab }
 import ./anatomy { Part }
-import ./helpers { Ear, paused_on }
+import ./helpers { Ear, paused_on, pick, rename }
 import ./speaker { Speaker }
 
 with test_tabs, Speaker = Ear {}
@@ -162,4 +162,51 @@ test "on any screen, the signs say just what's out of view, as the grid grows, s
     tab.click(button)
     expect_true_signs(tab)
   }
+}
+
+fn expect_within(tab: BrowserTab, inner: Str, outer: Str) {
+  (boxes, frame) = (tab.bounding_boxes(css(inner)), tab.bounding_box(css(outer)))
+  expect not boxes.is_empty()
+  for box in boxes {
+    expect frame.x - 1.0 <= box.x and box.x + box.width <= frame.x + frame.width + 1.0
+    expect frame.y - 1.0 <= box.y and box.y + box.height <= frame.y + frame.height + 1.0
+  }
+
+  expect not tab.overflows_horizontally(css("html"))
+}
+
+test "the longest names fit on a phone, in Tune, the grid and Draw's hint" {
+  set_time_limit(120s)
+  (width, height) = each((320, 640), (390, 800), (640, 360), (844, 390))
+  letter = each("W", "🥁")
+  (first, second) = (letter.repeat(20), letter.repeat(19) + "M")
+  tab = open_phone(width, height)
+  tab.press(",")
+  for (was, name) in [("Left shoulder", first), ("Heart", second)] {
+    pick(tab, was)
+    rename(tab, name)
+  }
+
+  for button in ["Record", "Tap it"] { tab.press_in(button, "enter") }
+  expect_within(tab, ".inspector :is(h2, button, input, bdi)", ".inspector")
+  expect not tab.overflows_horizontally(css(".inspector h2"))
+  expect_within(tab, "[role=rowheader]", ".scroller")
+  expect not tab.overflows_horizontally(css("[role=rowheader]"))
+  tab.press_in("{first} → {second}", "enter")
+  expect_within(tab, ".inspector :is(button, bdi)", ".inspector")
+  tab.press("2")
+  tab.press_in(css(".junction[aria-label='{second}']"), "enter")
+  expect_within(tab, ".advice span", ".advice")
+}
+
+test "a nerve's arrow points away from its start, even between names that run from right to left" {
+  tab = open_tab("/")
+  for (was, name) in [("Left shoulder", "כתף"), ("Heart", "לב")] {
+    pick(tab, was)
+    rename(tab, name)
+  }
+
+  tab.click("כתף → לב")
+  expect tab.bounding_box(css("h2 bdi", text: "כתף")).x
+    < tab.bounding_box(css("h2 bdi", text: "לב")).x
 }

@@ -12,11 +12,8 @@ fn advice() -> Text {
     :tap if workshop.plan.has_twitches() and not player.show.is_twitching =>
       "This body can play by itself. Switch on Twitching, or tap along."
     :tap => "Tap a finger, a toe or any junction, or press its letter. Hold for a roll."
-    :draw => if workshop.anchor is some(id) {
-      "From {workshop.plan.nodes[id].name}: end on another junction, or anywhere for a new one."
-    } else {
+    :draw =>
       "Drag from one junction to another to grow a nerve. Start or end anywhere for a new junction."
-    }
     :tune => "Pick a junction or a nerve to tune it. Drag to move or bend it."
   }
 }
@@ -35,7 +32,17 @@ pub view Toolbar() {
         </button>
       }
     </div>
-    <p class="advice" role="status">{advice()}</p>
+    <p class="advice" role="status">
+      if workshop.tool == :draw and workshop.anchor is some(id) {
+        <span>
+          "From "
+          <bdi>{workshop.plan.nodes[id].name}</bdi>
+          ": end on another junction, or anywhere for a new one."
+        </span>
+      } else {
+        {advice()}
+      }
+    </p>
     <div class="history">
       <button
         class="icon"

@@ -55,6 +55,10 @@ pub Link is Json
 
 pub fn Link.touches(self, node: Id) -> Bool { @from == node or @to == node }
 
+pub fn Link.arrow(self) -> Str {
+  if @is_two_way { "↔" } else { "→" }
+}
+
 pub fn Link.reversed(self) -> Link { Link { ..self, from: @to, to: @from, bend: -@bend } }
 
 pub fn Link.runs_against(self, other: Link) -> Bool { @from == other.to and @to == other.from }
@@ -221,5 +225,5 @@ pub fn Wiring.keeps_link(self, next: Wiring, id: Id) -> Bool {
 pub fn Wiring.has_twitches(self) -> Bool { @nodes.any((_, node) => node.twitch > 0) }
 
 pub fn Wiring.name_of(self, link: Link) -> Text {
-  "{@nodes[link.from].name} {if link.is_two_way { "↔" } else { "→" }} {@nodes[link.to].name}"
+  "{@nodes[link.from].name} {link.arrow()} {@nodes[link.to].name}"
 }
