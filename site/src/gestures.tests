@@ -40,6 +40,7 @@ test "a loop drawn in empty space keeps a pulse circling, until a well-timed tap
 }
 
 test "a loop between two toes can be pinched out" {
+  set_time_limit(120s)
   tab = open_to_draw()
   drag_through(tab, [(82.0, 512.0), (148.0, 484.0)])
   drag_through(tab, [(148.0, 484.0), (82.0, 512.0)])

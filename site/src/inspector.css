@@ -4,9 +4,13 @@ header button { flex: none }
 h2 { flex: 1; margin: 0; font-size: 1.05rem }
 p { margin: 6px 0 0; font-size: 0.9rem }
 
-.name { display: grid; grid-template-columns: auto minmax(0, 1fr); align-items: center; gap: 8px }
-.name > * { grid-column: auto }
-.name input { width: 100%; min-width: 0 }
+.naming { position: relative }
+.naming label { display: grid; grid-template-columns: auto minmax(0, 1fr); align-items: center; gap: 8px }
+.naming label > * { grid-column: auto }
+.naming input { width: 100%; min-width: 0 }
+
+/* It lies over the heading, so that nothing moves under a press that takes it away. */
+.complaint { position: absolute; inset: auto 0 calc(100% + 6px); z-index: 2; margin: 0; padding: 4px 10px; border-radius: 12px; background: #ffe680; color: var(--ink); line-height: 1.25; pointer-events: none }
 
 .voices { display: grid; grid-template-columns: repeat(4, 1fr); gap: 5px }
 .voices [aria-pressed="true"] { background: currentColor }

@@ -116,22 +116,39 @@ view JunctionSettings(id: Id, node: Node) {
 }
 
 view NameField(name: Str) {
-  <label class="name">
-    <span>"Name"</span>
-    <input
-      dir="auto"
-      autocomplete="off"
-      spellcheck="false"
-      value={workshop.typed_name else name}
-      on.input={workshop.type_name(value)}
-      on.blur={workshop.take_name()}
-      on.keydown={match event.key {
-        "Enter" => workshop.take_name()
-        "Escape" => workshop.abandon_name()
-        else => {}
-      }}
-    />
-  </label>
+  // Why Enter didn't take the name. A phone's keyboard would cover a toast.
+  var complaint: Text? = none
+
+  <div class="naming">
+    <label>
+      <span>"Name"</span>
+      <input
+        dir="auto"
+        autocomplete="off"
+        spellcheck="false"
+        value={workshop.typed_name else name}
+        on.input={
+          @complaint = none
+          workshop.type_name(value)
+        }
+        on.blur={
+          @complaint = none
+          workshop.take_name()
+        }
+        on.keydown={
+          match event.key {
+            "Enter" => if not event.repeat { @complaint = workshop.try_name() }
+            "Escape" => {
+              @complaint = none
+              workshop.abandon_name()
+            }
+            else => {}
+          }
+        }
+      />
+    </label>
+    if @complaint is some(why) { <p class="complaint" role="alert">{why}</p> }
+  </div>
 }
 
 // Each name is set apart, or two that run from right to left would swap sides of the arrow.

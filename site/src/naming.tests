@@ -1,4 +1,4 @@
-import test_tabs { BrowserTab, css, open_blank_tab, open_tab, wait }
+import test_tabs { BrowserTab, css, open_blank_tab, open_tab, role, wait }
 import ./helpers {
   Ear, drag_through, firings, grid, has_fired, hits, mode, nerves_named, paused_on, pick, poke,
   rename, reset_body, shared_address, steps,
@@ -64,16 +64,23 @@ test "case 3: a name that's empty, taken or too long is refused with its reason,
     ("abcdefghijklmnopqrstu", "A name can't have more than 20 characters."),
   ] {
     rename(tab, name)
-    expect tab.is_visible("{why} This one is still Heart.")
+    expect tab.texts(css(".complaint")) == ["{why} This one is still Heart."]
     expect heart_is_called(tab, "Heart") and tune_shows(tab, "Heart") and tab.is_disabled("Undo")
-    wait(6s)
-    expect tab.count(css(".toast")) == 0
   }
 
   for name in ["abcdefghijklmnopqrst", "Большой барабан"] {
     rename(tab, name)
-    expect heart_is_called(tab, name) and tab.count(css(".toast")) == 0
+    expect heart_is_called(tab, name) and tab.count(css(".complaint, .toast")) == 0
   }
+}
+
+test "the reason stays until she types again, presses Escape or leaves the field" {
+  tab = tuning_the_heart()
+  rename(tab, "Liver")
+  wait(1m)
+  expect tab.has_text(role(:alert), "Another junction already has that name.")
+  tab.press(each("x", "escape", "tab"))
+  expect tab.count(css(".complaint, .toast")) == 0
 }
 
 test "case 4: typing a name doesn't drum, or run any of the page's keys" {
@@ -199,7 +206,7 @@ test "a rename ends a take, but one that's refused or changes nothing doesn't, a
   pick(tab, "Heart")
   for button in ["Record", "Tap it"] { tab.click(button) }
   rename(tab, " Heart ")
-  expect tab.count(css(".toast")) == 0
+  expect tab.count(css(".complaint, .toast")) == 0
   rename(tab, "Liver")
   expect mode(tab) == "Recording" and tune_shows(tab, "Heart")
   rename(tab, "Kick")

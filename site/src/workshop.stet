@@ -142,19 +142,22 @@ pub fn type_name(take typed: Text) { @typed_name = typed }
 
 pub fn abandon_name() { @typed_name = none }
 
-// A field that goes away never says that it has been left, so picking anything else calls this too.
-pub fn take_name() {
-  typed = @typed_name.take() else return
-  :junction(id) = @selection else return
+// Renames the junction to what has been typed. If that's refused, it returns why.
+pub fn try_name() -> Text? {
+  typed = try @typed_name.take()
+  :junction(id) = @selection else return none
   var next = @plan
   next.rename_node(id, naming.tidy(typed)) catch refusal {
-    return toasts.show(
-      "{naming.reason(refusal)} This one is still {@plan.nodes[id].name}.",
-      kind: :warning,
-    )
+    return "{naming.reason(refusal)} This one is still {@plan.nodes[id].name}."
   }
 
   if next != @plan { change(next) }
+  none
+}
+
+// A field that goes away never says that it has been left, so picking anything else calls this too.
+pub fn take_name() {
+  if try_name() is some(why) { toasts.show(why, kind: :warning) }
 }
 
 fn change_habit(take next: Habit) {
