@@ -9,6 +9,11 @@ p { margin: 6px 0 0; font-size: 0.9rem }
 .naming label > * { grid-column: auto }
 .naming input { width: 100%; min-width: 0 }
 
+/* On an upright phone, the body stays in view, and the browser mustn't scroll the field under it. */
+@media (width < 600px) and (height >= 640px) {
+  .naming input { scroll-margin-top: calc(80vw + 10rem) }
+}
+
 /* It lies over the heading, so that nothing moves under a press that takes it away. */
 .complaint { position: absolute; inset: auto 0 calc(100% + 6px); z-index: 2; margin: 0; padding: 4px 10px; border-radius: 12px; background: #ffe680; color: var(--ink); line-height: 1.25; pointer-events: none }
 

@@ -210,3 +210,12 @@ test "a nerve's arrow points away from its start, even between names that run fr
   expect tab.bounding_box(css("h2 bdi", text: "כתף")).x
     < tab.bounding_box(css("h2 bdi", text: "לב")).x
 }
+
+test "on an upright phone, the Name field comes into view below the body" {
+  (width, height) = each((360, 740), (390, 800))
+  tab = open_phone(width, height)
+  pick(tab, "Heart")
+  tab.type("Name", "Kick")
+  field = tab.bounding_box("Name")
+  expect is_in_view(field, width, height) and not field.overlaps(tab.bounding_box(css(".theater")))
+}
