@@ -43,9 +43,12 @@ var listener = shortcuts.Listener()
 
 pub fn down(event: KeyEvent) {
   // Typing a name never drums, and never runs one of the page's keys.
-  claim if event.in_text_field { player.press never called and run never called }
+  claim if event.in_text_field { obey never called }
 
-  if event.in_text_field { return }
+  if not event.in_text_field { obey(event) }
+}
+
+fn obey(event: KeyEvent) {
   if event.key == "Delete" { return run(:remove, event) }
   if @listener.press(event, commands) is some(order) { return run(order, event) }
   if event.ctrl or event.meta or event.alt { return }
