@@ -27,3 +27,6 @@
   --input: light-dark(black, #9485bd);
   --muted-foreground: light-dark(black, #c4b9e0);
 }
+
+/* A toast may have a junction's name in it, which can be wider than a phone. */
+.toast { overflow-wrap: anywhere }

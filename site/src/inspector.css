@@ -1,4 +1,5 @@
-.inspector { display: flex; flex-direction: column; gap: 10px; outline: none; overflow-wrap: anywhere }
+.inspector { display: flex; flex-direction: column; gap: 10px; outline: none }
+h2, li, .complaint { overflow-wrap: anywhere }
 header { display: flex; align-items: center; gap: 6px }
 header button { flex: none }
 h2 { flex: 1; margin: 0; font-size: 1.05rem }

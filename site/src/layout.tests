@@ -175,7 +175,7 @@ fn expect_within(tab: BrowserTab, inner: Str, outer: Str) {
   expect not tab.overflows_horizontally(css("html"))
 }
 
-test "the longest names fit on a phone, in Tune, the grid and Draw's hint" {
+test "the longest names fit on a phone, in Tune, a refusal, the grid and Draw's hint" {
   set_time_limit(120s)
   (width, height) = each((320, 640), (390, 800), (640, 360), (844, 390))
   letter = each("W", "🥁")
@@ -187,6 +187,11 @@ test "the longest names fit on a phone, in Tune, the grid and Draw's hint" {
     rename(tab, name)
   }
 
+  rename(tab, "")
+  expect not tab.overflows_horizontally(css(".complaint"))
+  tab.type("Name", "")
+  tab.press("tab")
+  expect not tab.overflows_horizontally(css(".toast"))
   for button in ["Record", "Tap it"] { tab.press_in(button, "enter") }
   expect_within(tab, ".inspector :is(h2, button, input, bdi)", ".inspector")
   expect not tab.overflows_horizontally(css(".inspector h2"))
