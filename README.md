@@ -120,9 +120,12 @@ Where the owner didn't say:
 
 - A renamed junction is still the same junction. It keeps its pulses, its rest, its roll and its row
   of the habit, and so it does when Undo, Redo, Reset or another tab changes its name. One that's only
-  been given a removed junction's name is still another junction.
+  been given a removed junction's name is still another junction. Two gifts' junctions that both
+  began as "Junction 18" count as one, whatever they're called now.
 - Capitals count, so "liver" isn't "Liver". A name with nothing to see in it counts as empty.
 - A drawn junction whose number is taken gets the next one that's free.
+- After Enter, the reason for a refusal is beside the field. If you've left the field, it's in a toast.
+- A long name wraps wherever it's shown, but scrolls in the field. Tune's heading has all of it.
 - The focus stays in the field after Enter or Escape, so that a slip can't drum or remove anything.
   While it's there, Ctrl+Z undoes only typing.
 - A rename is an edit, so it ends a take. One that's refused, or changes nothing, doesn't.
@@ -175,6 +178,15 @@ for every wiring and any taps:
   does reset when you agree, and the question's words, are only tested.
 - **A link replaces the Gift body only if you agree.** Telling whether there's one to replace is only
   tested.
+- **Neither renaming nor drawing gives two junctions the same name.** A link that was written by hand
+  may come with two that are the same, and opens as it did.
+- **A new name is taken just when it has 1 to 20 characters and no other junction has it,** and never
+  by a finger, a toe or the brain. A refused one changes nothing. Dropping its spaces and joining its
+  accents beforehand is only tested.
+- **A rename changes nothing but that junction's name, and it's still the same junction,** so the
+  rules above keep its pulses, rests and taps.
+- **A key that's pressed in a text field never gets to the page's drumming or its commands.** That the
+  Name field counts as one is only tested.
 - **No nerve dangles,** and a body can't lose a finger, a toe or its brain. A body that's read from
   storage or a link is checked for that at run time, and for a habit that taps a missing junction.
 
@@ -188,8 +200,8 @@ for every wiring and any taps:
   it for the right thing is only tested.
 - A sound that's still ringing when the speaker falls asleep is cut off, and one from the last 40
   milliseconds is lost. The line about no sound comes with the next tick.
-- The proof about sound ends at the `Speaker` port. It and those about Reset and links rely on
-  Stet's experimental model of pages.
+- The proof about sound ends at the `Speaker` port. It and those about Reset, links and typing rely
+  on Stet's experimental model of pages.
 
 ## What's only tested
 
@@ -203,14 +215,16 @@ for every wiring and any taps:
   has listened to them yet.
 - That a loop keeps circling until a well-timed tap cancels it, and the forecast of that.
 - When a roll starts and stops, and the counts of collisions and dropped pulses. model.tests compares
-  those, every firing and the habit with a plain model, through random taps, pinches, edits, takes,
-  hushes and new starts.
+  those, every firing and the habit with a plain model, through random taps, pinches, edits, renames,
+  takes, hushes and new starts.
 - The two thirds of a tick, that a late tap's roll moves with it, and that a roll can start a habit
   that's waiting.
-- That a take is one step to undo, and that the fullest body with a random habit takes less than two
-  thirds of the longest link.
+- That a take is one step to undo, and that the fullest body with a random habit and the longest names
+  takes less than two thirds of the longest link.
 - The picture, the chart, the grid and its signs. The lit edges that stand in for those have no test,
   and were only looked at by forcing them on in Chromium.
+- The Name field: Enter, Escape, leaving it, its reasons, and where the new name shows. No real
+  phone's keyboard has been tried.
 - Drawing, the tuning controls, Undo, saving, two tabs at once, links, the lessons and the phone's
   layout.
 
@@ -245,6 +259,7 @@ for every wiring and any taps:
 - A body has at most 160 junctions and 160 nerves.
 - A phone on its side has the controls beside the body, if it's at least 640 pixels wide. The other
   bodies, the grid, the chart and Tune's settings are below, as are the controls on a smaller phone.
+- On a phone that's less than 370 pixels wide, the tools have no icons.
 - On a laptop, the column beside the body scrolls, and in Tune the chart goes below the settings.
 - The music waits while its tab is hidden.
 - A link opens as the Gift body. If that would replace an earlier gift, or your changes to this one,
@@ -262,6 +277,7 @@ It's all in site/src. These files have no vars or views:
 | synth | The drum sounds |
 | bodies, tour, grooves, sketch, lesson | The bodies that come with the page, and the things to try |
 | point, curve, target, drawing, reaction | Geometry, and the face's mood |
+| naming | Tidying a name that's typed, and the reasons for refusing one |
 
 The state is in player, speaker, workshop, gestures, keys, library, sharing and progress. The other
 files are views.
