@@ -134,7 +134,7 @@ Where the owner didn't say:
 ## The rules, and what's proved
 
 A tick is a sixteenth note. A nerve is a row of stretches, each drawn as a dash. These are proved
-for every wiring and any taps:
+for every wiring and any taps, within the limits that follow the list:
 
 - **Pulses advance in whole ticks.** Each tick that's played moves the whole body on by exactly one.
   A pulse moves to the next stretch unless that's resting or it meets another. No pulse appears
@@ -151,8 +151,8 @@ for every wiring and any taps:
 - **Each waiting tap arrives exactly once,** in the tick that it's due, unless its junction is
   removed or replaced, or the body is hushed first. So does each beat of a roll or a twitch.
 - **While the habit repeats, each of its taps arrives exactly once in each pass,** in its slot and at
-  that very junction. One that has just been recorded arrives live in its place. An edit ends
-  recording, doesn't stop Repeat, and keeps the slot, wrapped round to fit.
+  that very junction. A tap that you're recording arrives once, and isn't also repeated in that tick.
+  An edit ends recording, but Repeat carries on from the same slot, wrapped round to fit.
 - **While the habit is going, a twitch of every 1, 2, 4, 8 or 16 ticks falls on slot 1 of each pass,**
   however the two were started. Repeat, Record and a first tap begin in the twitches' place in their
   bar, or at slot 1 if the body isn't twitching.
@@ -171,37 +171,45 @@ for every wiring and any taps:
   speaker that's awake is asked once for each of those. One that isn't awake is asked for none, and
   the tick is noted as missed. Its only other sound is the preview in Tune.
 - **An edit leaves the other nerves' pulses and rests as they were,** and a pinch changes only one
-  stretch's rest. What tuning does to the nerve itself is proved too, and is under Choices below.
-- **The body doesn't count as idle** while a tap is waiting, a pulse is on its way or being held, or
-  anything is resting, rolling, twitching or repeating.
+  stretch's rest. Which pulses and rests a tuned nerve keeps is proved too, and is under Choices below.
+- **The body asks for more ticks** for as long as a tap is waiting, a pulse is on its way or being
+  held, or anything is resting, rolling, twitching or repeating. That the clock gives them, and on
+  time, is only tested.
 - **Reset takes your changes only if you agree,** and only from the body that it asked about. That it
   does reset when you agree, and the question's words, are only tested.
 - **A link replaces the Gift body only if you agree.** Telling whether there's one to replace is only
   tested.
-- **Neither renaming nor drawing gives two junctions the same name.** A link that was written by hand
-  may come with two that are the same, and opens as it did.
+- **Neither renaming nor drawing gives two junctions the same name,** character for character. Two
+  may still look alike, as with a doubled space. A link that was written by hand may come with two
+  that are the same, and opens anyway.
 - **A new name is taken just when it has 1 to 20 characters and no other junction has it,** and never
   by a finger, a toe or the brain. A refused one changes nothing. Dropping its spaces and joining its
   accents beforehand is only tested.
-- **A rename changes nothing but that junction's name, and it's still the same junction,** so the
-  rules above keep its pulses, rests and taps.
-- **A key that's pressed in a text field never gets to the page's drumming or its commands.** That the
-  Name field counts as one is only tested.
+- **A rename changes nothing in the wiring but that junction's name.** It's still the same junction,
+  so it keeps its pulses, rests and taps.
+- **A key that's pressed in a text field never drums or runs a command.** That the Name field counts
+  as one is only tested. It isn't proved to stay while you type, and if a change in another tab takes
+  it away, your next keys do drum.
 - **No nerve dangles,** and a body can't lose a finger, a toe or its brain. A body that's read from
   storage or a link is checked for that at run time, and for a habit that taps a missing junction.
 
 ### Where the proofs stop
 
+- The proofs take two junctions to be the same one if they were given the same number when they were
+  made, and began with the same name. Two gifts can each have such a "Junction 18". When Undo swaps
+  those gifts, one junction gets the other's pulses and rest, whatever they're called now.
+- A tap that arrives isn't always heard, since a resting junction drops it. So a habit's tap just
+  before a twitch on the same junction can silence that twitch.
 - The rule about a window is proved from when the junction's Needs, Within or Rests for last changed.
   Changing one of those makes it forget the pulses that it held.
 - The rule about a pass is proved for one in which the habit isn't edited or started again. Across
   those, it's proved of each tick that it plays just the taps in its slot.
-- The rules are proved of `Performance`, which the page plays. That each key, button and gesture asks
-  it for the right thing is only tested.
+- The rules are proved of the body and the changes that can be made to it. That each key, button,
+  field and gesture makes the right change is only tested, and so are saving and Undo.
 - A sound that's still ringing when the speaker falls asleep is cut off, and one from the last 40
   milliseconds is lost. The line about no sound comes with the next tick.
-- The proof about sound ends at the `Speaker` port. It and those about Reset, links and typing rely
-  on Stet's experimental model of pages.
+- The proof about sound ends where the page asks the speaker to play, and doesn't say that a sound is
+  heard on time. It and those about Reset, links and typing rely on Stet's experimental model of pages.
 
 ## What's only tested
 
