@@ -135,16 +135,14 @@ view NameField(name: Str) {
           @complaint = none
           workshop.take_name()
         }
-        on.keydown={
-          match event.key {
-            "Enter" => if not event.repeat { @complaint = workshop.try_name() }
-            "Escape" => {
-              @complaint = none
-              workshop.abandon_name()
-            }
-            else => {}
+        on.keydown={match event.key {
+          "Enter" => if not event.repeat { @complaint = workshop.try_name() }
+          "Escape" => {
+            @complaint = none
+            workshop.abandon_name()
           }
-        }
+          else => {}
+        }}
       />
     </label>
     if @complaint is some(why) { <p class="complaint" role="alert">{why}</p> }
