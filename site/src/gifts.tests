@@ -1,0 +1,74 @@
+// Getting back a gift that a link has replaced.
+import test_tabs { BrowserTab, css, open_tab, wait }
+import ./helpers { Ear, pick, poke, rename, shared_address }
+import ./speaker { Speaker }
+
+with test_tabs, Speaker = Ear {}
+
+fn open_link(tab: BrowserTab, address: Str) {
+  tab.visit(address)
+  wait(100ms)
+}
+
+// Makes a gift with a junction called "Mine", and lets a link to `body` replace it. Returns that
+// link.
+fn replace_mine(tab: BrowserTab, body: Str) -> Text {
+  tab.click(body)
+  address = shared_address(tab)
+  for button in ["Blank", "Draw"] { tab.click(button) }
+  for y in [400.0, 600.0] {
+    poke(tab, 500.0, y)
+    tab.press("escape")
+  }
+
+  tab.click("Tune")
+  rename(tab, "Mine")
+  open_link(tab, shared_address(tab))
+  open_link(tab, address)
+  tab.click("Replace it")
+  address
+}
+
+fn shows_mine(tab: BrowserTab) -> Bool {
+  tab.count(css(".junction")) == 19 and tab.count(css(".junction[aria-label=Mine]")) == 1
+}
+
+fn undo_all(tab: BrowserTab) {
+  while tab.is_enabled("Undo") { tab.press("ctrl+z") }
+}
+
+test "case 1: Undo reaches a replaced gift after 250 edits, and Redo the last of those" {
+  set_time_limit(10m)
+  tab = open_tab("/")
+  _ = replace_mine(tab, "Twinge")
+  pick(tab, "Heart")
+  for press in 0..250 {
+    tab.press(if press % 2 == 0 { "shift+right" } else { "shift+left" })
+  }
+
+  undo_all(tab)
+  expect shows_mine(tab) and tab.is_visible("120 bpm")
+  while tab.is_enabled("Redo") { tab.press("ctrl+shift+z") }
+  expect tab.count(css(".junction")) == 43 and tab.is_visible("124 bpm")
+  expect tab.attribute(css(".junction[aria-label=Heart]"), "transform") == "translate(500 402)"
+}
+
+test "case 2: the same link again asks nothing, and one Undo still brings back the replaced gift" {
+  set_time_limit(120s)
+  tab = open_tab("/")
+  open_link(tab, replace_mine(tab, "Twinge"))
+  expect not tab.is_visible("Replace it") and tab.is_enabled("Undo")
+  tab.click("Undo")
+  expect shows_mine(tab)
+}
+
+test "a link that takes an empty gift's place without asking doesn't lose the one before that" {
+  set_time_limit(120s)
+  tab = open_tab("/")
+  twinge = shared_address(tab)
+  _ = replace_mine(tab, "Blank")
+  open_link(tab, twinge)
+  expect not tab.is_visible("Replace it") and tab.count(css(".junction")) == 43
+  undo_all(tab)
+  expect shows_mine(tab)
+}
