@@ -1,6 +1,7 @@
 // Getting back a gift that a link has replaced.
+import random
 import test_tabs { BrowserTab, css, open_tab, wait }
-import ./helpers { Ear, pick, poke, rename, shared_address }
+import ./helpers { Ear, draw_by_keys, pick, poke, rename, shared_address }
 import ./speaker { Speaker }
 
 with test_tabs, Speaker = Ear {}
@@ -71,4 +72,70 @@ test "a link that takes an empty gift's place without asking doesn't lose the on
   expect not tab.is_visible("Replace it") and tab.count(css(".junction")) == 43
   undo_all(tab)
   expect shows_mine(tab)
+}
+
+// What can happen while she stays on the Gift, and no other tab changes it.
+type Happening =
+  | many_edits
+  | one_edit
+  | recording
+  | tempo
+  | undoing
+  | redoing
+  | same_body
+  | same_link
+  | declined_link
+  | damaged_link
+  | other_body_elsewhere
+
+fn let_happen(tab: BrowserTab, happening: Happening, other_link: Str) {
+  match happening {
+    :many_edits => {
+      draw_by_keys(tab, "Left thumb", "Right thumb")
+      tab.click("Tune")
+      for press in 0..200 { tab.press(["shift+down", "shift+up"][press % 2]) }
+    }
+    :one_edit => draw_by_keys(tab, "Left thumb", "Brain")
+    :recording => for key in ["8", "f", "0"] { tab.press(key) }
+    :tempo => {
+      // The slider is no step, so on her own gift it would change what Undo is to bring back.
+      if not tab.is_visible("Mine") { tab.type("Tempo", "77") }
+    }
+    :undoing => for _ in 0..3 { tab.press("ctrl+z") }
+    :redoing => tab.press("ctrl+shift+z")
+    :same_body => tab.click("Gift")
+    :same_link => open_link(tab, shared_address(tab))
+    :declined_link => {
+      open_link(tab, other_link)
+      tab.click("Keep mine")
+    }
+    :damaged_link => open_link(tab, "/#body=nonsense")
+    :other_body_elsewhere => {
+      other = open_tab("/")
+      other.click("Blank")
+      other.type("Tempo", "66")
+      other.close()
+    }
+  }
+}
+
+test "whatever happens while she stays on the Gift, Undo brings back all of the replaced one" {
+  set_time_limit(10m)
+  seed = each(1, 2)
+  var dice = random.new(seed)
+  var happenings = List.filled_by(Happening.all.size, at => Happening.all[at])
+  dice.shuffle(edit happenings)
+  tab = open_tab("/")
+  other_link = shared_address(tab)
+  tab.click("Blank")
+  tab.type("Tempo", "99")
+  _ = replace_mine(tab, "Blank")
+  tab.click("Undo")
+  mine = shared_address(tab)
+
+  // She goes on with the new gift, or with the one that she has brought back.
+  if seed == 1 { tab.click("Redo") }
+  for happening in happenings { let_happen(tab, happening, other_link) }
+  undo_all(tab)
+  expect shared_address(tab) == mine
 }
