@@ -43,6 +43,24 @@ changes are kept in the browser, and **Share** puts a body in a link. The Keys t
 - **Circling is a forecast of 128 ticks.** The page says that a pulse is circling if, left alone,
   there would still be one by then. So a chain that takes that long counts as a loop, in the lessons too.
 
+## Gifts and Undo
+
+- **A link opens as the Gift body.** If that would replace an earlier gift, or your changes to this
+  one, the page asks first.
+- **Undo reaches the replaced gift however many edits follow.** Other steps older than the last 200
+  go, so the Undo that brings it back takes those back too.
+- **A link to just the gift that's on the stage keeps Undo as it is.**
+- **Undo is forgotten, and the replaced gift with it,** when you choose another body, reload or leave
+  the page, or agree to a further link, or when another tab changes this body, even just its tempo.
+
+Where the owner didn't say:
+
+- A gift that's just like Blank is replaced without a question. If it's on the stage, that's one more
+  step, and Undo still reaches a gift that it had replaced.
+- A link that opens while another body is on the stage counts as choosing the Gift.
+- A link whose address differs from the tab's before the `#` counts as a reload, since the browser
+  loads the page afresh for it.
+
 ## The habit
 
 Each body has a habit: a loop of taps, empty at first, with one slot for each tick.
@@ -262,16 +280,12 @@ for every wiring and any taps, within the limits that follow the list:
 - In Draw, pressing on an empty place makes a junction at once. It stays if the drag is given up.
 - The keyboard pinches only a nerve's middle stretch, with Pinch it, and rolls only on fingers and toes.
 - The tempo's slider isn't a step to undo, but undoing **Reset** or a gift brings the tempo back.
-- Undo is forgotten when you choose another body, open a link or reload, or when another tab changes
-  this body.
 - A body has at most 160 junctions and 160 nerves.
 - A phone on its side has the controls beside the body, if it's at least 640 pixels wide. The other
   bodies, the grid, the chart and Tune's settings are below, as are the controls on a smaller phone.
 - On a phone that's less than 370 pixels wide, the tools have no icons.
 - On a laptop, the column beside the body scrolls, and in Tune the chart goes below the settings.
 - The music waits while its tab is hidden.
-- A link opens as the Gift body. If that would replace an earlier gift, or your changes to this one,
-  the page asks first. Undo then brings it back, until you leave that body or the page.
 
 ## The code
 

@@ -1,7 +1,7 @@
 // Getting back a gift that a link has replaced.
 import random
 import test_tabs { BrowserTab, css, open_tab, wait }
-import ./helpers { Ear, draw_by_keys, pick, poke, rename, shared_address }
+import ./helpers { Ear, draw_by_keys, grid, mode, pick, poke, rename, shared_address }
 import ./speaker { Speaker }
 
 with test_tabs, Speaker = Ear {}
@@ -72,6 +72,39 @@ test "a link that takes an empty gift's place without asking doesn't lose the on
   expect not tab.is_visible("Replace it") and tab.count(css(".junction")) == 43
   undo_all(tab)
   expect shows_mine(tab)
+}
+
+test "a link to the gift on the stage stops it, and keeps a take, Undo and Redo" {
+  set_time_limit(120s)
+  tab = open_tab("/")
+  address = replace_mine(tab, "Twinge")
+  for key in ["8", "f"] { tab.press(key) }
+  open_link(tab, shared_address(tab))
+  expect mode(tab) == "Stopped" and grid(tab) == ["Left big toe: 1"]
+  tab.click("Undo")
+  open_link(tab, address)
+  expect grid(tab).is_empty() and tab.count(css(".junction")) == 43
+  tab.click("Redo")
+  expect grid(tab) == ["Left big toe: 1"]
+}
+
+test "the replaced gift is forgotten at another body, a reload, a further link or another tab" {
+  set_time_limit(240s)
+  tab = open_tab("/")
+  address = replace_mine(tab, "Twinge")
+  match each(0..4) {
+    0 => for body in ["Blank", "Gift"] { tab.click(body) }
+    1 => tab.reload()
+    2 => {
+      tab.type("Tempo", "77")
+      open_link(tab, address)
+      for button in ["Replace it", "Undo"] { tab.click(button) }
+      expect tab.is_visible("77 bpm")
+    }
+    else => open_tab("/").type("Tempo", "77")
+  }
+
+  expect tab.is_disabled("Undo") and tab.count(css(".junction")) == 43
 }
 
 // What can happen while she stays on the Gift, and no other tab changes it.

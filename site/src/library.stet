@@ -125,7 +125,20 @@ pub fn ask_to_receive(gift: Piece) -> Welcome? {
 
 // There's room for one gift, and Undo brings back the one that this replaces.
 pub fn receive(welcome: Welcome) {
-  open(:gift)
+  was_on_stage = @current == :gift
+  if was_on_stage and not would_replace_gift(welcome.gift) {
+    // She hasn't been asked, so Undo has to stay. The body only stops, as it does for any link.
+    gestures.put_down()
+    workshop.abandon_name()
+    player.load(workshop.piece)
+  } else {
+    open(:gift)
+  }
+
   @last_chosen.set(:gift)
-  if @is_changed { workshop.replace_piece(welcome.gift) } else { player.load(welcome.gift) }
+  if was_on_stage or @is_changed {
+    workshop.replace_piece(welcome.gift, is_gift: true)
+  } else {
+    player.load(welcome.gift)
+  }
 }

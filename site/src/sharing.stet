@@ -41,7 +41,7 @@ pub action share() {
 }
 
 // The code is then taken out of the address, or a reload would undo whatever had been changed
-// since.
+// since. The rest of the address stays just as it is, or the next link would load the page afresh.
 task receive {
   restart on router.fragment()
 
@@ -53,7 +53,7 @@ task receive {
     toasts.show("That link is damaged or cut short, so its body couldn't be opened.", kind: :error)
   }
 
-  router.replace("?")
+  router.replace("#")
 }
 
 pub view ShareDialog() {

@@ -1,10 +1,10 @@
 // Changes to the wiring and the habit, which can all be undone, and the tool and the selection that
 // make them.
-import extra/undo
 import widgets/toasts
 import ./bodies { Piece }
 import ./drawing
 import ./habit { Bars, Habit }
+import ./history { History }
 import ./naming
 import ./player
 import ./point { Point }
@@ -34,8 +34,10 @@ tested claim @typed_name is none or (@tool == :tune and @selection is :junction(
 // tempo, so undoing any other leaves the tempo where she has put it.
 data Version { piece: Piece, edition: Int }
 
+const most_steps = 200
+
 var edition = 0
-var history = undo.History<Version>.new(max_steps: 200)
+var steps = History<Version>.new(most_steps)
 
 // How the piece was before the drag or the slide that's under way.
 var before_preview: Piece? = none
@@ -55,8 +57,8 @@ pub live taps = player.show.looper.habit
 pub live piece = Piece { wiring: @plan, tempo: player.tempo, habit: @taps }
 
 live has_take = @before_take is some(before) and before != @taps
-pub live can_undo = @has_take or @history.can_undo()
-pub live can_redo = not @has_take and @history.can_redo()
+pub live can_undo = @has_take or @steps.can_undo()
+pub live can_redo = not @has_take and @steps.can_redo()
 
 // Ids are used again, so nothing may go on pointing at a part that has gone.
 fn apply(take next: Wiring) {
@@ -105,15 +107,13 @@ fn go_to(take version: Version) {
 
 pub fn commit() {
   before = @before_preview.take() else return
-  if before.wiring != @plan { @history.record(version_of(before)) }
+  if before.wiring != @plan { @steps.record(version_of(before)) }
 }
 
 fn end_take() {
   before = @before_take.take() else return
   player.stop_recording()
-  if before != @taps {
-    @history.record(version_of(Piece { ..@piece, habit: before }))
-  }
+  if before != @taps { @steps.record(version_of(Piece { ..@piece, habit: before })) }
 }
 
 // Whatever is under way becomes a step of its own.
@@ -164,7 +164,7 @@ fn change_habit(take next: Habit) {
   finish()
   if next == @taps { return }
 
-  @history.record(version_of(@piece))
+  @steps.record(version_of(@piece))
   player.set_habit(next)
 }
 
@@ -178,31 +178,33 @@ pub fn set_bars(bars: Bars) { change_habit(@taps.resized(bars)) }
 
 pub fn clear_habit() { change_habit(Habit(@taps.bars)) }
 
-// Replaces the wiring, the tempo and the habit, as one step.
-pub fn replace_piece(take next: Piece) {
+// Replaces the wiring, the tempo and the habit, as one step. If it's for a gift, Undo goes on
+// reaching that however many steps follow.
+pub fn replace_piece(take next: Piece, is_gift: Bool = false) {
   finish()
   if next == @piece { return }
 
-  @history.record(version_of(@piece))
+  if is_gift { @steps.keep_first() }
+  @steps.record(version_of(@piece))
   go_to(Version { piece: next, edition: @edition + 1 })
 }
 
 pub fn undo_step() {
   finish()
   var next = version_of(@piece)
-  if @history.undo(edit next) { go_to(next) }
+  if @steps.undo(edit next) { go_to(next) }
 }
 
 pub fn redo_step() {
   finish()
   var next = version_of(@piece)
-  if @history.redo(edit next) { go_to(next) }
+  if @steps.redo(edit next) { go_to(next) }
 }
 
 // Forgets all about the piece that was being worked on.
 pub fn start_afresh() {
   end_take()
-  @history.clear()
+  @steps = History<Version>.new(most_steps)
   @before_preview = none
   @typed_name = none
   @selection = :nothing
