@@ -1,5 +1,5 @@
 import test_tabs { BrowserTab, css, open_tab, wait }
-import ./helpers { Ear, drag_through, nerves_named, point_to, poke, pulse_count, steps }
+import ./helpers { Ear, drag_through, nerves_named, paused_on, point_to, poke, pulse_count, steps }
 import ./speaker { Speaker }
 
 with test_tabs, Speaker = Ear {}
@@ -110,4 +110,54 @@ test "a second finger doesn't disturb the nerve that the first is drawing" {
   expect tab.count(css("[data-name='Left thumb → Right thumb'] .stretch")) == 8
   tab.click("Undo")
   expect tab.is_disabled("Undo")
+}
+
+type Pointer = mouse | finger
+
+fn drag_by(tab: BrowserTab, pointer: Pointer, points: [(F64, F64)]) {
+  if pointer == :mouse { return drag_through(tab, points) }
+
+  tab.finger_down(css(".stage"), points[0].0, points[0].1)
+  for (x, y) in points[1..] { tab.finger_move(css(".stage"), x, y) }
+  tab.finger_up()
+}
+
+fn has_just(tab: BrowserTab, nerve: Str) -> Bool {
+  tab.count(css(".nerve")) == 1 and nerves_named(tab, nerve) == 1
+}
+
+const toe = (232.0, 502.0)
+const brain = (500.0, 108.0)
+const chest = (500.0, 402.0)
+const belly = (500.0, 600.0)
+
+test "case 3: after a click has made a junction, a drag still draws from where she pressed" {
+  set_time_limit(120s)
+  tab = paused_on("Blank")
+  tab.click("Draw")
+  pointer = each(Pointer.mouse, Pointer.finger)
+  (start, finish, nerve) = each(
+    (toe, chest, "Left big toe → Junction 18"),
+    (toe, brain, "Left big toe → Brain"),
+    (belly, brain, "Junction 19 → Brain"),
+    (chest, brain, "Junction 18 → Brain"),
+  )
+  drag_by(tab, pointer, [chest])
+  drag_by(tab, pointer, [start, finish])
+  expect has_just(tab, nerve)
+}
+
+// How much of the picture one of the screen's pixels covers.
+fn pixel_in(tab: BrowserTab) -> F64 {
+  box = tab.bounding_box(css(".stage"))
+  max(1000.0 / box.width, 800.0 / box.height)
+}
+
+test "case 4: on a phone, a second touch that slips 6 pixels still ends the nerve" {
+  tab = open_to_draw()
+  tab.resize(390, 800)
+  nerves = tab.count(css(".nerve"))
+  drag_by(tab, :finger, [chest])
+  drag_by(tab, :finger, [brain, (brain.0 + 6.0 * pixel_in(tab), brain.1)])
+  expect tab.count(css(".nerve")) == nerves + 1 and nerves_named(tab, "Heart → Brain") == 1
 }
