@@ -161,3 +161,49 @@ test "case 4: on a phone, a second touch that slips 6 pixels still ends the nerv
   drag_by(tab, :finger, [brain, (brain.0 + 6.0 * pixel_in(tab), brain.1)])
   expect tab.count(css(".nerve")) == nerves + 1 and nerves_named(tab, "Heart → Brain") == 1
 }
+
+fn back_to_blank(tab: BrowserTab) {
+  while tab.is_enabled("Undo") { tab.press("ctrl+z") }
+}
+
+const thumb = (268.0, 190.0)
+const air = (800.0, 400.0)
+
+fn name_at(tab: BrowserTab, place: (F64, F64)) -> Text {
+  spot = "translate({place.0.to_fixed(0)} {place.1.to_fixed(0)})"
+  tab.name_of(css(".junction[transform='{spot}']"))
+}
+
+test "whatever was picked, a drag joins the place where it began to the place where it ended" {
+  set_time_limit(240s)
+  tab = paused_on("Blank")
+  tab.click("Draw")
+  pointer = each(Pointer.mouse, Pointer.finger)
+  for (start, finish) in [(toe, brain), (toe, air), (belly, brain), (belly, air)] {
+    for picked in [thumb, chest, start, finish] {
+      drag_by(tab, pointer, [picked])
+      drag_by(tab, pointer, [start, finish])
+      expect has_just(tab, "{name_at(tab, start)} → {name_at(tab, finish)}")
+      places = [chest, belly, air].count(place => [picked, start, finish].has(place))
+      expect tab.count(css(".junction")) == 17 + places
+      back_to_blank(tab)
+    }
+  }
+}
+
+test "on any screen, a second touch that slips a few pixels ends the nerve where it's let go" {
+  set_time_limit(240s)
+  tab = paused_on("Blank")
+  tab.click("Draw")
+  (width, height) = each((320, 640), (844, 390), (1280, 800))
+  tab.resize(width, height)
+  for finish in [brain, toe, belly] {
+    for pixels in [3.0, 9.0] {
+      drag_by(tab, :finger, [thumb])
+      drag_by(tab, :finger, [(finish.0 + pixels * pixel_in(tab), finish.1), finish])
+      expect has_just(tab, "Left thumb → {name_at(tab, finish)}")
+      expect tab.count(css(".junction")) == if finish == belly { 18 } else { 17 }
+      back_to_blank(tab)
+    }
+  }
+}
