@@ -39,6 +39,8 @@ changes are kept in the browser, and **Share** puts a body in a link. The Keys t
 - **A junction that takes another's place is new,** whether by Reset, Undo, Redo, a gift or another
   tab, and so are its nerves. Junctions are told apart by the names that they began with. Pulses on
   the old one's nerves are dropped and counted, as with Remove, and the rest of the body carries on.
+- **A drag draws from where you pressed,** whatever was picked before, and from an empty place it starts
+  at a new junction. Clicking one end and then the other works even if the second touch slips a little.
 - **Lowering Takes may end a loop.** A pulse on the part that's cut off is dropped, and counted.
 - **Circling is a forecast of 128 ticks.** The page says that a pulse is circling if, left alone,
   there would still be one by then. So a chain that takes that long counts as a loop, in the lessons too.
@@ -278,6 +280,8 @@ for every wiring and any taps, within the limits that follow the list:
 - A near miss counts as a tap on a finger or a toe, unless it's on the middle of a nerve that's too
   close to those to be tapped otherwise.
 - In Draw, pressing on an empty place makes a junction at once. It stays if the drag is given up.
+  If a start is already picked, a press counts as the second click until it has gone more than 10
+  pixels and left the junction that it was on.
 - The keyboard pinches only a nerve's middle stretch, with Pinch it, and rolls only on fingers and toes.
 - The tempo's slider isn't a step to undo, but undoing **Reset** or a gift brings the tempo back.
 - A body has at most 160 junctions and 160 nerves.

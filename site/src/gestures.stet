@@ -11,10 +11,13 @@ import ./workshop { Ending, Tool }
 // A press that moves less than this is a click.
 const click_slack = 8.0
 
+// The second of two clicks can slip by this many of the screen's pixels.
+const slip_pixels = 10.0
+
 const nudge_length = 20.0
 
-// `was_anchored` tells a second click on a junction, which lets go of it, from the first.
-type Drag = drawing(was_anchored: Bool) | moving(junction: Id) | bending(nerve: Id, from: Bend)
+// A press in Draw is `ending` a nerve whose start was already picked, until it's plainly a drag.
+type Drag = drawing | ending(slack: F64) | moving(junction: Id) | bending(nerve: Id, from: Bend)
 
 // Any number of pointers can drum, but only one at a time can change the wiring.
 data Grip { pointer: Int, drag: Drag, stroke: List<Point> }
@@ -30,11 +33,12 @@ pub var last_pinch: Pinch? = none
 pub var hover: Point? = none
 pub live stroke: List<Point> = @grip?.stroke else []
 
-pub fn begin(pointer: Int, point: Point, at_ms: F64) {
+// One of the screen's pixels covers `pixel_size` of the picture.
+pub fn begin(pointer: Int, point: Point, pixel_size: F64, at_ms: F64) {
   @hover = point
   match workshop.tool {
     :tap => touch(pointer, point, at_ms)
-    :draw => if @grip is none { begin_drawing(pointer, point) }
+    :draw => if @grip is none { begin_drawing(pointer, point, pixel_size) }
     :tune => if @grip is none { begin_tuning(pointer, point) }
   }
 }
@@ -49,7 +53,10 @@ pub fn move(pointer: Int, point: Point, at_ms: F64) {
     match held.drag {
       :moving(junction) => move_junction(junction, point)
       :bending(nerve, from) => bend_nerve(nerve, from, held.stroke[0], point)
-      :drawing(_) => {}
+      :ending(slack) => if has_left(held.stroke[0], point, slack) {
+        draw_from(pointer, held.stroke)
+      }
+      :drawing => {}
     }
   }
 }
@@ -58,7 +65,8 @@ pub fn end(pointer: Int, point: Point) {
   release(pointer)
   held = take_grip(pointer) else return
   match held.drag {
-    :drawing(was_anchored) => end_drawing(held, point, was_anchored)
+    :drawing => if held.has_moved() { end_drawing(held, point) }
+    :ending(_) => end_drawing(held, point)
     :moving(_) | :bending(_, _) => workshop.commit()
   }
 }
@@ -161,21 +169,26 @@ fn release(pointer: Int) {
 }
 
 // A nerve is drawn by dragging from its start to its end, or by clicking one and then the other.
-fn begin_drawing(pointer: Int, point: Point) {
-  @grip = Grip { pointer, drag: :drawing(workshop.anchor is not none), stroke: [point] }
-  if workshop.anchor is none { anchor_at(point) }
+fn begin_drawing(pointer: Int, point: Point, pixel_size: F64) {
+  if workshop.anchor is none { return draw_from(pointer, [point]) }
+  @grip = Grip { pointer, drag: :ending(slip_pixels * pixel_size), stroke: [point] }
 }
 
-fn anchor_at(point: Point) {
-  if target.junction_at(workshop.plan, point) is some(id) {
-    workshop.set_anchor(id)
-  } else {
-    workshop.draw_junction(point)
-  }
+// A pointer that's still on the junction that it pressed has only slipped, however far.
+fn has_left(start: Point, point: Point, slack: F64) -> Bool {
+  junction = target.junction_at(workshop.plan, start)
+  point.distance_to(start) > slack
+    and (junction is none or junction != target.junction_at(workshop.plan, point))
 }
 
-fn end_drawing(held: Grip, point: Point, was_anchored: Bool) {
-  if not was_anchored and not held.has_moved() { return }
+// Starts a nerve where the pointer's path began, whatever was picked before.
+fn draw_from(pointer: Int, take path: List<Point>) {
+  workshop.set_anchor(target.junction_at(workshop.plan, path[0]))
+  if workshop.anchor is none { workshop.draw_junction(path[0]) }
+  @grip = Grip { pointer, drag: :drawing, stroke: path }
+}
+
+fn end_drawing(held: Grip, point: Point) {
   if not point.is_in_picture() { return workshop.set_anchor(none) }
 
   under = target.junction_at(workshop.plan, point)

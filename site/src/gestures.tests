@@ -207,3 +207,20 @@ test "on any screen, a second touch that slips a few pixels ends the nerve where
     }
   }
 }
+
+test "the hint moves to a drag's start once that has left its junction, and not before" {
+  tab = paused_on("Blank")
+  tab.click("Draw")
+  drag_through(tab, [thumb])
+  point_to(tab, toe.0, toe.1)
+  tab.pointer_down()
+  point_to(tab, toe.0 + 40.0, toe.1)
+  expect tab.has_text(css(".advice"), "From Left thumb:")
+  point_to(tab, toe.0 + 60.0, toe.1)
+  expect tab.has_text(css(".advice"), "From Left big toe:")
+
+  // Coming back doesn't make it a click again.
+  point_to(tab, toe.0, toe.1)
+  tab.pointer_up()
+  expect tab.has_text(css(".advice"), "Drag from") and tab.is_disabled("Undo")
+}

@@ -18,12 +18,14 @@ import ./workshop
 const flash_ticks = 8
 
 // The picture is as large as fits in its element, and is in the middle of that.
+fn pixel_size(event: PointerEvent) -> F64 {
+  max(F64(picture_width) / max(event.width, 1.0), F64(picture_height) / max(event.height, 1.0))
+}
+
 fn point_of(event: PointerEvent) -> Point {
-  (width, height) = (F64(picture_width), F64(picture_height))
-  scale = max(width / max(event.width, 1.0), height / max(event.height, 1.0))
   Point {
-    x: width / 2.0 + (event.x - event.width / 2.0) * scale,
-    y: height / 2.0 + (event.y - event.height / 2.0) * scale,
+    x: F64(picture_width) / 2.0 + (event.x - event.width / 2.0) * pixel_size(event),
+    y: F64(picture_height) / 2.0 + (event.y - event.height / 2.0) * pixel_size(event),
   }
 }
 
@@ -34,7 +36,7 @@ pub view Stage() {
     role="group"
     aria-label="The body"
     on.pointerdown={
-      if event.button == 0 { gestures.begin(event.id, point_of(event), event.time_stamp) }
+      if event.button == 0 { gestures.begin(event.id, point_of(event), pixel_size(event), event.time_stamp) }
     }
     on.pointermove={gestures.move(event.id, point_of(event), event.time_stamp)}
     on.pointerup={gestures.end(event.id, point_of(event))}
