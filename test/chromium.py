@@ -85,11 +85,14 @@ class Chromium:
 
 
 class Tab:
-    """The page with empty storage, where `first_script` has run before any of its own code."""
+    """The page, where `first_script` has run before any of its own code.
 
-    def __init__(self, browser, first_script):
+    Its storage is empty, unless it's `beside` another tab, and shares that one's.
+    """
+
+    def __init__(self, browser, first_script="", beside=None):
         self.browser = browser
-        self.profile = browser.call("Target.createBrowserContext")
+        self.profile = beside.profile if beside else browser.call("Target.createBrowserContext")
         target = browser.call("Target.createTarget", url="about:blank", **self.profile)
         self.session = browser.call("Target.attachToTarget", flatten=True, **target)["sessionId"]
         self.call("Page.enable")
@@ -122,6 +125,11 @@ class Tab:
         code = f"Key{key.upper()}"
         self.call("Input.dispatchKeyEvent", type="keyDown", code=code, key=key)
         self.call("Input.dispatchKeyEvent", type="keyUp", code=code, key=released_as or key)
+
+    def type(self, text):
+        for letter in text:
+            self.call("Input.dispatchKeyEvent", type="keyDown", key=letter, text=letter)
+            self.call("Input.dispatchKeyEvent", type="keyUp", key=letter)
 
     def click(self, label):
         box = self.run(f"{labeled(label)}.getBoundingClientRect().toJSON()")
