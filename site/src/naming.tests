@@ -272,3 +272,25 @@ test "a name that's being typed goes with its junction, if another tab removes t
   pick(tab, "Junction 32")
   expect tune_shows(tab, "Junction 32") and not tab.is_visible("Kick")
 }
+
+test "however far she has got with a name, and whatever another tab changes, she goes on typing" {
+  set_time_limit(240s)
+  (tab, other) = (tuning_the_heart(), tuning_the_heart())
+  tab.press_in("Name", "end")
+  for key in each("", "x", "x enter", "x escape").words() { tab.press(key) }
+  so_far = tab.value("Name")
+  match each(0..5) {
+    0 => other.type("Tempo", "90")
+    1 => other.click("Ding")
+    2 => other.click("4 bars")
+    3 => draw_junction(other)
+    else => {
+      pick(other, "Liver")
+      other.click("Remove")
+    }
+  }
+
+  for key in ["k", "8", "enter"] { tab.press(key) }
+  wait(100ms)
+  expect tune_shows(tab, "{so_far}k8") and hits(tab) == 0 and mode(tab) == "Stopped"
+}
