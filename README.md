@@ -6,7 +6,7 @@ cancel on their way to a drumming brain. The page synthesizes all of its own sou
 It's written in Stet, whose pages are experimental. It has only been tried in Chromium.
 
     stet run --watch    # serves it at http://127.0.0.1:8080
-    stet test --scripts # the script in test/ needs Python 3 and Chromium
+    stet test --scripts # the scripts in test/ need Python 3 and Chromium
     stet prove
     stet release        # writes the site to site/dist
 
@@ -131,6 +131,8 @@ Where the owner didn't say:
   why, and the old name stays.
 - **Neither renaming nor drawing ever gives two junctions the same name.**
 - **Typing a name never drums, and never runs one of the page's keys.**
+- **If another tab changes the body, a picked junction stays picked, and you go on typing,** unless
+  that junction has gone.
 - **The new name shows wherever the old one did,** and the longest fits on a phone. The lessons keep
   their words. The junction's place, sound, settings and nerves stay as they were.
 - **A rename is one step to undo.** One that's refused, or changes nothing, is no step.
@@ -149,7 +151,8 @@ Where the owner didn't say:
 - The focus stays in the field after Enter or Escape, so that a slip can't drum or remove anything.
   While it's there, Ctrl+Z undoes only typing.
 - A rename is an edit, so it ends a take. One that's refused, or changes nothing, doesn't.
-- If another tab changes the body while you type a name, you go on typing, unless that junction has gone.
+- Switching tabs leaves the field, so it takes what you've typed so far.
+- If another tab removes the junction, its field goes too, and the keys are the page's again.
 
 ## The rules, and what's proved
 
@@ -208,8 +211,8 @@ for every wiring and any taps, within the limits that follow the list:
 - **A rename changes nothing in the wiring but that junction's name.** It's still the same junction,
   so it keeps its pulses, rests and taps.
 - **A key that's pressed in a text field never drums or runs a command.** That the Name field counts
-  as one is only tested. It isn't proved to stay while you type, and if a change in another tab takes
-  it away, your next keys do drum.
+  as one, and that it stays for as long as its junction does when another tab changes the body, are
+  only tested.
 - **No nerve dangles,** and a body can't lose a finger, a toe or its brain. A body that's read from
   storage or a link is checked for that at run time, and for a habit that taps a missing junction.
 
@@ -251,8 +254,8 @@ for every wiring and any taps, within the limits that follow the list:
   takes less than two thirds of the longest link.
 - The picture, the chart, the grid and its signs. The lit edges that stand in for those have no test,
   and were only looked at by forcing them on in Chromium.
-- The Name field: Enter, Escape, leaving it, its reasons, and where the new name shows. No real
-  phone's keyboard has been tried.
+- The Name field: Enter, Escape, leaving it, its reasons, and where the new name shows.
+  test/two_tabs.py types across a switch between two real tabs. No real phone's keyboard has been tried.
 - Drawing, the tuning controls, Undo, saving, two tabs at once, links, the lessons and the phone's
   layout.
 

@@ -56,8 +56,7 @@ fn follow_other_tab() {
 
   gestures.put_down()
   @kept = saved(@current)
-  workshop.make_way_for(@kept.wiring)
-  player.rewire(@kept.wiring)
+  workshop.follow(@kept.wiring)
   player.set_habit(@kept.habit)
   player.set_tempo(@kept.tempo)
 }

@@ -201,24 +201,26 @@ pub fn redo_step() {
   if @steps.redo(edit next) { go_to(next) }
 }
 
-// Forgets all about the piece that was being worked on.
-pub fn start_afresh() {
+fn forget_steps() {
   end_take()
   @steps = History<Version>.new(most_steps)
   @before_preview = none
+}
+
+// Forgets all about the piece that was being worked on.
+pub fn start_afresh() {
+  forget_steps()
   @typed_name = none
   @selection = :nothing
   @anchor = none
 }
 
-// Starts afresh for another tab's wiring, but keeps a name that's being typed. If its field went
-// away, the rest of her typing would drum.
-pub fn make_way_for(next: Wiring) {
-  (typed, tuned) = (copy @typed_name, @selection)
-  start_afresh()
-  if typed is not none and tuned is :junction(id) and @plan.keeps_node(next, id) {
-    (@typed_name, @selection) = (typed, tuned)
-  }
+// Takes another tab's wiring. A junction that's still there stays picked, since she may be in its
+// Name field, and if that went away, the rest of her typing would drum.
+pub fn follow(take next: Wiring) {
+  forget_steps()
+  if @selection is :nerve(_) { @selection = :nothing }
+  apply(next)
 }
 
 // A slider that goes away while it's held never says that its slide is over.
