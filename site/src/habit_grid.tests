@@ -1,5 +1,5 @@
 // Reading and editing the habit's grid.
-import test_tabs { css }
+import test_tabs { BrowserTab, css, wait }
 import ./helpers {
   Ear, bars, firings, grid, hits, mode, paused_on, playing, record_two_toes, steps, two_toes,
 }
@@ -88,4 +88,26 @@ test "a row goes with its last tap, and the focus stays in the grid" {
   expect grid(tab) == ["Left big toe: 1"] and tab.is_focused("Left big toe, slot 5")
   for key in ["home", "enter"] { tab.press(key) }
   expect tab.is_visible(how_to_begin) and tab.is_focused(css(".taps"))
+}
+
+fn record_two_fingers() -> BrowserTab {
+  tab = paused_on("Blank")
+  tab.click("1 bar")
+  for key in ["8", "q", ".", ".", "w", ".", "8"] { tab.press(key) }
+  expect grid(tab) == ["Left pinky: 1", "Left long finger: 3"]
+  tab
+}
+
+test "case 6: a row's only tap can be moved along, and an empty row isn't saved" {
+  set_time_limit(120s)
+  tab = record_two_fingers()
+  places = tab.bounding_boxes(css("[role=row]"))
+  tab.click("Left pinky, slot 1")
+  wait(1s)
+  expect tab.bounding_boxes(css("[role=row]")) == places
+  tab.click("Left pinky, slot 2")
+  expect grid(tab) == ["Left pinky: 2", "Left long finger: 3"]
+  tab.click("Left pinky, slot 2")
+  tab.reload()
+  expect grid(tab) == ["Left long finger: 3"]
 }
