@@ -111,3 +111,26 @@ test "case 6: a row's only tap can be moved along, and an empty row isn't saved"
   tab.reload()
   expect grid(tab) == ["Left long finger: 3"]
 }
+
+// These switches go through all sixteen ways of filling two slots of two rows.
+test "a switch changes only its own cell, and leaves every row and the focus where they were" {
+  set_time_limit(120s)
+  tab = record_two_fingers()
+  labels = [
+    "Left pinky, slot 1",
+    "Left long finger, slot 3",
+    "Left pinky, slot 3",
+    "Left long finger, slot 1",
+  ]
+  places = tab.bounding_boxes(css(".cell"))
+  by_key = each(false, true)
+  var is_on = [true, true, false, false]
+  for at in [0, 1, 0, 2, 0, 1, 0, 3, 0, 1, 0, 2, 0, 1, 0] {
+    if by_key { tab.press_in(labels[at], "enter") } else { tab.click(labels[at]) }
+    is_on[at] = not is_on[at]
+    expect tab.is_focused(labels[at]) and tab.bounding_boxes(css(".cell")) == places
+    for cell, label in labels {
+      expect tab.attribute(label, "aria-pressed") == "{is_on[cell]}"
+    }
+  }
+}
