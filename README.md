@@ -87,6 +87,9 @@ Each body has a habit: a loop of taps, empty at first, with one slot for each ti
 - **The grid** has a row for each junction that has taps, and any cell can be switched. **Bars** is 1,
   2 or 4. Lengthening repeats what's there, shortening cuts off the end, and play keeps its slot,
   wrapped round to fit. **Clear** removes every tap.
+- **A row that you empty by switching a cell stays in its place,** with the focus on that cell, and its
+  cells still work. It goes at Clear or Reset, when its junction is removed or replaced, or when you
+  leave the body or the page. It isn't saved or shared, and a habit with no taps is still empty.
 - **The grid makes it plain when rows or slots are out of view.**
 - **A take is one step to undo,** if it added anything, and so is a cell, Bars or Clear. Any edit,
   Undo, Redo or change from another tab first ends the take. None stops Repeat.
@@ -116,6 +119,9 @@ Where the owner didn't say:
 - The grid's rows are in the body's order: fingers, toes, the brain, then the rest. Tab stops at one
   cell, the arrows move, and Enter or Space switches it. A long habit scrolls sideways, and the grid
   doesn't scroll by itself to follow the slot that's playing.
+- A row that you've emptied once goes on staying, even if it gets taps and Undo or Bars takes them
+  again. It goes when Undo or Redo crosses a Reset or a gift. Clear is off while the habit has no taps,
+  even if it has empty rows.
 - A line at the grid's foot says "More rows" or "More slots", with an arrow for each way that there's
   more. A browser that lacks CSS's scroll-state queries lights those edges of the grid instead.
 

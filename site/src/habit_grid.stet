@@ -1,4 +1,5 @@
-// The habit's taps, with a row for each junction that has any, and a cell for each slot.
+// The habit's taps, with a row for each junction that has any or that she has emptied, and a cell
+// for each slot.
 import extra/data_table/cells { Cell }
 import ./habit { slots_per_bar }
 import ./performance { ticks_per_beat }
@@ -8,8 +9,12 @@ import ./workshop
 
 const lines_per_page = 4
 
-live junctions = workshop.taps.rows.keys().sorted()
+live junctions = workshop.plan.nodes.keys()
+  .filter(id => workshop.taps.rows.has(id) or workshop.emptied_rows.has(id))
+  .sorted()
+
 live slot_count = workshop.taps.slot_count()
+live no_taps = List.filled(@slot_count, false)
 
 // Tab stops at just one cell, which is the last that had the focus, if that's still there.
 var focused_junction: Id = 0
@@ -35,13 +40,10 @@ fn move_focus(junction: Id, slot: Size, event: KeyEvent) {
   Window.focus(cell_id(@junctions[next.line], next.column))
 }
 
-// A row goes with its last tap, so the focus passes to the one that takes its place.
+// Some browsers don't give a button the focus when it's clicked.
 fn switch_cell(junction: Id, slot: Size) {
-  line = @junctions.find(junction) else return
   workshop.switch_cell(junction, slot)
-  if (@junctions.get(line) else @junctions.last()) is some(now_there) {
-    Window.focus(cell_id(now_there, slot))
-  }
+  Window.focus(cell_id(junction, slot))
 }
 
 pub view HabitGrid() {
@@ -55,7 +57,7 @@ pub view HabitGrid() {
             <Row
               junction={junction}
               name={node.name}
-              slots={workshop.taps.rows.get(junction) else []}
+              slots={workshop.taps.rows.get(junction) else @no_taps}
               stop={if @stop_junction == junction { @focused_slot % @slot_count } else { none }}
               style.color={node.sound.voice.color}
             />
@@ -65,7 +67,7 @@ pub view HabitGrid() {
       </div>
       <Signs/>
     </div>
-    if @junctions.is_empty() {
+    if workshop.taps.is_empty() {
       <p class="muted">"No taps yet. Press Record, then drum on the body."</p>
     }
   </div>

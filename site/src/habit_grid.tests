@@ -1,7 +1,8 @@
 // Reading and editing the habit's grid.
-import test_tabs { BrowserTab, css, wait }
+import test_tabs { BrowserTab, css, open_tab, wait }
 import ./helpers {
-  Ear, bars, firings, grid, hits, mode, paused_on, playing, record_two_toes, steps, two_toes,
+  Ear, bars, firings, grid, hits, mode, paused_on, pick, playing, record_two_toes, rename,
+  reset_body, steps, two_toes,
 }
 import ./speaker { Speaker }
 
@@ -82,12 +83,13 @@ test "the keyboard reaches and switches any cell, and the letters still drum the
   expect firings(tab, "Left pinky", 1) == [1]
 }
 
-test "a row goes with its last tap, and the focus stays in the grid" {
+test "a row outlasts its last tap, and the focus stays on its cell" {
   tab = record_two_toes()
   tab.press_in("Right second toe, slot 5", "enter")
-  expect grid(tab) == ["Left big toe: 1"] and tab.is_focused("Left big toe, slot 5")
-  for key in ["home", "enter"] { tab.press(key) }
-  expect tab.is_visible(how_to_begin) and tab.is_focused(css(".taps"))
+  expect grid(tab) == ["Left big toe: 1", "Right second toe: "]
+  expect tab.is_focused("Right second toe, slot 5")
+  for key in ["up", "home", "enter"] { tab.press(key) }
+  expect tab.is_visible(how_to_begin) and tab.is_focused("Left big toe, slot 1")
 }
 
 fn record_two_fingers() -> BrowserTab {
@@ -133,4 +135,54 @@ test "a switch changes only its own cell, and leaves every row and the focus whe
       expect tab.attribute(label, "aria-pressed") == "{is_on[cell]}"
     }
   }
+}
+
+fn rows(tab: BrowserTab) -> List<Text> { tab.texts(css("[role=rowheader]")) }
+
+fn empty_the_hearts_row() -> BrowserTab {
+  tab = paused_on("Twinge")
+  pick(tab, "Heart")
+  for button in ["Record", "Tap it", "Heart, slot 1"] { tab.click(button) }
+  tab
+}
+
+test "a habit with only an empty row is empty, and leaves the body unchanged" {
+  tab = empty_the_hearts_row()
+  expect rows(tab) == ["Heart"] and tab.stored(:local, "bodies") == `{"pieces":[]}`
+  expect tab.is_disabled("Clear") and tab.is_disabled("Reset this body")
+  tab.click("Twinge")
+  expect mode(tab) == "Stopped"
+  tab.click("Record")
+  expect mode(tab) == "Waiting for a tap" and rows(tab) == ["Heart"]
+}
+
+test "an emptied row stays through Undo, Redo, Bars, a rename and another tab's change" {
+  tab = empty_the_hearts_row()
+  for button in ["Undo", "Redo", "Heart, slot 2", "Undo", "4 bars", "Hush"] {
+    tab.click(button)
+    expect rows(tab) == ["Heart"]
+  }
+
+  rename(tab, "Kick")
+  open_tab("/").type("Tempo", "90")
+  tab.click("Kick, slot 64")
+  expect grid(tab) == ["Kick: 64"] and tab.is_visible("90 bpm")
+}
+
+test "an emptied row goes at Clear or Reset, with its junction, or when she leaves the body" {
+  set_time_limit(120s)
+  tab = empty_the_hearts_row()
+  for key in ["8", "q", "8"] { tab.press(key) }
+  expect rows(tab) == ["Left pinky", "Heart"]
+  way = each(0..5)
+  match way {
+    0 => tab.click("Clear")
+    1 => reset_body(tab)
+    2 => for button in ["Remove", "Undo"] { tab.click(button) }
+    3 => for body in ["Blank", "Twinge"] { tab.click(body) }
+    // Another tab puts a different junction in its place.
+    else => tab.store(:local, "bodies", tab.stored(:local, "bodies")?.replace("Heart", "Lung"))
+  }
+
+  expect rows(tab).join(", ") == if way < 2 { "" } else { "Left pinky" }
 }

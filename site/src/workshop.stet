@@ -52,6 +52,12 @@ var before_take: Habit? = none
 tested claim @before_take is not none or not player.show.looper.is_listening()
 tested claim @before_take is none or @before_preview is none
 
+// The junctions whose rows she has emptied by switching a cell. Those stay in the grid, so that the
+// next row doesn't move up under her pointer, but they're no part of the habit.
+pub var emptied_rows: List<Id> = []
+
+tested claim @emptied_rows.all(id => @plan.nodes.has(id))
+
 pub live plan = player.show.network.wiring
 pub live taps = player.show.looper.habit
 pub live piece = Piece { wiring: @plan, tempo: player.tempo, habit: @taps }
@@ -70,6 +76,7 @@ fn apply(take next: Wiring) {
 
   if is_gone { (@selection, @typed_name) = (:nothing, none) }
   if @anchor is some(id) and not @plan.keeps_node(next, id) { @anchor = none }
+  @emptied_rows = @emptied_rows.filter(id => @plan.keeps_node(next, id))
   player.rewire(next)
 }
 
@@ -99,7 +106,11 @@ pub fn abandon_preview() {
 fn version_of(take kept: Piece) -> Version { Version { piece: kept, edition: @edition } }
 
 fn go_to(take version: Version) {
-  if version.edition != @edition { player.set_tempo(version.piece.tempo) }
+  if version.edition != @edition {
+    player.set_tempo(version.piece.tempo)
+    @emptied_rows = []
+  }
+
   @edition = version.edition
   apply(version.piece.wiring)
   player.set_habit(version.piece.habit)
@@ -172,11 +183,15 @@ pub fn switch_cell(junction: Id, slot: Size) {
   var next = @taps
   next.set(junction, slot, not @taps.has(junction, slot))
   change_habit(next)
+  if not @taps.rows.has(junction) and not @emptied_rows.has(junction) { @emptied_rows.push(junction) }
 }
 
 pub fn set_bars(bars: Bars) { change_habit(@taps.resized(bars)) }
 
-pub fn clear_habit() { change_habit(Habit(@taps.bars)) }
+pub fn clear_habit() {
+  change_habit(Habit(@taps.bars))
+  @emptied_rows = []
+}
 
 // Replaces the wiring, the tempo and the habit, as one step. If it's for a gift, Undo goes on
 // reaching that however many steps follow.
@@ -213,6 +228,7 @@ pub fn start_afresh() {
   @typed_name = none
   @selection = :nothing
   @anchor = none
+  @emptied_rows = []
 }
 
 // Takes another tab's wiring. A junction that's still there stays picked, since she may be in its
