@@ -294,3 +294,39 @@ test "however far she has got with a name, and whatever another tab changes, she
   wait(100ms)
   expect tune_shows(tab, "{so_far}k8") and hits(tab) == 0 and mode(tab) == "Stopped"
 }
+
+// No key types some of these characters.
+fn paste_name(tab: BrowserTab, name: Str) {
+  tab.type("Name", "")
+  tab.paste("Name", name)
+  tab.press("enter")
+}
+
+test "a name that looks just like another junction's is refused, and so is an invisible one" {
+  tab = tuning_the_heart()
+  for (name, why) in [
+    ("Left  big toe", "Another junction already has that name."),
+    ("Left\u{a0}ear", "Another junction already has that name."),
+    ("Liver\u{200b}", "Another junction already has that name."),
+    ("\u{2800}", "A name can't be empty."),
+    ("\u{1}", "A name can't be empty."),
+  ] {
+    paste_name(tab, name)
+    expect tab.texts(css(".complaint")) == ["{why} This one is still Heart."]
+    expect heart_is_called(tab, "Heart") and tab.is_disabled("Undo")
+  }
+
+  paste_name(tab, "Big  kick")
+  expect heart_is_called(tab, "Big kick")
+  astronaut = "\u{1f469}\u{200d}\u{1f680}"
+  paste_name(tab, astronaut)
+  expect heart_is_called(tab, astronaut)
+}
+
+test "a junction that's drawn doesn't get a name that looks just like another's" {
+  tab = paused_on("Blank")
+  draw_junction(tab)
+  paste_name(tab, "Junction 19\u{200b}")
+  draw_junction(tab)
+  expect tune_shows(tab, "Junction 20")
+}
