@@ -1,4 +1,4 @@
-// Turns what a person types into a name, and says why one is refused.
+// Turns what a person types into a name, tells names apart, and says why one is refused.
 import unicode
 import ./wiring { Refusal, longest_name }
 
@@ -7,6 +7,22 @@ import ./wiring { Refusal, longest_name }
 pub fn tidy(typed: Str) -> Text {
   if typed.chars.all(c => c.is_space() or unicode.is_default_ignorable(c)) { return "" }
   unicode.nfc(unicode.trim(typed))
+}
+
+// What can be seen of a name, which is all that counts when names are compared.
+pub fn appearance(name: Str) -> Text {
+  unicode.nfc(single_spaced(unicode.split_where(name, shows_nothing).join("")))
+}
+
+// A tab or a line break is a control character too, but it shows as a space.
+fn shows_nothing(c: Char) -> Bool {
+  not c.is_space()
+    and (unicode.is_default_ignorable(c) or unicode.category(c) == :control or c == '\u{2800}')
+}
+
+// unicode.words would also make a space of U+FEFF, which shows nothing.
+fn single_spaced(text: Str) -> Text {
+  unicode.split_where(text, c => c.is_space()).filter(word => not word.is_empty()).join(" ")
 }
 
 pub table reason(refusal: Refusal) -> Text {

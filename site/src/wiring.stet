@@ -3,6 +3,7 @@
 import json { Json }
 import ./anatomy { Part, part_count }
 import ./junction { Trigger }
+import ./naming { appearance }
 import ./nerve { Crossing, Rest }
 import ./network
 import ./point { Spot }
@@ -100,12 +101,14 @@ fn free_id<T>(taken: Map<Id, T>) -> Id? {
 
 fn Wiring.has_name(self, name: Str) -> Bool { @nodes.any((_, node) => node.name == name) }
 
-// Two junctions have the same name only if they both had it before, as they can in a link that was
-// written by hand.
+// Two junctions have names that look the same only if they both had them before, as they can in an
+// older body, or a link that was written by hand.
 spec fn keeps_names_apart(before: Wiring, after: Wiring) -> Bool {
   every id, node in after.nodes {
     every other_id, other in after.nodes {
-      id == other_id or node.name != other.name or before.nodes.get(id)?.name == node.name
+      id == other_id
+        or appearance(node.name) != appearance(other.name)
+        or before.nodes.get(id)?.name == node.name
     }
   }
 }
@@ -128,9 +131,12 @@ pub fn Wiring.add_node(edit self, at: Spot, sound: Sound) -> Id? {
 pub fn Wiring.rename_node(edit self, id: Id, name: Str) {
   require @nodes.has(id)
   spec was = (old @nodes)[id]
-  spec is_free = every _, other in old @nodes { other.name != name }
-  claim succeeds
-    == (id >= part_count and (name == was.name or (1 <= name.char_count() <= 20 and is_free)))
+  spec is_free = every other_id, other in old @nodes {
+    other_id == id or appearance(other.name) != appearance(name)
+  }
+
+  spec is_fit = 1 <= name.char_count() <= 20 and appearance(name) != ""
+  claim succeeds == (id >= part_count and (name == was.name or (is_fit and is_free)))
   claim if fails or name == was.name { identical(self, old self) }
   claim if succeeds { @nodes[id].name == name }
   claim keeps_names_apart(old self, self)

@@ -84,3 +84,45 @@ test "an older body's names are read as they are, even long ones that are the sa
   wiring.rename_node(17, long)
   expect json.encode(wiring) == text and not text.contains("renamed_from")
 }
+
+// These are written out from Unicode's lists, with the ends of each range.
+const spaces = "\t\n\r \u{85}\u{a0}\u{1680}\u{2000}\u{200a}\u{2028}\u{2029}\u{202f}\u{205f}\u{3000}"
+
+const unseen = "\u{0}\u{1f}\u{7f}\u{9f}\u{ad}\u{34f}\u{61c}\u{115f}\u{1160}\u{17b4}\u{180b}\u{180f}"
+  + "\u{200b}\u{200f}\u{202a}\u{202e}\u{2060}\u{206f}\u{2800}\u{3164}\u{fe00}\u{fe0f}\u{feff}"
+  + "\u{ffa0}\u{fff0}\u{1bca0}\u{1d173}\u{e0000}\u{e0fff}"
+
+test "no kind of space, and nothing unseen, makes a name new or keeps it from being empty" {
+  for space in spaces.chars {
+    for blank in unseen.chars {
+      for twin in [
+        "Le{space}{space}caf\u{e9}",
+        "Le{space}{blank}{space}caf\u{e9}",
+        "{blank}{space}L{blank}e caf\u{e9}{space}{blank}",
+        "Le cafe{blank}\u{301}",
+      ] {
+        var wiring = with_two_drawn()
+        wiring.rename_node(17, "Le caf\u{e9}")
+        expect wiring.rename_node(18, twin) fails Refusal.taken
+
+        // A junction's own name doesn't stand in its way.
+        wiring.rename_node(17, twin)
+        expect wiring.rename_node(18, "Le caf\u{e9}") fails Refusal.taken
+        expect wiring.rename_node(18, "{blank}{space}".repeat(11)) fails Refusal.empty
+      }
+    }
+  }
+}
+
+test "a space, an accent or a letter from another script still makes a name new" {
+  var wiring = with_two_drawn()
+  expect wiring.rename_node(17, each("Br ain", "Br\tain", "Br\u{e1}in", "Br\u{430}in")) succeeds
+}
+
+test "an older body's twin names and invisible ones are read as they are" {
+  text = json.encode(with_two_drawn())
+    .replace("Junction 18", "Left  big toe")
+    .replace("Junction 19", "\u{2800}")
+  expect json.decode<Wiring>(text).nodes.values()[17..].map(node => node.name)
+    == ["Left  big toe", "\u{2800}"]
+}
