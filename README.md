@@ -128,14 +128,19 @@ Where the owner didn't say:
 ## Names
 
 - **In Tune, any junction but a finger, a toe or the brain has a Name field.** Enter, or leaving the
-  field, takes the new name. Escape puts back what was there. Spaces at either end are dropped.
+  field, takes the new name. Escape puts back what was there. Spaces at either end are dropped,
+  and each run of spaces of any kind inside becomes one plain space, before the name is counted.
 - **A name has 1 to 20 characters, in any script.** They're counted as Unicode code points, once each
   accent has been joined to its letter where Unicode has one character for the two (NFC). So é, ж, 鼓
   and 🥁 are one each. A mark that stays apart, such as a Hindi vowel sign, is one more, and an emoji
   that's made of several counts as those: a flag is two.
 - **A name that's empty, too long, or just the same as another junction's is refused.** The page says
   why, and the old name stays.
-- **Neither renaming nor drawing ever gives two junctions the same name.**
+- **Characters that show nothing don't count when names are compared.** Those are Unicode's default
+  ignorable and control characters, and U+2800. A name with only those and spaces is empty.
+- **Neither renaming nor drawing ever gives two junctions the same name,** or names that differ only in
+  how spaces are typed, or in characters that show nothing. Letters that merely look alike, such as a
+  Latin and a Cyrillic "a", still differ. Saved bodies and links open with the names that they have.
 - **Typing a name never drums, and never runs one of the page's keys.**
 - **If another tab changes the body, a picked junction stays picked, and you go on typing,** unless
   that junction has gone.
@@ -150,7 +155,8 @@ Where the owner didn't say:
   of the habit, and so it does when Undo, Redo, Reset or another tab changes its name. One that's only
   been given a removed junction's name is still another junction. Two gifts' junctions that both
   began as "Junction 18" count as one, whatever they're called now.
-- Capitals count, so "liver" isn't "Liver". A name with nothing to see in it counts as empty.
+- Capitals count, so "liver" isn't "Liver". A tab or a line break counts as a space.
+- Characters that show nothing stay in a name that's taken, and count toward its 20.
 - A drawn junction whose number is taken gets the next one that's free.
 - After Enter, the reason for a refusal is beside the field. If you've left the field, it's in a toast.
 - A long name wraps wherever it's shown, but scrolls in the field. Tune's heading has all of it.
@@ -208,12 +214,12 @@ for every wiring and any taps, within the limits that follow the list:
   does reset when you agree, and the question's words, are only tested.
 - **A link replaces the Gift body only if you agree.** Telling whether there's one to replace is only
   tested.
-- **Neither renaming nor drawing gives two junctions the same name,** character for character. Two
-  may still look alike, as with a doubled space. A link that was written by hand may come with two
-  that are the same, and opens anyway.
-- **A new name is taken just when it has 1 to 20 characters and no other junction has it,** and never
-  by a finger, a toe or the brain. A refused one changes nothing. Dropping its spaces and joining its
-  accents beforehand is only tested.
+- **Neither renaming nor drawing gives two junctions names with the same appearance.** Working out a
+  name's appearance, by evening out its spaces and leaving out what shows nothing, is only tested. An
+  older body, or a link that was written by hand, may come with two that are the same, and opens anyway.
+- **A new name is taken just when it has 1 to 20 characters, and its appearance is neither empty nor
+  another junction's,** and never by a finger, a toe or the brain. A refused one changes nothing.
+  Tidying its spaces and joining its accents beforehand is only tested.
 - **A rename changes nothing in the wiring but that junction's name.** It's still the same junction,
   so it keeps its pulses, rests and taps.
 - **A key that's pressed in a text field never drums or runs a command.** That the Name field counts
@@ -262,8 +268,8 @@ for every wiring and any taps, within the limits that follow the list:
   and were only looked at by forcing them on in Chromium.
 - The Name field: Enter, Escape, leaving it, its reasons, and where the new name shows.
   test/two_tabs.py types across a switch between two real tabs. No real phone's keyboard has been tried.
-- Drawing, the tuning controls, Undo, saving, two tabs at once, links, the lessons and the phone's
-  layout.
+- Drawing, the tuning controls, Undo and its reach to a replaced gift, emptied rows, saving, two tabs
+  at once, links, the lessons and the phone's layout.
 
 ## Choices where the brief is silent
 
@@ -312,7 +318,8 @@ It's all in site/src. These files have no vars or views:
 | synth | The drum sounds |
 | bodies, tour, grooves, sketch, lesson | The bodies that come with the page, and the things to try |
 | point, curve, target, drawing, reaction | Geometry, and the face's mood |
-| naming | Tidying a name that's typed, and the reasons for refusing one |
+| naming | Tidying a name that's typed, its appearance, and the reasons for refusing one |
+| history | The steps to undo, with a replaced gift kept for good |
 
 The state is in player, speaker, workshop, gestures, keys, library, sharing and progress. The other
 files are views.

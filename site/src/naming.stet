@@ -2,17 +2,13 @@
 import unicode
 import ./wiring { Refusal, longest_name }
 
-// Drops the spaces at either end, and spells each accented letter in one way, so that it can't pass
-// for a different one. What has nothing to see in it comes out empty.
-pub fn tidy(typed: Str) -> Text {
-  if typed.chars.all(c => c.is_space() or unicode.is_default_ignorable(c)) { return "" }
-  unicode.nfc(unicode.trim(typed))
-}
+// Drops the spaces at either end, makes each other run of them one plain space, and spells each
+// accented letter in one way. Characters that show nothing stay, since emoji and some scripts need
+// them.
+pub fn tidy(typed: Str) -> Text { unicode.nfc(single_spaced(unicode.trim(typed))) }
 
 // What can be seen of a name, which is all that counts when names are compared.
-pub fn appearance(name: Str) -> Text {
-  unicode.nfc(single_spaced(unicode.split_where(name, shows_nothing).join("")))
-}
+pub fn appearance(name: Str) -> Text { tidy(unicode.split_where(name, shows_nothing).join("")) }
 
 // A tab or a line break is a control character too, but it shows as a space.
 fn shows_nothing(c: Char) -> Bool {
@@ -32,6 +28,7 @@ pub table reason(refusal: Refusal) -> Text {
   :taken    => "Another junction already has that name."
 }
 
-expect tidy(" \u{a0}Big  kick\u{3000}") == "Big  kick"
+expect tidy(" \u{a0}Big  kick\u{3000}") == "Big kick"
+expect tidy("a\u{a0}b\t\u{2003}\u{2028}c\u{feff}d") == "a b c\u{feff}d"
 expect tidy("Cafe\u{301}") == "Caf\u{e9}"
-expect tidy(" \u{200b} \u{3164}") == ""
+expect appearance(" \u{200b} \u{3164}") == ""

@@ -99,7 +99,11 @@ fn free_id<T>(taken: Map<Id, T>) -> Id? {
   none
 }
 
-fn Wiring.has_name(self, name: Str) -> Bool { @nodes.any((_, node) => node.name == name) }
+// Whether any junction but this one has a name that looks the same.
+fn Wiring.has_twin(self, id: Id, name: Str) -> Bool {
+  seen = appearance(name)
+  @nodes.any((other, node) => other != id and appearance(node.name) == seen)
+}
 
 // Two junctions have names that look the same only if they both had them before, as they can in an
 // older body, or a link that was written by hand.
@@ -123,7 +127,7 @@ pub fn Wiring.add_node(edit self, at: Spot, sound: Sound) -> Id? {
 
   id = try free_id(@nodes)
   var number = id + 1
-  while @has_name("Junction {number}") { number += 1 }
+  while @has_twin(id, "Junction {number}") { number += 1 }
   @nodes[id] = Node { name: "Junction {number}", at, sound }
   id
 }
@@ -150,9 +154,9 @@ pub fn Wiring.rename_node(edit self, id: Id, name: Str) {
   if id < part_count { fail Refusal.fixed }
   node = @nodes[id]
   if name == node.name { return }
-  if name.is_empty() { fail Refusal.empty }
+  if appearance(name).is_empty() { fail Refusal.empty }
   if name.char_count() > longest_name { fail Refusal.too_long }
-  if @has_name(name) { fail Refusal.taken }
+  if @has_twin(id, name) { fail Refusal.taken }
 
   first = node.first_name()
   @nodes[id] = Node { ..node, name, renamed_from: if name == first { none } else { first } }
