@@ -119,7 +119,7 @@ Where the owner didn't say:
 - The grid's rows are in the body's order: fingers, toes, the brain, then the rest. Tab stops at one
   cell, the arrows move, and Enter or Space switches it. A long habit scrolls sideways, and the grid
   doesn't scroll by itself to follow the slot that's playing.
-- A row that you've emptied once goes on staying, even if it gets taps and Undo or Bars takes them
+- Once you've emptied a row, it stays even if it gets taps and Undo or Bars takes them
   again. It goes when Undo or Redo crosses a Reset or a gift. Clear is off while the habit has no taps,
   even if it has empty rows.
 - A line at the grid's foot says "More rows" or "More slots", with an arrow for each way that there's

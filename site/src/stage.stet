@@ -36,7 +36,9 @@ pub view Stage() {
     role="group"
     aria-label="The body"
     on.pointerdown={
-      if event.button == 0 { gestures.begin(event.id, point_of(event), pixel_size(event), event.time_stamp) }
+      if event.button == 0 {
+        gestures.begin(event.id, point_of(event), pixel_size(event), event.time_stamp)
+      }
     }
     on.pointermove={gestures.move(event.id, point_of(event), event.time_stamp)}
     on.pointerup={gestures.end(event.id, point_of(event))}

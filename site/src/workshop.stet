@@ -183,7 +183,9 @@ pub fn switch_cell(junction: Id, slot: Size) {
   var next = @taps
   next.set(junction, slot, not @taps.has(junction, slot))
   change_habit(next)
-  if not @taps.rows.has(junction) and not @emptied_rows.has(junction) { @emptied_rows.push(junction) }
+  if not @taps.rows.has(junction) and not @emptied_rows.has(junction) {
+    @emptied_rows.push(junction)
+  }
 }
 
 pub fn set_bars(bars: Bars) { change_habit(@taps.resized(bars)) }
