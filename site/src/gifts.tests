@@ -1,7 +1,7 @@
 // Getting back a gift that a link has replaced.
 import random
 import test_tabs { BrowserTab, css, open_tab, wait }
-import ./helpers { Ear, draw_by_keys, grid, mode, pick, poke, rename, shared_address }
+import ./helpers { Ear, draw_by_keys, grid, hits, mode, pick, poke, rename, shared_address }
 import ./speaker { Speaker }
 
 with test_tabs, Speaker = Ear {}
@@ -171,4 +171,41 @@ test "whatever happens while she stays on the Gift, Undo brings back all of the 
   for happening in happenings { let_happen(tab, happening, other_link) }
   undo_all(tab)
   expect shared_address(tab) == mine
+}
+
+fn expect_gift(tab: BrowserTab, junctions: Int, tempo: Int) {
+  expect tab.texts(css(".choices [aria-pressed=true]")) == ["Gift"]
+  expect tab.count(css(".junction")) == junctions and tab.is_visible("{tempo} bpm")
+}
+
+test "a first gift opens from another body with no question and no step, and so does its link again" {
+  set_time_limit(120s)
+  tab = open_tab("/")
+  twinge = shared_address(tab)
+  for _ in 0..2 {
+    tab.click("Blank")
+    open_link(tab, twinge)
+    expect_gift(tab, 43, 124)
+    expect not tab.is_visible("Replace it") and tab.is_disabled("Undo")
+  }
+}
+
+test "another body stays on the stage while a link asks, and the new gift opens still, as one step" {
+  set_time_limit(120s)
+  tab = open_tab("/")
+  twinge = shared_address(tab)
+  tab.click("Jitterbug")
+  jitterbug = shared_address(tab)
+  open_link(tab, twinge)
+  tab.click("Blank")
+  open_link(tab, jitterbug)
+  expect tab.texts(css(".choices [aria-pressed=true]")) == ["Blank"]
+  expect tab.count(css(".junction")) == 17
+  tab.click("Replace it")
+  wait(1s)
+  expect tab.texts(css(".choices [aria-pressed=true]")) == ["Gift"]
+  expect tab.is_visible("104 bpm") and hits(tab) == 0
+  tab.click("Undo")
+  expect_gift(tab, 43, 124)
+  expect tab.is_disabled("Undo")
 }

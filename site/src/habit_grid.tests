@@ -186,3 +186,16 @@ test "an emptied row goes at Clear or Reset, with its junction, or when she leav
 
   expect rows(tab).join(", ") == if way < 2 { "" } else { "Left pinky" }
 }
+
+test "an emptied row goes when Undo crosses a Reset, and not before" {
+  tab = paused_on("Twinge")
+  tab.type("Tempo", "90")
+  reset_body(tab)
+  pick(tab, "Heart")
+  for button in ["Record", "Tap it", "Heart, slot 1", "Undo"] { tab.click(button) }
+  expect grid(tab) == ["Heart: 1"]
+  tab.click("Undo")
+  expect grid(tab) == ["Heart: "]
+  tab.click("Undo")
+  expect grid(tab).is_empty() and tab.is_visible("90 bpm")
+}

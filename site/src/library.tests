@@ -1,6 +1,6 @@
 import test_tabs { BrowserTab, css, open_blank_tab, open_tab, wait }
 import ./helpers {
-  Ear, draw_by_keys, has_fired, nerves_named, poke, pulse_count, reset_body, steps,
+  Ear, draw_by_keys, has_fired, nerves_named, pick, poke, pulse_count, reset_body, steps,
 }
 import ./speaker { Speaker }
 
@@ -210,6 +210,22 @@ test "two tabs on one body keep each other's nerves" {
   }
 
   expect first.is_disabled("Undo")
+}
+
+test "another tab's change lets go of a nerve that she's tuning, and of one that she has begun" {
+  (tab, other) = (open_tab("/"), open_tab("/"))
+  pick(tab, "Brain")
+  tab.click("Throat → Brain")
+  expect tab.texts(css(".inspector h2")) == ["Throat → Brain"]
+  other.type("Tempo", "90")
+  expect tab.texts(css(".inspector h2")) == ["Tune the body"]
+
+  tab.click("Draw")
+  poke(tab, 500.0, 402.0)
+  expect tab.has_text(css(".advice"), "From Heart:")
+  other.type("Tempo", "100")
+  poke(tab, 500.0, 108.0)
+  expect tab.has_text(css(".advice"), "From Brain:") and tab.count(css(".nerve")) == 51
 }
 
 test "the page still plays with damaged or full storage" {

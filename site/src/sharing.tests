@@ -2,7 +2,7 @@ import random
 import test_tabs { BrowserTab, css, open_blank_tab, open_tab, wait }
 import ./habit { Habit }
 import ./helpers {
-  Ear, bars, draw_by_keys, grid, hits, mode, nerves_named, record_two_toes, reset_body,
+  Ear, bars, draw_by_keys, grid, hits, mode, nerves_named, poke, record_two_toes, reset_body,
   shared_address, steps, two_toes,
 }
 import ./junction { Trigger }
@@ -253,4 +253,30 @@ test "so does that body with the names that pack worst" {
   friend = open_tab(address, browser: "friend")
   wait(100ms)
   expect friend.count(css("[role=row]")) == 160 and friend.stored(:local, "bodies") == saved
+}
+
+test "a body that a link brings full says so when she draws, and doesn't change" {
+  set_time_limit(120s)
+  tab = open_blank_tab()
+  tab.store(:local, "bodies", `{"pieces":[["gift",` + json.encode(fullest_body()) + "]]}")
+  tab.visit("/")
+  tab.click("Gift")
+  friend = open_tab(shared_address(tab), browser: "friend")
+  wait(100ms)
+  friend.click("Draw")
+  poke(friend, 5.0, 795.0)
+  expect friend.is_visible("This body is full. Remove something with Tune to make room.")
+  expect friend.count(css(".junction")) == 160 and friend.is_disabled("Undo")
+}
+
+test "a query that comes with a link stays in the address, and in the links that she shares" {
+  tab = open_tab("/")
+  tab.visit(shared_address(tab).replace("/#", "/?from=mail#"))
+  wait(100ms)
+  expect tab.texts(css(".choices [aria-pressed=true]")) == ["Gift"]
+
+  // This leaves out the empty "#" at the end, so test/links.py checks that.
+  expect tab.address() == "/?from=mail"
+  _ = shared_address(tab)
+  expect tab.copied()?.contains("/?from=mail#body=") == true
 }

@@ -1,6 +1,8 @@
 import random
 import test_tabs { BrowserTab, css, open_tab }
-import ./helpers { Ear, draw_by_keys, grid, mode, paused_on, point_to, rename, reset_body, steps }
+import ./helpers {
+  Ear, draw_by_keys, grid, mode, paused_on, pick, point_to, rename, reset_body, steps,
+}
 import ./speaker { Speaker }
 
 with test_tabs, Speaker = Ear {}
@@ -130,4 +132,19 @@ test "a take that's begun in the middle of a drag ends when the drag goes on, an
   expect mode(tab) == "Repeating" and grid(tab) == ["Left big toe: 1"]
   tab.click("Undo")
   expect grid(tab).is_empty() and tab.attribute("Heart", "transform") == "translate(560 430)"
+}
+
+test "Undo goes back just 200 steps" {
+  set_time_limit(10m)
+  tab = open_tab("/")
+  pick(tab, "Heart")
+  tab.press("shift+right")
+  for press in 0..200 { tab.press(["shift+right", "shift+left"][press % 2]) }
+  for _ in 0..200 {
+    expect tab.is_enabled("Undo")
+    tab.press("ctrl+z")
+  }
+
+  expect tab.is_disabled("Undo")
+  expect tab.attribute(css(".junction[aria-label=Heart]"), "transform") == "translate(520 402)"
 }
