@@ -105,11 +105,11 @@ pub fn activate(junction: Id, at_ms: F64) {
 // What a click on an empty place does in Draw, for someone who has no pointer.
 pub fn draw_afresh() {
   if workshop.anchor is some(id) {
-    start = workshop.plan.nodes[id].at.point()
-    workshop.draw_nerve(:fresh(drawing.clear_place(workshop.plan, start)), [])
+    start = player.wiring.nodes[id].at.point()
+    workshop.draw_nerve(:fresh(drawing.clear_place(player.wiring, start)), [])
   } else {
     middle = Point { x: F64(picture_width / 2), y: F64(picture_height / 2) }
-    workshop.draw_junction(drawing.clear_place(workshop.plan, middle))
+    workshop.draw_junction(drawing.clear_place(player.wiring, middle))
   }
 }
 
@@ -117,10 +117,10 @@ pub fn draw_afresh() {
 pub fn nudge(right: Int, down: Int) {
   match workshop.selection {
     :junction(id) if id >= part_count =>
-      move_junction(id, nudged(workshop.plan.nodes[id].at.point(), right, down))
+      move_junction(id, nudged(player.wiring.nodes[id].at.point(), right, down))
     :nerve(id) => {
-      link = copy workshop.plan.links[id]
-      start = workshop.plan.nodes[link.from].at.point()
+      link = copy player.wiring.links[id]
+      start = player.wiring.nodes[link.from].at.point()
       bend_nerve(id, link.bend, start, nudged(start, right, down))
     }
     else => {}
@@ -142,7 +142,7 @@ fn Grip.has_moved(self) -> Bool {
 }
 
 fn touch(pointer: Int, point: Point, at_ms: F64) {
-  match target.at(workshop.plan, point) {
+  match target.at(player.wiring, point) {
     :junction(id) => press(pointer, id, at_ms)
     :nerve(id, stretch) => {
       player.pinch(id, stretch)
@@ -159,7 +159,7 @@ fn press(pointer: Int, junction: Id, at_ms: F64) {
 
 // Sliding from one junction to the next taps each of them.
 fn strum(pointer: Int, point: Point, at_ms: F64) {
-  under = target.junction_at(workshop.plan, point) else return
+  under = target.junction_at(player.wiring, point) else return
   if @pressed.get(pointer) != under { press(pointer, under, at_ms) }
 }
 
@@ -176,14 +176,14 @@ fn begin_drawing(pointer: Int, point: Point, pixel_size: F64) {
 
 // A pointer that's still on the junction that it pressed has only slipped, however far.
 fn has_left(start: Point, point: Point, slack: F64) -> Bool {
-  junction = target.junction_at(workshop.plan, start)
+  junction = target.junction_at(player.wiring, start)
   point.distance_to(start) > slack
-    and (junction is none or junction != target.junction_at(workshop.plan, point))
+    and (junction is none or junction != target.junction_at(player.wiring, point))
 }
 
 // Starts a nerve where the pointer's path began, whatever was picked before.
 fn draw_from(pointer: Int, take path: List<Point>) {
-  workshop.set_anchor(target.junction_at(workshop.plan, path[0]))
+  workshop.set_anchor(target.junction_at(player.wiring, path[0]))
   if workshop.anchor is none { workshop.draw_junction(path[0]) }
   @grip = Grip { pointer, drag: :drawing, stroke: path }
 }
@@ -191,33 +191,33 @@ fn draw_from(pointer: Int, take path: List<Point>) {
 fn end_drawing(held: Grip, point: Point) {
   if not point.is_in_picture() { return workshop.set_anchor(none) }
 
-  under = target.junction_at(workshop.plan, point)
+  under = target.junction_at(player.wiring, point)
   workshop.draw_nerve(under.map(id => Ending.existing(id)) else :fresh(point), held.stroke)
 }
 
 fn begin_tuning(pointer: Int, point: Point) {
-  match target.at(workshop.plan, point) {
+  match target.at(player.wiring, point) {
     :junction(id) => {
       workshop.select(:junction(id))
       if id >= part_count { @grip = Grip { pointer, drag: :moving(id), stroke: [point] } }
     }
     :nerve(id, _) => {
       workshop.select(:nerve(id))
-      @grip = Grip { pointer, drag: :bending(id, workshop.plan.links[id].bend), stroke: [point] }
+      @grip = Grip { pointer, drag: :bending(id, player.wiring.links[id].bend), stroke: [point] }
     }
     :nothing => workshop.select(:nothing)
   }
 }
 
 fn move_junction(id: Id, point: Point) {
-  node = workshop.plan.nodes.get(id) else return
+  node = player.wiring.nodes.get(id) else return
   workshop.preview_node(id, Node { ..node, at: point.nearest_spot() })
 }
 
 // The nerve's middle moves as far to the side as the pointer has, wherever it was grabbed.
 fn bend_nerve(id: Id, from: Bend, grabbed: Point, point: Point) {
-  link = workshop.plan.links.get(id) else return
-  line = curve.of_link(workshop.plan, link)
+  link = player.wiring.links.get(id) else return
+  line = curve.of_link(player.wiring, link)
   moved = curve.bend_toward(line.start, line.end, point)
     - curve.bend_toward(line.start, line.end, grabbed)
   workshop.preview_link(id, Link { ..link, bend: (from + moved).clamp(-widest_bend, widest_bend) })

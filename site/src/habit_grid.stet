@@ -9,11 +9,11 @@ import ./workshop
 
 const lines_per_page = 4
 
-live junctions = workshop.plan.nodes.keys()
-  .filter(id => workshop.taps.rows.has(id) or workshop.emptied_rows.has(id))
+live junctions = player.wiring.nodes.keys()
+  .filter(id => player.habit.rows.has(id) or workshop.emptied_rows.has(id))
   .sorted()
 
-live slot_count = workshop.taps.slot_count()
+live slot_count = player.habit.slot_count()
 live no_taps = List.filled(@slot_count, false)
 
 // Tab stops at just one cell, which is the last that had the focus, if that's still there.
@@ -53,11 +53,11 @@ pub view HabitGrid() {
         <Ruler/>
         <div role="grid" aria-label="The habit's taps">
           for junction in @junctions {
-            node = workshop.plan.nodes.get(junction) else continue
+            node = player.wiring.nodes.get(junction) else continue
             <Row
               junction={junction}
               name={node.name}
-              slots={workshop.taps.rows.get(junction) else @no_taps}
+              slots={player.habit.rows.get(junction) else @no_taps}
               stop={if @stop_junction == junction { @focused_slot % @slot_count } else { none }}
               style.color={node.sound.voice.color}
             />
@@ -67,7 +67,7 @@ pub view HabitGrid() {
       </div>
       <Signs/>
     </div>
-    if workshop.taps.is_empty() {
+    if player.habit.is_empty() {
       <p class="muted">"No taps yet. Press Record, then drum on the body."</p>
     }
   </div>

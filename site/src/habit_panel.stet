@@ -25,14 +25,14 @@ pub view HabitPanel() {
           <button
             class="small"
             aria-label={bars.with_noun("bar", "bars")}
-            aria-pressed={workshop.taps.bars == bars}
+            aria-pressed={player.habit.bars == bars}
             on.click={workshop.set_bars(bars)}
           >
             "{bars}"
           </button>
         }
       </div>
-      <button class="small" disabled={workshop.taps.is_empty()} on.click={workshop.clear_habit()}>
+      <button class="small" disabled={player.habit.is_empty()} on.click={workshop.clear_habit()}>
         <Icon name={icons.eraser}/>"Clear"
       </button>
     </div>

@@ -11,10 +11,10 @@ import ./workshop
 pub view Inspector() {
   <section class="inspector" aria-label="Tuning" tabindex="-1">
     match workshop.selection {
-      :junction(id) => if workshop.plan.nodes.get(id) is some(node) {
+      :junction(id) => if player.wiring.nodes.get(id) is some(node) {
         <JunctionSettings key={id} id={id} node={node}/>
       }
-      :nerve(id) => if workshop.plan.links.get(id) is some(link) {
+      :nerve(id) => if player.wiring.links.get(id) is some(link) {
         <NerveSettings key={id} id={id} link={link}/>
       }
       :nothing => <div>
@@ -103,7 +103,7 @@ view JunctionSettings(id: Id, node: Node) {
     }
   />
   <ul aria-label="Its nerves">
-    for nerve_id, link in workshop.plan.links key nerve_id {
+    for nerve_id, link in player.wiring.links key nerve_id {
       if link.touches(id) {
         <li>
           <button class="link" on.click={workshop.select(:nerve(nerve_id))}>
@@ -152,9 +152,9 @@ view NameField(name: Str) {
 // Each name is set apart, or two that run from right to left would swap sides of the arrow.
 view NerveName(link: Link) {
   <span>
-    <bdi>{workshop.plan.nodes.get(link.from)?.name else ""}</bdi>
+    <bdi>{player.wiring.nodes.get(link.from)?.name else ""}</bdi>
     " {link.arrow()} "
-    <bdi>{workshop.plan.nodes.get(link.to)?.name else ""}</bdi>
+    <bdi>{player.wiring.nodes.get(link.to)?.name else ""}</bdi>
   </span>
 }
 

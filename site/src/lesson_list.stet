@@ -1,8 +1,8 @@
 // The list of things to try, of which one at a time is open.
 import icons { Icon }
 import ./lesson { Lesson }
+import ./player
 import ./progress
-import ./workshop
 
 pub view LessonList() {
   <ol>
@@ -25,7 +25,7 @@ pub view LessonList() {
 }
 
 view Details(lesson: Lesson, is_done: Bool) {
-  live can_be_shown = lesson.can_be_shown(workshop.plan)
+  live can_be_shown = lesson.can_be_shown(player.wiring)
 
   <p>{lesson.hint()}</p>
   <div class="actions">

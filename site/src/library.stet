@@ -19,7 +19,7 @@ pub var current = Body.twinge
 // The piece as it was when it was last opened or saved.
 var kept = Body.twinge.original()
 
-pub live is_changed = workshop.piece != @current.original()
+pub live is_changed = player.piece != @current.original()
 
 pub live choices =
   Body.all.filter(body => body != :gift or @current == :gift or @shelf.value.pieces.has(:gift))
@@ -29,14 +29,14 @@ fn saved(body: Body) -> Piece { @shelf.value.pieces.get(body) else body.original
 task keep_saved {
   open(@last_chosen.value)
   loop {
-    await until workshop.piece != @kept
+    await until player.piece != @kept
     save()
   }
 }
 
 fn save() {
-  @kept = workshop.piece
-  (body, changed) = (@current, if @is_changed { some(workshop.piece) } else { none })
+  @kept = player.piece
+  (body, changed) = (@current, if @is_changed { some(player.piece) } else { none })
   @shelf.change(it => {
     if changed is some(latest) { it.pieces[body] = latest } else { _ = it.pieces.swap_remove(body) }
   })
@@ -129,7 +129,7 @@ pub fn receive(welcome: Welcome) {
     // She hasn't been asked, so Undo has to stay. The body only stops, as it does for any link.
     gestures.put_down()
     workshop.abandon_name()
-    player.load(workshop.piece)
+    player.load(player.piece)
   } else {
     open(:gift)
   }

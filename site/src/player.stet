@@ -12,6 +12,11 @@ pub var tempo: Tempo = Body.twinge.original().tempo
 pub var is_paused = false
 pub var is_muted = false
 
+// The body that's on the stage. Unlike `show`, these don't change with every tick.
+pub live wiring = @show.network.wiring
+pub live habit = @show.looper.habit
+pub live piece = Piece { wiring: @wiring, tempo: @tempo, habit: @habit }
+
 // How much of the latest tick has gone by, from 0 to 1. It only moves the drawing.
 pub var phase = 0.0
 

@@ -7,7 +7,7 @@ import widgets/dialog
 import widgets/toasts
 import ./bodies { Piece }
 import ./library
-import ./workshop
+import ./player
 
 // The fullest body, with any habit and any names, takes less than two thirds of this. The limit
 // keeps a hostile link from unpacking to more than about 30 megabytes.
@@ -35,7 +35,7 @@ var link: Text? = none
 pub action share() {
   skip if running
 
-  code = await pack(workshop.piece)
+  code = await pack(player.piece)
   (address, _) = window.location.href.cut('#')
   @link = "{address}#{prefix}{code}"
 }

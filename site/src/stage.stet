@@ -68,12 +68,12 @@ view Head() {
 }
 
 view Nerves() {
-  for id, link in player.show.network.wiring.links key id {
+  for id, link in player.wiring.links key id {
     <NerveView
-      line={curve.of_link(player.show.network.wiring, link)}
+      line={curve.of_link(player.wiring, link)}
       link={link}
       nerve={player.show.network.nerves[id]}
-      name={player.show.network.wiring.name_of(link)}
+      name={player.wiring.name_of(link)}
       is_selected={workshop.is_tuning(:nerve(id))}
     />
   }
@@ -82,7 +82,7 @@ view Nerves() {
 // The nerve that's being drawn.
 view Draft() {
   if workshop.anchor is some(id) and gestures.hover is some(end) {
-    start = workshop.plan.nodes[id].at.point()
+    start = player.wiring.nodes[id].at.point()
     <path class="draft" d={Curve(start, end, drawing.bend_of(start, end, gestures.stroke)).path()}/>
   }
 }
@@ -102,7 +102,7 @@ view Beacons() {
 }
 
 view Junctions() {
-  for id, node in player.show.network.wiring.nodes key id {
+  for id, node in player.wiring.nodes key id {
     <JunctionView
       id={id}
       node={node}

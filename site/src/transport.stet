@@ -5,7 +5,7 @@ import ./player
 
 pub view Transport() {
   <div class="transport">
-    if player.show.network.wiring.has_twitches() {
+    if player.wiring.has_twitches() {
       <label class="twitching">
         <input
           type="checkbox"

@@ -56,45 +56,41 @@ tested claim @before_take is none or @before_preview is none
 // next row doesn't move up under her pointer, but they're no part of the habit.
 pub var emptied_rows: List<Id> = []
 
-tested claim @emptied_rows.all(id => @plan.nodes.has(id))
+tested claim @emptied_rows.all(id => player.wiring.nodes.has(id))
 
-pub live plan = player.show.network.wiring
-pub live taps = player.show.looper.habit
-pub live piece = Piece { wiring: @plan, tempo: player.tempo, habit: @taps }
-
-live has_take = @before_take is some(before) and before != @taps
+live has_take = @before_take is some(before) and before != player.habit
 pub live can_undo = @has_take or @steps.can_undo()
 pub live can_redo = not @has_take and @steps.can_redo()
 
 // Ids are used again, so nothing may go on pointing at a part that has gone.
 fn apply(take next: Wiring) {
   is_gone = match @selection {
-    :junction(id) => not @plan.keeps_node(next, id)
-    :nerve(id) => not @plan.keeps_link(next, id)
+    :junction(id) => not player.wiring.keeps_node(next, id)
+    :nerve(id) => not player.wiring.keeps_link(next, id)
     :nothing => false
   }
 
   if is_gone { (@selection, @typed_name) = (:nothing, none) }
-  if @anchor is some(id) and not @plan.keeps_node(next, id) { @anchor = none }
-  @emptied_rows = @emptied_rows.filter(id => @plan.keeps_node(next, id))
+  if @anchor is some(id) and not player.wiring.keeps_node(next, id) { @anchor = none }
+  @emptied_rows = @emptied_rows.filter(id => player.wiring.keeps_node(next, id))
   player.rewire(next)
 }
 
 // Shows and plays a change that's still being made. Any number of these make one step to undo.
 fn preview(take next: Wiring) {
   end_take()
-  if @before_preview is none { @before_preview = @piece }
+  if @before_preview is none { @before_preview = player.piece }
   apply(next)
 }
 
 pub fn preview_node(id: Id, take node: Node) {
-  var next = @plan
+  var next = player.wiring
   next.replace_node(id, node)
   preview(next)
 }
 
 pub fn preview_link(id: Id, link: Link) {
-  var next = @plan
+  var next = player.wiring
   next.replace_link(id, link)
   preview(next)
 }
@@ -118,13 +114,15 @@ fn go_to(take version: Version) {
 
 pub fn commit() {
   before = @before_preview.take() else return
-  if before.wiring != @plan { @steps.record(version_of(before)) }
+  if before.wiring != player.wiring { @steps.record(version_of(before)) }
 }
 
 fn end_take() {
   before = @before_take.take() else return
   player.stop_recording()
-  if before != @taps { @steps.record(version_of(Piece { ..@piece, habit: before })) }
+  if before != player.habit {
+    @steps.record(version_of(Piece { ..player.piece, habit: before }))
+  }
 }
 
 // Whatever is under way becomes a step of its own.
@@ -139,7 +137,7 @@ pub fn toggle_record() {
   finish()
   if was_on { return }
 
-  @before_take = @taps
+  @before_take = player.habit
   player.start_recording()
 }
 
@@ -157,12 +155,12 @@ pub fn abandon_name() { @typed_name = none }
 pub fn try_name() -> Text? {
   typed = try @typed_name.take()
   :junction(id) = @selection else return none
-  var next = @plan
+  var next = player.wiring
   next.rename_node(id, naming.tidy(typed)) catch refusal {
-    return "{naming.reason(refusal)} This one is still {@plan.nodes[id].name}."
+    return "{naming.reason(refusal)} This one is still {player.wiring.nodes[id].name}."
   }
 
-  if next != @plan { change(next) }
+  if next != player.wiring { change(next) }
   none
 }
 
@@ -173,25 +171,25 @@ pub fn take_name() {
 
 fn change_habit(take next: Habit) {
   finish()
-  if next == @taps { return }
+  if next == player.habit { return }
 
-  @steps.record(version_of(@piece))
+  @steps.record(version_of(player.piece))
   player.set_habit(next)
 }
 
 pub fn switch_cell(junction: Id, slot: Size) {
-  var next = @taps
-  next.set(junction, slot, not @taps.has(junction, slot))
+  var next = player.habit
+  next.set(junction, slot, not player.habit.has(junction, slot))
   change_habit(next)
-  if not @taps.rows.has(junction) and not @emptied_rows.has(junction) {
+  if not player.habit.rows.has(junction) and not @emptied_rows.has(junction) {
     @emptied_rows.push(junction)
   }
 }
 
-pub fn set_bars(bars: Bars) { change_habit(@taps.resized(bars)) }
+pub fn set_bars(bars: Bars) { change_habit(player.habit.resized(bars)) }
 
 pub fn clear_habit() {
-  change_habit(Habit(@taps.bars))
+  change_habit(Habit(player.habit.bars))
   @emptied_rows = []
 }
 
@@ -199,22 +197,22 @@ pub fn clear_habit() {
 // reaching that however many steps follow.
 pub fn replace_piece(take next: Piece, is_gift: Bool = false) {
   finish()
-  if next == @piece { return }
+  if next == player.piece { return }
 
   if is_gift { @steps.keep_first() }
-  @steps.record(version_of(@piece))
+  @steps.record(version_of(player.piece))
   go_to(Version { piece: next, edition: @edition + 1 })
 }
 
 pub fn undo_step() {
   finish()
-  var next = version_of(@piece)
+  var next = version_of(player.piece)
   if @steps.undo(edit next) { go_to(next) }
 }
 
 pub fn redo_step() {
   finish()
-  var next = version_of(@piece)
+  var next = version_of(player.piece)
   if @steps.redo(edit next) { go_to(next) }
 }
 
@@ -258,7 +256,7 @@ pub fn select(chosen: Selection) {
 pub fn is_tuning(part: Selection) -> Bool { @tool == :tune and @selection == part }
 
 pub fn remove_selection() {
-  var next = @plan
+  var next = player.wiring
   match @selection {
     :junction(id) => next.remove_node(id)
     :nerve(id) => next.remove_link(id)
@@ -276,7 +274,7 @@ fn say_full() {
 
 // Adds a junction, and makes it the start of the next nerve.
 pub fn draw_junction(point: Point) {
-  var next = @plan
+  var next = player.wiring
   id = drawing.add_junction(edit next, point) else return say_full()
   change(next)
   @anchor = id
@@ -290,7 +288,7 @@ pub fn draw_nerve(ending: Ending, stroke: [Point]) {
   from = @anchor.take() else return
   if ending == :existing(from) { return }
 
-  var next = @plan
+  var next = player.wiring
   to = match ending {
     :existing(id) => id
     :fresh(point) => drawing.add_junction(edit next, point) else return say_full()
