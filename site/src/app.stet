@@ -2,7 +2,9 @@ import widgets/dialog
 import widgets/toasts
 import widgets/tooltips
 import ./body_picker { BodyPicker }
+import ./gestures
 import ./guide { Guide }
+import ./habit_edits
 import ./habit_panel { HabitPanel }
 import ./inspector { Inspector }
 import ./keys
@@ -16,9 +18,9 @@ import ./sharing { ShareDialog }
 import ./speaker { Speaker, WebAudio }
 import ./stage { Stage }
 import ./toolbar { Toolbar }
+import ./tools
 import ./transport { Transport }
-import ./workshop
-import ./gestures
+import ./undoing
 
 with Speaker = WebAudio {}
 
@@ -44,17 +46,17 @@ claim never uses player.load except [library.open, library.receive]
 claim never uses Performance.begin except [library.choose]
 
 // Only these two can put another body in place of hers, and she has to agree to each.
-claim never uses workshop.replace_piece except [library.reset, library.receive]
+claim never uses undoing.replace_piece except [library.reset, library.receive]
 
 // A habit is changed only by her edits, here or in another tab, or by her own taps while Record is
 // on.
 claim never uses Performance.set_habit except [
-  workshop.change_habit,
-  workshop.go_to,
+  habit_edits.change,
+  undoing.go_to,
   library.follow_other_tab,
 ]
 
-claim never uses Performance.start_recording except [workshop.toggle_record]
+claim never uses Performance.start_recording except [habit_edits.toggle_record]
 
 claim never uses Performance.tap except [
   gestures.activate,
@@ -90,12 +92,12 @@ view Page() {
       </div>
       <Toolbar/>
     </div>
-    <aside class.tuning={workshop.tool == :tune}>
+    <aside class.tuning={tools.tool == :tune}>
       <BodyPicker/>
       <HabitPanel/>
       <Score show={player.show}/>
       <div class="panel">
-        if workshop.tool == :tune { <Inspector/> } else { <Guide/> }
+        if tools.tool == :tune { <Inspector/> } else { <Guide/> }
       </div>
     </aside>
     <ShareDialog/>

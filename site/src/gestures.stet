@@ -5,8 +5,10 @@ import ./drawing
 import ./player
 import ./point { Point, picture_height, picture_width }
 import ./target
+import ./tools
+import ./undoing
 import ./wiring { Bend, Id, Link, Node, widest_bend }
-import ./workshop { Ending, Tool }
+import ./workshop { Ending }
 
 // A press that moves less than this is a click.
 const click_slack = 8.0
@@ -36,7 +38,7 @@ pub live stroke: List<Point> = @grip?.stroke else []
 // One of the screen's pixels covers `pixel_size` of the picture.
 pub fn begin(pointer: Int, point: Point, pixel_size: F64, at_ms: F64) {
   @hover = point
-  match workshop.tool {
+  match tools.tool {
     :tap => touch(pointer, point, at_ms)
     :draw => if @grip is none { begin_drawing(pointer, point, pixel_size) }
     :tune => if @grip is none { begin_tuning(pointer, point) }
@@ -67,7 +69,7 @@ pub fn end(pointer: Int, point: Point) {
   match held.drag {
     :drawing => if held.has_moved() { end_drawing(held, point) }
     :ending(_) => end_drawing(held, point)
-    :moving(_) | :bending(_, _) => workshop.commit()
+    :moving(_) | :bending(_, _) => undoing.end_preview()
   }
 }
 
@@ -82,29 +84,23 @@ pub fn leave() { @hover = none }
 
 // Gives up the nerve that's being drawn, or puts back what's being dragged.
 pub fn put_down() {
-  if @grip.take() is not none { workshop.abandon_preview() }
-  workshop.set_anchor(none)
-}
-
-// A drag can't outlast its tool.
-pub fn pick_tool(tool: Tool) {
-  put_down()
-  workshop.pick_tool(tool)
+  if @grip.take() is not none { undoing.abandon_preview() }
+  tools.set_anchor(none)
 }
 
 // What Enter does on a junction that has the focus.
 pub fn activate(junction: Id, at_ms: F64) {
-  match workshop.tool {
+  match tools.tool {
     :tap => player.tap(junction, at_ms)
-    :draw if workshop.anchor is none => workshop.set_anchor(junction)
+    :draw if tools.anchor is none => tools.set_anchor(junction)
     :draw => workshop.draw_nerve(:existing(junction), [])
-    :tune => workshop.select(:junction(junction))
+    :tune => tools.select(:junction(junction))
   }
 }
 
 // What a click on an empty place does in Draw, for someone who has no pointer.
 pub fn draw_afresh() {
-  if workshop.anchor is some(id) {
+  if tools.anchor is some(id) {
     start = player.wiring.nodes[id].at.point()
     workshop.draw_nerve(:fresh(drawing.clear_place(player.wiring, start)), [])
   } else {
@@ -115,7 +111,7 @@ pub fn draw_afresh() {
 
 // What a short drag of the selection does in Tune, for someone who has no pointer.
 pub fn nudge(right: Int, down: Int) {
-  match workshop.selection {
+  match tools.selection {
     :junction(id) if id >= part_count =>
       move_junction(id, nudged(player.wiring.nodes[id].at.point(), right, down))
     :nerve(id) => {
@@ -126,7 +122,7 @@ pub fn nudge(right: Int, down: Int) {
     else => {}
   }
 
-  workshop.commit()
+  undoing.end_preview()
 }
 
 fn nudged(point: Point, right: Int, down: Int) -> Point {
@@ -170,7 +166,7 @@ fn release(pointer: Int) {
 
 // A nerve is drawn by dragging from its start to its end, or by clicking one and then the other.
 fn begin_drawing(pointer: Int, point: Point, pixel_size: F64) {
-  if workshop.anchor is none { return draw_from(pointer, [point]) }
+  if tools.anchor is none { return draw_from(pointer, [point]) }
   @grip = Grip { pointer, drag: :ending(slip_pixels * pixel_size), stroke: [point] }
 }
 
@@ -183,13 +179,13 @@ fn has_left(start: Point, point: Point, slack: F64) -> Bool {
 
 // Starts a nerve where the pointer's path began, whatever was picked before.
 fn draw_from(pointer: Int, take path: List<Point>) {
-  workshop.set_anchor(target.junction_at(player.wiring, path[0]))
-  if workshop.anchor is none { workshop.draw_junction(path[0]) }
+  tools.set_anchor(target.junction_at(player.wiring, path[0]))
+  if tools.anchor is none { workshop.draw_junction(path[0]) }
   @grip = Grip { pointer, drag: :drawing, stroke: path }
 }
 
 fn end_drawing(held: Grip, point: Point) {
-  if not point.is_in_picture() { return workshop.set_anchor(none) }
+  if not point.is_in_picture() { return tools.set_anchor(none) }
 
   under = target.junction_at(player.wiring, point)
   workshop.draw_nerve(under.map(id => Ending.existing(id)) else :fresh(point), held.stroke)
@@ -198,14 +194,14 @@ fn end_drawing(held: Grip, point: Point) {
 fn begin_tuning(pointer: Int, point: Point) {
   match target.at(player.wiring, point) {
     :junction(id) => {
-      workshop.select(:junction(id))
+      tools.select(:junction(id))
       if id >= part_count { @grip = Grip { pointer, drag: :moving(id), stroke: [point] } }
     }
     :nerve(id, _) => {
-      workshop.select(:nerve(id))
+      tools.select(:nerve(id))
       @grip = Grip { pointer, drag: :bending(id, player.wiring.links[id].bend), stroke: [point] }
     }
-    :nothing => workshop.select(:nothing)
+    :nothing => tools.select(:nothing)
   }
 }
 

@@ -2,15 +2,15 @@
 // for each slot.
 import extra/data_table/cells { Cell }
 import ./habit { slots_per_bar }
+import ./habit_edits
 import ./performance { ticks_per_beat }
 import ./player
 import ./wiring { Id }
-import ./workshop
 
 const lines_per_page = 4
 
 live junctions = player.wiring.nodes.keys()
-  .filter(id => player.habit.rows.has(id) or workshop.emptied_rows.has(id))
+  .filter(id => player.habit.rows.has(id) or habit_edits.emptied_rows.has(id))
   .sorted()
 
 live slot_count = player.habit.slot_count()
@@ -42,7 +42,7 @@ fn move_focus(junction: Id, slot: Size, event: KeyEvent) {
 
 // Some browsers don't give a button the focus when it's clicked.
 fn switch_cell(junction: Id, slot: Size) {
-  workshop.switch_cell(junction, slot)
+  habit_edits.switch_cell(junction, slot)
   Window.focus(cell_id(junction, slot))
 }
 

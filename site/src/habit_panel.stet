@@ -1,10 +1,10 @@
 // The habit's controls, and its grid.
 import icons { Icon }
 import ./habit { bar_choices }
+import ./habit_edits
 import ./habit_grid { HabitGrid }
 import ./looper { Mode }
 import ./player
-import ./workshop
 
 table words_for(mode: Mode) -> Str {
   :stopped   => "Stopped"
@@ -26,13 +26,13 @@ pub view HabitPanel() {
             class="small"
             aria-label={bars.with_noun("bar", "bars")}
             aria-pressed={player.habit.bars == bars}
-            on.click={workshop.set_bars(bars)}
+            on.click={habit_edits.set_bars(bars)}
           >
             "{bars}"
           </button>
         }
       </div>
-      <button class="small" disabled={player.habit.is_empty()} on.click={workshop.clear_habit()}>
+      <button class="small" disabled={player.habit.is_empty()} on.click={habit_edits.clear()}>
         <Icon name={icons.eraser}/>"Clear"
       </button>
     </div>
@@ -40,7 +40,7 @@ pub view HabitPanel() {
       <button
         class="record"
         aria-pressed={player.show.looper.is_listening()}
-        on.click={workshop.toggle_record()}
+        on.click={habit_edits.toggle_record()}
       >
         <Icon name={if @mode == :waiting { icons.circle_dashed } else { icons.circle }}/>"Record"
       </button>

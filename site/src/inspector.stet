@@ -4,13 +4,16 @@ import ./anatomy { part_count }
 import ./junction { Trigger, most_needed, widest_window }
 import ./nerve { longest_crossing, longest_rest }
 import ./player
+import ./renaming
+import ./tools
+import ./undoing
 import ./voice { Sound, Voice, highest_note }
 import ./wiring { Id, Link, Node, slowest_twitch }
 import ./workshop
 
 pub view Inspector() {
   <section class="inspector" aria-label="Tuning" tabindex="-1">
-    match workshop.selection {
+    match tools.selection {
       :junction(id) => if player.wiring.nodes.get(id) is some(node) {
         <JunctionSettings key={id} id={id} node={node}/>
       }
@@ -54,7 +57,7 @@ view JunctionSettings(id: Id, node: Node) {
         style.color={kind.color}
         on.click={
           set_sound(Sound { ..node.sound, voice: kind })
-          workshop.commit()
+          undoing.end_preview()
         }
       >
         <span>{kind.label}</span>
@@ -106,7 +109,7 @@ view JunctionSettings(id: Id, node: Node) {
     for nerve_id, link in player.wiring.links key nerve_id {
       if link.touches(id) {
         <li>
-          <button class="link" on.click={workshop.select(:nerve(nerve_id))}>
+          <button class="link" on.click={tools.select(:nerve(nerve_id))}>
             <NerveName link={link}/>
           </button>
         </li>
@@ -126,20 +129,20 @@ view NameField(name: Str) {
         dir="auto"
         autocomplete="off"
         spellcheck="false"
-        value={workshop.typed_name else name}
+        value={renaming.typed_name else name}
         on.input={
           @complaint = none
-          workshop.type_name(value)
+          renaming.type_name(value)
         }
         on.blur={
           @complaint = none
-          workshop.take_name()
+          renaming.take_name()
         }
         on.keydown={match event.key {
-          "Enter" => if not event.repeat { @complaint = workshop.try_name() }
+          "Enter" => if not event.repeat { @complaint = renaming.try_name() }
           "Escape" => {
             @complaint = none
-            workshop.abandon_name()
+            renaming.abandon_name()
           }
           else => {}
         }}
@@ -161,7 +164,7 @@ view NerveName(link: Link) {
 view NerveSettings(id: Id, link: Link) {
   fn set_link(changed: Link) {
     workshop.preview_link(id, changed)
-    workshop.commit()
+    undoing.end_preview()
   }
 
   <header>
@@ -225,9 +228,9 @@ view Slider(label: Str, least: Int = 1, most: Int, amount: Int, shown: Str, on.s
       min={least}
       max={most}
       value={amount}
-      on.pointerdown={workshop.take_name()}
+      on.pointerdown={renaming.take_name()}
       on.input={on.slide(value)}
-      on.change={workshop.commit()}
+      on.change={undoing.end_preview()}
     />
     <output>{shown}</output>
   </label>

@@ -2,8 +2,11 @@
 import widgets/shortcuts { Command }
 import ./anatomy
 import ./gestures
+import ./habit_edits
 import ./player
-import ./workshop { Tool }
+import ./tools { Tool }
+import ./undoing
+import ./workshop
 
 pub type Order =
   | pick(Tool)
@@ -72,17 +75,17 @@ fn run(order: Order, event: KeyEvent) {
   }
 
   match order {
-    :pick(tool) => workshop.pick_tool(tool)
+    :pick(tool) => tools.pick(tool)
     :pause => player.toggle_pause()
     :step => player.step(event.time_stamp)
     :hush => player.hush()
-    :record => if not event.repeat { workshop.toggle_record() }
+    :record => if not event.repeat { habit_edits.toggle_record() }
     :repeat => if not event.repeat { player.toggle_repeat() }
-    :undo => workshop.undo_step()
-    :redo => workshop.redo_step()
-    :draw_afresh => if workshop.tool == :draw and not event.repeat { gestures.draw_afresh() }
-    :nudge(right, down) => if workshop.tool == :tune { gestures.nudge(right, down) }
-    :remove => if workshop.tool == :tune { workshop.remove_selection() }
+    :undo => undoing.undo()
+    :redo => undoing.redo()
+    :draw_afresh => if tools.tool == :draw and not event.repeat { gestures.draw_afresh() }
+    :nudge(right, down) => if tools.tool == :tune { gestures.nudge(right, down) }
+    :remove => if tools.tool == :tune { workshop.remove_selection() }
     :let_go => {}
   }
 }

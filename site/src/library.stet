@@ -3,9 +3,11 @@ import json { Json }
 import storage
 import widgets/dialog
 import ./bodies { Body, Piece }
-import ./gestures
+import ./occasions
 import ./performance { Cue }
 import ./player
+import ./tools
+import ./undoing
 import ./workshop
 
 // Only the bodies that have been changed are here.
@@ -43,20 +45,18 @@ fn save() {
 }
 
 fn open(body: Body) {
-  gestures.put_down()
-  workshop.start_afresh()
+  occasions.make_way(:other_body)
   @current = body
   @kept = saved(body)
   player.load(@kept)
 }
 
-// Undo is cleared, since it would take back the other tab's work.
 fn follow_other_tab() {
   if saved(@current) == @kept { return }
 
-  gestures.put_down()
+  occasions.make_way(:other_tab)
   @kept = saved(@current)
-  workshop.follow(@kept.wiring)
+  workshop.rewire(@kept.wiring)
   player.set_habit(@kept.habit)
   player.set_tempo(@kept.tempo)
 }
@@ -90,11 +90,11 @@ pub fn ask_to_reset(body: Body) -> Consent? {
 
 pub fn reset(consent: Consent) {
   // A link may have put another body on the stage while she was being asked.
-  claim if old @current != consent.body { workshop.replace_piece never called }
+  claim if old @current != consent.body { undoing.replace_piece never called }
 
   if @current != consent.body { return }
-  workshop.select(:nothing)
-  workshop.replace_piece(@current.original())
+  tools.select(:nothing)
+  undoing.replace_piece(@current.original())
 }
 
 fn would_replace_gift(gift: Piece) -> Bool {
@@ -127,8 +127,7 @@ pub fn receive(welcome: Welcome) {
   was_on_stage = @current == :gift
   if was_on_stage and not would_replace_gift(welcome.gift) {
     // She hasn't been asked, so Undo has to stay. The body only stops, as it does for any link.
-    gestures.put_down()
-    workshop.abandon_name()
+    occasions.make_way(:unasked_link)
     player.load(player.piece)
   } else {
     open(:gift)
@@ -136,7 +135,7 @@ pub fn receive(welcome: Welcome) {
 
   @last_chosen.set(:gift)
   if was_on_stage or @is_changed {
-    workshop.replace_piece(welcome.gift, is_gift: true)
+    undoing.replace_piece(welcome.gift, is_gift: true)
   } else {
     player.load(welcome.gift)
   }

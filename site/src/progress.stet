@@ -4,7 +4,7 @@ import storage
 import ./lesson { Lesson }
 import ./library
 import ./player
-import ./workshop
+import ./tools
 
 data Progress is Json { done: List<Lesson> = [] }
 
@@ -42,7 +42,7 @@ pub fn demonstrate(chosen: Lesson) {
 }
 
 // The picture points at these until the open lesson has been done.
-pub live pointed_at = if @is_teaching and workshop.tool == :tap and @to_do.has(@opened) {
+pub live pointed_at = if @is_teaching and tools.tool == :tap and @to_do.has(@opened) {
   @opened.parts()
 } else {
   []

@@ -12,7 +12,7 @@ import ./point { Point, picture_height, picture_width }
 import ./progress
 import ./pulses { Pulses }
 import ./reaction
-import ./workshop
+import ./tools
 
 // Even at the fastest tempo, a flash has faded within this many ticks.
 const flash_ticks = 8
@@ -31,7 +31,7 @@ fn point_of(event: PointerEvent) -> Point {
 
 pub view Stage() {
   <svg
-    class="stage {workshop.tool.name}"
+    class="stage {tools.tool.name}"
     viewBox="0 0 {picture_width} {picture_height}"
     role="group"
     aria-label="The body"
@@ -74,14 +74,14 @@ view Nerves() {
       link={link}
       nerve={player.show.network.nerves[id]}
       name={player.wiring.name_of(link)}
-      is_selected={workshop.is_tuning(:nerve(id))}
+      is_selected={tools.is_tuning(:nerve(id))}
     />
   }
 }
 
 // The nerve that's being drawn.
 view Draft() {
-  if workshop.anchor is some(id) and gestures.hover is some(end) {
+  if tools.anchor is some(id) and gestures.hover is some(end) {
     start = player.wiring.nodes[id].at.point()
     <path class="draft" d={Curve(start, end, drawing.bend_of(start, end, gestures.stroke)).path()}/>
   }
@@ -108,7 +108,7 @@ view Junctions() {
       node={node}
       junction={player.show.network.junctions[id]}
       is_pressed={
-        player.show.is_pressed(id) or workshop.anchor == id or workshop.is_tuning(:junction(id))
+        player.show.is_pressed(id) or tools.anchor == id or tools.is_tuning(:junction(id))
       }
       role="button"
       tabindex="0"

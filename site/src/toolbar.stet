@@ -1,11 +1,11 @@
 // The tools, with a line that says what the chosen one does.
 import icons { Icon }
-import ./gestures
 import ./player
-import ./workshop { Tool }
+import ./tools { Tool }
+import ./undoing
 
 fn advice() -> Text {
-  match workshop.tool {
+  match tools.tool {
     :tap if player.is_paused => "Paused. Your taps wait for Step or Resume."
     :tap if player.show.is_circling =>
       "A pulse is circling! Tap a nerve just ahead of it to pinch it out."
@@ -22,7 +22,7 @@ pub view Toolbar() {
   <div class="toolbar">
     <div class="segmented" role="group" aria-label="Tools">
       for tool in Tool.all {
-        <button aria-pressed={workshop.tool == tool} on.click={gestures.pick_tool(tool)}>
+        <button aria-pressed={tools.tool == tool} on.click={tools.pick(tool)}>
           match tool {
             :tap => <Icon name={icons.pointer}/>
             :draw => <Icon name={icons.pencil}/>
@@ -33,7 +33,7 @@ pub view Toolbar() {
       }
     </div>
     <p class="advice" role="status">
-      if workshop.tool == :draw and workshop.anchor is some(id) {
+      if tools.tool == :draw and tools.anchor is some(id) {
         <span>
           "From "
           <bdi>{player.wiring.nodes[id].name}</bdi>
@@ -48,8 +48,8 @@ pub view Toolbar() {
         class="icon"
         aria-label="Undo"
         data-tip="Undo"
-        disabled={not workshop.can_undo}
-        on.click={workshop.undo_step()}
+        disabled={not undoing.can_undo}
+        on.click={undoing.undo()}
       >
         <Icon name={icons.undo_2}/>
       </button>
@@ -57,8 +57,8 @@ pub view Toolbar() {
         class="icon"
         aria-label="Redo"
         data-tip="Redo"
-        disabled={not workshop.can_redo}
-        on.click={workshop.redo_step()}
+        disabled={not undoing.can_redo}
+        on.click={undoing.redo()}
       >
         <Icon name={icons.redo_2}/>
       </button>
