@@ -46,7 +46,8 @@ claim never uses player.load except [library.open, library.receive]
 claim never uses Performance.begin except [library.choose]
 
 // Only these two can put another body in place of hers, and she has to agree to each.
-claim never uses undoing.replace_piece except [library.reset, library.receive]
+claim never uses undoing.replace_piece except [library.reset]
+claim never uses undoing.replace_gift except [library.receive]
 
 // A habit is changed only by her edits, here or in another tab, or by her own taps while Record is
 // on.

@@ -1,33 +1,37 @@
-// The steps to undo and redo. Old ones are forgotten, but the very first can be kept for good.
+// The steps to undo and redo. Old ones are forgotten, but Undo always reaches a pinned version.
 import extra/undo
 
-// Undoing the first step also takes back the forgotten ones that followed it.
-pub type History<T> { first: undo.History<T>, later: undo.History<T>, keeps_first: Bool = false }
+// `pinned` has at most one step, from the pinned version to the oldest that `latest` remembers.
+pub type History<T> { pinned: undo.History<T>, latest: undo.History<T> }
 
 pub fn History.new<T>(max_steps: Size) -> History<T> {
-  History { first: undo.History<T>.new(), later: undo.History<T>.new(max_steps: max_steps) }
+  History { pinned: undo.History<T>.new(), latest: undo.History<T>.new(max_steps: max_steps) }
 }
 
-pub fn History.can_undo(self) -> Bool { @later.can_undo() or @first.can_undo() }
+pub fn History.can_undo(self) -> Bool { @latest.can_undo() or @pinned.can_undo() }
 
-pub fn History.can_redo(self) -> Bool { @first.can_redo() or @later.can_redo() }
+pub fn History.can_redo(self) -> Bool { @pinned.can_redo() or @latest.can_redo() }
 
-// From now on it keeps a first step. If it has none, the next begins the history afresh as that.
-pub fn History.keep_first(edit self) { @keeps_first = true }
+// Adds a step. If Undo has gone back to the pinned version, that stays pinned.
+pub fn History.add(edit self, take before: T) {
+  if @pinned.can_redo() { @start_from(before) } else { @latest.record(before) }
+}
 
-pub fn History.record(edit self, take before: T) {
-  if @keeps_first and not @first.can_undo() {
-    @first.record(before)
-    @later.clear()
-  } else {
-    @later.record(before)
-  }
+// Adds a step, and pins the version before it, unless an older one is pinned already.
+pub fn History.add_pinned(edit self, take before: T) {
+  if @pinned.can_undo() { @latest.record(before) } else { @start_from(before) }
+}
+
+// Pins a version, and forgets all the others.
+fn History.start_from(edit self, take version: T) {
+  @pinned.record(version)
+  @latest.clear()
 }
 
 pub fn History.undo(edit self, edit value: T) -> Bool {
-  @later.undo(edit value) or @first.undo(edit value)
+  @latest.undo(edit value) or @pinned.undo(edit value)
 }
 
 pub fn History.redo(edit self, edit value: T) -> Bool {
-  @first.redo(edit value) or @later.redo(edit value)
+  @pinned.redo(edit value) or @latest.redo(edit value)
 }

@@ -23,8 +23,9 @@ var kept = Body.twinge.original()
 
 pub live is_changed = player.piece != @current.original()
 
-pub live choices =
-  Body.all.filter(body => body != :gift or @current == :gift or @shelf.value.pieces.has(:gift))
+live has_gift = @shelf.value.pieces.has(:gift)
+
+pub live choices = Body.all.filter(body => body != :gift or @current == :gift or @has_gift)
 
 fn saved(body: Body) -> Piece { @shelf.value.pieces.get(body) else body.original() }
 
@@ -56,9 +57,7 @@ fn follow_other_tab() {
 
   occasions.make_way(:other_tab)
   @kept = saved(@current)
-  workshop.rewire(@kept.wiring)
-  player.set_habit(@kept.habit)
-  player.set_tempo(@kept.tempo)
+  workshop.switch_to(@kept)
 }
 
 // Puts a body on the stage and sets it going. Choosing the one that's there starts it again.
@@ -124,19 +123,23 @@ pub fn ask_to_receive(gift: Piece) -> Welcome? {
 
 // There's room for one gift, and Undo brings back the one that this replaces.
 pub fn receive(welcome: Welcome) {
-  was_on_stage = @current == :gift
-  if was_on_stage and not would_replace_gift(welcome.gift) {
-    // She hasn't been asked, so Undo has to stay. The body only stops, as it does for any link.
-    occasions.make_way(:unasked_link)
-    player.load(player.piece)
-  } else {
+  if @current == :gift and not would_replace_gift(welcome.gift) {
+    // She hasn't been asked, so Undo has to stay.
+    stop_for_link()
+    undoing.replace_gift(welcome.gift)
+  } else if @has_gift {
     open(:gift)
+    undoing.replace_gift(welcome.gift)
+  } else {
+    // A first gift replaces nothing, so it's no step.
+    open(:gift)
+    player.load(welcome.gift)
   }
 
   @last_chosen.set(:gift)
-  if was_on_stage or @is_changed {
-    undoing.replace_piece(welcome.gift, is_gift: true)
-  } else {
-    player.load(welcome.gift)
-  }
+}
+
+fn stop_for_link() {
+  occasions.make_way(:unasked_link)
+  player.load(player.piece)
 }

@@ -1,5 +1,5 @@
-// What ends what. Each thing that she can be in the middle of has its lines in `make_way`, and if it
-// points at a part of the body, in `make_way_for_wiring` too. A new such thing belongs in both.
+// What ends what. Each thing that she can be in the middle of has its lines in `make_way`. If it
+// points at a part of the body, it's in `make_way_for_wiring` too. A new such thing goes here.
 import ./gestures
 import ./habit_edits
 import ./player

@@ -36,7 +36,7 @@ pub live can_redo = not @has_take and @steps.can_redo()
 fn version_of(take piece: Piece) -> Version { Version { piece, edition: @edition } }
 
 // Makes a step of the change that's about to be made.
-pub fn add_step() { @steps.record(version_of(player.piece)) }
+pub fn add_step() { @steps.add(version_of(player.piece)) }
 
 pub fn forget_steps() { @steps = History<Version>.new(most_steps) }
 
@@ -48,7 +48,7 @@ pub fn begin_preview() {
 
 pub fn end_preview() {
   before = @before_preview.take() else return
-  if before.wiring != player.wiring { @steps.record(version_of(before)) }
+  if before.wiring != player.wiring { @steps.add(version_of(before)) }
 }
 
 pub fn abandon_preview() {
@@ -64,18 +64,25 @@ pub fn end_take() {
   before = @before_take.take() else return
   player.stop_recording()
   if before != player.habit {
-    @steps.record(version_of(Piece { ..player.piece, habit: before }))
+    @steps.add(version_of(Piece { ..player.piece, habit: before }))
   }
 }
 
-// Replaces the wiring, the tempo and the habit, as one step. If it's for a gift, Undo goes on
-// reaching that however many steps follow.
-pub fn replace_piece(take next: Piece, is_gift: Bool = false) {
+// Replaces the wiring, the tempo and the habit, as one step.
+pub fn replace_piece(take next: Piece) {
   occasions.make_way(:step)
   if next == player.piece { return }
 
-  if is_gift { @steps.keep_first() }
   add_step()
+  go_to(Version { piece: next, edition: @edition + 1 })
+}
+
+// Replaces a gift, which Undo then reaches however many steps follow.
+pub fn replace_gift(take next: Piece) {
+  occasions.make_way(:step)
+  if next == player.piece { return }
+
+  @steps.add_pinned(version_of(player.piece))
   go_to(Version { piece: next, edition: @edition + 1 })
 }
 
@@ -92,12 +99,11 @@ pub fn redo() {
 }
 
 fn go_to(take version: Version) {
-  if version.edition != @edition {
-    player.set_tempo(version.piece.tempo)
+  if version.edition == @edition {
+    workshop.switch_to(Piece { ..version.piece, tempo: player.tempo })
+  } else {
     occasions.make_way(:other_habit)
+    @edition = version.edition
+    workshop.switch_to(version.piece)
   }
-
-  @edition = version.edition
-  workshop.rewire(version.piece.wiring)
-  player.set_habit(version.piece.habit)
 }

@@ -1,5 +1,6 @@
 // Changes to the wiring of the body that's on the stage.
 import widgets/toasts
+import ./bodies { Piece }
 import ./drawing
 import ./occasions
 import ./player
@@ -12,6 +13,13 @@ import ./wiring { Id, Link, Node, Wiring }
 pub fn rewire(take next: Wiring) {
   occasions.make_way_for_wiring(next)
   player.rewire(next)
+}
+
+// Makes the body into this piece while it plays on, and makes no step either.
+pub fn switch_to(take next: Piece) {
+  rewire(next.wiring)
+  player.set_habit(next.habit)
+  player.set_tempo(next.tempo)
 }
 
 // Shows and plays a change that's still being made. Any number of these make one step to undo.
