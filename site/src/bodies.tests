@@ -11,7 +11,7 @@ fn after_ticks(body: Body, count: Int) -> Performance {
 
 fn ticks_of(show: Performance, name: Str) -> List<Int> {
   id = sketch.id_named(show.network.wiring, name)
-  show.record
+  show.log.entries
     .filter(entry => entry.strikes.any(strike => strike.junction == id))
     .map(entry => entry.tick)
 }
@@ -20,7 +20,7 @@ test "Jitterbug keeps a backbeat, drops beats, and now and then rings its heart"
   show = after_ticks(:jitterbug, 96)
   expect ticks_of(show, "Left hip")[..3] == [52, 58, 62]
   expect ticks_of(show, "Right hip")[..3] == [48, 56, 64]
-  expect show.tally.dropped > 0 and not ticks_of(show, "Heart").is_empty()
+  expect show.log.tally.dropped > 0 and not ticks_of(show, "Heart").is_empty()
 }
 
 test "Butterflies keeps one pulse in each of its five loops" {
@@ -38,6 +38,6 @@ test "in Crossfire, one tap sounds every junction once, and the twitches collide
   var show = Performance(Body.crossfire.original().wiring)
   show.cue(Cue { junction: Part.left_thumb.id() })
   while show.is_busy() { _ = show.advance() }
-  expect show.tally.hits == show.network.wiring.nodes.size
-  expect after_ticks(:crossfire, 96).tally.collided > 0
+  expect show.log.tally.hits == show.network.wiring.nodes.size
+  expect after_ticks(:crossfire, 96).log.tally.collided > 0
 }

@@ -1,6 +1,6 @@
 // The ripples, bursts and fizzles of the latest ticks. Each fades by itself, in flashes.css.
-import ./performance { Entry, Spark, Strike }
 import ./point { Point }
+import ./tick_log { Entry, Spark, Strike }
 
 pub view Flashes(entries: [Entry]) {
   <g class="flashes" aria-hidden="true">

@@ -65,14 +65,14 @@ pub fn Lesson.is_met(self, show: Performance) -> Bool {
   network = show.network
   match self {
     :stub => network.junctions[Part.left_big_toe.id()].has_fired
-    :drop => show.tally.dropped > 0
-    :collide => show.tally.collided > 0
+    :drop => show.log.tally.dropped > 0
+    :collide => show.log.tally.collided > 0
     :agree =>
       network.junctions.any((_, junction) => junction.has_fired and junction.trigger.needs > 1)
     :circle => show.is_circling
-    :cancel => show.tally.loops_stopped > 0
+    :cancel => show.log.tally.loops_stopped > 0
     :grow => network.wiring.links.any((id, link) => network.nerves[id].has_pulse() and is_new(link))
-    :repeat => show.tally.repeated > 0
+    :repeat => show.log.tally.repeated > 0
   }
 }
 

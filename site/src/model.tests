@@ -411,7 +411,7 @@ test "a performance agrees with a plain model, through taps, pinches, edits, tak
     }
 
     expect show.advance().strikes.map(strike => strike.junction).sorted() == model.tick().sorted()
-    expect (show.tally.collided, show.tally.dropped) == (model.collided, model.dropped)
+    expect (show.log.tally.collided, show.log.tally.dropped) == (model.collided, model.dropped)
     expect_same_habit(show, model)
   }
 }

@@ -1,16 +1,12 @@
 // A network being played: the taps that are waiting for a tick, the fingers that are held down, its
-// habit, and a record of the latest ticks.
-import ./curve
+// habit, and a log of the latest ticks.
 import ./habit { Habit, slots_per_bar }
 import ./looper { Looper, Place }
-import ./nerve { Fate }
-import ./network { Loss, Network, keeps_junction }
-import ./point { Point }
-import ./voice { Sound }
+import ./network { Network, keeps_junction }
+import ./tick_log { Entry, TickLog }
 import ./wiring { Id, Wiring }
 
 pub const ticks_per_beat = 4
-pub const remembered_ticks = 48
 
 // A held junction waits this long after its first tap, and then rolls.
 const roll_delay = 4
@@ -31,20 +27,6 @@ data Hold { holder: Holder, junction: Id, since: Int, is_late: Bool }
 // A tap that's due after `delay` more ticks.
 pub data Cue { junction: Id, delay: Size = 0 }
 
-pub data Strike { junction: Id, sound: Sound, at: Point }
-pub data Spark { fate: Fate, at: Point }
-
-// What was heard and seen in one tick. It stays true when the wiring changes.
-pub data Entry { tick: Int, strikes: List<Strike>, sparks: List<Spark> }
-
-pub data Tally {
-  hits: Int = 0,
-  collided: Int = 0,
-  dropped: Int = 0,
-  loops_stopped: Int = 0,
-  repeated: Int = 0,
-}
-
 pub type Performance {
   pub readonly network: Network,
   pub readonly looper: Looper,
@@ -52,13 +34,10 @@ pub type Performance {
   // The tick that every twitch counts from. A bar begins there, and every 16 ticks after.
   pub readonly downbeat: Int = 0,
   pub readonly cues: List<Cue> = [],
-  pub readonly record: List<Entry> = [],
-  pub readonly tally: Tally = Tally {},
+  pub readonly log: TickLog = TickLog(),
   pub readonly is_twitching: Bool = false,
   pub readonly is_circling: Bool = false,
   holds: List<Hold> = [],
-  // The pulses that edits have taken since the last tick, which the next one records.
-  lost_in_edits: List<Spark> = [],
   quiet_ticks: Int = ticks_until_idle,
 }
   claim @quiet_ticks < ticks_until_idle or network.is_settled(@network)
@@ -254,23 +233,23 @@ pub fn Performance.rewire(edit self, take wiring: Wiring) {
   @looper.rewire(@network.wiring, wiring)
   @cues.retain(cue => @network.wiring.keeps_node(wiring, cue.junction))
   @holds.retain(hold => @network.wiring.keeps_node(wiring, hold.junction))
-  @lost_in_edits += @network.losses_in_edit(wiring).map(loss => spark_of(@network.wiring, loss))
+  @log.add_edit(@network.losses_in_edit(wiring), @network.wiring)
   @network.rewire(wiring)
   @is_circling = will_circle(@network)
 }
 
-// Stops everything, and leaves the body fully rested. Only the habit and the record are kept.
+// Stops everything, and leaves the body fully rested. Only the habit and the log are kept.
 pub fn Performance.hush(edit self) {
   claim identical(@network.wiring, old @network.wiring) and network.is_fresh(@network)
   claim not @is_busy() and @looper.mode == :stopped
 
+  @log.forget_edits()
   self = Performance {
     network: Network(@network.wiring),
     looper: Looper(@looper.habit),
     now: @now,
     downbeat: @downbeat,
-    record: @record,
-    tally: @tally,
+    log: @log,
   }
 }
 
@@ -285,11 +264,6 @@ pub fn Performance.is_busy(self) -> Bool {
     or not @holds.is_empty()
     or @looper.is_going()
     or (@is_twitching and @network.wiring.has_twitches())
-}
-
-// The record of the last few ticks.
-pub fn Performance.latest(self, count: Size) -> List<Entry> {
-  @record[max(@record.size - count, 0)..]
 }
 
 // Plays one tick.
@@ -341,7 +315,7 @@ pub fn Performance.advance(edit self) -> Entry {
 
   repeated = @looper.taps_due()
   taps = @live_taps_due() + repeated
-  @tally.repeated += repeated.size
+  @log.count_repeats(repeated.size)
   advance_habit(edit @looper, @holds, @now, @twitches_place())
   @cues = @cues.filter(cue => cue.delay > 0).map(cue => Cue { ..cue, delay: cue.delay - 1 })
   report = @network.tick(taps)
@@ -349,12 +323,7 @@ pub fn Performance.advance(edit self) -> Entry {
     @network.nerves.has(id) and @network.nerves[id].stretches.size == was.stretches.size
   }
 
-  entry = Entry {
-    tick: @now,
-    strikes: report.sounded.map(id => strike_of(@network.wiring, id)),
-    sparks: @lost_in_edits + report.losses.map(loss => spark_of(@network.wiring, loss)),
-  }
-
+  entry = @log.add_tick(@now, report, @network.wiring)
   prove every id: Id {
     not (old @cues).has(Cue { junction: id }) or taps_at(old self, id) >= 1
   }
@@ -366,9 +335,7 @@ pub fn Performance.advance(edit self) -> Entry {
   }
 
   @quiet_ticks = if taps.is_empty() and @network.is_still() { @quiet_ticks + 1 } else { 0 }
-  @lost_in_edits.clear()
   @now += 1
-  @remember(entry)
   if not taps.is_empty() or not @network.has_pulse() { @look_ahead() }
   entry
 }
@@ -486,7 +453,7 @@ spec fn twitching(show: Performance, junction: Id) -> Int {
 fn Performance.look_ahead(edit self) {
   was_circling = @is_circling
   @is_circling = will_circle(@network)
-  if was_circling and not @is_circling { @tally.loops_stopped += 1 }
+  if was_circling and not @is_circling { @log.count_stopped_loop() }
 }
 
 fn Hold.rolls_at(self, now: Int) -> Bool {
@@ -518,31 +485,6 @@ fn Performance.live_taps_due(self) -> List<Id> {
   }
 
   taps
-}
-
-fn Performance.remember(edit self, take entry: Entry) {
-  @tally.hits += entry.strikes.size
-  @tally.collided += entry.sparks.count(spark => spark.fate == :collided)
-  @tally.dropped += entry.sparks.count(spark => spark.fate == :dropped)
-  @record.push(entry)
-  if @record.size > remembered_ticks { _ = @record.remove(0) }
-}
-
-fn strike_of(wiring: Wiring, junction: Id) -> Strike {
-  node = wiring.nodes[junction]
-  Strike { junction, sound: node.sound, at: node.at.point() }
-}
-
-fn spark_of(wiring: Wiring, loss: Loss) -> Spark {
-  at = match loss.place {
-    :at_junction(id) => wiring.nodes[id].at.point()
-    :on_nerve(id, along) => {
-      link = wiring.links[id]
-      curve.of_link(wiring, link).at(F64(along) / F64(2 * link.crossing))
-    }
-  }
-
-  Spark { fate: loss.fate, at }
 }
 
 fn will_circle(take future: Network) -> Bool {

@@ -1,5 +1,7 @@
 import ./anatomy { Part }
+import ./point { Point }
 import ./sketch { Sketch }
+import ./tick_log { Spark, Tally }
 import ./tour
 import ./wiring { Link, Twitch }
 
@@ -48,7 +50,7 @@ test "each waiting tap counts once, in its own tick" {
   plan.trigger("Left thumb", needs: 2, window: 1)
   var show = Performance(plan.wiring)
   for delay in [7, 0, 3, 7, 9, 3] { show.cue(Cue { junction: thumb, delay }) }
-  expect ticks_of(edit show, thumb, 20) == [3, 7] and show.tally == Tally { hits: 2 }
+  expect ticks_of(edit show, thumb, 20) == [3, 7] and show.log.tally == Tally { hits: 2 }
 }
 
 test "a twitch taps only while twitching is on" {
@@ -81,20 +83,20 @@ test "only a pulse that's bound for a loop counts as circling" {
   for _ in 0..16 { _ = show.advance() }
   expect show.is_circling
   _ = show.advance()
-  expect not show.is_circling and show.tally.loops_stopped == 1
+  expect not show.is_circling and show.log.tally.loops_stopped == 1
 }
 
-test "a collision is recorded where it happens, and is counted once" {
+test "a collision is logged where it happens, and is counted once" {
   var show = Performance(tour.body)
   show.cue(Cue { junction: thumb })
   show.cue(Cue { junction: Part.right_thumb.id(), delay: 2 })
   for _ in 0..54 { _ = show.advance() }
-  expect show.record.size == 48 and show.record[0].tick == 6
+  expect show.log.entries.size == 48 and show.log.entries[0].tick == 6
 
   // The shoulders are 8 stretches of 28 units apart, and the left pulse crosses 5 of them.
-  expect show.record.flat_map(entry => entry.sparks)
+  expect show.log.entries.flat_map(entry => entry.sparks)
     == [Spark { fate: :collided, at: Point { x: 528.0, y: 335.0 } }]
-  expect show.tally == Tally { hits: 13, collided: 1, dropped: 0 }
+  expect show.log.tally == Tally { hits: 13, collided: 1, dropped: 0 }
 }
 
 // A ring between the thumbs, whose pulse has just got to one stretch of the 8-tick nerve 0.
@@ -112,8 +114,8 @@ test "a pinch counts as stopping a loop only if it's in time" {
   var ahead = circling_at(2), behind = circling_at(2)
   ahead.pinch(0, 6)
   behind.pinch(0, 1)
-  expect not ahead.is_circling and ahead.tally.loops_stopped == 1
-  expect behind.is_circling and behind.tally.loops_stopped == 0
+  expect not ahead.is_circling and ahead.log.tally.loops_stopped == 1
+  expect behind.is_circling and behind.log.tally.loops_stopped == 0
 }
 
 test "a chain counts as a loop only if it takes 128 ticks or more" {
@@ -140,7 +142,7 @@ test "shortening a nerve keeps a pulse whose stretch remains, and the loop gets 
   var show = circling_at(6)
   relink(edit show, link => Link { ..link, crossing: 7 })
   expect ticks_of(edit show, thumb, 21) == [9, 18, 27]
-  expect show.is_circling and show.tally.dropped == 0
+  expect show.is_circling and show.log.tally.dropped == 0
 }
 
 test "shortening a nerve drops a pulse whose stretch is cut off, and shows where it was" {
@@ -151,7 +153,7 @@ test "shortening a nerve drops a pulse whose stretch is cut off, and shows where
   // The thumbs are at 268 and 732, so each of the eight stretches was 58 long.
   expect show.advance().sparks == [Spark { fate: :dropped, at: Point { x: 703.0, y: 190.0 } }]
   expect ticks_of(edit show, thumb, 20).is_empty()
-  expect show.tally == Tally { hits: 1, dropped: 1 }
+  expect show.log.tally == Tally { hits: 1, dropped: 1 }
 }
 
 test "switching Two-way off drops a pulse that's going backward, and keeps one that's not" {
@@ -161,15 +163,15 @@ test "switching Two-way off drops a pulse that's going backward, and keeps one t
   _ = show.advance()
   relink(edit show, link => Link { ..link, is_two_way: false })
   expect ticks_of(edit show, Part.right_thumb.id(), 6) == [8]
-  expect show.tally.dropped == 1 and show.tally.collided == 0
+  expect show.log.tally.dropped == 1 and show.log.tally.collided == 0
 }
 
 test "reversing or removing a nerve drops its pulse" {
   var reversed = circling_at(3), removed = circling_at(3)
   relink(edit reversed, link => link.reversed())
   removed.rewire(Wiring())
-  expect ticks_of(edit reversed, thumb, 20).is_empty() and reversed.tally.dropped == 1
-  expect ticks_of(edit removed, thumb, 20).is_empty() and removed.tally.dropped == 1
+  expect ticks_of(edit reversed, thumb, 20).is_empty() and reversed.log.tally.dropped == 1
+  expect ticks_of(edit removed, thumb, 20).is_empty() and removed.log.tally.dropped == 1
 }
 
 // A ring through junction 17, which rests for long, beside a nerve between the thumbs.
@@ -191,7 +193,7 @@ test "a junction that takes another's place is rested, and so are its nerves, wh
   show.cue(Cue { junction: 17 })
   sounded = List.filled_by(6, _ => show.advance().strikes.map(strike => strike.junction))
   expect sounded == [[17], [], [], [Part.right_thumb.id()], [Part.brain.id()], []]
-  expect show.tally == Tally { hits: 6, dropped: 2 }
+  expect show.log.tally == Tally { hits: 6, dropped: 2 }
 }
 
 fn habit_of(slots: [Size]) -> Habit {
@@ -302,7 +304,8 @@ test "a tap that's being remembered is one pulse, and one on top of an older tap
     _ = ticks_of(edit show, thumb, 16)
   }
 
-  expect show.record.filter(entry => not entry.strikes.is_empty()).map(entry => entry.tick) == [16]
+  expect show.log.entries.filter(entry => not entry.strikes.is_empty()).map(entry => entry.tick)
+    == [16]
   expect ticks_of(edit show, thumb, 32).is_empty() and show.looper.habit == habit_of([0])
 }
 

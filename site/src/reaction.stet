@@ -15,17 +15,17 @@ pub data Reaction { mood: Mood, looks_at: Point, snare: Int?, cymbal: Int? }
 fn is_on_snare(kind: Voice) -> Bool { kind is :thump | :throb | :slap | :clap }
 
 fn last_hit(show: Performance, on_snare: Bool) -> Int? {
-  show.record.last_where(
+  show.log.entries.last_where(
     entry => entry.strikes.any(strike => is_on_snare(strike.sound.voice) == on_snare)
   )?.tick
 }
 
 pub fn to(show: Performance) -> Reaction {
-  is_hurt = show.latest(wince_ticks).any(entry => {
+  is_hurt = show.log.latest(wince_ticks).any(entry => {
     entry.strikes.any(strike => strike.junction == Part.brain.id())
   })
 
-  last_strike = show.record.last_where(entry => not entry.strikes.is_empty())?.strikes.first()
+  last_strike = show.log.entries.last_where(entry => not entry.strikes.is_empty())?.strikes.first()
   Reaction {
     mood: if is_hurt and show.is_busy() {
       :ouch

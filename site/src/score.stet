@@ -1,7 +1,8 @@
 // The latest ticks as a drum chart. It's swept from left to right like a heart monitor, so a loop
 // that fits its width stands still.
 import ./nerve { Fate }
-import ./performance { Entry, Performance, remembered_ticks, ticks_per_beat }
+import ./performance { Performance, ticks_per_beat }
+import ./tick_log { Entry, logged_ticks }
 import ./voice { Voice }
 
 const label_width = 64
@@ -10,7 +11,7 @@ const lane_height = 15
 
 // There's a lane for each voice, and below those one for each way that a pulse can vanish.
 const voice_lanes = Voice.all.size
-const width = label_width + remembered_ticks * column_width
+const width = label_width + logged_ticks * column_width
 const height = (voice_lanes + Fate.all.size) * lane_height
 
 table label_of(fate: Fate) -> Str {
@@ -19,9 +20,7 @@ table label_of(fate: Fate) -> Str {
 }
 
 // Ticks are counted from the downbeat, so that the chart's bars are those of the twitches.
-fn left_of(count: Int) -> Int {
-  label_width + count.floor_mod(remembered_ticks) * column_width
-}
+fn left_of(count: Int) -> Int { label_width + count.floor_mod(logged_ticks) * column_width }
 
 fn middle_of(lane: Int) -> Int { lane * lane_height + lane_height / 2 }
 
@@ -29,7 +28,7 @@ pub view Score(show: Performance) {
   <section class="score" aria-label="Score">
     <svg viewBox="0 0 {width} {height}" role="img" aria-label="A chart of the last three bars">
       <Staff/>
-      if show.record.last() is some(entry) {
+      if show.log.entries.last() is some(entry) {
         <rect
           class="playhead"
           x={left_of(entry.tick - show.downbeat)}
@@ -37,20 +36,20 @@ pub view Score(show: Performance) {
           height={height}
         />
       }
-      for entry in show.record key entry.tick {
+      for entry in show.log.entries key entry.tick {
         <Column entry={entry} left={left_of(entry.tick - show.downbeat)}/>
       }
     </svg>
     <p class="tally">
-      <span>{show.tally.hits.with_noun("hit", "hits")}</span>
-      <span>{show.tally.collided.with_noun("collision", "collisions")}</span>
-      <span>"{show.tally.dropped.with_commas()} dropped"</span>
+      <span>{show.log.tally.hits.with_noun("hit", "hits")}</span>
+      <span>{show.log.tally.collided.with_noun("collision", "collisions")}</span>
+      <span>"{show.log.tally.dropped.with_commas()} dropped"</span>
     </p>
   </section>
 }
 
 view Staff() {
-  for beat in 0..remembered_ticks / ticks_per_beat {
+  for beat in 0..logged_ticks / ticks_per_beat {
     <rect
       class="beat"
       class.downbeat={beat % 4 == 0}

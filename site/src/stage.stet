@@ -53,7 +53,7 @@ pub view Stage() {
     <Pulses/>
     <Beacons/>
     <Junctions/>
-    <Flashes entries={player.show.latest(flash_ticks)}/>
+    <Flashes entries={player.show.log.latest(flash_ticks)}/>
     if gestures.last_pinch is some(pinch) { <PinchMark key={pinch.number} at={pinch.at}/> }
   </svg>
 }
