@@ -1,5 +1,6 @@
-import ./performance { Cue, Performance }
+import ./performance { Performance }
 import ./sketch
+import ./taps { Cue }
 
 fn after_ticks(body: Body, count: Int) -> Performance {
   var show = Performance(body.original().wiring)

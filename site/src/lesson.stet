@@ -1,7 +1,8 @@
 // Things to try on the first body, each of which shows one rule.
 import json { Json }
 import ./anatomy { Part }
-import ./performance { Cue, Performance, roll_gap }
+import ./performance { Performance }
+import ./taps { Cue, roll_gap }
 import ./tour
 import ./wiring { Link, Wiring }
 

@@ -4,8 +4,8 @@ import storage
 import widgets/dialog
 import ./bodies { Body, Piece }
 import ./occasions
-import ./performance { Cue }
 import ./player
+import ./taps { Cue }
 import ./tools
 import ./undoing
 import ./workshop

@@ -1,5 +1,6 @@
 // A habit being played or recorded: whether it's going, and where it has got to.
 import ./habit { Habit, slots_per_bar }
+import ./taps { Hold, is_on_beat }
 import ./wiring { Id, Wiring }
 
 // While it's waiting, Record is on, but the habit won't start until the first tap.
@@ -140,9 +141,86 @@ pub fn Looper.taps_due(self) -> List<Id> {
   @habit.rows.keys().filter(id => @habit.has(id, @next) and not @newest.has((id, @next)))
 }
 
-pub fn Looper.move_on(edit self) {
+fn Looper.move_on(edit self) {
   @newest.clear()
   if not @is_going() { return }
   @playing = @next
   @next = (@next + 1) % @habit.slot_count()
+}
+
+// Plays the tick `now`. If Record is on, it remembers the beats of the rolls that fall in it.
+pub fn Looper.advance(edit self, holds: [Hold], now: Int, joins: Place?) {
+  require joins is none or not @is_going() or joins == @next % 16
+  claim follows(old self, self, holds, now)
+  claim if joins is some(place) and @is_going() { @next % 16 == (place + 1) % 16 }
+
+  for at, hold in holds {
+    invariant not @is_listening() or has_rolls(old self, self, holds[..at], now, 0)
+    invariant identical(self, old self) or (@mode == :recording and (old self).is_listening())
+    invariant not (old self).is_going() or @next == (old self).next
+
+    if hold.rolls_at(now) { @remember(hold.junction, hold.is_late, joins) }
+  }
+
+  @move_on()
+}
+
+// The rules for one tick of a habit. If it's going, it moves on by exactly one slot, and comes
+// round after its last. Playing leaves its taps as they were, and recording adds only the beats of
+// rolls.
+pub spec fn follows(before: Looper, after: Looper, holds: [Hold], now: Int) -> Bool {
+  after.newest.is_empty()
+    and after.is_listening() == before.is_listening()
+    and (before.mode == :waiting or after.mode == before.mode)
+    and (not before.is_going() or after.next == (before.next + 1) % before.habit.slot_count())
+    and if before.is_listening() {
+      has_rolls(before, after, holds, now, 1)
+    } else {
+      identical(after.habit, before.habit)
+    }
+}
+
+// Whether the habit has gained just the beats that fall at `now`, which is `ago` ticks before its
+// next.
+spec fn has_rolls(before: Looper, after: Looper, holds: [Hold], now: Int, ago: Int) -> Bool {
+  after.habit.bars == before.habit.bars and every id: Id {
+    every slot: Size {
+      after.habit.has(id, slot)
+        == (before.habit.has(id, slot) or any hold in holds {
+          hold.junction == id
+            and is_on_beat(hold, now)
+            and slot == slot_back(after, if hold.is_late { ago + 1 } else { ago })
+        })
+    }
+  }
+}
+
+// From wherever it is, a pass comes to each slot exactly once, and plays each tap that's there.
+// `history` is a habit that's going, before each tick of one pass, and `holds` is the fingers that
+// are held down in each. It may be recording meanwhile.
+pub proof fn plays_each_tap_once(
+  history: [Looper],
+  holds: [List<Hold>],
+  start: Int,
+  junction: Id,
+  slot: Size,
+) {
+  require holds.size == history.size >= 1 and history.size == history[0].habit.slot_count()
+  require history[0].is_going() and history[0].newest.is_empty()
+  require history[0].habit.has(junction, slot)
+  require every t in 1..history.size { follows(history[t - 1], history[t], holds[t], start + t) }
+
+  spec first = history[0].next
+  spec due = if slot >= first { slot - first } else { slot - first + history.size }
+  claim every t, now in history { (now.next == slot) == (t == due) }
+  claim 0 <= due < history.size and repeats(history[due], junction) == 1
+
+  prove every t in 0..history.size {
+    history[t].is_going()
+      and history[t].newest.is_empty()
+      and history[t].habit.bars == history[0].habit.bars
+      and history[t].habit.has(junction, slot)
+      and history[t].next
+        == if first + t < history.size { first + t } else { first + t - history.size }
+  }
 }

@@ -3,8 +3,9 @@
 import random
 import ./habit { Habit, bar_choices }
 import ./junction { Trigger }
-import ./performance { Cue, Performance }
+import ./performance { Performance }
 import ./point { Spot }
+import ./taps { Cue }
 import ./voice { Sound }
 import ./wiring { Id, Link, Node, Twitch, Wiring }
 

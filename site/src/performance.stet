@@ -3,14 +3,11 @@
 import ./habit { Habit, slots_per_bar }
 import ./looper { Looper, Place }
 import ./network { Network, keeps_junction }
+import ./taps { Cue, Hold, Holder, Taps }
 import ./tick_log { Entry, TickLog }
 import ./wiring { Id, Wiring }
 
 pub const ticks_per_beat = 4
-
-// A held junction waits this long after its first tap, and then rolls.
-const roll_delay = 4
-pub const roll_gap = 2
 
 // After this many ticks with nothing going on, the clock stops, so the last phrase stays in view.
 const ticks_until_idle = 8
@@ -18,26 +15,16 @@ const ticks_until_idle = 8
 // A pulse counts as circling if, left alone, there would still be one this many ticks from now.
 const forecast_ticks = 128
 
-pub type Holder = key(Text) | pointer(Int)
-
-// A late tap is one that came just behind a tick. It's remembered in that tick's slot, and each
-// beat of its roll is remembered a slot early too.
-data Hold { holder: Holder, junction: Id, since: Int, is_late: Bool }
-
-// A tap that's due after `delay` more ticks.
-pub data Cue { junction: Id, delay: Size = 0 }
-
 pub type Performance {
   pub readonly network: Network,
   pub readonly looper: Looper,
   pub readonly now: Int = 0,
   // The tick that every twitch counts from. A bar begins there, and every 16 ticks after.
   pub readonly downbeat: Int = 0,
-  pub readonly cues: List<Cue> = [],
+  pub readonly taps: Taps = Taps(),
   pub readonly log: TickLog = TickLog(),
   pub readonly is_twitching: Bool = false,
   pub readonly is_circling: Bool = false,
-  holds: List<Hold> = [],
   quiet_ticks: Int = ticks_until_idle,
 }
   claim @quiet_ticks < ticks_until_idle or network.is_settled(@network)
@@ -46,11 +33,13 @@ pub type Performance {
   claim every method except [advance, hush, pinch, rewire] { identical(@network, old @network) }
   // Only a tick moves time on, and nothing makes or loses a waiting tap on the side.
   claim every method except [advance] { @now == old @now }
-  claim every method except [advance, cue, tap, press, rewire, hush] { @cues == old @cues }
+  claim every method except [advance, cue, tap, press, rewire, hush] {
+    @taps.cues == old @taps.cues
+  }
   // The habit has no tap on a junction that's gone, and nothing changes it or its place on the
   // side.
   claim @looper.habit.fits(@network.wiring)
-  claim every hold in @holds { @network.wiring.nodes.has(hold.junction) }
+  claim every hold in @taps.holds { @network.wiring.nodes.has(hold.junction) }
   claim every method except [rewire, set_habit] {
     old @looper.is_listening() or identical(@looper.habit, old @looper.habit)
   }
@@ -64,7 +53,7 @@ pub type Performance {
     old @looper.is_listening() or not @looper.is_listening()
   }
   // The habit leaves out a tap only if it has just been recorded, and so is about to arrive live.
-  claim every (junction, _) in @looper.newest { @cues.has(Cue { junction }) }
+  claim every (junction, _) in @looper.newest { @taps.cues.has(Cue { junction }) }
   // The habit and the twitches share one bar.
   claim @downbeat <= @now
   claim not (twitches(self) and @looper.is_going()) or @looper.next % 16 == place_in_bar(self)
@@ -82,9 +71,9 @@ pub fn Performance.new(take wiring: Wiring, take habit: Habit = Habit()) -> Perf
 
 // A cue is one of the page's own taps, so it isn't recorded.
 pub fn Performance.cue(edit self, cue: Cue) {
-  claim @cues == old @cues + [cue]
+  claim @taps.cues == old @taps.cues + [cue]
 
-  @cues.push(cue)
+  @taps.cue(cue)
 }
 
 pub fn Performance.tap(edit self, junction: Id, is_late: Bool = false) {
@@ -100,29 +89,22 @@ pub fn Performance.press(edit self, take holder: Holder, junction: Id, is_late: 
   require @network.wiring.nodes.has(junction)
   claim is_tapped(old self, self, junction, is_late)
 
-  @release(holder)
   @tap(junction, is_late: is_late)
-  @holds.push(Hold { holder, junction, since: @now, is_late })
+  @taps.hold(Hold { holder, junction, since: @now, is_late })
 }
 
 // The rules for a live tap. Recorded or not, late or not, it adds just one pulse to the next tick.
 spec fn is_tapped(before: Performance, after: Performance, junction: Id, is_late: Bool) -> Bool {
-  after.cues == before.cues + [Cue { junction, delay: 0 }]
+  after.taps.cues == before.taps.cues + [Cue { junction, delay: 0 }]
     and (every id: Id {
       looper.repeats(after.looper, id) == looper.repeats(before.looper, id)
     })
     and looper.remembers(before.looper, after.looper, junction, is_late, joining(before))
 }
 
-pub fn Performance.release(edit self, holder: Holder) {
-  @holds.retain(hold => hold.holder != holder)
-}
+pub fn Performance.release(edit self, holder: Holder) { @taps.release(holder) }
 
-pub fn Performance.release_all(edit self) { @holds.clear() }
-
-pub fn Performance.is_pressed(self, junction: Id) -> Bool {
-  @holds.any(hold => hold.junction == junction) or @cues.has(Cue { junction })
-}
+pub fn Performance.release_all(edit self) { @taps.release_all() }
 
 // Whether the body is twitching.
 spec fn twitches(show: Performance) -> Bool {
@@ -213,14 +195,9 @@ pub fn Performance.pinch(edit self, nerve: Id, stretch: Size) {
 
 pub fn Performance.rewire(edit self, take wiring: Wiring) {
   claim identical(@network.wiring, wiring) and network.carries_over(old @network, @network)
+  claim taps.carries_over(old @taps, @taps, old @network.wiring, wiring)
 
-  // A tap or a roll stays with the junction that was touched, and goes if that does.
-  claim @cues
-    == (old @cues).filter(cue => keeps_junction(old @network.wiring, wiring, cue.junction))
-  claim @holds
-    == (old @holds).filter(it => keeps_junction(old @network.wiring, wiring, it.junction))
-
-  // So do the habit's taps.
+  // The habit's taps stay with their junction too, and go if that does.
   claim looper.carries_on(old @looper, @looper) and @looper.habit.bars == old @looper.habit.bars
   claim every id: Id {
     every slot: Size {
@@ -231,8 +208,7 @@ pub fn Performance.rewire(edit self, take wiring: Wiring) {
 
   @downbeat = @downbeat_for(@is_twitching, wiring)
   @looper.rewire(@network.wiring, wiring)
-  @cues.retain(cue => @network.wiring.keeps_node(wiring, cue.junction))
-  @holds.retain(hold => @network.wiring.keeps_node(wiring, hold.junction))
+  @taps.rewire(@network.wiring, wiring)
   @log.add_edit(@network.losses_in_edit(wiring), @network.wiring)
   @network.rewire(wiring)
   @is_circling = will_circle(@network)
@@ -255,13 +231,13 @@ pub fn Performance.hush(edit self) {
 
 pub fn Performance.is_busy(self) -> Bool {
   // If the clock stopped too soon, a tap or a pulse would hang, and a rest or a window would last.
-  claim result or (network.is_settled(@network) and @cues.is_empty() and @holds.is_empty())
+  claim result
+    or (network.is_settled(@network) and @taps.cues.is_empty() and @taps.holds.is_empty())
   claim result or not @is_twitching or every _, node in @network.wiring.nodes { node.twitch == 0 }
   claim result or not @looper.is_going()
 
   @quiet_ticks < ticks_until_idle
-    or not @cues.is_empty()
-    or not @holds.is_empty()
+    or not @taps.is_empty()
     or @looper.is_going()
     or (@is_twitching and @network.wiring.has_twitches())
 }
@@ -272,20 +248,14 @@ pub fn Performance.advance(edit self) -> Entry {
   claim network.follows(old @network, @network, id => taps_at(old self, id))
   claim result.tick == old @now and @now == old @now + 1
 
-  claim habit_follows(old @looper, @looper, @holds, old @now)
+  claim taps.follows(old @taps, @taps)
+  claim looper.follows(old @looper, @looper, @taps.holds, old @now)
 
   // However the two were started, a twitch that fits a bar falls on slot 1 of each pass, and on
   // the same other slots too.
   claim every id, node in old @network.wiring.nodes {
     if old @is_twitching and node.twitch is 1 | 2 | 4 | 8 | 16 and @looper.is_going() {
       (twitching(old self, id) == 1) == (looper.slot_back(@looper, 1) % node.twitch == 0)
-    }
-  }
-
-  // A tap that was due is used up, and each of the others comes one tick nearer.
-  claim every id: Id {
-    every delay: Size {
-      waiting(@cues, id, delay) == waiting(old @cues, id, delay + 1)
     }
   }
 
@@ -308,119 +278,42 @@ pub fn Performance.advance(edit self) -> Entry {
   }
 
   claim every id, was in old @network.junctions {
-    if was.rest_left == 0 and was.trigger.needs == 1 and (old @cues).has(Cue { junction: id }) {
+    if was.rest_left == 0
+        and was.trigger.needs == 1
+        and (old @taps.cues).has(Cue { junction: id }) {
       result.strikes.any(strike => strike.junction == id)
     }
   }
 
   repeated = @looper.taps_due()
-  taps = @live_taps_due() + repeated
+  due = @live_taps_due() + repeated
   @log.count_repeats(repeated.size)
-  advance_habit(edit @looper, @holds, @now, @twitches_place())
-  @cues = @cues.filter(cue => cue.delay > 0).map(cue => Cue { ..cue, delay: cue.delay - 1 })
-  report = @network.tick(taps)
+  @looper.advance(@taps.holds, @now, @twitches_place())
+  @taps.advance()
+  report = @network.tick(due)
   prove every id, was in old @network.nerves {
     @network.nerves.has(id) and @network.nerves[id].stretches.size == was.stretches.size
   }
 
   entry = @log.add_tick(@now, report, @network.wiring)
   prove every id: Id {
-    not (old @cues).has(Cue { junction: id }) or taps_at(old self, id) >= 1
+    not (old @taps.cues).has(Cue { junction: id }) or taps_at(old self, id) >= 1
   }
 
   prove every id, was in old @network.junctions {
-    if was.rest_left == 0 and was.trigger.needs == 1 and (old @cues).has(Cue { junction: id }) {
-      waiting(old @cues, id, 0) >= 1 and @network.junctions[id].has_fired and report.sounded.has(id)
+    if was.rest_left == 0
+        and was.trigger.needs == 1
+        and (old @taps.cues).has(Cue { junction: id }) {
+      taps.waiting(old @taps.cues, id, 0) >= 1
+        and @network.junctions[id].has_fired
+        and report.sounded.has(id)
     }
   }
 
-  @quiet_ticks = if taps.is_empty() and @network.is_still() { @quiet_ticks + 1 } else { 0 }
+  @quiet_ticks = if due.is_empty() and @network.is_still() { @quiet_ticks + 1 } else { 0 }
   @now += 1
-  if not taps.is_empty() or not @network.has_pulse() { @look_ahead() }
+  if not due.is_empty() or not @network.has_pulse() { @look_ahead() }
   entry
-}
-
-fn advance_habit(edit going: Looper, holds: [Hold], now: Int, joins: Place?) {
-  require joins is none or not going.is_going() or joins == going.next % 16
-  claim habit_follows(old going, going, holds, now)
-  claim if joins is some(place) and going.is_going() { going.next % 16 == (place + 1) % 16 }
-
-  for at, hold in holds {
-    invariant not going.is_listening() or has_rolls(old going, going, holds[..at], now, 0)
-    invariant identical(going, old going)
-      or (going.mode == :recording and (old going).is_listening())
-    invariant not (old going).is_going() or going.next == (old going).next
-
-    if hold.rolls_at(now) { going.remember(hold.junction, hold.is_late, joins) }
-  }
-
-  going.move_on()
-}
-
-// The rules for one tick of a habit. If it's going, it moves on by exactly one slot, and comes
-// round after its last. Playing leaves its taps as they were, and recording adds only the beats of
-// rolls.
-spec fn habit_follows(before: Looper, after: Looper, holds: [Hold], now: Int) -> Bool {
-  after.newest.is_empty()
-    and after.is_listening() == before.is_listening()
-    and (before.mode == :waiting or after.mode == before.mode)
-    and (not before.is_going() or after.next == (before.next + 1) % before.habit.slot_count())
-    and if before.is_listening() {
-      has_rolls(before, after, holds, now, 1)
-    } else {
-      identical(after.habit, before.habit)
-    }
-}
-
-// Whether the habit has gained just the beats that fall at `now`, which is `ago` ticks before its
-// next.
-spec fn has_rolls(before: Looper, after: Looper, holds: [Hold], now: Int, ago: Int) -> Bool {
-  after.habit.bars == before.habit.bars and every id: Id {
-    every slot: Size {
-      after.habit.has(id, slot)
-        == (before.habit.has(id, slot) or any hold in holds {
-          hold.junction == id
-            and is_on_beat(hold, now)
-            and slot == looper.slot_back(after, if hold.is_late { ago + 1 } else { ago })
-        })
-    }
-  }
-}
-
-// From wherever it is, a pass comes to each slot exactly once, and plays each tap that's there.
-// `history` is a habit that's going, before each tick of one pass, and `holds` is the fingers that
-// are held down in each. It may be recording meanwhile.
-pub proof fn plays_each_tap_once(
-  history: [Looper],
-  holds: [List<Hold>],
-  start: Int,
-  junction: Id,
-  slot: Size,
-) {
-  require holds.size == history.size >= 1 and history.size == history[0].habit.slot_count()
-  require history[0].is_going() and history[0].newest.is_empty()
-  require history[0].habit.has(junction, slot)
-  require every t in 1..history.size {
-    habit_follows(history[t - 1], history[t], holds[t], start + t)
-  }
-
-  spec first = history[0].next
-  spec due = if slot >= first { slot - first } else { slot - first + history.size }
-  claim every t, now in history { (now.next == slot) == (t == due) }
-  claim 0 <= due < history.size and looper.repeats(history[due], junction) == 1
-
-  prove every t in 0..history.size {
-    history[t].is_going()
-      and history[t].newest.is_empty()
-      and history[t].habit.bars == history[0].habit.bars
-      and history[t].habit.has(junction, slot)
-      and history[t].next
-        == if first + t < history.size { first + t } else { first + t - history.size }
-  }
-}
-
-spec fn waiting(cues: [Cue], junction: Id, delay: Int) -> Int {
-  cues.count(cue => cue.junction == junction and cue.delay == delay)
 }
 
 // How many taps a junction gets in the next tick: those that were waiting for it, one for each
@@ -430,18 +323,7 @@ spec fn taps_at(show: Performance, junction: Id) -> Int {
 }
 
 spec fn live_taps_at(show: Performance, junction: Id) -> Int {
-  waiting(show.cues, junction, 0)
-    + rolling(show.holds, junction, show.now)
-    + twitching(show, junction)
-}
-
-spec fn rolling(holds: [Hold], junction: Id, now: Int) -> Int {
-  holds.count(hold => hold.junction == junction and is_on_beat(hold, now))
-}
-
-// A roll starts a beat after its first tap, and goes on in every other tick.
-spec fn is_on_beat(hold: Hold, now: Int) -> Bool {
-  now - hold.since >= 4 and (now - hold.since) % 2 == 0
+  taps.taps_at(show.taps, junction, show.now) + twitching(show, junction)
 }
 
 spec fn twitching(show: Performance, junction: Id) -> Int {
@@ -456,35 +338,21 @@ fn Performance.look_ahead(edit self) {
   if was_circling and not @is_circling { @log.count_stopped_loop() }
 }
 
-fn Hold.rolls_at(self, now: Int) -> Bool {
-  held_for = now - @since
-  held_for >= roll_delay and held_for % roll_gap == 0
-}
-
 fn Performance.live_taps_due(self) -> List<Id> {
   claim every id: Id { result.count(tap => tap == id) == live_taps_at(self, id) }
 
-  var taps = @cues.filter(cue => cue.delay == 0).map(cue => cue.junction)
-  for at, hold in @holds {
-    invariant every id: Id {
-      taps.count(tap => tap == id) == waiting(@cues, id, 0) + rolling(@holds[..at], id, @now)
-    }
-
-    if hold.rolls_at(@now) { taps.push(hold.junction) }
-  }
-
+  var due = @taps.due(@now)
   for id, node in @network.wiring.nodes {
     invariant every any_id: Id {
-      taps.count(tap => tap == any_id)
-        == waiting(@cues, any_id, 0)
-          + rolling(@holds, any_id, @now)
+      due.count(tap => tap == any_id)
+        == taps.taps_at(@taps, any_id, @now)
           + if _rest.has(any_id) { 0 } else { twitching(self, any_id) }
     }
 
-    if @is_twitching and node.twitch > 0 and (@now - @downbeat) % node.twitch == 0 { taps.push(id) }
+    if @is_twitching and node.twitch > 0 and (@now - @downbeat) % node.twitch == 0 { due.push(id) }
   }
 
-  taps
+  due
 }
 
 fn will_circle(take future: Network) -> Bool {

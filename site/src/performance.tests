@@ -197,9 +197,9 @@ test "a junction that takes another's place is rested, and so are its nerves, wh
 }
 
 fn habit_of(slots: [Size]) -> Habit {
-  var taps = Habit(1)
-  for slot in slots { taps.set(thumb, slot, true) }
-  taps
+  var habit = Habit(1)
+  for slot in slots { habit.set(thumb, slot, true) }
+  habit
 }
 
 test "Repeat plays from slot 1 on the next tick, round and round, and keeps the clock going" {
@@ -223,8 +223,8 @@ test "switching Repeat off leaves a pulse on its way, and Hush doesn't, and both
   expect not show.is_busy() and show.looper.habit == habit_of([0])
 }
 
-fn recording(take taps: Habit) -> Performance {
-  var show = Performance(Wiring(), habit: taps)
+fn recording(take habit: Habit) -> Performance {
+  var show = Performance(Wiring(), habit: habit)
   show.start_recording()
   show
 }
@@ -250,10 +250,10 @@ test "an empty, stopped habit waits for the first tap, which is slot 1 even if i
 }
 
 // The pinky twitches at this gap, and has been at it for `ticks`.
-fn twitching_for(gap: Twitch, ticks: Int, take taps: Habit) -> Performance {
+fn twitching_for(gap: Twitch, ticks: Int, take habit: Habit) -> Performance {
   var plan = Sketch()
   plan.twitch("Left pinky", gap)
-  var show = Performance(plan.wiring, habit: taps)
+  var show = Performance(plan.wiring, habit: habit)
   show.set_twitching(true)
   for _ in 0..ticks { _ = show.advance() }
   show

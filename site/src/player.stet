@@ -1,9 +1,10 @@
 // The performance that the page is playing, and the clock that drives it.
 import ./bodies { Body, Piece, Tempo }
 import ./habit { Habit }
-import ./performance { Cue, Holder, Performance, ticks_per_beat }
+import ./performance { Performance, ticks_per_beat }
 import ./point { picture_width }
 import ./speaker { Speaker }
+import ./taps { Cue, Holder }
 import ./tick_log { Strike }
 import ./voice { Sound }
 import ./wiring { Id, Wiring }

@@ -108,7 +108,7 @@ view Junctions() {
       node={node}
       junction={player.show.network.junctions[id]}
       is_pressed={
-        player.show.is_pressed(id) or tools.anchor == id or tools.is_tuning(:junction(id))
+        player.show.taps.is_pressed(id) or tools.anchor == id or tools.is_tuning(:junction(id))
       }
       role="button"
       tabindex="0"

@@ -1,7 +1,8 @@
 import ./anatomy { Part }
 import ./bodies { Body }
 import ./drawing
-import ./performance { Cue, Performance }
+import ./performance { Performance }
+import ./taps { Cue }
 
 // Whether a tap on one of its nerves, in one of its first ticks, stops a loop. It's also tried a
 // quarter of the way along, since the brain can lie on top of the middle.
