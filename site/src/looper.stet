@@ -1,15 +1,14 @@
 // A habit being played or recorded: whether it's going, and where it has got to.
 import ./habit { Habit, slots_per_bar }
 import ./taps { Hold, is_on_beat }
+import ./twitches { PlaceInBar }
 import ./wiring { Id, Wiring }
 
 // While it's waiting, Record is on, but the habit won't start until the first tap.
 pub type Mode = stopped | waiting | recording | repeating
 
-// How far through a bar a tick is. A function here that may start the habit is given `joins`, which
-// is the place of the next tick in the twitches' bar, or none if the body isn't twitching.
-pub type Place = Int where 0 <= it < slots_per_bar
-
+// A method that may start the habit is given `joins`, which is the place of the next tick in the
+// twitches' bar, or none if the body isn't twitching.
 pub type Looper {
   pub readonly habit: Habit,
   pub readonly mode: Mode = :stopped,
@@ -32,14 +31,14 @@ pub fn Looper.is_going(self) -> Bool { @mode is :recording | :repeating }
 // Whether Record is on.
 pub fn Looper.is_listening(self) -> Bool { @mode is :waiting | :recording }
 
-pub fn Looper.set_repeating(edit self, is_on: Bool, joins: Place?) {
+pub fn Looper.set_repeating(edit self, is_on: Bool, joins: PlaceInBar?) {
   if is_on and @is_going() { return }
   @mode = if not is_on { :stopped } else if @is_listening() { :recording } else { :repeating }
   @next = joins else 0
   @playing = none
 }
 
-pub fn Looper.start_recording(edit self, joins: Place?) {
+pub fn Looper.start_recording(edit self, joins: PlaceInBar?) {
   if not @is_going() and @habit.is_empty() {
     @mode = :waiting
   } else {
@@ -73,7 +72,7 @@ pub spec fn carries_on(before: Looper, after: Looper) -> Bool {
 }
 
 // Hears of a tap that will arrive in the next tick. One that's late belongs to the tick before.
-pub fn Looper.remember(edit self, junction: Id, is_late: Bool, joins: Place?) {
+pub fn Looper.remember(edit self, junction: Id, is_late: Bool, joins: PlaceInBar?) {
   claim remembers(old self, self, junction, is_late, joins)
 
   if not @is_listening() { return }
@@ -149,7 +148,7 @@ fn Looper.move_on(edit self) {
 }
 
 // Plays the tick `now`. If Record is on, it remembers the beats of the rolls that fall in it.
-pub fn Looper.advance(edit self, holds: [Hold], now: Int, joins: Place?) {
+pub fn Looper.advance(edit self, holds: [Hold], now: Int, joins: PlaceInBar?) {
   require joins is none or not @is_going() or joins == @next % 16
   claim follows(old self, self, holds, now)
   claim if joins is some(place) and @is_going() { @next % 16 == (place + 1) % 16 }

@@ -1,10 +1,11 @@
-// A network being played: the taps that are waiting for a tick, the fingers that are held down, its
-// habit, and a log of the latest ticks.
-import ./habit { Habit, slots_per_bar }
-import ./looper { Looper, Place }
+// A network being played. It keeps the taps, the twitches, the habit and the log in step with one
+// another, a tick at a time.
+import ./habit { Habit }
+import ./looper { Looper }
 import ./network { Network, keeps_junction }
 import ./taps { Cue, Hold, Holder, Taps }
 import ./tick_log { Entry, TickLog }
+import ./twitches { PlaceInBar, Twitches }
 import ./wiring { Id, Wiring }
 
 pub const ticks_per_beat = 4
@@ -18,12 +19,10 @@ const forecast_ticks = 128
 pub type Performance {
   pub readonly network: Network,
   pub readonly looper: Looper,
-  pub readonly now: Int = 0,
-  // The tick that every twitch counts from. A bar begins there, and every 16 ticks after.
-  pub readonly downbeat: Int = 0,
   pub readonly taps: Taps = Taps(),
+  pub readonly twitches: Twitches = Twitches(),
   pub readonly log: TickLog = TickLog(),
-  pub readonly is_twitching: Bool = false,
+  pub readonly now: Int = 0,
   pub readonly is_circling: Bool = false,
   quiet_ticks: Int = ticks_until_idle,
 }
@@ -55,11 +54,14 @@ pub type Performance {
   // The habit leaves out a tap only if it has just been recorded, and so is about to arrive live.
   claim every (junction, _) in @looper.newest { @taps.cues.has(Cue { junction }) }
   // The habit and the twitches share one bar.
-  claim @downbeat <= @now
-  claim not (twitches(self) and @looper.is_going()) or @looper.next % 16 == place_in_bar(self)
+  claim @twitches.downbeat <= @now
+  claim not (is_twitching(self) and @looper.is_going())
+    or @looper.next % 16 == twitches.place_in_bar(@twitches, @now)
   // Only `begin` moves twitches that are playing, and nothing switches Twitching on the side.
-  claim every method except [begin] { not twitches(old self) or @downbeat == old @downbeat }
-  claim every method except [begin, set_twitching, hush] { @is_twitching == old @is_twitching }
+  claim every method except [begin] {
+    not is_twitching(old self) or @twitches.downbeat == old @twitches.downbeat
+  }
+  claim every method except [begin, set_twitching, hush] { @twitches.is_on == old @twitches.is_on }
 
 pub fn Performance.new(take wiring: Wiring, take habit: Habit = Habit()) -> Performance {
   require habit.fits(wiring)
@@ -106,48 +108,41 @@ pub fn Performance.release(edit self, holder: Holder) { @taps.release(holder) }
 
 pub fn Performance.release_all(edit self) { @taps.release_all() }
 
-// Whether the body is twitching.
-spec fn twitches(show: Performance) -> Bool {
-  opaque
-  show.is_twitching and any _, node in show.network.wiring.nodes { node.twitch > 0 }
+spec fn is_twitching(show: Performance) -> Bool {
+  twitches.is_twitching(show.twitches, show.network.wiring)
 }
-
-spec fn place_in_bar(show: Performance) -> Int { (show.now - show.downbeat) % 16 }
 
 // Where a habit would join the twitches, if it were started now.
 spec fn joining(show: Performance) -> Int? {
-  if twitches(show) { place_in_bar(show) } else { none }
+  twitches.joining(show.twitches, show.network.wiring, show.now)
 }
 
-fn Performance.twitches_place(self) -> Place? {
+fn Performance.twitches_place(self) -> PlaceInBar? {
   claim result == joining(self)
 
-  if not @is_twitching or not @network.wiring.has_twitches() { return none }
-  (@now - @downbeat) % slots_per_bar
+  @twitches.place(@network.wiring, @now)
 }
 
-// The downbeat for when Twitching or the wiring changes to these. Twitches that begin while the
-// habit is going fall in with it. Any that were already playing are in its bar, and so don't move.
-fn Performance.downbeat_for(self, is_twitching: Bool, wiring: Wiring) -> Int {
-  if not (is_twitching and wiring.has_twitches() and @looper.is_going()) { return @downbeat }
-  @downbeat - (@looper.next - (@now - @downbeat)).floor_mod(slots_per_bar)
+// Twitches that begin while the habit is going fall in with it. Any that were already playing are
+// in its bar, and so don't move.
+fn join_habit(edit twitches: Twitches, wiring: Wiring, looper: Looper, now: Int) {
+  if twitches.are_playing(wiring) and looper.is_going() { twitches.fall_in(now, looper.next) }
 }
 
 pub fn Performance.set_twitching(edit self, is_on: Bool) {
-  claim @is_twitching == is_on
+  claim @twitches.is_on == is_on
 
-  @downbeat = @downbeat_for(is_on, @network.wiring)
-  @is_twitching = is_on
+  @twitches.switch(is_on)
+  join_habit(edit @twitches, @network.wiring, @looper, @now)
 }
 
 // Starts the twitches on the next tick, and the habit with them, if there's anything to play.
 pub fn Performance.begin(edit self) {
-  claim @is_twitching and @downbeat == @now
+  claim @twitches.is_on and @twitches.downbeat == @now
   claim @looper.mode == if @looper.habit.is_empty() { :stopped } else { :repeating }
   claim @looper.next == 0
 
-  @is_twitching = true
-  @downbeat = @now
+  @twitches.begin(@now)
   @looper.set_repeating(false, none)
   @looper.set_repeating(not @looper.habit.is_empty(), none)
 }
@@ -206,7 +201,7 @@ pub fn Performance.rewire(edit self, take wiring: Wiring) {
     }
   }
 
-  @downbeat = @downbeat_for(@is_twitching, wiring)
+  join_habit(edit @twitches, wiring, @looper, @now)
   @looper.rewire(@network.wiring, wiring)
   @taps.rewire(@network.wiring, wiring)
   @log.add_edit(@network.losses_in_edit(wiring), @network.wiring)
@@ -214,18 +209,20 @@ pub fn Performance.rewire(edit self, take wiring: Wiring) {
   @is_circling = will_circle(@network)
 }
 
-// Stops everything, and leaves the body fully rested. Only the habit and the log are kept.
+// Stops everything, and leaves the body fully rested. It keeps the habit, the log and the twitches'
+// bar.
 pub fn Performance.hush(edit self) {
   claim identical(@network.wiring, old @network.wiring) and network.is_fresh(@network)
   claim not @is_busy() and @looper.mode == :stopped
 
+  @twitches.switch(false)
   @log.forget_edits()
   self = Performance {
     network: Network(@network.wiring),
     looper: Looper(@looper.habit),
-    now: @now,
-    downbeat: @downbeat,
+    twitches: @twitches,
     log: @log,
+    now: @now,
   }
 }
 
@@ -233,13 +230,13 @@ pub fn Performance.is_busy(self) -> Bool {
   // If the clock stopped too soon, a tap or a pulse would hang, and a rest or a window would last.
   claim result
     or (network.is_settled(@network) and @taps.cues.is_empty() and @taps.holds.is_empty())
-  claim result or not @is_twitching or every _, node in @network.wiring.nodes { node.twitch == 0 }
+  claim result or not @twitches.is_on or every _, node in @network.wiring.nodes { node.twitch == 0 }
   claim result or not @looper.is_going()
 
   @quiet_ticks < ticks_until_idle
     or not @taps.is_empty()
     or @looper.is_going()
-    or (@is_twitching and @network.wiring.has_twitches())
+    or @twitches.are_playing(@network.wiring)
 }
 
 // Plays one tick.
@@ -254,8 +251,9 @@ pub fn Performance.advance(edit self) -> Entry {
   // However the two were started, a twitch that fits a bar falls on slot 1 of each pass, and on
   // the same other slots too.
   claim every id, node in old @network.wiring.nodes {
-    if old @is_twitching and node.twitch is 1 | 2 | 4 | 8 | 16 and @looper.is_going() {
-      (twitching(old self, id) == 1) == (looper.slot_back(@looper, 1) % node.twitch == 0)
+    if old @twitches.is_on and node.twitch is 1 | 2 | 4 | 8 | 16 and @looper.is_going() {
+      (twitches.taps_at(old @twitches, old @network.wiring, id, old @now) == 1)
+        == (looper.slot_back(@looper, 1) % node.twitch == 0)
     }
   }
 
@@ -286,7 +284,7 @@ pub fn Performance.advance(edit self) -> Entry {
   }
 
   repeated = @looper.taps_due()
-  due = @live_taps_due() + repeated
+  due = @taps.due(@now) + @twitches.due(@network.wiring, @now) + repeated
   @log.count_repeats(repeated.size)
   @looper.advance(@taps.holds, @now, @twitches_place())
   @taps.advance()
@@ -319,16 +317,9 @@ pub fn Performance.advance(edit self) -> Entry {
 // How many taps a junction gets in the next tick: those that were waiting for it, one for each
 // finger that's rolling on it, its own twitch, and the habit's.
 spec fn taps_at(show: Performance, junction: Id) -> Int {
-  live_taps_at(show, junction) + looper.repeats(show.looper, junction)
-}
-
-spec fn live_taps_at(show: Performance, junction: Id) -> Int {
-  taps.taps_at(show.taps, junction, show.now) + twitching(show, junction)
-}
-
-spec fn twitching(show: Performance, junction: Id) -> Int {
-  gap = show.network.wiring.nodes.get(junction)?.twitch else 0
-  if show.is_twitching and gap > 0 and (show.now - show.downbeat) % gap == 0 { 1 } else { 0 }
+  taps.taps_at(show.taps, junction, show.now)
+    + twitches.taps_at(show.twitches, show.network.wiring, junction, show.now)
+    + looper.repeats(show.looper, junction)
 }
 
 // Left alone, a loop goes on as it was forecast to, so only a tap or a pinch calls for this.
@@ -336,23 +327,6 @@ fn Performance.look_ahead(edit self) {
   was_circling = @is_circling
   @is_circling = will_circle(@network)
   if was_circling and not @is_circling { @log.count_stopped_loop() }
-}
-
-fn Performance.live_taps_due(self) -> List<Id> {
-  claim every id: Id { result.count(tap => tap == id) == live_taps_at(self, id) }
-
-  var due = @taps.due(@now)
-  for id, node in @network.wiring.nodes {
-    invariant every any_id: Id {
-      due.count(tap => tap == any_id)
-        == taps.taps_at(@taps, any_id, @now)
-          + if _rest.has(any_id) { 0 } else { twitching(self, any_id) }
-    }
-
-    if @is_twitching and node.twitch > 0 and (@now - @downbeat) % node.twitch == 0 { due.push(id) }
-  }
-
-  due
 }
 
 fn will_circle(take future: Network) -> Bool {

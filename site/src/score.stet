@@ -31,13 +31,13 @@ pub view Score(show: Performance) {
       if show.log.entries.last() is some(entry) {
         <rect
           class="playhead"
-          x={left_of(entry.tick - show.downbeat)}
+          x={left_of(entry.tick - show.twitches.downbeat)}
           width={column_width}
           height={height}
         />
       }
       for entry in show.log.entries key entry.tick {
-        <Column entry={entry} left={left_of(entry.tick - show.downbeat)}/>
+        <Column entry={entry} left={left_of(entry.tick - show.twitches.downbeat)}/>
       }
     </svg>
     <p class="tally">

@@ -9,7 +9,7 @@ fn advice() -> Text {
     :tap if player.is_paused => "Paused. Your taps wait for Step or Resume."
     :tap if player.show.is_circling =>
       "A pulse is circling! Tap a nerve just ahead of it to pinch it out."
-    :tap if player.wiring.has_twitches() and not player.show.is_twitching =>
+    :tap if player.wiring.has_twitches() and not player.show.twitches.is_on =>
       "This body can play by itself. Switch on Twitching, or tap along."
     :tap => "Tap a finger, a toe or any junction, or press its letter. Hold for a roll."
     :draw =>

@@ -10,7 +10,7 @@ pub view Transport() {
         <input
           type="checkbox"
           role="switch"
-          checked={player.show.is_twitching}
+          checked={player.show.twitches.is_on}
           on.change={player.set_twitching(checked)}
         />
         "Twitching"
