@@ -175,6 +175,16 @@ pub fn Network.tick(edit self, taps: [Id]) -> Report {
   // A junction sounds exactly once when it fires, and nothing else sounds.
   claim lists_each_firing_once(result.sounded, @junctions)
 
+  // These two follow from the rules above, and spare a caller's proof from working them out. A tick
+  // keeps every stretch, and a tap on a ready junction that needs no more makes it sound.
+  claim every id, was in old @nerves {
+    @nerves.has(id) and @nerves[id].stretches.size == was.stretches.size
+  }
+
+  claim every id, was in old @junctions {
+    if was.rest_left == 0 and was.trigger.needs == 1 and taps.has(id) { result.sounded.has(id) }
+  }
+
   var losses = List<Loss>()
   deliveries = @deliveries(taps)
   sounded = advance_junctions(edit @junctions, deliveries, edit losses)

@@ -285,28 +285,12 @@ pub fn Performance.advance(edit self) -> Entry {
 
   repeated = @looper.taps_due()
   due = @taps.due(@now) + @twitches.due(@network.wiring, @now) + repeated
-  @log.count_repeats(repeated.size)
   @looper.advance(@taps.holds, @now, @twitches_place())
   @taps.advance()
   report = @network.tick(due)
-  prove every id, was in old @network.nerves {
-    @network.nerves.has(id) and @network.nerves[id].stretches.size == was.stretches.size
-  }
 
+  @log.count_repeats(repeated.size)
   entry = @log.add_tick(@now, report, @network.wiring)
-  prove every id: Id {
-    not (old @taps.cues).has(Cue { junction: id }) or taps_at(old self, id) >= 1
-  }
-
-  prove every id, was in old @network.junctions {
-    if was.rest_left == 0
-        and was.trigger.needs == 1
-        and (old @taps.cues).has(Cue { junction: id }) {
-      taps.waiting(old @taps.cues, id, 0) >= 1
-        and @network.junctions[id].has_fired
-        and report.sounded.has(id)
-    }
-  }
 
   @quiet_ticks = if due.is_empty() and @network.is_still() { @quiet_ticks + 1 } else { 0 }
   @now += 1

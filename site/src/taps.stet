@@ -57,6 +57,7 @@ pub fn Hold.rolls_at(self, now: Int) -> Bool {
 // A junction is here once for each tap that it gets in the tick `now`.
 pub fn Taps.due(self, now: Int) -> List<Id> {
   claim every id: Id { result.count(tap => tap == id) == taps_at(self, id, now) }
+  claim every id: Id { not @cues.has(Cue { junction: id }) or result.has(id) }
 
   var due = @cues.filter(cue => cue.delay == 0).map(cue => cue.junction)
   for at, hold in @holds {

@@ -54,7 +54,9 @@ pub spec fn place_in_bar(twitches: Twitches, now: Int) -> Int { (now - twitches.
 
 // The junctions that twitch in the tick `now`.
 pub fn Twitches.due(self, wiring: Wiring, now: Int) -> List<Id> {
-  claim every id: Id { result.count(tap => tap == id) == taps_at(self, wiring, id, now) }
+  claim every id: Id {
+    result.count(tap => tap == id) == taps_at(self, wiring, id, now)
+  }
 
   var due = List<Id>()
   for id, node in wiring.nodes {
