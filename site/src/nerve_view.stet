@@ -4,11 +4,7 @@ import ./nerve { Nerve }
 import ./wiring { Link }
 
 // A nerve's color tells how far a pulse gets along it in one tick.
-pub table Pace | label: Str {
-  quick        | "Quick"
-  steady       | "Steady"
-  slow         | "Slow"
-}
+type Pace = quick | steady | slow
 
 fn pace_of(line: Curve, link: Link) -> Pace {
   stride = line.length() / F64(link.crossing)
