@@ -1,5 +1,5 @@
 import test_tabs { css, open_tab, wait }
-import ./helpers { Ear, has_fired, point_to, poke, pulse_count, steps }
+import ./helpers { Ear, has_fired, pick, point_to, poke, pulse_count, steps }
 
 with test_tabs, Speaker = Ear {}
 
@@ -179,8 +179,7 @@ test "the page fits a phone" {
   tab = open_tab("/")
   tab.resize(360, 740)
   tab.click("Jitterbug")
-  tab.click("Tune")
-  tab.press_in("Heart", "enter")
+  pick(tab, "Heart")
   expect not tab.overflows_horizontally(css("html"))
   expect tab.bounding_box(css(".stage")).width > 320.0
 }

@@ -1,5 +1,7 @@
 import test_tabs { BrowserTab, css, open_tab, wait }
-import ./helpers { Ear, drag_through, nerves_named, paused_on, point_to, poke, pulse_count, steps }
+import ./helpers {
+  Ear, drag_through, nerves_named, paused_on, point_to, poke, pulse_count, steps, undo_all,
+}
 import ./speaker { Speaker }
 
 with test_tabs, Speaker = Ear {}
@@ -162,10 +164,6 @@ test "case 4: on a phone, a second touch that slips 6 pixels still ends the nerv
   expect tab.count(css(".nerve")) == nerves + 1 and nerves_named(tab, "Heart → Brain") == 1
 }
 
-fn back_to_blank(tab: BrowserTab) {
-  while tab.is_enabled("Undo") { tab.press("ctrl+z") }
-}
-
 const thumb = (268.0, 190.0)
 const air = (800.0, 400.0)
 
@@ -186,7 +184,7 @@ test "whatever was picked, a drag joins the place where it began to the place wh
       expect has_just(tab, "{name_at(tab, start)} → {name_at(tab, finish)}")
       places = [chest, belly, air].count(place => [picked, start, finish].has(place))
       expect tab.count(css(".junction")) == 17 + places
-      back_to_blank(tab)
+      undo_all(tab)
     }
   }
 }
@@ -203,7 +201,7 @@ test "on any screen, a second touch that slips a few pixels ends the nerve where
       drag_by(tab, :finger, [(finish.0 + pixels * pixel_in(tab), finish.1), finish])
       expect has_just(tab, "Left thumb → {name_at(tab, finish)}")
       expect tab.count(css(".junction")) == if finish == belly { 18 } else { 17 }
-      back_to_blank(tab)
+      undo_all(tab)
     }
   }
 }

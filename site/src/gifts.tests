@@ -1,15 +1,13 @@
 // Getting back a gift that a link has replaced.
 import random
 import test_tabs { BrowserTab, css, open_tab, wait }
-import ./helpers { Ear, draw_by_keys, grid, hits, mode, pick, poke, rename, shared_address }
+import ./helpers {
+  Ear, chosen, draw_by_keys, grid, hits, mode, open_link, pick, poke, rename, shared_address,
+  undo_all,
+}
 import ./speaker { Speaker }
 
 with test_tabs, Speaker = Ear {}
-
-fn open_link(tab: BrowserTab, address: Str) {
-  tab.visit(address)
-  wait(100ms)
-}
 
 // Makes a gift with a junction called "Mine", and lets a link to `body` replace it. Returns that
 // link.
@@ -32,10 +30,6 @@ fn replace_mine(tab: BrowserTab, body: Str) -> Text {
 
 fn shows_mine(tab: BrowserTab) -> Bool {
   tab.count(css(".junction")) == 19 and tab.count(css(".junction[aria-label=Mine]")) == 1
-}
-
-fn undo_all(tab: BrowserTab) {
-  while tab.is_enabled("Undo") { tab.press("ctrl+z") }
 }
 
 test "case 1: Undo reaches a replaced gift after 250 edits, and Redo the last of those" {
@@ -174,7 +168,7 @@ test "whatever happens while she stays on the Gift, Undo brings back all of the 
 }
 
 fn expect_gift(tab: BrowserTab, junctions: Int, tempo: Int) {
-  expect tab.texts(css(".choices [aria-pressed=true]")) == ["Gift"]
+  expect chosen(tab) == ["Gift"]
   expect tab.count(css(".junction")) == junctions and tab.is_visible("{tempo} bpm")
 }
 
@@ -199,11 +193,11 @@ test "another body stays on the stage while a link asks, and the new gift opens 
   open_link(tab, twinge)
   tab.click("Blank")
   open_link(tab, jitterbug)
-  expect tab.texts(css(".choices [aria-pressed=true]")) == ["Blank"]
+  expect chosen(tab) == ["Blank"]
   expect tab.count(css(".junction")) == 17
   tab.click("Replace it")
   wait(1s)
-  expect tab.texts(css(".choices [aria-pressed=true]")) == ["Gift"]
+  expect chosen(tab) == ["Gift"]
   expect tab.is_visible("104 bpm") and hits(tab) == 0
   tab.click("Undo")
   expect_gift(tab, 43, 124)

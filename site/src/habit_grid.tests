@@ -2,7 +2,7 @@
 import test_tabs { BrowserTab, css, open_tab, wait }
 import ./helpers {
   Ear, bars, firings, grid, hits, mode, paused_on, pick, playing, record_two_toes, rename,
-  reset_body, steps, two_toes,
+  reset_body, rows, steps, two_toes,
 }
 import ./speaker { Speaker }
 
@@ -48,8 +48,7 @@ test "the grid marks the beats, and the slot that's playing until it's stopped" 
 
 test "a row is in its junction's color, and follows a change of voice" {
   tab = record_two_toes()
-  tab.click("Tune")
-  tab.press_in("Left big toe", "enter")
+  pick(tab, "Left big toe")
   first_row = css("[role=row]", text: "Left big toe")
   before = tab.attribute(first_row, "style")
   expect before == tab.attribute("Left big toe", "style")
@@ -136,8 +135,6 @@ test "a switch changes only its own cell, and leaves every row and the focus whe
     }
   }
 }
-
-fn rows(tab: BrowserTab) -> List<Text> { tab.texts(css("[role=rowheader]")) }
 
 fn empty_the_hearts_row() -> BrowserTab {
   tab = paused_on("Twinge")

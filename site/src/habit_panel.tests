@@ -1,7 +1,7 @@
 // Recording and repeating, from the page.
 import test_tabs { BrowserTab, css, open_tab, wait }
 import ./helpers {
-  Ear, drag_through, draw_by_keys, firings, hits, grid, has_fired, mode, paused_on, poke,
+  Ear, drag_through, draw_by_keys, firings, firings_of, grid, hits, mode, paused_on, pick, poke,
   pulse_count, steps,
 }
 import ./speaker { Speaker }
@@ -170,10 +170,7 @@ test "two thirds of a tick is the limit, at any tempo" {
 test "a pointer, a strum, Enter and Tap it are remembered as a key is" {
   tab = recording_on_blank()
   way = each("pointer", "strum", "enter", "Tap it")
-  if way == "Tap it" {
-    tab.click("Tune")
-    tab.press_in("Left pinky", "enter")
-  }
+  if way == "Tap it" { pick(tab, "Left pinky") }
 
   tap_first(tab, "f")
   wait(530ms)
@@ -218,8 +215,7 @@ fn record_the_heart() -> BrowserTab {
 
 test "cases 2 and 6: the Heart's taps are ordinary pulses, and go and come back with it" {
   tab = record_the_heart()
-  tab.click("Tune")
-  tab.press_in("Heart", "enter")
+  pick(tab, "Heart")
   tab.click("Remove")
   expect grid(tab).is_empty()
   tab.click("Draw")
@@ -230,32 +226,21 @@ test "cases 2 and 6: the Heart's taps are ordinary pulses, and go and come back 
   expect grid(tab) == ["Heart: 1 3"] and firings(tab, "Heart", 16) == [3]
 }
 
-// The steps of one pass in which the Left long finger fires, and those in which its palm does.
-fn finger_and_palm(tab: BrowserTab, lets_go_after: Int = 0) -> (List<Int>, List<Int>) {
-  var finger = List<Int>(), palm = List<Int>()
-  for step in 1..=16 {
-    steps(tab, 1)
-    if has_fired(tab, "Left long finger") { finger.push(step) }
-    if has_fired(tab, "Left palm") { palm.push(step) }
-    if step == lets_go_after { tab.key_up("w") }
-  }
-
-  (finger, palm)
-}
-
 test "case 4: a roll is remembered, and the wiring decides what's heard of it" {
   tab = paused_on("Twinge")
   tab.click("1 bar")
   tab.click("Record")
+  finger_and_palm = ["Left long finger", "Left palm"]
   tab.key_down("w")
-  expect finger_and_palm(tab, lets_go_after: 9) == ([1, 5, 7, 9], [2, 6, 10])
+  expect firings_of(tab, finger_and_palm, 9) == [[1, 5, 7, 9], [2, 6]]
+  tab.key_up("w")
+  expect firings_of(tab, finger_and_palm, 7) == [[], [1]]
   expect grid(tab) == ["Left long finger: 1 5 7 9"]
-  expect finger_and_palm(tab) == ([1, 5, 7, 9], [2, 6, 10])
-  tab.click("Tune")
-  tab.press_in("Left long finger", "enter")
+  expect firings_of(tab, finger_and_palm, 16) == [[1, 5, 7, 9], [2, 6, 10]]
+  pick(tab, "Left long finger")
   tab.click("Left long finger → Left palm")
   tab.type("Rests for", "1")
-  expect finger_and_palm(tab) == ([1, 5, 7, 9], [2, 6, 8, 10])
+  expect firings_of(tab, finger_and_palm, 16) == [[1, 5, 7, 9], [2, 6, 8, 10]]
 }
 
 test "case 5: a habit starts a loop and cancels it, and the loop outlives Repeat" {

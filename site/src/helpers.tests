@@ -1,4 +1,4 @@
-import test_tabs { BrowserTab, css, open_tab, wait }
+import test_tabs { BrowserTab, css, open_blank_tab, open_tab, wait }
 import ./speaker { Speaker, State }
 import ./voice { Sound }
 
@@ -60,11 +60,24 @@ pub fn pick(tab: BrowserTab, name: Str) {
   tab.press_in(css(".junction[aria-label='{name}']"), "enter")
 }
 
+pub fn open_to_tune(name: Str) -> BrowserTab {
+  tab = open_tab("/")
+  pick(tab, name)
+  tab
+}
+
 // Renames the junction that's being tuned.
 pub fn rename(tab: BrowserTab, name: Str) {
   tab.type("Name", name)
   tab.press("enter")
 }
+
+pub fn undo_all(tab: BrowserTab) {
+  while tab.is_enabled("Undo") { tab.press("ctrl+z") }
+}
+
+// The body whose button is pressed.
+pub fn chosen(tab: BrowserTab) -> List<Text> { tab.texts(css(".choices [aria-pressed=true]")) }
 
 pub fn reset_body(tab: BrowserTab) {
   tab.click("Reset this body")
@@ -80,6 +93,19 @@ pub fn shared_address(tab: BrowserTab) -> Text {
   "/#{code else panic("the link has no body in it")}"
 }
 
+// Opens a link in this tab, and gives its body time to unpack.
+pub fn open_link(tab: BrowserTab, address: Str) {
+  tab.visit(address)
+  wait(100ms)
+}
+
+// Opens a link in a new tab of another browser, which is the same one each time.
+pub fn open_as_friend(address: Str) -> BrowserTab {
+  friend = open_blank_tab(browser: "friend")
+  open_link(friend, address)
+  friend
+}
+
 pub fn hits(tab: BrowserTab) -> Int {
   tab.texts(css(".tally span"))[0].cut(' ').0.to_int() else panic("the tally has no number")
 }
@@ -91,15 +117,29 @@ pub fn says_no_sound(tab: BrowserTab) -> Bool {
 // What the habit is doing, in the page's words.
 pub fn mode(tab: BrowserTab) -> Text { tab.texts(css(".mode"))[0] }
 
-// The steps, out of the next `count` and counting from 1, in which a junction fires.
-pub fn firings(tab: BrowserTab, name: Str, count: Int) -> List<Int> {
-  var found = List<Int>()
+// For each of these junctions, the steps in which it fires, out of the next `count` and from 1.
+pub fn firings_of(tab: BrowserTab, names: [Str], count: Int) -> List<List<Int>> {
+  var found = names.map(_ => List<Int>())
   for step in 1..=count {
     steps(tab, 1)
-    if has_fired(tab, name) { found.push(step) }
+    for at, name in names {
+      if has_fired(tab, name) { found[at].push(step) }
+    }
   }
 
   found
+}
+
+pub fn firings(tab: BrowserTab, name: Str, count: Int) -> List<Int> {
+  firings_of(tab, [name], count)[0]
+}
+
+pub fn open_phone(width: Int, height: Int) -> BrowserTab {
+  tab = open_blank_tab()
+  tab.add_touch_screen()
+  tab.visit("/")
+  tab.resize(width, height)
+  tab
 }
 
 pub fn paused_on(body: Str) -> BrowserTab {
@@ -109,9 +149,12 @@ pub fn paused_on(body: Str) -> BrowserTab {
   tab
 }
 
+// The names of the rows of the habit's grid.
+pub fn rows(tab: BrowserTab) -> List<Text> { tab.texts(css("[role=rowheader]")) }
+
 // Each row of the habit's grid, as in "Heart: 1 3".
 pub fn grid(tab: BrowserTab) -> List<Text> {
-  tab.texts(css("[role=rowheader]")).map(name => {
+  rows(tab).map(name => {
     slots = List.filled_by(64, at => "{at + 1}").filter(slot => {
       tab.count(css("[aria-label='{name}, slot {slot}'][aria-pressed=true]")) == 1
     })
@@ -127,7 +170,7 @@ pub fn playing(tab: BrowserTab) -> Text? {
 
 pub fn bars(tab: BrowserTab) -> Text { tab.texts(css(".length [aria-pressed=true]")).join(" ") }
 
-// Case 1 of the habit's ticket, as far as its take.
+// Blank, paused, with one bar that's repeating `two_toes`.
 pub fn record_two_toes() -> BrowserTab {
   tab = paused_on("Blank")
   tab.click("1 bar")

@@ -1,15 +1,10 @@
-import test_tabs { BrowserTab, css, open_tab, wait }
-import ./helpers { Ear, drag_through, has_fired, nerves_named, poke, pulse_count, steps }
+import test_tabs { css, wait }
+import ./helpers {
+  Ear, drag_through, has_fired, nerves_named, open_to_tune, poke, pulse_count, steps,
+}
 import ./speaker { Speaker }
 
 with test_tabs, Speaker = Ear {}
-
-fn open_to_tune(name: Str) -> BrowserTab {
-  tab = open_tab("/")
-  tab.click("Tune")
-  tab.press_in(name, "enter")
-  tab
-}
 
 test "a junction shows its settings and its nerves" {
   tab = open_to_tune("Heart")

@@ -1,18 +1,10 @@
 // Where things are on screens of different shapes.
 import test_tabs { BoundingBox, BrowserTab, css, open_blank_tab, open_tab }
 import ./anatomy { Part }
-import ./helpers { Ear, paused_on, pick, rename }
+import ./helpers { Ear, open_phone, paused_on, pick, rename }
 import ./speaker { Speaker }
 
 with test_tabs, Speaker = Ear {}
-
-fn open_phone(width: Int, height: Int) -> BrowserTab {
-  tab = open_blank_tab()
-  tab.add_touch_screen()
-  tab.visit("/")
-  tab.resize(width, height)
-  tab
-}
 
 fn is_in_view(box: BoundingBox, width: Int, height: Int) -> Bool {
   0.0 <= box.x <= F64(width) - box.width and 0.0 <= box.y <= F64(height) - box.height

@@ -1,5 +1,5 @@
 import test_tabs { BrowserTab, css, open_tab, wait }
-import ./helpers { Ear, draw_by_keys, pulse_count }
+import ./helpers { Ear, draw_by_keys, pick, pulse_count }
 import ./speaker { Speaker }
 
 with test_tabs, Speaker = Ear {}
@@ -55,8 +55,7 @@ test "a demo isn't offered once its part has been removed" {
   tab = open_tab("/")
   tab.click("Start a loop")
   expect tab.is_visible("Show me")
-  tab.click("Tune")
-  tab.press_in("Liver", "enter")
+  pick(tab, "Liver")
   tab.click("Remove")
   tab.click("Tap")
   expect not tab.is_visible("Show me") and tab.has_text(css(".open"), "You've rewired this part.")

@@ -1,12 +1,10 @@
 import test_tabs { BrowserTab, css, open_blank_tab, open_tab, wait }
 import ./helpers {
-  Ear, draw_by_keys, has_fired, nerves_named, pick, poke, pulse_count, reset_body, steps,
+  Ear, chosen, draw_by_keys, has_fired, nerves_named, pick, poke, pulse_count, reset_body, steps,
 }
 import ./speaker { Speaker }
 
 with test_tabs, Speaker = Ear {}
-
-fn chosen(tab: BrowserTab) -> List<Text> { tab.texts(css(".choices [aria-pressed=true]")) }
 
 test "choosing a groove sets it going at its own tempo, even if the page was paused" {
   tab = open_tab("/")
@@ -128,8 +126,7 @@ test "undoing Reset brings back her tempo too" {
 test "Reset doesn't pass her junction's tap, or a nerve begun there, to one that gets its id" {
   tab = open_tab("/")
   tab.click("Pause")
-  tab.click("Tune")
-  tab.press_in("Throat", "enter")
+  pick(tab, "Throat")
   tab.click("Remove")
   tab.click("Draw")
   poke(tab, 40.0, 400.0)
@@ -144,8 +141,7 @@ test "Reset doesn't pass her junction's tap, or a nerve begun there, to one that
 
 // Hers gets the Heart's id, and the same settings, so only its name tells them apart.
 fn put_hers_in_place_of_the_heart(tab: BrowserTab) {
-  tab.click("Tune")
-  tab.press_in("Heart", "enter")
+  pick(tab, "Heart")
   tab.click("Remove")
   tab.click("Draw")
   tab.press("n")

@@ -1,17 +1,11 @@
-import test_tabs { BrowserTab, css, open_blank_tab, open_tab, role, wait }
+import test_tabs { BrowserTab, css, open_tab, role, wait }
 import ./helpers {
-  Ear, drag_through, firings, grid, has_fired, hits, mode, nerves_named, paused_on, pick, poke,
-  rename, reset_body, shared_address, steps,
+  Ear, drag_through, firings, grid, has_fired, hits, mode, nerves_named, open_as_friend, open_phone,
+  open_to_tune, paused_on, pick, poke, rename, reset_body, shared_address, steps,
 }
 import ./speaker { Speaker }
 
 with test_tabs, Speaker = Ear {}
-
-fn tuning_the_heart() -> BrowserTab {
-  tab = open_tab("/")
-  pick(tab, "Heart")
-  tab
-}
 
 fn heart_is_called(tab: BrowserTab, name: Str) -> Bool {
   tab.attribute(css(".junction[transform='translate(500 402)']"), "aria-label") == name
@@ -24,7 +18,7 @@ fn tune_shows(tab: BrowserTab, name: Str) -> Bool {
 }
 
 test "case 1: a renamed Heart has its nerves and its settings, and fires as it did" {
-  tab = tuning_the_heart()
+  tab = open_to_tune("Heart")
   expect tune_shows(tab, "Heart")
   rename(tab, "  Kick ")
   expect tune_shows(tab, "Kick") and heart_is_called(tab, "Kick")
@@ -39,7 +33,7 @@ test "case 1: a renamed Heart has its nerves and its settings, and fires as it d
 
 test "case 2: a rename is one step, outlasts a reload, goes in a link, and is put back by Reset" {
   set_time_limit(120s)
-  tab = tuning_the_heart()
+  tab = open_to_tune("Heart")
   rename(tab, "Kick")
   tab.click("Undo")
   expect heart_is_called(tab, "Heart") and tune_shows(tab, "Heart") and tab.is_disabled("Undo")
@@ -47,15 +41,14 @@ test "case 2: a rename is one step, outlasts a reload, goes in a link, and is pu
   expect heart_is_called(tab, "Kick") and tune_shows(tab, "Kick")
   tab.reload()
   expect heart_is_called(tab, "Kick")
-  friend = open_tab(shared_address(tab), browser: "friend")
-  wait(100ms)
+  friend = open_as_friend(shared_address(tab))
   expect heart_is_called(friend, "Kick")
   reset_body(tab)
   expect heart_is_called(tab, "Heart")
 }
 
 test "case 3: a name that's empty, taken or too long is refused with its reason, and is no step" {
-  tab = tuning_the_heart()
+  tab = open_to_tune("Heart")
   for (name, why) in [
     ("", "A name can't be empty."),
     ("   ", "A name can't be empty."),
@@ -75,7 +68,7 @@ test "case 3: a name that's empty, taken or too long is refused with its reason,
 }
 
 test "the reason stays until she types again, presses Escape or leaves the field" {
-  tab = tuning_the_heart()
+  tab = open_to_tune("Heart")
   rename(tab, "Liver")
   wait(1m)
   expect tab.has_text(role(:alert), "Another junction already has that name.")
@@ -84,7 +77,7 @@ test "the reason stays until she types again, presses Escape or leaves the field
 }
 
 test "case 4: typing a name doesn't drum, or run any of the page's keys" {
-  tab = tuning_the_heart()
+  tab = open_to_tune("Heart")
   junctions = tab.count(css(".junction"))
   tab.type("Name", "")
   for key in ["f", "j", "space", "8", "0", "8", ",", "space", "n", ".", "1", "backspace", "enter"] {
@@ -99,7 +92,7 @@ test "case 4: typing a name doesn't drum, or run any of the page's keys" {
 }
 
 test "nor do Delete, Shift and an arrow, or the keys that undo, even after Enter or Escape" {
-  tab = tuning_the_heart()
+  tab = open_to_tune("Heart")
   tab.click("Ding")
   rename(tab, "Kick")
   for key in ["delete", "shift+left", "ctrl+z", "ctrl+shift+z", "escape", "backspace", "escape"] {
@@ -109,7 +102,7 @@ test "nor do Delete, Shift and an arrow, or the keys that undo, even after Enter
 }
 
 test "case 5: Escape gives up a name, picking another junction takes it, and parts have no field" {
-  tab = tuning_the_heart()
+  tab = open_to_tune("Heart")
   tab.type("Name", "Kick")
   tab.press("escape")
   expect heart_is_called(tab, "Heart") and tune_shows(tab, "Heart")
@@ -150,7 +143,7 @@ test "case 7: the grid and Draw's hint have the new name" {
 
 test "however she leaves the field, the Heart gets the name, and keeps it" {
   set_time_limit(120s)
-  tab = tuning_the_heart()
+  tab = open_to_tune("Heart")
   tab.type("Name", "Kick")
   match each(0..9) {
     0 => tab.press("tab")
@@ -174,10 +167,7 @@ test "however she leaves the field, the Heart gets the name, and keeps it" {
 
 test "so it does on a phone" {
   set_time_limit(120s)
-  tab = open_blank_tab()
-  tab.add_touch_screen()
-  tab.visit("/")
-  tab.resize(390, 800)
+  tab = open_phone(390, 800)
   pick(tab, "Heart")
   tab.type("Name", "Kick")
   for target in each(["Liver"], ["Ding"], ["Rests for"], ["Blank", "Twinge"]) { tab.tap(target) }
@@ -185,7 +175,7 @@ test "so it does on a phone" {
 }
 
 test "a name and the slide that takes it are a step each" {
-  tab = tuning_the_heart()
+  tab = open_to_tune("Heart")
   tab.type("Name", "Kick")
   if each(true, false) { tab.click("Rests for") } else { tab.tap("Rests for") }
   expect heart_is_called(tab, "Kick") and tab.value("Rests for") != "1"
@@ -194,7 +184,7 @@ test "a name and the slide that takes it are a step each" {
 }
 
 test "a name that's refused as she picks another junction still gets its reason" {
-  tab = tuning_the_heart()
+  tab = open_to_tune("Heart")
   tab.type("Name", "Spleen")
   poke(tab, 552.0, 482.0)
   expect tab.is_visible("Another junction already has that name. This one is still Heart.")
@@ -227,7 +217,7 @@ test "the Heart keeps the pulses that it's holding or that are on their way, wha
   rename(tab, "Kick")
   for button in ["Undo", "Redo"] { tab.click(button) }
   reset_body(tab)
-  other = tuning_the_heart()
+  other = open_to_tune("Heart")
   rename(other, "Boom")
   expect tab.texts(css(".charge")) == ["1/2"]
   steps(tab, 1)
@@ -250,7 +240,7 @@ test "a junction that's only called Heart doesn't pass its pulse to the one that
 }
 
 test "she goes on typing while another tab renames, and can't take the name that it has given" {
-  (tab, other) = (tuning_the_heart(), open_tab("/"))
+  (tab, other) = (open_to_tune("Heart"), open_tab("/"))
   tab.type("Name", "Ha")
   pick(other, "Liver")
   rename(other, "Half")
@@ -265,7 +255,7 @@ test "she goes on typing while another tab renames, and can't take the name that
 }
 
 test "a name that's being typed goes with its junction, if another tab removes that" {
-  (tab, other) = (tuning_the_heart(), tuning_the_heart())
+  (tab, other) = (open_to_tune("Heart"), open_to_tune("Heart"))
   tab.type("Name", "Kick")
   other.click("Remove")
   draw_junction(other)
@@ -275,7 +265,7 @@ test "a name that's being typed goes with its junction, if another tab removes t
 
 test "however far she has got with a name, and whatever another tab changes, she goes on typing" {
   set_time_limit(240s)
-  (tab, other) = (tuning_the_heart(), tuning_the_heart())
+  (tab, other) = (open_to_tune("Heart"), open_to_tune("Heart"))
   tab.press_in("Name", "end")
   for key in each("", "x", "x enter", "x escape").words() { tab.press(key) }
   so_far = tab.value("Name")
@@ -303,7 +293,7 @@ fn paste_name(tab: BrowserTab, name: Str) {
 }
 
 test "a name that looks just like another junction's is refused, and so is an invisible one" {
-  tab = tuning_the_heart()
+  tab = open_to_tune("Heart")
   for (name, why) in [
     ("Left  big toe", "Another junction already has that name."),
     ("Left\u{a0}ear", "Another junction already has that name."),

@@ -3,25 +3,15 @@ import random
 import test_tabs { BrowserTab, open_tab, wait }
 import ./anatomy { Part }
 import ./bodies { Body }
-import ./helpers { Ear, grid, has_fired, paused_on, playing, shared_address, steps }
+import ./helpers {
+  Ear, firings_of, grid, has_fired, open_as_friend, paused_on, pick, playing, shared_address, steps,
+}
 import ./speaker { Speaker }
 
 with test_tabs, Speaker = Ear {}
 
 const toe = "Left second toe"
 const pinky = "Right pinky"
-
-// The steps, out of the next 16, in which one junction fires, and those in which another does.
-fn bar_of(tab: BrowserTab, one: Str, other: Str) -> (List<Int>, List<Int>) {
-  var ones = List<Int>(), others = List<Int>()
-  for step in 1..=16 {
-    steps(tab, 1)
-    if has_fired(tab, one) { ones.push(step) }
-    if has_fired(tab, other) { others.push(step) }
-  }
-
-  (ones, others)
-}
 
 fn step_to_toe(tab: BrowserTab) {
   for _ in 0..16 {
@@ -46,7 +36,7 @@ fn record_the_pinky() -> BrowserTab {
 
 test "case 1: the first tap goes in the slot that the twitches have reached" {
   tab = record_the_pinky()
-  expect grid(tab) == ["Right pinky: 9"] and bar_of(tab, toe, pinky) == ([1], [9])
+  expect grid(tab) == ["Right pinky: 9"] and firings_of(tab, [toe, pinky], 16) == [[1], [9]]
 }
 
 test "case 2: choosing a body, even the one that's there, starts both on slot 1" {
@@ -56,7 +46,7 @@ test "case 2: choosing a body, even the one that's there, starts both on slot 1"
     // Choosing resumes, so the first tick is played before Pause, and the ninth is 8 steps later.
     for button in ["Jitterbug", "Pause"] { tab.click(button) }
     expect playing(tab) == "1" and has_fired(tab, toe)
-    expect bar_of(tab, toe, pinky) == ([16], [8])
+    expect firings_of(tab, [toe, pinky], 16) == [[16], [8]]
     steps(tab, 2)
   }
 }
@@ -66,7 +56,7 @@ test "case 3: Repeat joins the twitches where they are, and so does Record" {
   tab.click("Repeat")
   steps(tab, 5)
   tab.click(each("Repeat", "Record"))
-  expect bar_of(tab, toe, pinky) == ([12], [4])
+  expect firings_of(tab, [toe, pinky], 16) == [[12], [4]]
 
   // That was a whole pass, so this step has the slot that it began with.
   steps(tab, 1)
@@ -75,8 +65,7 @@ test "case 3: Repeat joins the twitches where they are, and so does Record" {
 
 test "case 4: twitches that are switched on fall in with a habit from a link" {
   set_time_limit(120s)
-  friend = open_tab(shared_address(record_the_pinky()), browser: "friend")
-  wait(100ms)
+  friend = open_as_friend(shared_address(record_the_pinky()))
   friend.click("Pause")
   steps(friend, 3)
   expect grid(friend) == ["Right pinky: 9"] and not friend.is_checked("Twitching")
@@ -84,7 +73,7 @@ test "case 4: twitches that are switched on fall in with a habit from a link" {
   steps(friend, 5)
   expect playing(friend) == "5"
   friend.click("Twitching")
-  expect bar_of(friend, toe, pinky) == ([12], [4])
+  expect firings_of(friend, [toe, pinky], 16) == [[12], [4]]
 }
 
 // When a part of Jitterbug was heard. No other junction has its sound on that side of the body.
@@ -120,10 +109,9 @@ test "case 6: a body's first twitch falls in with its habit" {
   tab.press("f")
   steps(tab, 6)
   expect grid(tab) == ["Left big toe: 1"]
-  tab.click("Tune")
-  tab.press_in("Right big toe", "enter")
+  pick(tab, "Right big toe")
   tab.type("Twitches", "4")
-  expect bar_of(tab, "Right big toe", "Left big toe") == ([3, 7, 11, 15], [11])
+  expect firings_of(tab, ["Right big toe", "Left big toe"], 16) == [[3, 7, 11, 15], [11]]
 }
 
 const habit_buttons: List<Text> = ["Record", "Repeat", "1 bar", "2 bars", "4 bars"]

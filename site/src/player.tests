@@ -1,5 +1,5 @@
 import test_tabs { BrowserTab, css, open_tab, wait }
-import ./helpers { Ear, draw_by_keys, has_fired, pulse_count, steps }
+import ./helpers { Ear, draw_by_keys, has_fired, pick, pulse_count, steps }
 
 with test_tabs, Speaker = Ear {}
 
@@ -35,8 +35,7 @@ test "a rest outlasts drawing, Undo, Redo and Reset" {
 
 test "a rest outlasts tuning and pinching its own nerve, and a change of tempo" {
   expect_rest_to_outlast(tab => {
-    tab.click("Tune")
-    tab.press_in("Left pinky", "enter")
+    pick(tab, "Left pinky")
     tab.click("Left pinky → Left palm")
     tab.type("Rests for", "1")
     tab.type("Takes", "2")
@@ -48,8 +47,7 @@ test "a rest outlasts tuning and pinching its own nerve, and a change of tempo" 
 
 test "a rest outlasts reversing its nerve, and undoing that" {
   expect_rest_to_outlast(tab => {
-    tab.click("Tune")
-    tab.press_in("Left pinky", "enter")
+    pick(tab, "Left pinky")
     tab.click("Left pinky → Left palm")
     tab.click("Reverse")
     tab.click("Undo")
@@ -69,8 +67,7 @@ test "a rest ends with a new start, or when its nerve is removed and brought bac
   expect tab.count(rests) == 1
   match each("Hush", "Twinge", "Show me", "Remove") {
     "Remove" => {
-      tab.click("Tune")
-      tab.press_in("Left palm", "enter")
+      pick(tab, "Left palm")
       tab.click("Remove")
       tab.click("Undo")
     }
@@ -118,8 +115,7 @@ test "Mute also silences Step, and a sound that's being chosen" {
   tab = open_tab("/")
   tab.click("Pause")
   tab.click("Mute")
-  tab.click("Tune")
-  tab.press_in("Brain", "enter")
+  pick(tab, "Brain")
   tab.click("Ding")
   tab.click("Tap it")
   steps(tab, 1)

@@ -1,9 +1,9 @@
 import random
-import test_tabs { BrowserTab, css, open_blank_tab, open_tab, wait }
+import test_tabs { css, open_blank_tab, open_tab, wait }
 import ./habit { Habit }
 import ./helpers {
-  Ear, bars, draw_by_keys, grid, hits, mode, nerves_named, poke, record_two_toes, reset_body,
-  shared_address, steps, two_toes,
+  Ear, bars, chosen, draw_by_keys, grid, hits, mode, nerves_named, open_as_friend, open_link, poke,
+  record_two_toes, reset_body, shared_address, steps, two_toes,
 }
 import ./junction { Trigger }
 import ./point { Spot }
@@ -23,16 +23,17 @@ test "a friend gets the same body and tempo, beside her own, and can change it" 
   friend = open_tab("/", browser: "friend")
   draw_by_keys(friend, "Heart", "Brain")
   expect not friend.is_visible("Gift")
-  friend.visit(address)
-  wait(100ms)
-  expect friend.texts(css(".choices [aria-pressed=true]")) == ["Gift"]
-    and friend.is_visible("77 bpm")
+  open_link(friend, address)
+  expect chosen(friend) == ["Gift"] and friend.is_visible("77 bpm")
   expect friend.count(css(".nerve")) == 1 and nerves_named(friend, "Left thumb → Brain") == 1
   draw_by_keys(friend, "Right thumb", "Brain")
   friend.reload()
   expect friend.count(css(".nerve")) == 2
   friend.click("Twinge")
   expect nerves_named(friend, "Heart → Brain") == 1
+  friend.reload()
+  friend.click("Gift")
+  expect friend.count(css(".nerve")) == 2
 }
 
 test "a second gift replaces the first once she agrees, and Undo brings that back" {
@@ -40,10 +41,8 @@ test "a second gift replaces the first once she agrees, and Undo brings that bac
   first = shared_address(tab)
   tab.click("Blank")
   second = shared_address(tab)
-  friend = open_tab(first, browser: "friend")
-  wait(100ms)
-  friend.visit(second)
-  wait(100ms)
+  friend = open_as_friend(first)
+  open_link(friend, second)
   expect nerves_named(friend, "Throat → Brain") == 1
   friend.click("Replace it")
   expect friend.count(css(".nerve")) == 0 and friend.is_visible("120 bpm")
@@ -53,13 +52,11 @@ test "a second gift replaces the first once she agrees, and Undo brings that bac
 
 test "opening a link again doesn't wipe out what she has made of its gift" {
   address = shared_address(open_tab("/"))
-  friend = open_tab(address, browser: "friend")
-  wait(100ms)
+  friend = open_as_friend(address)
   draw_by_keys(friend, "Heart", "Brain")
   friend.close()
 
-  again = open_tab(address, browser: "friend")
-  wait(100ms)
+  again = open_as_friend(address)
   again.close()
   expect nerves_named(open_tab("/", browser: "friend"), "Heart → Brain") == 1
 }
@@ -69,10 +66,8 @@ test "she can refuse a second gift, and isn't asked about the one that she has" 
   tab = open_tab("/")
   first = shared_address(tab)
   tab.click("Blank")
-  friend = open_tab(first, browser: "friend")
-  wait(100ms)
-  friend.visit(shared_address(tab))
-  wait(100ms)
+  friend = open_as_friend(first)
+  open_link(friend, shared_address(tab))
   friend.click("Keep mine")
   for address in [friend.address(), first] {
     friend.visit(address)
@@ -88,9 +83,8 @@ test "a link that's opened while Reset asks takes the question away, and neither
   address = shared_address(tab)
   tab.click("Reset this body")
   expect tab.is_visible("Reset it")
-  tab.visit(address)
-  wait(100ms)
-  expect tab.texts(css(".choices [aria-pressed=true]")) == ["Gift"]
+  open_link(tab, address)
+  expect chosen(tab) == ["Gift"]
   expect not tab.is_visible("Reset it") and nerves_named(tab, "Heart → Brain") == 1
   tab.click("Twinge")
   expect nerves_named(tab, "Heart → Brain") == 1
@@ -98,42 +92,8 @@ test "a link that's opened while Reset asks takes the question away, and neither
 
 test "a link that's cut short says so, and changes nothing" {
   address = shared_address(open_tab("/"))
-  friend = open_tab(address.first_bytes(address.size - 40), browser: "friend")
-  wait(100ms)
+  friend = open_as_friend(address.first_bytes(address.size - 40))
   expect friend.has_text(css(".toast"), "That link is damaged") and not friend.is_visible("Gift")
-}
-
-// It's made at random, so that it packs badly.
-fn fullest_body() -> Piece {
-  var plan = Wiring(), dice = random.new(1)
-  while plan.nodes.size < 160 {
-    at = Spot { x: 50 + dice.below(900), y: 50 + dice.below(700) }
-    _ = plan.add_node(at, Sound { voice: Voice.all[dice.below(8)], note: 1 + dice.below(10) })
-  }
-
-  for from in 0..160 {
-    _ = plan.add_link(Link {
-      from,
-      to: (from + 1 + dice.below(159)) % 160,
-      crossing: 1 + dice.below(16),
-      rest: 1 + dice.below(16),
-      is_two_way: dice.below(2) == 0,
-      bend: dice.below(601) - 300,
-    })
-  }
-
-  Piece { wiring: plan, tempo: 99 }
-}
-
-test "the fullest body fits in a link, and arrives unchanged" {
-  saved = `{"pieces":[["gift",` + json.encode(fullest_body()) + "]]}"
-  tab = open_blank_tab()
-  tab.store(:local, "bodies", saved)
-  tab.visit("/")
-  tab.click("Gift")
-  friend = open_tab(shared_address(tab), browser: "friend")
-  wait(100ms)
-  expect friend.count(css(".nerve")) == 160 and friend.stored(:local, "bodies") == saved
 }
 
 test "case 8: a habit outlasts Hush and a reload, goes in a link, and is emptied by Reset" {
@@ -164,19 +124,16 @@ test "case 8: a habit outlasts Hush and a reload, goes in a link, and is emptied
 const old_address = "/#body=H4sIAAAAAAAAA6WWzW6DMBCEXyXasw_YscFw7LmnXqOoIuAQq8SOsFNaVXn3mgblx3EVC46IZf1pd2bwD_Syk6qB4geUroWBYrVKkHso9wIKeBVbuzhI9fENCEo7lH1BQVME31DgPD0hMPqo6uHFp5bV8M2hdfWuXGnrHokrsZ1sGtH9HSJE7Q7ByB2sat27AgSdMK41Hip7aasdFMlpjVbY42i1ahZbR-ta3dDk5ExDyHOa5XQa4k9FS2XvSXA2Diahz1HodJSlh2J3x_3mFoSkfNxQ8hyETQehV5A32ewCJNmSxJOk00mYTxJYDyc0fj3ZdJbUZ_lPuAmPVy6fzpM9zMY3dM5ovKPz6STcd7S0thULq8VdvJxhWBYcy4fS1RUGT4fJH1wku9pn4Wf5MhzBMifq_Mw1otLqgQbTs2IoDyr4HmdG1mE_ejey8VnI6GyWRIxmRthh4ss3AJONgRcFMyPw8NKHCS-KMxK_qBmxhwMJHFBxjnm8jGckH36I4bDDc5bGW3xG8uGbKH7pSqluIViSjL8DHoIwbXmYL5k1giE8L_eqbaf3zpquRrtaN4Wq08b83cDopQUCad5tr9_70vFty9YIBBsx8A0thxPE_uAaZNnpFz6gxE7CCQAA"
 
 test "a link from before habits opens with its wiring, its tempo and an empty habit" {
-  tab = open_tab(old_address)
-  wait(100ms)
+  tab = open_as_friend(old_address)
   expect nerves_named(tab, "Left thumb → Brain") == 1 and tab.is_visible("77 bpm")
   expect grid(tab).is_empty() and bars(tab) == "2"
 }
 
 test "a gift asks before it takes her habit, and Undo brings that back" {
-  tab = open_tab(old_address)
-  wait(100ms)
+  tab = open_as_friend(old_address)
   tab.click("Record")
   tab.press("f")
-  tab.visit(old_address)
-  wait(100ms)
+  open_link(tab, old_address)
   tab.click("Replace it")
   expect grid(tab).is_empty() and mode(tab) == "Stopped"
   tab.click("Undo")
@@ -197,9 +154,42 @@ test "a saved body from before habits opens, and one with a tap on no junction i
   }
 }
 
+test "a query that comes with a link stays in the address, and in the links that she shares" {
+  tab = open_tab("/")
+  open_link(tab, shared_address(tab).replace("/#", "/?from=mail#"))
+  expect chosen(tab) == ["Gift"]
+
+  // This leaves out the empty "#" at the end, so test/links.py checks that.
+  expect tab.address() == "/?from=mail"
+  _ = shared_address(tab)
+  expect tab.copied()?.contains("/?from=mail#body=") == true
+}
+
+// It's made at random, so that it packs badly.
+fn fullest_body() -> Piece {
+  var plan = Wiring(), dice = random.new(1)
+  while plan.nodes.size < 160 {
+    at = Spot { x: 50 + dice.below(900), y: 50 + dice.below(700) }
+    _ = plan.add_node(at, Sound { voice: Voice.all[dice.below(8)], note: 1 + dice.below(10) })
+  }
+
+  for from in 0..160 {
+    _ = plan.add_link(Link {
+      from,
+      to: (from + 1 + dice.below(159)) % 160,
+      crossing: 1 + dice.below(16),
+      rest: 1 + dice.below(16),
+      is_two_way: dice.below(2) == 0,
+      bend: dice.below(601) - 300,
+    })
+  }
+
+  Piece { wiring: plan, tempo: 99 }
+}
+
 // Every junction has random settings, and its row is as likely to have any slot as not.
 fn fullest_with_habit() -> Piece {
-  var plan = fullest_body().wiring, taps = Habit(4), dice = random.new(2), ids = plan.nodes.keys()
+  var plan = fullest_body().wiring, habit = Habit(4), dice = random.new(2), ids = plan.nodes.keys()
   dice.shuffle(edit ids)
   for id in ids {
     trigger = Trigger {
@@ -209,24 +199,10 @@ fn fullest_with_habit() -> Piece {
     }
 
     plan.replace_node(id, Node { ..plan.nodes[id], trigger, twitch: dice.below(33) })
-    for slot in 0..64 { taps.set(id, slot, dice.below(2) == 0) }
+    for slot in 0..64 { habit.set(id, slot, dice.below(2) == 0) }
   }
 
-  Piece { wiring: plan, tempo: 99, habit: taps }
-}
-
-test "the fullest body with the habit that packs worst fits in a link, and arrives unchanged" {
-  set_time_limit(120s)
-  saved = `{"pieces":[["gift",` + json.encode(fullest_with_habit()) + "]]}"
-  tab = open_blank_tab()
-  tab.store(:local, "bodies", saved)
-  tab.store(:local, "chosen", `"gift"`)
-  tab.visit("/")
-  address = shared_address(tab)
-  expect address.size < 13_333
-  friend = open_tab(address, browser: "friend")
-  wait(100ms)
-  expect friend.count(css("[role=row]")) == 160 and friend.stored(:local, "bodies") == saved
+  Piece { wiring: plan, tempo: 99, habit }
 }
 
 // Each name is 20 characters of four bytes, from all over the planes that have those.
@@ -241,42 +217,48 @@ fn fullest_with_names() -> Piece {
   Piece { ..fullest, wiring: plan }
 }
 
-test "so does that body with the names that pack worst" {
-  set_time_limit(120s)
-  saved = `{"pieces":[["gift",` + json.encode(fullest_with_names()) + "]]}"
+fn saved_as_gift(piece: Piece) -> Text { `{"pieces":[["gift",` + json.encode(piece) + "]]}" }
+
+fn link_to(piece: Piece) -> Text {
   tab = open_blank_tab()
-  tab.store(:local, "bodies", saved)
+  tab.store(:local, "bodies", saved_as_gift(piece))
   tab.store(:local, "chosen", `"gift"`)
   tab.visit("/")
-  address = shared_address(tab)
-  expect address.size < longest_code * 2 / 3
-  friend = open_tab(address, browser: "friend")
-  wait(100ms)
-  expect friend.count(css("[role=row]")) == 160 and friend.stored(:local, "bodies") == saved
+  shared_address(tab)
+}
+
+fn expect_to_arrive_unchanged(piece: Piece, link_limit: Int, row_count: Int) {
+  address = link_to(piece)
+  expect address.size < link_limit
+  friend = open_as_friend(address)
+  expect friend.count(css(".nerve")) == 160 and friend.count(css("[role=row]")) == row_count
+  expect friend.stored(:local, "bodies") == saved_as_gift(piece)
+}
+
+// Links were at most this long before junctions could be renamed, and a body with no new names
+// still has to fit in two thirds of that.
+const longest_code_before_names = 20_000
+
+test "the fullest body fits in a link, and arrives unchanged" {
+  set_time_limit(120s)
+  expect_to_arrive_unchanged(fullest_body(), longest_code_before_names * 2 / 3, 0)
+}
+
+test "the fullest body with the habit that packs worst fits in a link, and arrives unchanged" {
+  set_time_limit(120s)
+  expect_to_arrive_unchanged(fullest_with_habit(), longest_code_before_names * 2 / 3, 160)
+}
+
+test "the fullest body with the names that pack worst fits in a link, and arrives unchanged" {
+  set_time_limit(120s)
+  expect_to_arrive_unchanged(fullest_with_names(), longest_code * 2 / 3, 160)
 }
 
 test "a body that a link brings full says so when she draws, and doesn't change" {
   set_time_limit(120s)
-  tab = open_blank_tab()
-  tab.store(:local, "bodies", `{"pieces":[["gift",` + json.encode(fullest_body()) + "]]}")
-  tab.visit("/")
-  tab.click("Gift")
-  friend = open_tab(shared_address(tab), browser: "friend")
-  wait(100ms)
+  friend = open_as_friend(link_to(fullest_body()))
   friend.click("Draw")
   poke(friend, 5.0, 795.0)
   expect friend.is_visible("This body is full. Remove something with Tune to make room.")
   expect friend.count(css(".junction")) == 160 and friend.is_disabled("Undo")
-}
-
-test "a query that comes with a link stays in the address, and in the links that she shares" {
-  tab = open_tab("/")
-  tab.visit(shared_address(tab).replace("/#", "/?from=mail#"))
-  wait(100ms)
-  expect tab.texts(css(".choices [aria-pressed=true]")) == ["Gift"]
-
-  // This leaves out the empty "#" at the end, so test/links.py checks that.
-  expect tab.address() == "/?from=mail"
-  _ = shared_address(tab)
-  expect tab.copied()?.contains("/?from=mail#body=") == true
 }

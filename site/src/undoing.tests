@@ -1,7 +1,8 @@
 import random
 import test_tabs { BrowserTab, css, open_tab }
 import ./helpers {
-  Ear, draw_by_keys, grid, mode, paused_on, pick, point_to, rename, reset_body, steps,
+  Ear, draw_by_keys, grid, mode, open_to_tune, paused_on, pick, point_to, rename, reset_body, rows,
+  steps,
 }
 import ./speaker { Speaker }
 
@@ -9,35 +10,30 @@ with test_tabs, Speaker = Ear {}
 
 type Edit = draw | remove | slide | voice | reverse | reset | rename
 
-fn tune(tab: BrowserTab, name: Str) {
-  tab.click("Tune")
-  tab.press_in(name, "enter")
-}
-
 fn make(tab: BrowserTab, chosen: Edit) {
   match chosen {
     :draw => draw_by_keys(tab, "Left thumb", "Right thumb")
     :remove => if tab.is_visible("Liver") {
-      tune(tab, "Liver")
+      pick(tab, "Liver")
       tab.click("Remove")
     }
     :slide => {
-      tune(tab, "Heart")
+      pick(tab, "Heart")
       tab.type("Rests for", if tab.value("Rests for") == "9" { "3" } else { "9" })
       tab.press("tab")
     }
     :voice => {
-      tune(tab, "Heart")
+      pick(tab, "Heart")
       tab.click("Ding")
     }
     :reverse => {
-      tune(tab, "Brain")
+      pick(tab, "Brain")
       tab.click(if tab.is_visible("Throat → Brain") { "Throat → Brain" } else { "Brain → Throat" })
       tab.click("Reverse")
     }
     :reset => reset_body(tab)
     :rename => {
-      tune(tab, if tab.is_visible("Spleen") { "Spleen" } else { "Hat" })
+      pick(tab, if tab.is_visible("Spleen") { "Spleen" } else { "Hat" })
       rename(tab, if tab.value("Name") == "Hat" { "Spleen" } else { "Hat" })
     }
   }
@@ -66,13 +62,12 @@ test "Undo gives back all that an edit changed, and Redo all that it made" {
 }
 
 test "the nerve that she's tuning isn't swapped for one that gets its id" {
-  tab = open_tab("/")
-  tune(tab, "Brain")
+  tab = open_to_tune("Brain")
   tab.click("Throat → Brain")
   tab.click("Remove")
   draw_by_keys(tab, "Heart", "Brain")
   reset_body(tab)
-  tune(tab, "Brain")
+  pick(tab, "Brain")
   tab.click("Throat → Brain")
   tab.click("Undo")
   expect tab.texts(css(".inspector h2")) == ["Tune the body"]
@@ -85,7 +80,7 @@ test "each take and each edit of the habit is one step, all the way back and for
   tab.type("Tempo", "99")
   var versions: List<Text?> = [saved(tab)]
   for _ in 0..30 {
-    rows = tab.texts(css("[role=rowheader]"))
+    names = rows(tab)
     match dice.below(8) {
       0..=2 => {
         tab.click("Record")
@@ -98,8 +93,8 @@ test "each take and each edit of the habit is one step, all the way back and for
         tab.click(["Record", "Repeat", "Hush"][dice.below(3)])
       }
       3 => tab.click(["1 bar", "2 bars", "4 bars"][dice.below(3)])
-      4 => if rows.first() is some(name) { tab.click("{name}, slot {1 + dice.below(16)}") }
-      5 => if not rows.is_empty() { tab.click("Clear") }
+      4 => if names.first() is some(name) { tab.click("{name}, slot {1 + dice.below(16)}") }
+      5 => if not names.is_empty() { tab.click("Clear") }
       6 => make(tab, :slide)
       else => make(tab, :remove)
     }
@@ -136,8 +131,7 @@ test "a take that's begun in the middle of a drag ends when the drag goes on, an
 
 test "Undo goes back just 200 steps" {
   set_time_limit(10m)
-  tab = open_tab("/")
-  pick(tab, "Heart")
+  tab = open_to_tune("Heart")
   tab.press("shift+right")
   for press in 0..200 { tab.press(["shift+right", "shift+left"][press % 2]) }
   for _ in 0..200 {
