@@ -53,10 +53,10 @@ class TwoTabs(unittest.TestCase):
             [before + after, "0 hits", "Stopped"],
         )
 
-    def test_case_5_with_a_name_half_typed(self):
+    def test_typing_goes_on_after_another_tabs_change_with_a_name_half_typed(self):
         self.assert_typing_goes_on("Big", " kick 808")
 
-    def test_case_5_with_the_name_only_selected(self):
+    def test_typing_goes_on_after_another_tabs_change_with_the_name_only_selected(self):
         self.assert_typing_goes_on("", "kick 808")
 
 

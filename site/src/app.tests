@@ -1,5 +1,5 @@
 import test_tabs { css, open_tab, wait }
-import ./helpers { Ear, has_fired, pick, point_to, poke, pulse_count, steps }
+import ./helpers { Ear, has_fired, point_to, poke, pulse_count, steps }
 
 with test_tabs, Speaker = Ear {}
 
@@ -173,26 +173,6 @@ test "pulses from both thumbs burst in the middle of the chest" {
   tab.press("u")
   steps(tab, 9)
   expect tab.count(css("[transform='translate(500.0 335.0)'] > .collision")) == 1
-}
-
-test "the page fits a phone" {
-  tab = open_tab("/")
-  tab.resize(360, 740)
-  tab.click("Jitterbug")
-  pick(tab, "Heart")
-  expect not tab.overflows_horizontally(css("html"))
-  expect tab.bounding_box(css(".stage")).width > 320.0
-}
-
-test "on a laptop, the picture stays put when a body with twitches is chosen" {
-  tab = open_tab("/")
-  for width in [920, 1280, 1440] {
-    tab.resize(width, 760)
-    tab.click("Twinge")
-    before = tab.bounding_box(css(".stage"))
-    tab.click("Jitterbug")
-    expect tab.bounding_box(css(".stage")) == before and before.y < 64.0
-  }
 }
 
 test "no run of random steps breaks the page" {

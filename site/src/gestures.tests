@@ -133,7 +133,7 @@ const brain = (500.0, 108.0)
 const chest = (500.0, 402.0)
 const belly = (500.0, 600.0)
 
-test "case 3: after a click has made a junction, a drag still draws from where she pressed" {
+test "after a click has made a junction, a drag still draws from where she pressed" {
   set_time_limit(120s)
   tab = paused_on("Blank")
   tab.click("Draw")
@@ -155,7 +155,7 @@ fn pixel_in(tab: BrowserTab) -> F64 {
   max(1000.0 / box.width, 800.0 / box.height)
 }
 
-test "case 4: on a phone, a second touch that slips 6 pixels still ends the nerve" {
+test "on a phone, a second touch that slips 6 pixels still ends the nerve" {
   tab = open_to_draw()
   tab.resize(390, 800)
   nerves = tab.count(css(".nerve"))

@@ -1,13 +1,101 @@
-// Getting back a gift that a link has replaced.
+// A link that replaces a gift, and getting that gift back.
 import random
 import test_tabs { BrowserTab, css, open_tab, wait }
 import ./helpers {
-  Ear, chosen, draw_by_keys, grid, hits, mode, open_link, pick, poke, rename, shared_address,
-  undo_all,
+  Ear, chosen, draw_by_keys, grid, hits, mode, nerves_named, old_address, open_as_friend, open_link,
+  pick, poke, rename, shared_address, undo_all,
 }
 import ./speaker { Speaker }
 
 with test_tabs, Speaker = Ear {}
+
+fn expect_gift(tab: BrowserTab, junctions: Int, tempo: Int) {
+  expect chosen(tab) == ["Gift"]
+  expect tab.count(css(".junction")) == junctions and tab.is_visible("{tempo} bpm")
+}
+
+test "a first gift opens from another body with no question and no step, and so does its link again" {
+  set_time_limit(120s)
+  tab = open_tab("/")
+  twinge = shared_address(tab)
+  for _ in 0..2 {
+    tab.click("Blank")
+    open_link(tab, twinge)
+    expect_gift(tab, 43, 124)
+    expect not tab.is_visible("Replace it") and tab.is_disabled("Undo")
+  }
+}
+
+test "a second gift replaces the first once she agrees, and Undo brings that back" {
+  tab = open_tab("/")
+  first = shared_address(tab)
+  tab.click("Blank")
+  second = shared_address(tab)
+  friend = open_as_friend(first)
+  open_link(friend, second)
+  expect nerves_named(friend, "Throat → Brain") == 1
+  friend.click("Replace it")
+  expect friend.count(css(".nerve")) == 0 and friend.is_visible("120 bpm")
+  friend.click("Undo")
+  expect nerves_named(friend, "Throat → Brain") == 1 and friend.is_visible("124 bpm")
+}
+
+test "another body stays on the stage while a link asks, and the new gift opens still, as one step" {
+  set_time_limit(120s)
+  tab = open_tab("/")
+  twinge = shared_address(tab)
+  tab.click("Jitterbug")
+  jitterbug = shared_address(tab)
+  open_link(tab, twinge)
+  tab.click("Blank")
+  open_link(tab, jitterbug)
+  expect chosen(tab) == ["Blank"]
+  expect tab.count(css(".junction")) == 17
+  tab.click("Replace it")
+  wait(1s)
+  expect chosen(tab) == ["Gift"] and tab.is_visible("104 bpm") and hits(tab) == 0
+  tab.click("Undo")
+  expect_gift(tab, 43, 124)
+  expect tab.is_disabled("Undo")
+}
+
+test "she can refuse a second gift, and isn't asked about the one that she has" {
+  set_time_limit(120s)
+  tab = open_tab("/")
+  first = shared_address(tab)
+  tab.click("Blank")
+  friend = open_as_friend(first)
+  open_link(friend, shared_address(tab))
+  friend.click("Keep mine")
+  for address in [friend.address(), first] {
+    friend.visit(address)
+    friend.reload()
+    wait(100ms)
+    expect nerves_named(friend, "Throat → Brain") == 1 and not friend.is_visible("Keep mine")
+  }
+}
+
+test "opening a link again doesn't wipe out what she has made of its gift" {
+  address = shared_address(open_tab("/"))
+  friend = open_as_friend(address)
+  draw_by_keys(friend, "Heart", "Brain")
+  friend.close()
+
+  again = open_as_friend(address)
+  again.close()
+  expect nerves_named(open_tab("/", browser: "friend"), "Heart → Brain") == 1
+}
+
+test "a gift asks before it takes her habit, and Undo brings that back" {
+  tab = open_as_friend(old_address)
+  tab.click("Record")
+  tab.press("f")
+  open_link(tab, old_address)
+  tab.click("Replace it")
+  expect grid(tab).is_empty() and mode(tab) == "Stopped"
+  tab.click("Undo")
+  expect grid(tab) == ["Left big toe: 1"]
+}
 
 // Makes a gift with a junction called "Mine", and lets a link to `body` replace it. Returns that
 // link.
@@ -32,7 +120,7 @@ fn shows_mine(tab: BrowserTab) -> Bool {
   tab.count(css(".junction")) == 19 and tab.count(css(".junction[aria-label=Mine]")) == 1
 }
 
-test "case 1: Undo reaches a replaced gift after 250 edits, and Redo the last of those" {
+test "Undo reaches a replaced gift after 250 edits, and Redo the last of those" {
   set_time_limit(10m)
   tab = open_tab("/")
   _ = replace_mine(tab, "Twinge")
@@ -48,7 +136,7 @@ test "case 1: Undo reaches a replaced gift after 250 edits, and Redo the last of
   expect tab.attribute(css(".junction[aria-label=Heart]"), "transform") == "translate(500 402)"
 }
 
-test "case 2: the same link again asks nothing, and one Undo still brings back the replaced gift" {
+test "a gift's link asks nothing the second time, and one Undo still brings back the replaced gift" {
   set_time_limit(120s)
   tab = open_tab("/")
   open_link(tab, replace_mine(tab, "Twinge"))
@@ -165,41 +253,4 @@ test "whatever happens while she stays on the Gift, Undo brings back all of the 
   for happening in happenings { let_happen(tab, happening, other_link) }
   undo_all(tab)
   expect shared_address(tab) == mine
-}
-
-fn expect_gift(tab: BrowserTab, junctions: Int, tempo: Int) {
-  expect chosen(tab) == ["Gift"]
-  expect tab.count(css(".junction")) == junctions and tab.is_visible("{tempo} bpm")
-}
-
-test "a first gift opens from another body with no question and no step, and so does its link again" {
-  set_time_limit(120s)
-  tab = open_tab("/")
-  twinge = shared_address(tab)
-  for _ in 0..2 {
-    tab.click("Blank")
-    open_link(tab, twinge)
-    expect_gift(tab, 43, 124)
-    expect not tab.is_visible("Replace it") and tab.is_disabled("Undo")
-  }
-}
-
-test "another body stays on the stage while a link asks, and the new gift opens still, as one step" {
-  set_time_limit(120s)
-  tab = open_tab("/")
-  twinge = shared_address(tab)
-  tab.click("Jitterbug")
-  jitterbug = shared_address(tab)
-  open_link(tab, twinge)
-  tab.click("Blank")
-  open_link(tab, jitterbug)
-  expect chosen(tab) == ["Blank"]
-  expect tab.count(css(".junction")) == 17
-  tab.click("Replace it")
-  wait(1s)
-  expect chosen(tab) == ["Gift"]
-  expect tab.is_visible("104 bpm") and hits(tab) == 0
-  tab.click("Undo")
-  expect_gift(tab, 43, 124)
-  expect tab.is_disabled("Undo")
 }

@@ -10,7 +10,7 @@ with test_tabs, Speaker = Ear {}
 
 const how_to_begin = "No taps yet. Press Record, then drum on the body."
 
-test "case 1: a take is remembered, repeated, undone and redone" {
+test "a take is remembered, repeated, undone and redone" {
   tab = record_two_toes()
   expect grid(tab) == two_toes and hits(tab) == 2 and not tab.is_visible(how_to_begin)
   steps(tab, 32)
@@ -19,20 +19,6 @@ test "case 1: a take is remembered, repeated, undone and redone" {
   expect grid(tab).is_empty() and bars(tab) == "1" and tab.is_visible(how_to_begin)
   tab.click("Redo")
   expect grid(tab) == two_toes
-}
-
-test "case 7: Bars repeats or cuts what's there, and play keeps its slot" {
-  tab = record_two_toes()
-  tab.click("4 bars")
-  expect grid(tab) == ["Left big toe: 1 17 33 49", "Right second toe: 5 21 37 53"]
-  tab.click("Left big toe, slot 20")
-  steps(tab, 20)
-  expect playing(tab) == "20"
-  tab.click("1 bar")
-  expect grid(tab) == two_toes and playing(tab) == "4"
-  expect firings(tab, "Right second toe", 1) == [1] and playing(tab) == "5"
-  tab.click("Undo")
-  expect bars(tab) == "4" and grid(tab)[0] == "Left big toe: 1 17 20 33 49"
 }
 
 test "the grid marks the beats, and the slot that's playing until it's stopped" {
@@ -55,6 +41,20 @@ test "a row is in its junction's color, and follows a change of voice" {
   tab.click("Thump")
   after = tab.attribute(first_row, "style")
   expect after != before and after == tab.attribute("Left big toe", "style")
+}
+
+test "Bars repeats or cuts what's there, and play keeps its slot" {
+  tab = record_two_toes()
+  tab.click("4 bars")
+  expect grid(tab) == ["Left big toe: 1 17 33 49", "Right second toe: 5 21 37 53"]
+  tab.click("Left big toe, slot 20")
+  steps(tab, 20)
+  expect playing(tab) == "20"
+  tab.click("1 bar")
+  expect grid(tab) == two_toes and playing(tab) == "4"
+  expect firings(tab, "Right second toe", 1) == [1] and playing(tab) == "5"
+  tab.click("Undo")
+  expect bars(tab) == "4" and grid(tab)[0] == "Left big toe: 1 17 20 33 49"
 }
 
 test "Clear ends the take, is a step of its own, and keeps Bars and Repeat" {
@@ -99,7 +99,7 @@ fn record_two_fingers() -> BrowserTab {
   tab
 }
 
-test "case 6: a row's only tap can be moved along, and an empty row isn't saved" {
+test "a row's only tap can be moved along, and an empty row isn't saved" {
   set_time_limit(120s)
   tab = record_two_fingers()
   places = tab.bounding_boxes(css("[role=row]"))
@@ -114,7 +114,7 @@ test "case 6: a row's only tap can be moved along, and an empty row isn't saved"
 }
 
 // These switches go through all sixteen ways of filling two slots of two rows.
-test "a switch changes only its own cell, and leaves every row and the focus where they were" {
+test "switching a cell changes only that cell, and leaves every row and the focus where they were" {
   set_time_limit(120s)
   tab = record_two_fingers()
   labels = [

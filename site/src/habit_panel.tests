@@ -138,7 +138,7 @@ fn recording_on_blank() -> BrowserTab {
   tab
 }
 
-test "case 3: taps behind the beat are heard late once, and then on the beat" {
+test "taps behind the beat are heard late once, and then on the beat" {
   tab = recording_on_blank()
   tap_first(tab, "f")
   for gap in [550ms, 430ms, 620ms] {
@@ -151,7 +151,7 @@ test "case 3: taps behind the beat are heard late once, and then on the beat" {
   expect times_heard() == ["0", "625", "1000", "1625", "4000", "4500", "5000", "5625"]
 }
 
-test "two thirds of a tick is the limit, at any tempo" {
+test "a tap is remembered on the beat up to two thirds of a tick behind it, at any tempo" {
   tab = recording_on_blank()
   (tempo, gap, heard) = each(
     ("120", 583ms, "0 625 4000 4500"),
@@ -213,7 +213,7 @@ fn record_the_heart() -> BrowserTab {
   tab
 }
 
-test "cases 2 and 6: the Heart's taps are ordinary pulses, and go and come back with it" {
+test "a habit's taps on the Heart are ordinary pulses, and go and come back with it" {
   tab = record_the_heart()
   pick(tab, "Heart")
   tab.click("Remove")
@@ -226,7 +226,7 @@ test "cases 2 and 6: the Heart's taps are ordinary pulses, and go and come back 
   expect grid(tab) == ["Heart: 1 3"] and firings(tab, "Heart", 16) == [3]
 }
 
-test "case 4: a roll is remembered, and the wiring decides what's heard of it" {
+test "a roll is remembered, and the wiring decides what's heard of it" {
   tab = paused_on("Twinge")
   tab.click("1 bar")
   tab.click("Record")
@@ -243,7 +243,7 @@ test "case 4: a roll is remembered, and the wiring decides what's heard of it" {
   expect firings_of(tab, finger_and_palm, 16) == [[1, 5, 7, 9], [2, 6, 8, 10]]
 }
 
-test "case 5: a habit starts a loop and cancels it, and the loop outlives Repeat" {
+test "a habit starts a loop and cancels it, and the loop outlives Repeat" {
   set_time_limit(120s)
   tab = paused_on("Twinge")
   tab.click("Record")

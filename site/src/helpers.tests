@@ -187,3 +187,6 @@ pub fn record_two_toes() -> BrowserTab {
 }
 
 pub const two_toes: List<Text> = ["Left big toe: 1", "Right second toe: 5"]
+
+// Share made this before bodies had habits.
+pub const old_address = "/#body=H4sIAAAAAAAAA6WWzW6DMBCEXyXasw_YscFw7LmnXqOoIuAQq8SOsFNaVXn3mgblx3EVC46IZf1pd2bwD_Syk6qB4geUroWBYrVKkHso9wIKeBVbuzhI9fENCEo7lH1BQVME31DgPD0hMPqo6uHFp5bV8M2hdfWuXGnrHokrsZ1sGtH9HSJE7Q7ByB2sat27AgSdMK41Hip7aasdFMlpjVbY42i1ahZbR-ta3dDk5ExDyHOa5XQa4k9FS2XvSXA2Diahz1HodJSlh2J3x_3mFoSkfNxQ8hyETQehV5A32ewCJNmSxJOk00mYTxJYDyc0fj3ZdJbUZ_lPuAmPVy6fzpM9zMY3dM5ovKPz6STcd7S0thULq8VdvJxhWBYcy4fS1RUGT4fJH1wku9pn4Wf5MhzBMifq_Mw1otLqgQbTs2IoDyr4HmdG1mE_ejey8VnI6GyWRIxmRthh4ss3AJONgRcFMyPw8NKHCS-KMxK_qBmxhwMJHFBxjnm8jGckH36I4bDDc5bGW3xG8uGbKH7pSqluIViSjL8DHoIwbXmYL5k1giE8L_eqbaf3zpquRrtaN4Wq08b83cDopQUCad5tr9_70vFty9YIBBsx8A0thxPE_uAaZNnpFz6gxE7CCQAA"

@@ -35,7 +35,7 @@ test "a phone on its side shows the whole body, the tools, Pause, Hush, Record a
   }
 }
 
-test "so does any phone on its side, with or without its browser's bars, and with any tool" {
+test "any phone on its side shows the body and its controls, with any tool and its browser's bars" {
   set_time_limit(120s)
   tab = open_phone(844, 390)
 
@@ -68,6 +68,26 @@ test "a laptop has the transport above the body, and an upright phone has it bel
   expect places(tab) == ["56 843 680", "744 843 42", "14 1260 32"]
   tab.resize(390, 800)
   expect places(tab) == ["66 378 312", "386 378 80", "476 378 70"]
+}
+
+test "the page fits a phone" {
+  tab = open_tab("/")
+  tab.resize(360, 740)
+  tab.click("Jitterbug")
+  pick(tab, "Heart")
+  expect not tab.overflows_horizontally(css("html"))
+  expect tab.bounding_box(css(".stage")).width > 320.0
+}
+
+test "on a laptop, the picture stays put when a body with twitches is chosen" {
+  tab = open_tab("/")
+  for width in [920, 1280, 1440] {
+    tab.resize(width, 760)
+    tab.click("Twinge")
+    before = tab.bounding_box(css(".stage"))
+    tab.click("Jitterbug")
+    expect tab.bounding_box(css(".stage")) == before and before.y < 64.0
+  }
 }
 
 test "Record and Repeat are on the first screen with the fullest grid, and the body is no smaller" {
@@ -133,7 +153,7 @@ fn expect_true_signs(tab: BrowserTab) {
   }
 }
 
-test "on any screen, the signs say just what's out of view, as the grid grows, scrolls and shrinks" {
+test "on any screen, the grid's signs say just what's out of view as it grows, scrolls and shrinks" {
   set_time_limit(120s)
   (width, height) = each((1280, 800), (1920, 1080), (320, 640), (844, 390))
   tab = if width < 1000 { open_phone(width, height) } else { open_tab("/") }

@@ -1,8 +1,11 @@
 import test_tabs { BrowserTab, css, open_blank_tab, open_tab, wait }
+import ./habit { Habit }
 import ./helpers {
-  Ear, chosen, draw_by_keys, has_fired, nerves_named, pick, poke, pulse_count, reset_body, steps,
+  Ear, bars, chosen, draw_by_keys, grid, has_fired, nerves_named, pick, poke, pulse_count,
+  reset_body, steps,
 }
 import ./speaker { Speaker }
+import ./wiring { Wiring }
 
 with test_tabs, Speaker = Ear {}
 
@@ -232,4 +235,18 @@ test "the page still plays with damaged or full storage" {
   draw_by_keys(tab, "Heart", "Brain")
   wait(1s)
   expect nerves_named(tab, "Heart → Brain") == 1 and nerves_named(tab, "Throat → Brain") == 1
+}
+
+test "a saved body from before habits opens, and one with a tap on no junction is refused" {
+  old_fields = `{"wiring":` + json.encode(Wiring()) + `,"tempo":77`
+  tab = open_blank_tab()
+  tab.store(:local, "bodies", `{"pieces":[["twinge",` + old_fields + "}]]}")
+  tab.visit("/")
+  expect tab.is_visible("77 bpm") and grid(tab).is_empty() and bars(tab) == "2"
+  for junction in [16, 17] {
+    var habit = Habit()
+    habit.set(junction, 0, true)
+    read = json.try_decode<Piece>(old_fields + `,"habit":` + json.encode(habit) + "}")
+    expect (read is none) == (junction == 17)
+  }
 }

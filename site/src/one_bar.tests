@@ -34,12 +34,12 @@ fn record_the_pinky() -> BrowserTab {
   tab
 }
 
-test "case 1: the first tap goes in the slot that the twitches have reached" {
+test "the first tap goes in the slot that the twitches have reached" {
   tab = record_the_pinky()
   expect grid(tab) == ["Right pinky: 9"] and firings_of(tab, [toe, pinky], 16) == [[1], [9]]
 }
 
-test "case 2: choosing a body, even the one that's there, starts both on slot 1" {
+test "choosing a body, even the one that's there, starts its habit and twitches on slot 1" {
   tab = record_the_pinky()
   tab.click("Twinge")
   for _ in 0..2 {
@@ -51,7 +51,7 @@ test "case 2: choosing a body, even the one that's there, starts both on slot 1"
   }
 }
 
-test "case 3: Repeat joins the twitches where they are, and so does Record" {
+test "Repeat joins the twitches where they are, and so does Record" {
   tab = record_the_pinky()
   tab.click("Repeat")
   steps(tab, 5)
@@ -63,7 +63,7 @@ test "case 3: Repeat joins the twitches where they are, and so does Record" {
   expect playing(tab) == "6"
 }
 
-test "case 4: twitches that are switched on fall in with a habit from a link" {
+test "twitches that are switched on fall in with a habit from a link" {
   set_time_limit(120s)
   friend = open_as_friend(shared_address(record_the_pinky()))
   friend.click("Pause")
@@ -84,7 +84,7 @@ fn times_of(part: Part) -> List<F64> {
     .map(call => call.args.at_ms)
 }
 
-test "case 5: a late first tap goes in the slot that it's just behind" {
+test "a late first tap goes in the slot that it's just behind" {
   tab = open_tab("/")
   tab.click("Jitterbug")
   tab.type("Tempo", "120")
@@ -101,7 +101,7 @@ test "case 5: a late first tap goes in the slot that it's just behind" {
     == ["2000", "4000", "6000"]
 }
 
-test "case 6: a body's first twitch falls in with its habit" {
+test "a body's first twitch falls in with its habit" {
   tab = paused_on("Blank")
   tab.click("1 bar")
   steps(tab, 3)

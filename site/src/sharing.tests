@@ -2,8 +2,8 @@ import random
 import test_tabs { css, open_blank_tab, open_tab, wait }
 import ./habit { Habit }
 import ./helpers {
-  Ear, bars, chosen, draw_by_keys, grid, hits, mode, nerves_named, open_as_friend, open_link, poke,
-  record_two_toes, reset_body, shared_address, steps, two_toes,
+  Ear, bars, chosen, draw_by_keys, grid, hits, mode, nerves_named, old_address, open_as_friend,
+  open_link, poke, record_two_toes, reset_body, shared_address, steps, two_toes,
 }
 import ./junction { Trigger }
 import ./point { Spot }
@@ -36,47 +36,6 @@ test "a friend gets the same body and tempo, beside her own, and can change it" 
   expect friend.count(css(".nerve")) == 2
 }
 
-test "a second gift replaces the first once she agrees, and Undo brings that back" {
-  tab = open_tab("/")
-  first = shared_address(tab)
-  tab.click("Blank")
-  second = shared_address(tab)
-  friend = open_as_friend(first)
-  open_link(friend, second)
-  expect nerves_named(friend, "Throat → Brain") == 1
-  friend.click("Replace it")
-  expect friend.count(css(".nerve")) == 0 and friend.is_visible("120 bpm")
-  friend.click("Undo")
-  expect nerves_named(friend, "Throat → Brain") == 1 and friend.is_visible("124 bpm")
-}
-
-test "opening a link again doesn't wipe out what she has made of its gift" {
-  address = shared_address(open_tab("/"))
-  friend = open_as_friend(address)
-  draw_by_keys(friend, "Heart", "Brain")
-  friend.close()
-
-  again = open_as_friend(address)
-  again.close()
-  expect nerves_named(open_tab("/", browser: "friend"), "Heart → Brain") == 1
-}
-
-test "she can refuse a second gift, and isn't asked about the one that she has" {
-  set_time_limit(120s)
-  tab = open_tab("/")
-  first = shared_address(tab)
-  tab.click("Blank")
-  friend = open_as_friend(first)
-  open_link(friend, shared_address(tab))
-  friend.click("Keep mine")
-  for address in [friend.address(), first] {
-    friend.visit(address)
-    friend.reload()
-    wait(100ms)
-    expect nerves_named(friend, "Throat → Brain") == 1 and not friend.is_visible("Keep mine")
-  }
-}
-
 test "a link that's opened while Reset asks takes the question away, and neither body is reset" {
   tab = open_tab("/")
   draw_by_keys(tab, "Heart", "Brain")
@@ -96,7 +55,7 @@ test "a link that's cut short says so, and changes nothing" {
   expect friend.has_text(css(".toast"), "That link is damaged") and not friend.is_visible("Gift")
 }
 
-test "case 8: a habit outlasts Hush and a reload, goes in a link, and is emptied by Reset" {
+test "a habit outlasts Hush and a reload, goes in a link, and is emptied by Reset" {
   set_time_limit(120s)
   tab = record_two_toes()
   tab.click("Hush")
@@ -120,38 +79,10 @@ test "case 8: a habit outlasts Hush and a reload, goes in a link, and is emptied
   expect grid(tab) == two_toes and bars(tab) == "1"
 }
 
-// Share made this before bodies had habits.
-const old_address = "/#body=H4sIAAAAAAAAA6WWzW6DMBCEXyXasw_YscFw7LmnXqOoIuAQq8SOsFNaVXn3mgblx3EVC46IZf1pd2bwD_Syk6qB4geUroWBYrVKkHso9wIKeBVbuzhI9fENCEo7lH1BQVME31DgPD0hMPqo6uHFp5bV8M2hdfWuXGnrHokrsZ1sGtH9HSJE7Q7ByB2sat27AgSdMK41Hip7aasdFMlpjVbY42i1ahZbR-ta3dDk5ExDyHOa5XQa4k9FS2XvSXA2Diahz1HodJSlh2J3x_3mFoSkfNxQ8hyETQehV5A32ewCJNmSxJOk00mYTxJYDyc0fj3ZdJbUZ_lPuAmPVy6fzpM9zMY3dM5ovKPz6STcd7S0thULq8VdvJxhWBYcy4fS1RUGT4fJH1wku9pn4Wf5MhzBMifq_Mw1otLqgQbTs2IoDyr4HmdG1mE_ejey8VnI6GyWRIxmRthh4ss3AJONgRcFMyPw8NKHCS-KMxK_qBmxhwMJHFBxjnm8jGckH36I4bDDc5bGW3xG8uGbKH7pSqluIViSjL8DHoIwbXmYL5k1giE8L_eqbaf3zpquRrtaN4Wq08b83cDopQUCad5tr9_70vFty9YIBBsx8A0thxPE_uAaZNnpFz6gxE7CCQAA"
-
 test "a link from before habits opens with its wiring, its tempo and an empty habit" {
   tab = open_as_friend(old_address)
   expect nerves_named(tab, "Left thumb → Brain") == 1 and tab.is_visible("77 bpm")
   expect grid(tab).is_empty() and bars(tab) == "2"
-}
-
-test "a gift asks before it takes her habit, and Undo brings that back" {
-  tab = open_as_friend(old_address)
-  tab.click("Record")
-  tab.press("f")
-  open_link(tab, old_address)
-  tab.click("Replace it")
-  expect grid(tab).is_empty() and mode(tab) == "Stopped"
-  tab.click("Undo")
-  expect grid(tab) == ["Left big toe: 1"]
-}
-
-test "a saved body from before habits opens, and one with a tap on no junction is refused" {
-  old_fields = `{"wiring":` + json.encode(Wiring()) + `,"tempo":77`
-  tab = open_blank_tab()
-  tab.store(:local, "bodies", `{"pieces":[["twinge",` + old_fields + "}]]}")
-  tab.visit("/")
-  expect tab.is_visible("77 bpm") and grid(tab).is_empty() and bars(tab) == "2"
-  for junction in [16, 17] {
-    var taps = Habit()
-    taps.set(junction, 0, true)
-    read = json.try_decode<Piece>(old_fields + `,"habit":` + json.encode(taps) + "}")
-    expect (read is none) == (junction == 17)
-  }
 }
 
 test "a query that comes with a link stays in the address, and in the links that she shares" {

@@ -59,7 +59,7 @@ test "a muted body doesn't wait for the speaker" {
   expect hits(tab) == 1 and not says_no_sound(tab)
 }
 
-test "muting or stepping ends the wait" {
+test "muting or stepping ends the wait for the speaker" {
   tab = open_tab("/")
   tab.press("f")
   wait(500ms)
@@ -69,7 +69,7 @@ test "muting or stepping ends the wait" {
   expect hits(tab) == 1 and says_no_sound(tab) == (button == "Step")
 }
 
-test "taps that are made during the wait all come in its first tick" {
+test "taps that are made during the wait for the speaker all come in its first tick" {
   tab = open_tab("/")
   for key in ["f", "r", "u"] {
     tab.press(key)
@@ -81,7 +81,7 @@ test "taps that are made during the wait all come in its first tick" {
   expect hits(tab) == 3 and Speaker.heard.size == 3
 }
 
-test "a pause doesn't start the two seconds again" {
+test "a pause doesn't start the two seconds of waiting for the speaker again" {
   tab = open_tab("/")
   tab.press("f")
   wait(1500ms)

@@ -17,7 +17,7 @@ fn tune_shows(tab: BrowserTab, name: Str) -> Bool {
   tab.texts(css(".inspector h2")) == [name] and tab.value("Name") == name
 }
 
-test "case 1: a renamed Heart has its nerves and its settings, and fires as it did" {
+test "a renamed Heart has its nerves and its settings, and fires as it did" {
   tab = open_to_tune("Heart")
   expect tune_shows(tab, "Heart")
   rename(tab, "  Kick ")
@@ -31,7 +31,7 @@ test "case 1: a renamed Heart has its nerves and its settings, and fires as it d
   expect firings(tab, "Kick", 16) == [11]
 }
 
-test "case 2: a rename is one step, outlasts a reload, goes in a link, and is put back by Reset" {
+test "a rename is one step, outlasts a reload, goes in a link, and is put back by Reset" {
   set_time_limit(120s)
   tab = open_to_tune("Heart")
   rename(tab, "Kick")
@@ -47,7 +47,7 @@ test "case 2: a rename is one step, outlasts a reload, goes in a link, and is pu
   expect heart_is_called(tab, "Heart")
 }
 
-test "case 3: a name that's empty, taken or too long is refused with its reason, and is no step" {
+test "a name that's empty, taken or too long is refused with its reason, and is no step" {
   tab = open_to_tune("Heart")
   for (name, why) in [
     ("", "A name can't be empty."),
@@ -67,7 +67,7 @@ test "case 3: a name that's empty, taken or too long is refused with its reason,
   }
 }
 
-test "the reason stays until she types again, presses Escape or leaves the field" {
+test "a refused name's reason stays until she types again, presses Escape or leaves the field" {
   tab = open_to_tune("Heart")
   rename(tab, "Liver")
   wait(1m)
@@ -76,7 +76,7 @@ test "the reason stays until she types again, presses Escape or leaves the field
   expect tab.count(css(".complaint, .toast")) == 0
 }
 
-test "case 4: typing a name doesn't drum, or run any of the page's keys" {
+test "typing a name doesn't drum, or run any of the page's keys" {
   tab = open_to_tune("Heart")
   junctions = tab.count(css(".junction"))
   tab.type("Name", "")
@@ -91,7 +91,7 @@ test "case 4: typing a name doesn't drum, or run any of the page's keys" {
   expect tab.count(css(".junction")) == junctions
 }
 
-test "nor do Delete, Shift and an arrow, or the keys that undo, even after Enter or Escape" {
+test "in the Name field, no key removes, moves or undoes anything, even after Enter or Escape" {
   tab = open_to_tune("Heart")
   tab.click("Ding")
   rename(tab, "Kick")
@@ -101,7 +101,7 @@ test "nor do Delete, Shift and an arrow, or the keys that undo, even after Enter
   }
 }
 
-test "case 5: Escape gives up a name, picking another junction takes it, and parts have no field" {
+test "Escape gives up a name, picking another junction takes it, and parts have no field" {
   tab = open_to_tune("Heart")
   tab.type("Name", "Kick")
   tab.press("escape")
@@ -121,7 +121,7 @@ fn draw_junction(tab: BrowserTab) {
   tab.click("Tune")
 }
 
-test "case 6: a junction that's drawn doesn't get a name that she has given to another" {
+test "a junction that's drawn doesn't get a name that she has given to another" {
   tab = paused_on("Blank")
   draw_junction(tab)
   expect tune_shows(tab, "Junction 18")
@@ -130,7 +130,7 @@ test "case 6: a junction that's drawn doesn't get a name that she has given to a
   expect tune_shows(tab, "Junction 20") and tab.is_visible("Junction 19")
 }
 
-test "case 7: the grid and Draw's hint have the new name" {
+test "the grid and Draw's hint show a junction's new name" {
   tab = paused_on("Blank")
   draw_junction(tab)
   rename(tab, "Cowbell")
@@ -141,7 +141,7 @@ test "case 7: the grid and Draw's hint have the new name" {
   expect tab.has_text(css(".advice"), "From Cowbell:")
 }
 
-test "however she leaves the field, the Heart gets the name, and keeps it" {
+test "however she leaves the Name field, the Heart gets the name, and keeps it" {
   set_time_limit(120s)
   tab = open_to_tune("Heart")
   tab.type("Name", "Kick")
@@ -165,7 +165,7 @@ test "however she leaves the field, the Heart gets the name, and keeps it" {
   expect heart_is_called(tab, "Kick")
 }
 
-test "so it does on a phone" {
+test "on a phone, the Heart gets the name that she has typed, whatever she taps next" {
   set_time_limit(120s)
   tab = open_phone(390, 800)
   pick(tab, "Heart")
