@@ -1,7 +1,31 @@
 import test_tabs { css, open_tab, wait }
-import ./helpers { Ear, has_fired, point_to, poke, pulse_count, steps }
+import ./helpers { Ear, grid, has_fired, hits, mode, point_to, poke, pulse_count, steps }
 
 with test_tabs, Speaker = Ear {}
+
+test "the first beat in README.md goes as it's shown there" {
+  tab = open_tab("/")
+  tab.press("f")
+  wait(3s)
+  expect tab.is_visible("11 hits")
+  tab.press("8")
+  expect mode(tab) == "Waiting for a tap"
+  tab.press("f")
+  expect mode(tab) == "Recording" and grid(tab) == ["Left big toe: 1"]
+  tab.press("8")
+  wait(3700ms)
+  expect mode(tab) == "Repeating" and hits(tab) == 22
+  wait(3900ms)
+  expect hits(tab) == 33
+  tab.press("h")
+  wait(200ms)
+  expect tab.has_text(css(".advice"), "A pulse is circling!")
+  tab.press("0")
+  expect mode(tab) == "Stopped" and pulse_count(tab) == 0
+  tab.press("9")
+  wait(50ms)
+  expect has_fired(tab, "Left big toe")
+}
 
 test "a nerve is drawn with a dash for each tick, and an arrow if it's one-way" {
   tab = open_tab("/")
