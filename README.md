@@ -245,6 +245,29 @@ The proofs about sound, Reset, links and typing rely on Stet's experimental mode
 
 Nobody has listened to the samples or tried a real phone, and the grid's lit edges have no test.
 
+## Known limits
+
+- The lesson "Grow a nerve" isn't ticked off if the two junctions already had a nerve.
+- On a phone, a tap that slips by 3 pixels is a drag. In Tune that moves the junction, makes a step
+  and ends the take, and in Draw it fails to pick a start.
+- One saved body that can't be read hides all the others, and the page says nothing.
+- The letters don't drum on a Russian keyboard layout.
+- A crowded body loses the beat. With 100 junctions and 160 nerves full of pulses, at 200 beats a
+  minute, 58 ticks sounded in the time of 80. With fewer, or on a slow machine, sounds can be late.
+- Two gifts' junctions count as one, in the proofs too, if both began as, say, "Junction 18". When
+  Undo swaps those gifts, one gets the other's pulses and rest.
+- A habit's tap just before a twitch on the same junction can silence that twitch.
+- A reload or a link drops a name that's typed but not yet taken, and a click that takes a very long
+  name can itself be lost.
+- If the browser cancels a touch on one of Tune's sliders, the setting stays, but Undo doesn't light
+  up.
+- In a narrow, upright window, the body can hide the keyboard's focus, and leave little room below
+  it.
+- N stacks junctions on top of one another once its places run out.
+- A reload opens the body that was last chosen in any tab. A link whose address differs from the
+  tab's before the `#` is a reload too, and so forgets Undo.
+- A hostile link of 15 KB can take about 30 seconds to open.
+
 ## The code
 
     stet test --scripts  # The scripts in test/ need Python 3 and Chromium.
