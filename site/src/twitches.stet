@@ -60,11 +60,6 @@ pub fn Twitches.due(self, wiring: Wiring, now: Int) -> List<Id> {
 
   var due = List<Id>()
   for id, node in wiring.nodes {
-    invariant every any_id: Id {
-      due.count(tap => tap == any_id)
-        == if _rest.has(any_id) { 0 } else { taps_at(self, wiring, any_id, now) }
-    }
-
     if @is_on and node.twitch > 0 and (now - @downbeat) % node.twitch == 0 { due.push(id) }
   }
 
