@@ -153,6 +153,9 @@ pub fn Looper.advance(edit self, holds: [Hold], now: Int, joins: PlaceInBar?) {
   claim follows(old self, self, holds, now)
   claim if joins is some(place) and @is_going() { @next % 16 == (place + 1) % 16 }
 
+  // The slot that it has just played had the twitches' place in their bar.
+  claim if joins is some(place) and @is_going() { slot_back(self, 1) % 16 == place }
+
   for at, hold in holds {
     invariant not @is_listening() or has_rolls(old self, self, holds[..at], now, 0)
     invariant identical(self, old self) or (@mode == :recording and (old self).is_listening())
