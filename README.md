@@ -228,7 +228,7 @@ The proofs about sound, Reset, links and typing rely on Stet's experimental mode
 
 ## What's only tested
 
-- That each key, button, field and gesture makes the right change, and what each occasion ends.
+- That each key, button, field and gesture makes the right change, and ends the right things.
 - Undo and its reach to a replaced gift, finding whether there's a gift to replace, saving, links,
   other tabs, emptied rows, the lessons, the picture, the chart, the grid and the layout.
 - That the clock gives the ticks that the body asks for, and each sound its exact time.
@@ -297,7 +297,7 @@ These have the page's state, and what changes it:
 | tools, renaming | The tool and the picked parts, and a half-typed name |
 | workshop, habit_edits | Edits of the wiring, and of the habit |
 | undoing | Undo and Redo, and the preview or take that's under way |
-| occasions | What ends what: the one place where all of those are ended or cleared |
+| occasions | Which of those is ended by a pick, a step, a link, another tab or another body |
 | library, sharing, progress | Saved bodies and gifts, links and their dialog, and finished lessons |
 
 The other files are views, and app.stet also has the claims that cover the whole page. Tests are in
